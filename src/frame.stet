@@ -1,0 +1,19 @@
+// A picture on its way through the pipeline, with what the stages have found in it so far.
+
+// The background is estimated in square tiles of this many pixels a side.
+pub const tile_side = 8
+
+pub type Side = Int
+  where 0 < it <= 8192 and it % tile_side == 0, "has to be a multiple of 8, from 8 to 8192"
+
+// The pixels are stored row by row. It's unique so that a handoff can never copy them.
+pub unique type Frame {
+  pub readonly width: Side,
+  pub readonly height: Side,
+  pub pixels: List<u16>,
+  pub number: Size = 0,
+}
+
+pub fn Frame.new(width: Side, height: Side) -> Frame {
+  Frame { width, height, pixels: List.filled(width * height, u16(0)) }
+}

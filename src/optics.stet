@@ -1,0 +1,86 @@
+// What's known about the camera before the night begins: its flaws, and where its stars fall.
+import arrays
+import random
+import ./frame { Side }
+
+// A star's light falls inside a square patch of pixels.
+pub const patch_side = 8
+pub const patch_size = patch_side * patch_side
+
+// The air moves a star about within its pixel. A phase is one of 8 by 8 places that it can be.
+const phases_per_side = 8
+pub const phase_count = phases_per_side * phases_per_side
+
+// A gain is a fixed-point number with this many bits after the point.
+pub const gain_bits = 14
+
+// There's one star in each square of this side, so no two patches overlap.
+const star_spacing = 10
+
+// `corner` is the index of the first pixel of the star's patch.
+pub data Star { corner: Size, brightness: F32 }
+
+pub type Optics {
+  pub readonly dark: List<u16>,          // What each pixel reads with no light.
+  pub readonly transmission: List<u16>,  // How much light the lens lets through, in 65,536ths.
+  pub readonly gain: List<u16>,          // What undoes that loss.
+  pub readonly catalog: List<Star>,
+}
+
+// The image of a star of brightness 1, at each phase.
+pub const star_images: [[F32; patch_size]; phase_count] = arrays.filled_by(star_image)
+
+// Stars have a Moffat profile.
+fn star_image(phase: Int) -> [F32; patch_size] {
+  center_x = 3.0 + F32(phase % phases_per_side) / F32(phases_per_side)
+  center_y = 3.0 + F32(phase / phases_per_side) / F32(phases_per_side)
+  arrays.filled_by(at => {
+    (dx, dy) = (F32(at % patch_side) - center_x, F32(at / patch_side) - center_y)
+    spread = 1.0 + (dx * dx + dy * dy) / 3.0
+    1.0 / (spread * spread * spread)
+  })
+}
+
+// It's the same camera every night, so the seed is fixed.
+pub fn Optics.new(width: Side, height: Side) -> Optics {
+  var rng = random.new(0)
+  dark = List.filled_by(width * height, _ => {
+    is_hot = rng.below(2000) == 0
+    u16(if is_hot { 3000 } else { 200 + rng.below(100) })
+  })
+
+  // The lens loses up to 30% of the light, toward the corners.
+  transmission = List.filled_by(width * height, at => {
+    (dx, dy) = (F64(at % width) / F64(width) - 0.5, F64(at / width) / F64(height) - 0.5)
+    u16((65_535.0 * (1.0 - 0.6 * (dx * dx + dy * dy))).to_int_clamped(0, 65_535))
+  })
+
+  gain = transmission.map(share => u16((65_536 << gain_bits) / Int(share)))
+  var catalog = List<Star>()
+  for row in 0..height / star_spacing {
+    for column in 0..width / star_spacing {
+      x = column * star_spacing + rng.below(star_spacing - patch_side + 1)
+      y = row * star_spacing + rng.below(star_spacing - patch_side + 1)
+      catalog.push(Star { corner: y * width + x, brightness: F32(600 + rng.below(600)) })
+    }
+  }
+
+  Optics { dark, transmission, gain, catalog }
+}
+
+// Adds a star's light to the patch at `corner`, or takes it away if `brightness` is negative.
+pub inline fn add_star(
+  edit pixels: [u16],
+  width: Side,
+  corner: Size,
+  phase: Size,
+  brightness: F32,
+) {
+  for y in 0..patch_side {
+    edit row = pixels[corner + y * width..][..patch_side]
+    for x in 0..patch_side {
+      light = F32(row[x]) + brightness * star_images[phase][y * patch_side + x]
+      row[x] = u16((light + 0.5).to_int_clamped(0, 65_535))
+    }
+  }
+}
