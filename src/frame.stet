@@ -12,6 +12,7 @@ pub unique type Frame {
   pub readonly height: Side,
   pub pixels: List<u16>,
   pub number: Size = 0,
+  pub stars: Size = 0,
 }
 
 pub fn Frame.new(width: Side, height: Side) -> Frame {
