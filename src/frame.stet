@@ -13,6 +13,7 @@ pub unique type Frame {
   pub pixels: List<u16>,
   pub number: Size = 0,
   pub stars: Size = 0,
+  pub sky_level: u16 = 0,
 }
 
 pub fn Frame.new(width: Side, height: Side) -> Frame {
