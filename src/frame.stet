@@ -6,6 +6,11 @@ pub const tile_side = 8
 pub type Side = Int
   where 0 < it <= 8192 and it % tile_side == 0, "has to be a multiple of 8, from 8 to 8192"
 
+pub data Point { x: u16, y: u16 }
+
+// One frame doesn't show which way a streak was drawn, so its ends are in no special order.
+pub data Streak { ends: (Point, Point), light: Int }
+
 // The pixels are stored row by row. It's unique so that a handoff can never copy them.
 pub unique type Frame {
   pub readonly width: Side,
@@ -14,6 +19,7 @@ pub unique type Frame {
   pub number: Size = 0,
   pub stars: Size = 0,
   pub sky_level: u16 = 0,
+  pub streaks: List<Streak> = [],
 }
 
 pub fn Frame.new(width: Side, height: Side) -> Frame {

@@ -1,0 +1,59 @@
+import ./camera { Meteor }
+
+type Degrees = Int where 0 <= it < 360
+
+// A meteor that passes through the middle of the test's frame.
+fn through_middle(heading: Int, length: F64) -> Meteor {
+  (dx, dy) = (length * F64(heading).to_radians().cos(), length * F64(heading).to_radians().sin())
+  Meteor { x: 40.0 - dx / 2.0, y: 36.0 - dy / 2.0, dx, dy, frames: 1, brightness: 600 }
+}
+
+fn picture_of(meteors: [Meteor]) -> Frame {
+  var picture = Frame.new(80, 72)
+  for meteor in meteors { camera.draw_meteor(meteor, 0, edit picture) }
+  picture
+}
+
+fn is_at(point: Point, x: F64, y: F64) -> Bool { (F64(point.x) - x).hypot(F64(point.y) - y) <= 4.0 }
+
+fn shows(streak: Streak, meteor: Meteor) -> Bool {
+  [streak.ends, (streak.ends.1, streak.ends.0)].any(((from, to)) => {
+    is_at(from, meteor.x, meteor.y) and is_at(to, meteor.x + meteor.dx, meteor.y + meteor.dy)
+  })
+}
+
+test "a streak is found once, with its ends and all of its light" (heading: Degrees) {
+  meteor = through_middle(heading, 50.0)
+  picture = picture_of([meteor])
+  expect find(picture) is [streak]
+    and shows(streak, meteor)
+    and streak.light == picture.pixels.sum(pixel => Int(pixel))
+}
+
+test "two streaks that cross are both found whole" (heading: Degrees) {
+  meteors = [through_middle(heading, 60.0), through_middle(heading + 40, 45.0)]
+  found = find(picture_of(meteors))
+  expect found.size == 2
+  expect meteors.all(meteor => found.any(streak => shows(streak, meteor)))
+}
+
+test "a gap of three pixels separates two streaks on one line" {
+  (gap, count) = each((2, 1), (3, 2))
+  var picture = picture_of([])
+  picture.pixels[..30].fill(bright)
+  picture.pixels[30 + gap..70].fill(bright)
+  expect find(picture).size == count
+}
+
+test "a streak has to be long enough and bright enough" {
+  (length, light, count) = each((20, 250, 1), (19, 250, 0), (20, 249, 0))
+  var picture = picture_of([])
+  picture.pixels[picture.pixels.size - length..].fill(u16(light))
+  expect find(picture).size == count
+}
+
+test "a dotted line isn't a streak" {
+  var picture = picture_of([])
+  for x in 0..80 by 4 { picture.pixels[x] = 5000 }
+  expect find(picture).is_empty()
+}
