@@ -1,0 +1,100 @@
+// The recording stage. It joins the streaks of successive frames into meteors, and keeps the
+// night's totals.
+import ./frame { Frame, Point, Streak }
+
+// A streak continues a track if it starts within this many pixels of the track's end, and turns by
+// less than the angle that has this cosine.
+const link_distance = 10
+const least_cosine = 0.97
+
+// If it was seen in just one frame, it may have gone either way between its two points.
+pub data Meteor { first_frame: Size, last_frame: Size, from: Point, to: Point, light: Int }
+
+pub type Recorder {
+  tracks: List<Meteor> = [],  // The meteors that were in the latest frame.
+  frames: Size = 0,
+  meteors: Size = 0,
+  checksum: u64 = 0xcbf2_9ce4_8422_2325,
+}
+
+pub fn Recorder.new() -> Recorder { Recorder {} }
+
+// Returns the meteors that have ended. At the night's last frame, that's all of them.
+pub fn Recorder.record(edit self, picture: Frame, is_last: Bool) -> List<Meteor> {
+  require picture.number == @frames
+
+  var ended = replace(edit @tracks, [])
+  for streak in picture.streaks { @tracks.push(follow(edit ended, streak, picture.number)) }
+  if is_last { ended.append(replace(edit @tracks, [])) }
+
+  @add_to_checksum([picture.number, picture.stars, picture.sky_level])
+  for streak in picture.streaks {
+    (a, b) = streak.ends
+    @add_to_checksum([a.x, a.y, b.x, b.y, streak.light])
+  }
+
+  @frames += 1
+  @meteors += ended.size
+  ended
+}
+
+// This is FNV-1a, a number at a time. It lets two runs be compared on frames with no meteor too.
+fn Recorder.add_to_checksum(edit self, numbers: [Int]) {
+  for number in numbers {
+    @checksum = (@checksum ^ u64.wrap(number)) *% 0x100_0000_01b3
+  }
+}
+
+// Takes the track that the streak continues and returns it extended, or else starts a new one.
+fn follow(edit tracks: List<Meteor>, streak: Streak, number: Size) -> Meteor {
+  for i in 0..tracks.size {
+    longer = tracks[i].extended_by(streak) else continue
+    _ = tracks.remove(i)
+    return longer
+  }
+
+  (from, to) = streak.ends
+  Meteor { first_frame: number, last_frame: number, from, to, light: streak.light }
+}
+
+fn Meteor.extended_by(self, streak: Streak) -> Meteor? {
+  ways = [(@from, @to), (@to, @from)]
+  for (from, head) in ways[..if @first_frame == @last_frame { 2 } else { 1 }] {
+    for (tail, to) in [streak.ends, (streak.ends.1, streak.ends.0)] {
+      if continues(from, head, tail, to) {
+        return Meteor {
+          ..self,
+          last_frame: @last_frame + 1,
+          from,
+          to,
+          light: @light + streak.light,
+        }
+      }
+    }
+  }
+
+  none
+}
+
+// Whether the path from c to d goes on from where the one from a to b ends.
+fn continues(a: Point, b: Point, c: Point, d: Point) -> Bool {
+  lengths = F64(dot(a, b, a, b) * dot(c, d, c, d)).sqrt()
+  dot(b, c, b, c) <= link_distance * link_distance and F64(dot(a, b, c, d)) > least_cosine * lengths
+}
+
+// The dot product of the vector from a to b and the one from c to d.
+fn dot(a: Point, b: Point, c: Point, d: Point) -> Int {
+  (Int(b.x) - a.x) * (Int(d.x) - c.x) + (Int(b.y) - a.y) * (Int(d.y) - c.y)
+}
+
+pub Meteor is Shown {
+  fn text(self) -> Text {
+    "frames {@first_frame}-{@last_frame}: meteor from ({@from.x}, {@from.y})"
+      + " to ({@to.x}, {@to.y}), light {@light}"
+  }
+}
+
+pub fn Recorder.summary(self) -> Text {
+  "recorded {@frames.with_noun("frame", "frames")} and {@meteors.with_noun("meteor", "meteors")},"
+    + " checksum {@checksum.hex(16)}"
+}

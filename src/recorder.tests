@@ -1,0 +1,54 @@
+fn streak(x1: u16, y1: u16, x2: u16, y2: u16) -> Streak {
+  Streak { ends: (Point { x: x1, y: y1 }, Point { x: x2, y: y2 }), light: 100 }
+}
+
+// Records a night that has these streaks in its frames.
+fn record_night(frames: [List<Streak>]) -> (List<Meteor>, Recorder) {
+  var recorder = Recorder.new(), picture = Frame.new(8, 8), found = List<Meteor>()
+  for number, streaks in frames {
+    picture.number = number
+    picture.streaks = streaks
+    found.append(recorder.record(picture, number == frames.size - 1))
+  }
+
+  (found, recorder)
+}
+
+fn lines_for(frames: [List<Streak>]) -> List<Text> {
+  record_night(frames).0.map(meteor => "{meteor}")
+}
+
+test "streaks that follow on are one meteor, whichever way it goes" {
+  expect lines_for([[], [streak(80, 5, 120, 5)], [streak(40, 5, 79, 5)], [streak(39, 5, 0, 5)], []])
+    == ["frames 1-3: meteor from (120, 5) to (0, 5), light 300"]
+}
+
+test "a meteor that's still in view at the end of the night is recorded" {
+  expect lines_for([[streak(0, 0, 30, 30)]])
+    == ["frames 0-0: meteor from (0, 0) to (30, 30), light 100"]
+}
+
+test "a streak that's far off, turns or doubles back is another meteor" {
+  next = each(streak(51, 0, 90, 0), streak(41, 0, 80, 20), streak(40, 0, 0, 0))
+  expect lines_for([[streak(0, 0, 40, 0)], [next]]).size == 2
+}
+
+test "a meteor can't skip a frame, or grow at its start" {
+  (first, second, third) = (streak(0, 0, 39, 0), streak(40, 0, 79, 0), streak(80, 0, 119, 0))
+  expect lines_for([[first], [], [second]]).size == 2
+  expect lines_for([[second], [third], [first]]).size == 2
+}
+
+type Place = u16 where it < 4
+
+test "every streak ends up in exactly one meteor" (places: List<List<Place>>) {
+  (found, recorder) =
+    record_night(places.map(each => each.map(at => streak(40 * at, 0, 40 * at + 39, 0))))
+  expect found.sum(meteor => meteor.light) == 100 * places.sum(each => each.size)
+  expect recorder.frames == places.size and recorder.meteors == found.size
+}
+
+test "the checksum notices two frames that are swapped" {
+  seen: List<Streak> = [streak(0, 0, 40, 0)]
+  expect record_night([seen, []]).1.checksum != record_night([[], seen]).1.checksum
+}
