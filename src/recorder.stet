@@ -2,9 +2,11 @@
 // night's totals.
 import ./frame { Frame, Point, Streak }
 
-// A streak continues a track if it starts within this many pixels of the track's end, and turns by
-// less than the angle that has this cosine.
-const link_distance = 10
+// A streak continues a track if it starts this near the track's end, in pixels, and turns by less
+// than the angle that has this cosine. Crossing streaks blur where each one ends, so there's more
+// slack along the track than beside it.
+const slack_along = 35.0
+const slack_beside = 7.0
 const least_cosine = 0.97
 
 // If it was seen in just one frame, it may have gone either way between its two points.
@@ -78,14 +80,24 @@ fn Meteor.extended_by(self, streak: Streak) -> Meteor? {
 
 // Whether the path from c to d goes on from where the one from a to b ends.
 fn continues(a: Point, b: Point, c: Point, d: Point) -> Bool {
-  lengths = F64(dot(a, b, a, b) * dot(c, d, c, d)).sqrt()
-  dot(b, c, b, c) <= link_distance * link_distance and F64(dot(a, b, c, d)) > least_cosine * lengths
+  (track, jump, streak) = (Vector.between(a, b), Vector.between(b, c), Vector.between(c, d))
+  jump.along(track).abs() <= slack_along
+    and jump.beside(track).abs() <= slack_beside
+    and streak.along(track) > least_cosine * streak.length()
+    and jump.along(track) + streak.along(track) > 0.0
 }
 
-// The dot product of the vector from a to b and the one from c to d.
-fn dot(a: Point, b: Point, c: Point, d: Point) -> Int {
-  (Int(b.x) - a.x) * (Int(d.x) - c.x) + (Int(b.y) - a.y) * (Int(d.y) - c.y)
+data Vector { x: F64, y: F64 }
+
+fn Vector.between(from: Point, to: Point) -> Vector {
+  Vector { x: F64(to.x) - F64(from.x), y: F64(to.y) - F64(from.y) }
 }
+
+fn Vector.length(self) -> F64 { (@x * @x + @y * @y).sqrt() }
+
+fn Vector.along(self, axis: Vector) -> F64 { (@x * axis.x + @y * axis.y) / axis.length() }
+
+fn Vector.beside(self, axis: Vector) -> F64 { (@y * axis.x - @x * axis.y) / axis.length() }
 
 pub Meteor is Shown {
   fn text(self) -> Text {

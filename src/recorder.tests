@@ -29,8 +29,14 @@ test "a meteor that's still in view at the end of the night is recorded" {
 }
 
 test "a streak that's far off, turns or doubles back is another meteor" {
-  next = each(streak(51, 0, 90, 0), streak(41, 0, 80, 20), streak(40, 0, 0, 0))
+  next =
+    each(streak(76, 0, 120, 0), streak(41, 8, 80, 8), streak(41, 0, 80, 20), streak(40, 0, 0, 0))
   expect lines_for([[streak(0, 0, 40, 0)], [next]]).size == 2
+}
+
+test "a streak that a crossing has lengthened still continues its meteor" {
+  expect lines_for([[streak(417, 7, 334, 269)], [streak(342, 259, 320, 322)]])
+    == ["frames 0-1: meteor from (417, 7) to (320, 322), light 200"]
 }
 
 test "a meteor can't skip a frame, or grow at its start" {

@@ -15,13 +15,15 @@ data Direction { cos: i16, sin: i16 }
 const unit_bits = 14
 const direction_count = 360
 
-const directions: [Direction; direction_count] = arrays.filled_by(i => {
-  angle = pi * F64(i) / F64(direction_count)
-  Direction { cos: fixed_point(angle.cos()), sin: fixed_point(angle.sin()) }
-})
+const directions: [Direction; direction_count] =
+  arrays.filled_by(i => { Direction.at(pi * F64(i) / F64(direction_count)) })
 
 // The points that are `offset` pixels to the side of the origin, for someone who faces `direction`.
 data Line { direction: Direction, offset: Int, votes: Size }
+
+fn Direction.at(angle: F64) -> Direction {
+  Direction { cos: fixed_point(angle.cos()), sin: fixed_point(angle.sin()) }
+}
 
 fn fixed_point(x: F64) -> i16 {
   i16((x * F64(1 << unit_bits)).round().to_int() else panic("a sine is finite"))
@@ -83,7 +85,7 @@ simd fn bright_points(pixels: [u16], width: Side) -> List<Point> {
 }
 
 // `tally` is scratch space, with offset 0 in its middle.
-simd fn best_line(direction: Direction, points: [Point], edit tally: [u16]) -> Line {
+fn best_line(direction: Direction, points: [Point], edit tally: [u16]) -> Line {
   middle = tally.size / 2
   tally.fill(0)
   var offset = 0, most: u16 = 0
@@ -97,37 +99,63 @@ simd fn best_line(direction: Direction, points: [Point], edit tally: [u16]) -> L
   Line { direction, offset, votes: most }
 }
 
-// Uses up the unbroken run along the line that has the most unused points, and returns it if it's
-// long enough. Used points still fill gaps, so that a streak isn't cut where another crosses it.
+// Uses up the line's best run, and returns it if it's long enough.
 fn take_streak(picture: Frame, line: Line, points: [Point], edit unused: List<Point>) -> Streak? {
-  near = points.filter(point => line.is_near(point)).sorted_by(point => line.direction.along(point))
-  fresh = unused.filter(point => line.is_near(point))
-  runs = split_at_gaps(line.direction, near)
-  run = runs.max_by(each => fresh.count(point => each.spans(point)))
-    else panic("the line had votes")
-  unused.retain(point => not (line.is_near(point) and run.spans(point)))
+  // Votes from other streaks may have tilted the line, so it's fitted again to this run alone.
+  rough = best_run(line, points, unused) else panic("unused points voted for the line")
+  run = best_run(fit_line(unused.filter(point => rough.has(point))), points, unused) else rough
+  unused_before = unused.size
+  unused.retain(point => not run.has(point))
 
   // A run of mostly used points is only the edge of a streak that's been found.
-  is_new = 2 * fresh.count(point => run.spans(point)) > run.points.size
+  is_new = 2 * (unused_before - unused.size) > run.points.size
   if not is_new or run.last - run.first + 1 < least_length { return none }
   light = run.points.sum(point => Int(picture.pixels[point.y * picture.width + point.x]))
   Streak { ends: (run.points[0], run.points[run.points.size - 1]), light }
 }
 
-// Points with no gap between them, which lie from `first` to `last` along the direction.
-data Run { direction: Direction, first: Int, last: Int, points: List<Point> }
+// The line with the least sum of squared distances from the points.
+fn fit_line(points: [Point]) -> Line {
+  mean_x = F64(points.sum(point => Int(point.x))) / F64(points.size)
+  mean_y = F64(points.sum(point => Int(point.y))) / F64(points.size)
+  var skew = 0.0, stretch = 0.0
+  for point in points {
+    (dx, dy) = (F64(point.x) - mean_x, F64(point.y) - mean_y)
+    skew += 2.0 * dx * dy
+    stretch += dx * dx - dy * dy
+  }
 
-fn Run.spans(self, point: Point) -> Bool { @first <= @direction.along(point) <= @last }
+  angle = skew.atan2(stretch) / 2.0
+  offset = (mean_y * angle.cos() - mean_x * angle.sin()).floor().to_int() else panic("no points")
+  Line { direction: Direction.at(angle), offset, votes: points.size }
+}
 
-fn split_at_gaps(direction: Direction, sorted_points: [Point]) -> List<Run> {
-  var runs = List<Run>()
-  for point in sorted_points {
-    along = direction.along(point)
+// Points near a line with no gap between them, which lie from `first` to `last` along it.
+data Run { line: Line, first: Int, last: Int, points: List<Point> }
+
+fn Run.has(self, point: Point) -> Bool {
+  @line.is_near(point) and @first <= @line.direction.along(point) <= @last
+}
+
+// Returns the run that has the most unused points, if any has one. Used points still fill gaps, so
+// that a streak isn't cut where another crosses it.
+fn best_run(line: Line, points: [Point], unused: [Point]) -> Run? {
+  fresh = unused.filter(point => line.is_near(point))
+  if fresh.is_empty() { return none }
+  runs = runs_along(line, points)
+  runs.max_by(run => fresh.count(point => run.has(point)))
+}
+
+fn runs_along(line: Line, points: [Point]) -> List<Run> {
+  var runs = List<Run>(), near = points.filter(point => line.is_near(point))
+  near.sort_by_int(point => line.direction.along(point))
+  for point in near {
+    along = line.direction.along(point)
     if edit runs.last() is some(run) and along - run.last <= longest_gap + 1 {
       run.last = along
       run.points.push(point)
     } else {
-      runs.push(Run { direction, first: along, last: along, points: [point] })
+      runs.push(Run { line, first: along, last: along, points: [point] })
     }
   }
 

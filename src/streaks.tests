@@ -37,6 +37,17 @@ test "two streaks that cross are both found whole" (heading: Degrees) {
   expect meteors.all(meteor => found.any(streak => shows(streak, meteor)))
 }
 
+test "a streak is taken whole, even if the votes gave a tilted line" {
+  meteor = through_middle(0, 70.0)
+  picture = picture_of([meteor])
+  points = bright_points(picture.pixels, picture.width)
+  direction = Direction.at(0.2)
+  tilted = Line { direction, offset: direction.across(Point { x: 40, y: 36 }), votes: 20 }
+  var unused = copy points
+  expect take_streak(picture, tilted, points, edit unused) is some(streak) and shows(streak, meteor)
+  expect unused.is_empty()
+}
+
 test "a gap of three pixels separates two streaks on one line" {
   (gap, count) = each((2, 1), (3, 2))
   var picture = picture_of([])
