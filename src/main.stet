@@ -3,36 +3,55 @@
 // Generates a night of frames, passes them through the pipeline, and lists the meteors in them.
 import cli
 import io
+import ./dispatcher { Shift }
 import ./frame { Side }
 import ./night { Night }
-import ./pipeline { Scene }
+import ./pipeline
+import ./plan { Plan, Threads }
+import ./schedule { PoolSize }
 
 const sample_night: List<Text> = ["stars:300", "clouds:300", "meteors:60", "dark:300"]
 
 // Finds meteors in a generated night. A sky is dark, or any of stars, clouds and meteors joined
 // by +.
 data Options {
-  spells: List<Text>,  // the night's weather, such as stars:300 clouds+meteors:50
-  seed: Int = 1,       // which night to generate
-  width: Side = 640,   // in pixels
-  height: Side = 480,  // in pixels
+  spells: List<Text>,    // the night's weather, such as stars:300 clouds+meteors:50
+  seed: Int = 1,         // which night to generate
+  width: Side = 640,     // in pixels
+  height: Side = 480,    // in pixels
+  threads: Threads = 4,  // the size of the crew
+  pool: PoolSize = 8,    // how many frames may be in flight
+  plan: Text?,           // the first plan, such as capture+calibrate:3,background+streaks+record
 }
 
-Options is cli.Cli { spells as "SKY:FRAMES" }
+Options is cli.Cli { spells as "SKY:FRAMES", plan as "--plan PLAN" }
 
-fn Options.scene(self) -> Scene {
+fn Options.weather(self) -> Night {
   words = if @spells.is_empty() { sample_night[..] } else { @spells[..] }
-  weather = Night.parse(words.map(word => word[..])) catch e {
-    fail cli.invalid("skywatch", e.message)
+  Night.parse(words.map(word => word[..])) catch e { fail cli.invalid("skywatch", e.message) }
+}
+
+// Nothing has been measured yet, so by default there's no reason for any handoff.
+fn Options.first_plan(self) -> Plan {
+  text = @plan else return Plan.fused()
+  first = Plan.parse(text) catch e { fail cli.invalid("skywatch", "--plan: {e.message}") }
+  if first.posts.size > @threads {
+    fail cli.invalid(
+      "skywatch",
+      "--plan needs {first.posts.size} threads, but --threads is {@threads}",
+    )
   }
 
-  Scene { night: weather, seed: @seed, width: @width, height: @height }
+  first
 }
 
 fn main() -> u8 {
   options = cli.read<Options>("skywatch") catch e { return cli.report(e) }
-  scene = options.scene() catch e { return cli.report(e) }
-  pipeline.observe(scene) catch e {
+  weather = options.weather() catch e { return cli.report(e) }
+  first_plan = options.first_plan() catch e { return cli.report(e) }
+  Options { width, height, threads, pool, .. } = options
+  shift = Shift { frames: weather.frames, width, height, threads, pool }
+  pipeline.observe(weather, options.seed, shift, first_plan) catch e {
     // Like other commands, it ends quietly once its reader has gone.
     return if e.reason is :closed { 141 } else { io.report(3, "skywatch: output was lost: {e}") }
   }

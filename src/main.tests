@@ -20,6 +20,23 @@ test "meteors are listed, and counted at the end" with scenarios {
   })
 }
 
+test "the detections are the same wherever the stages are separated" with scenarios {
+  // The steps before and after the background get two threads if they can.
+  front = each(
+    "capture+calibrate+",
+    "capture:2,calibrate+",
+    "capture+calibrate:2,",
+    "capture:2,calibrate:2,",
+  )
+  back = each("+streaks+record", "+streaks,record", ",streaks+record", ",streaks:2,record")
+  scene = "{small} stars+meteors:4 clouds+meteors:4 dark:2"
+  with_tool(() => {
+    expected = run_command("{scene} --threads 1 --pool 1")
+    expect expected.stdout.contains("meteor from")
+    expect run_command("{scene} --threads 8 --pool 3 --plan {front}background{back}") == expected
+  })
+}
+
 test "a night may be empty" with scenarios {
   with_tool(() => {
     expect run_command("{small} dark:0").stdout.contains("recorded 0 frames and 0 meteors,")
@@ -32,6 +49,10 @@ test "a bad command line is refused, with the reason" with scenarios {
     ("stars", "number of frames"),
     ("--width 100", "multiple of 8"),
     ("--height 0", "multiple of 8"),
+    ("--threads 0", "--threads"),
+    ("--pool 0", "--pool"),
+    ("--plan capture,calibrate,background,streaks,record", "needs 5 threads"),
+    ("--plan capture+calibrate+background:2,streaks+record", "each takes one thread"),
   )
   with_tool(() => {
     result = run_command(arguments)

@@ -3,15 +3,15 @@ import io
 import ./background { Background }
 import ./calibrate
 import ./camera { Camera }
-import ./frame { Frame, Side }
+import ./crew
+import ./dispatcher { Shift }
+import ./frame { Frame }
 import ./night { Night }
 import ./optics { Optics }
+import ./plan { Plan }
 import ./recorder { Recorder }
 import ./stages { Stage }
 import ./streaks
-
-// Everything that the detections depend on.
-pub data Scene { night: Night, seed: Int, width: Side, height: Side }
 
 // What the stages read, and never change.
 type Rig { camera: Camera, lens: Optics, frames: Size }
@@ -21,20 +21,15 @@ type Rig { camera: Camera, lens: Optics, frames: Size }
 locked port Sky = Background { subtract }
 locked port Logbook = Recorder { record, summary }
 
-pub fn observe(scene: Scene) {
+pub fn observe(weather: Night, seed: Int, shift: Shift, arrangement: Plan) {
   rig = Rig {
-    camera: Camera.new(scene.seed, scene.night, scene.width),
-    lens: Optics.new(scene.width, scene.height),
-    frames: scene.night.frames,
+    camera: Camera.new(seed, weather, shift.width),
+    lens: Optics.new(shift.width, shift.height),
+    frames: shift.frames,
   }
 
-  with Sky = Background.new(scene.width, scene.height), Logbook = Recorder.new() {
-    var picture = Frame.new(scene.width, scene.height)
-    for number in 0..rig.frames {
-      picture.number = number
-      for stage in Stage.all { rig.run_stage(stage, edit picture) }
-    }
-
+  with Sky = Background.new(shift.width, shift.height), Logbook = Recorder.new() {
+    crew.run(shift, arrangement, (stage, edit picture) => rig.run_stage(stage, edit picture))
     print(Logbook.summary())
   }
 }

@@ -1,0 +1,77 @@
+// Hands the pool's frames to the crew's threads. It's the one value that they all share.
+import tasks
+import ./frame { Frame, Side }
+import ./plan { Plan, Threads }
+import ./schedule { PoolSize, Schedule, Ticket }
+
+// The sizes that are fixed for the whole night.
+pub data Shift { frames: Size, width: Side, height: Side, threads: Threads, pool: PoolSize }
+
+// A thread owns the frame for as long as it has the job, so no other can touch it.
+pub unique type Job { pub readonly ticket: Ticket, pub picture: Frame }
+
+type Seat = idle | called(Ticket) | working
+
+// Frame n always uses place n % pool.size, which is empty while a thread has the frame.
+pub type Dispatcher { schedule: Schedule, arrangement: Plan, pool: List<Frame?>, seats: List<Seat> }
+
+const bells = tasks.Notify.new()
+
+// Each thread has its own, so that a handoff wakes only the one that gets the frame.
+pub fn bell(thread: Int) -> tasks.Notify { bells.derive(thread) }
+
+pub fn Dispatcher.new(shift: Shift, take arrangement: Plan) -> Dispatcher {
+  require arrangement.posts.size <= shift.threads
+
+  var dispatcher = Dispatcher {
+    schedule: Schedule.new(shift.frames, shift.pool),
+    arrangement,
+    pool: List.filled_by(
+      min(shift.pool, shift.frames),
+      _ => some(Frame.new(shift.width, shift.height)),
+    ),
+    seats: List.filled(shift.threads, Seat.idle),
+  }
+
+  dispatcher.call_idle_threads()
+  dispatcher
+}
+
+// Returns true if the thread has a job to collect, false if the night is over, and none if it has
+// to wait for its bell.
+pub fn Dispatcher.has_job(self, thread: Int) -> Bool? {
+  if @seats[thread] is :called(_) { true } else if @schedule.is_over() { false } else { none }
+}
+
+pub fn Dispatcher.collect(edit self, thread: Int) -> Job {
+  :called(ticket) = replace(edit @seats[thread], :working) else panic("the thread wasn't called")
+  var picture = @pool[ticket.number % @pool.size].take() else panic("two threads have one frame")
+  picture.number = ticket.number
+  Job { ticket, picture }
+}
+
+pub fn Dispatcher.hand_in(edit self, thread: Int, take job: Job) {
+  Job { ticket, picture } = take job
+  @pool[ticket.number % @pool.size] = picture
+  @schedule.finish(ticket)
+  @seats[thread] = :idle
+
+  // This thread is already awake, so it gets the first choice.
+  _ = @call(thread)
+  @call_idle_threads()
+}
+
+fn Dispatcher.call_idle_threads(edit self) {
+  for thread in 0..@seats.size {
+    if @call(thread) or @schedule.is_over() { bell(thread).wake_all() }
+  }
+}
+
+// Sets a frame aside for the thread, if it's idle and one is ready for its post.
+fn Dispatcher.call(edit self, thread: Int) -> Bool {
+  if @seats[thread] is not :idle { return false }
+  post = @arrangement.posts.get(thread) else return false
+  ticket = @schedule.begin(post) else return false
+  @seats[thread] = :called(ticket)
+  true
+}
