@@ -1,0 +1,79 @@
+// Predicts how quick a plan would be, and finds the quickest.
+import ./plan { Plan, Step, Threads }
+import ./stages { Span, stage_count }
+
+pub type Nanos = Size
+
+// The processor time that a frame takes in each stage, and to pass from one thread to another.
+pub data Costs { stages: [Nanos; stage_count], handoff: Nanos }
+
+// `at_once` is how many frames can be worked on together, given the cores and the pool.
+pub data Capacity { threads: Threads, at_once: Threads }
+
+// The time from one finished frame to the next. The slowest step sets it, unless the cores or the
+// pool run out first.
+pub fn predict(steps: [Step], costs: Costs, at_once: Threads) -> Nanos {
+  // It never promises more than a step's threads could do.
+  claim every step in steps {
+    result * step.threads >= costs.stages[step.span.start..step.span.end].sum()
+  }
+
+  var slowest: Nanos = 0, total = 0
+  for step in steps {
+    slowest = max(slowest, pace(step, costs))
+    total += load(step.span, costs)
+  }
+
+  max(slowest, total.ceil_div(at_once))
+}
+
+fn pace(step: Step, costs: Costs) -> Nanos { load(step.span, costs).ceil_div(step.threads) }
+
+// A step gets each frame from another thread, unless it's the only step. Even the first does, by
+// way of the pool.
+fn load(span: Span, costs: Costs) -> Nanos {
+  handoff = if span == stages.all_stages { 0 } else { costs.handoff }
+  costs.stages[span.start..span.end].sum() + handoff
+}
+
+pub fn slowest_step(steps: [Step], costs: Costs) -> Step {
+  steps.max_by(step => pace(step, costs)) else panic("a plan has a step")
+}
+
+// Tries all 16 ways to join the stages. Among equally quick plans, the fewest handoffs win.
+pub fn best_plan(costs: Costs, capacity: Capacity) -> Plan {
+  candidates = List.filled_by(1 << (stage_count - 1), cut_at)
+    .filter(steps => steps.size <= capacity.threads)
+    .map(steps => with_spare_threads(steps, costs, capacity))
+  best = candidates.min_by(steps => (predict(steps, costs, capacity.at_once), steps.size))
+    else panic("one step fits any crew")
+  Plan.new(best) catch _ { panic("the planner made a plan that breaks the rules") }
+}
+
+// Separates stage n from the next if bit n of `cuts` is set. Each step gets one thread.
+fn cut_at(cuts: Int) -> List<Step> {
+  var steps = List<Step>(), start = 0
+  for end in 1..=stage_count {
+    if end == stage_count or (cuts >> (end - 1)) & 1 == 1 {
+      steps.push(Step { span: Span { start, end } })
+      start = end
+    }
+  }
+
+  steps
+}
+
+// Gives each spare thread in turn to the slowest step that can use one.
+fn with_spare_threads(take steps: List<Step>, costs: Costs, capacity: Capacity) -> List<Step> {
+  for _ in steps.size..capacity.threads {
+    neediest = steps.find_max_by(step => (can_grow(step, capacity), pace(step, costs))) else break
+    if not can_grow(steps[neediest], capacity) { break }
+    steps[neediest].threads += 1
+  }
+
+  steps
+}
+
+fn can_grow(step: Step, capacity: Capacity) -> Bool {
+  not step.span.remembers() and step.threads < capacity.at_once
+}
