@@ -1,0 +1,89 @@
+// Averages the stages' costs over a window of frames, and decides whether to change the plan.
+import arrays
+import ./plan { Plan }
+import ./planner { Capacity, Costs, Nanos, predict }
+import ./stages { stage_count }
+
+pub type Percent = Int where 0 <= it <= 100
+pub type Window = Int where it >= 1
+
+pub data Policy { margin: Percent, window: Window, capacity: Capacity }
+
+// The time that was spent on one frame, or on several.
+pub data Timings {
+  stages: [Nanos; stage_count] = [0; stage_count],
+  handoffs: Size = 0,
+  handoff_time: Nanos = 0,
+}
+
+// A rearrangement and its grounds. The two times are what `costs` predict for a frame.
+pub data Change {
+  costs: Costs,
+  from: Plan,
+  to: Plan,
+  old_time: Nanos,
+  new_time: Nanos,
+  margin: Percent,
+}
+
+pub type Controller {
+  policy: Policy,
+  pub readonly current: Plan,
+  frames: Size = 0,  // In this window so far.
+  totals: Timings = Timings {},
+  handoff: Nanos = 0,  // The average in the last window that had any.
+}
+
+pub fn Controller.new(policy: Policy, take first: Plan) -> Controller {
+  Controller { policy, current: first }
+}
+
+// Takes in a finished frame's timings, and reconsiders the plan if that fills the window.
+pub fn Controller.observe(edit self, timings: Timings) -> Change? {
+  claim @policy == old @policy
+  claim if result is none { @current == old @current }
+  claim if result is some(change) {
+    change.from == old @current and change.to == @current and is_justified(change, @policy)
+  }
+
+  @totals.add(timings)
+  @frames += 1
+  if @frames < @policy.window { return none }
+  if @totals.handoffs > 0 { @handoff = @totals.handoff_time / @totals.handoffs }
+  costs = Costs { stages: arrays.map(@totals.stages, total => total / @frames), handoff: @handoff }
+  (@frames, @totals) = (0, Timings {})
+
+  change = try judge(@current, planner.best_plan(costs, @policy.capacity), costs, @policy)
+  @current = change.to
+  change
+}
+
+fn Timings.add(edit self, more: Timings) {
+  for stage in 0..stage_count { @stages[stage] += more.stages[stage] }
+  @handoffs += more.handoffs
+  @handoff_time += more.handoff_time
+}
+
+// Whether a change reports the true predictions, and they gain more than the margin.
+spec fn is_justified(change: Change, policy: Policy) -> Bool {
+  change.old_time == predict(change.from.steps, change.costs, policy.capacity.at_once)
+    and change.new_time == predict(change.to.steps, change.costs, policy.capacity.at_once)
+    and change.margin == policy.margin
+    and 100 * change.new_time < (100 - policy.margin) * change.old_time
+}
+
+// The planner only proposes. This decides.
+fn judge(current: Plan, proposed: Plan, costs: Costs, policy: Policy) -> Change? {
+  claim if result is some(change) {
+    change.from == current and change.to == proposed and is_justified(change, policy)
+  }
+
+  // The crew is never moved for nothing, or to a plan that's expected to be slower.
+  claim if result is some(change) { change.new_time < change.old_time and proposed != current }
+  claim if policy.margin == 100 { result is none }
+
+  old_time = predict(current.steps, costs, policy.capacity.at_once)
+  new_time = predict(proposed.steps, costs, policy.capacity.at_once)
+  if 100 * (old_time - new_time) <= policy.margin * old_time { return none }
+  Change { costs, from: current, to: proposed, old_time, new_time, margin: policy.margin }
+}

@@ -1,0 +1,51 @@
+const starry = Timings { stages: [90, 400, 30, 10, 1] }
+const cloudy = Timings { stages: [30, 20, 300, 60, 1] }
+
+fn controller_with(margin: Percent, window: Window, threads: plan.Threads) -> Controller {
+  capacity = Capacity { threads, at_once: threads }
+  Controller.new(Policy { margin, window, capacity }, Plan.fused())
+}
+
+// Returns the frames at which the plan changed, with each new plan.
+fn Controller.changes(take self, frames: [Timings]) -> List<Text> {
+  var changes = List<Text>()
+  for number, timings in frames {
+    if @observe(timings) is some(change) { changes.push("{number} {change.to}") }
+  }
+
+  changes
+}
+
+test "the plan follows the bottleneck, and rests while the costs do" {
+  expect controller_with(10, 3, 4).changes(List.filled(9, starry) + List.filled(9, cloudy)) == [
+    "2 capture+calibrate:3,background+streaks+record",
+    "11 capture+calibrate:2,background,streaks+record",
+  ]
+}
+
+test "a gain that only equals the margin isn't enough" {
+  timings = Timings { stages: [25, 0, 75, 0, 0] }
+  expect controller_with(25, 1, 2).changes([timings]).is_empty()
+  expect controller_with(24, 1, 2).changes([timings]).size == 1
+}
+
+test "the costs are the window's averages" {
+  var controller = controller_with(0, 2, 2)
+  expect controller.observe(Timings { stages: [100, 0, 50, 8, 2], handoffs: 1, handoff_time: 9 })
+    is none
+  change =
+    controller.observe(Timings { stages: [300, 10, 70, 0, 2], handoffs: 3, handoff_time: 11 })
+  expect change?.costs == Costs { stages: [200, 5, 60, 4, 2], handoff: 5 }
+}
+
+test "cheap stages are joined once handoffs prove costly, and stay joined" {
+  alone = Timings { stages: [4, 4, 4, 4, 4] }
+  apart = Timings { ..alone, handoffs: 2, handoff_time: 40 }
+  changes = controller_with(10, 1, 2).changes([alone, apart, alone, alone, alone])
+  expect changes is [_, "1 capture+calibrate+background+streaks+record"]
+}
+
+test "costs of zero, or of days, are handled" {
+  expect controller_with(0, 1, 4).changes([Timings {}]).is_empty()
+  expect controller_with(0, 1, 256).changes([Timings { stages: [1 << 50; 5] }]).size == 1
+}
