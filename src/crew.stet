@@ -1,26 +1,85 @@
 // The crew's threads. They start once, and do the jobs that they're given until the night is over.
 import cores
-import ./dispatcher { Dispatcher, Shift }
+import unix
+import ./controller { Change, Controller, Timings }
+import ./dispatcher { Dispatcher, Job, Shift }
 import ./frame { Frame }
-import ./plan { Plan }
+import ./planner { Nanos }
 import ./stages { Stage }
 
-locked port Desk = Dispatcher { has_job, collect, hand_in }
+// The processor time that the calling thread has used. Unlike the wall clock, it leaves out sleep
+// and other programs, so a busy machine doesn't make a stage look expensive.
+pub port Stopwatch {
+  read() -> Nanos
+}
 
-// Calls `work` for every stage of every frame. If it fails, the whole crew stops.
+pub data ThreadClock {}
+
+pub ThreadClock is Stopwatch {
+  fn read(self) -> Nanos { unix.Process.read_clock(:thread) }
+}
+
+locked port Desk = Dispatcher { has_job, collect, hand_in, adopt }
+locked port Supervisor = Controller { observe }
+
+// Calls `work` for every stage of every frame, and `announce` before each change of plan, with the
+// last frame that was measured. If either fails, the whole crew stops.
 pub fn run<E: Copy>(
   shift: Shift,
-  arrangement: Plan,
+  take supervisor: Controller,
   work: concurrent fn(Stage, edit Frame) fails E,
+  announce: concurrent fn(Size, Change) fails E,
 ) {
-  with Desk = Dispatcher.new(shift, arrangement) {
-    cores.each(shift.threads, thread => {
-      while dispatcher.bell(thread).wait_for_item(() => Desk.has_job(thread)) is :ok(true) {
-        var job = Desk.collect(thread)
-        span = job.ticket.span
-        for stage in Stage.all[span.start..span.end] { work(stage, edit job.picture) }
-        Desk.hand_in(thread, job)
-      }
-    })
+  desk = Dispatcher.new(shift, supervisor.current)
+  with Desk = desk, Supervisor = supervisor {
+    cores.each(shift.threads, thread => serve(thread, work, announce))
   }
+}
+
+fn serve<E>(thread: Int, work: fn(Stage, edit Frame) fails E, announce: fn(Size, Change) fails E) {
+  // The threads only ever move to a plan that the controller has just chosen.
+  claim before Desk.adopt(adopted) {
+    last Supervisor.observe returned some(change) and change.to == adopted
+  }
+
+  var mark = Stopwatch.read()
+  while dispatcher.bell(thread).wait_for_item(() => Desk.has_job(thread)) is :ok(true) {
+    var job = Desk.collect(thread)
+    run_timed(edit job, edit mark, work)
+
+    // No other thread can record until this job is handed in, so announcements stay in order.
+    if job.ticket.span.has(:record) {
+      reconsider(job.ticket.number, replace(edit job.load.timings, Timings {}), announce)
+      mark = Stopwatch.read()
+    }
+
+    Desk.hand_in(thread, job)
+  }
+}
+
+// `mark` is when the thread's last job ended. What it has spent since then, on the lock and on
+// sleeping and waking, is the cost of a handoff.
+fn run_timed<E>(edit job: Job, edit mark: Nanos, work: fn(Stage, edit Frame) fails E) {
+  between_jobs = lap(edit mark)
+  if job.is_handoff {
+    job.load.timings.handoffs += 1
+    job.load.timings.handoff_time += between_jobs
+  }
+
+  span = job.ticket.span
+  for stage in Stage.all[span.start..span.end] {
+    work(stage, edit job.load.picture)
+    job.load.timings.stages[Int(stage)] += lap(edit mark)
+  }
+}
+
+fn lap(edit mark: Nanos) -> Nanos {
+  now = Stopwatch.read()
+  now - replace(edit mark, now)
+}
+
+fn reconsider<E>(number: Size, timings: Timings, announce: fn(Size, Change) fails E) {
+  change = Supervisor.observe(timings) else return
+  announce(number, change)
+  Desk.adopt(change.to)
 }

@@ -1,9 +1,13 @@
+import net { ThisCore }
 import tasks
+import ./controller { Percent, Policy }
+import ./plan { Plan }
+import ./planner { Capacity }
 
 // A frame's start or end in a stage.
-data Event { stage: Stage, number: Int, is_end: Bool }
+data Event { stage: Stage, number: Int, thread: Int, is_end: Bool }
 
-type Diary { events: List<Event> = [] }
+type Diary { events: List<Event> = [], changes: List<Change> = [] }
 
 fn Diary.note(edit self, event: Event) { @events.push(event) }
 
@@ -11,20 +15,56 @@ fn Diary.events_in(self, stage: Stage) -> List<Event> {
   @events.filter(event => event.stage == stage)
 }
 
-locked port Witness = Diary { note, events_in }
+fn Diary.note_change(edit self, change: Change) { @changes.push(change) }
+
+fn Diary.all_changes(self) -> List<Change> { @changes }
+
+locked port Witness = Diary { note, events_in, note_change, all_changes }
+
+// The expensive stage is another one every six frames.
+fn cost_of(stage: Stage, number: Int) -> Int {
+  if stage == [Stage.calibrate, :background, :streaks][number / 6 % 3] { 400 } else { 50 }
+}
+
+// A thread's time is the cost of the stages that it has finished.
+type FakeStopwatch {}
+
+FakeStopwatch is Stopwatch {
+  fn read(self) -> Nanos {
+    thread = ThisCore.me()
+    Stage.all
+      .flat_map(stage => Witness.events_in(stage))
+      .filter(event => event.is_end and event.thread == thread)
+      .sum(event => cost_of(event.stage, event.number))
+  }
+}
+
+with Witness = Diary {}, Stopwatch = FakeStopwatch {}
+
+fn supervisor_for(shift: Shift, margin: Percent, window: Int, first: Plan) -> Controller {
+  capacity = Capacity { threads: shift.threads, at_once: shift.pool }
+  Controller.new(Policy { margin, window, capacity }, first)
+}
+
+fn watched_run(shift: Shift, supervisor: Controller) {
+  simulate(
+    only: [],
+    () => run(shift, supervisor, watched_work, (_, change) => Witness.note_change(change)),
+  )
+}
 
 // Stands in for the stages. Frames take different times, so that they overtake each other. Each
 // stage leaves a mark in the pixels, which the next one has to find.
 fn watched_work(stage: Stage, edit picture: Frame) {
   number = picture.number
-  Witness.note(Event { stage, number, is_end: false })
+  Witness.note(Event { stage, number, thread: ThisCore.me(), is_end: false })
   if stage is not :capture and picture.pixels[0] != 10 * number + Int(stage) - 1 {
     panic("a stage got another frame's pixels, or came out of turn")
   }
 
   _ = tasks.sleep(10ms * ((number * 7 + Int(stage) * 3) % 5))
   picture.pixels[0] = u16(10 * number + Int(stage))
-  Witness.note(Event { stage, number, is_end: true })
+  Witness.note(Event { stage, number, thread: ThisCore.me(), is_end: true })
 }
 
 // Whether the stage got each frame once, and if it remembers, in order and one at a time.
@@ -33,7 +73,11 @@ fn kept_the_rules(stage: Stage, frames: Size) -> Bool {
   seen.sorted() == List.filled_by(2 * frames, i => i) and (seen.is_sorted() or not stage.remembers)
 }
 
-test "every stage gets every frame, however the threads take turns" with Witness = Diary {} {
+fn threads_in(stage: Stage) -> Set<Int> {
+  Set.of(Witness.events_in(stage).map(event => event.thread))
+}
+
+test "every stage gets every frame, however the threads take turns" {
   arrangement = Plan.parse(
     each(
       "capture+calibrate+background+streaks+record",
@@ -43,16 +87,55 @@ test "every stage gets every frame, however the threads take turns" with Witness
   )
 
   shift = Shift { frames: 7, width: 8, height: 8, threads: 7, pool: each(1, 4) }
-  simulate(only: [], () => run(shift, arrangement, watched_work))
+  watched_run(shift, supervisor_for(shift, 100, 1, arrangement))
   for stage in Stage.all { expect kept_the_rules(stage, 7) }
+  expect Witness.all_changes().is_empty()
+  expect threads_in(:background).size == 1 and threads_in(:record).size == 1
+}
+
+type Few = Int where 1 <= it <= 6
+
+test "no frame is lost or out of order while the plan changes" (
+  threads: Few,
+  pool: Few,
+  window: Few,
+) {
+  shift = Shift { frames: 20, width: 8, height: 8, threads, pool }
+  watched_run(shift, supervisor_for(shift, 0, window, Plan.fused()))
+  for stage in Stage.all { expect kept_the_rules(stage, 20) }
+  expect Witness.all_changes().is_empty() == (threads == 1 or pool == 1)
+  expect threads_in(:background).size == 1
+}
+
+test "the threads follow the bottleneck" {
+  shift = Shift { frames: 18, width: 8, height: 8, threads: 4, pool: 3 }
+  watched_run(shift, supervisor_for(shift, 10, 1, Plan.fused()))
+  changes = Witness.all_changes()
+  expect changes.map(change => "{change.to}") == [
+    "capture+calibrate:3,background+streaks+record",
+    "capture+calibrate:2,background,streaks+record",
+    "capture+calibrate+background,streaks:2,record",
+  ]
+  expect changes[1].costs.stages == [50, 50, 400, 50, 50]
+
+  // The plans were carried out, and not just announced.
+  expect threads_in(:calibrate).size == 4
+  expect Witness.events_in(:record).last()?.thread == 1
 }
 
 type Broken {}
 
+fn failing_work(stage: Stage, edit picture: Frame) {
+  if stage is :record and picture.number == 3 { fail Broken {} }
+}
+
 test "a stage that fails stops the crew" {
   shift = Shift { frames: 1000, width: 8, height: 8, threads: 4, pool: 4 }
-  arrangement = Plan.parse("capture+calibrate:2,background+streaks+record")
-  expect run(shift, arrangement, (stage, edit picture) => {
-    if stage is :record and picture.number == 3 { fail Broken {} }
-  }) fails Broken {}
+  first = Plan.parse("capture+calibrate:2,background+streaks+record")
+  expect run(
+    shift,
+    supervisor_for(shift, 100, 1, first),
+    failing_work,
+    (_, _) => {},
+  ) fails Broken {}
 }

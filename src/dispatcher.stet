@@ -1,5 +1,6 @@
 // Hands the pool's frames to the crew's threads. It's the one value that they all share.
 import tasks
+import ./controller { Timings }
 import ./frame { Frame, Side }
 import ./plan { Plan, Threads }
 import ./schedule { PoolSize, Schedule, Ticket }
@@ -7,13 +8,16 @@ import ./schedule { PoolSize, Schedule, Ticket }
 // The sizes that are fixed for the whole night.
 pub data Shift { frames: Size, width: Side, height: Side, threads: Threads, pool: PoolSize }
 
+// A frame of the pool, with the time spent on it so far, and the thread that had it last.
+pub type Load { pub picture: Frame, pub timings: Timings = Timings {}, holder: Int? = none }
+
 // A thread owns the frame for as long as it has the job, so no other can touch it.
-pub unique type Job { pub readonly ticket: Ticket, pub picture: Frame }
+pub unique type Job { pub readonly ticket: Ticket, pub readonly is_handoff: Bool, pub load: Load }
 
 type Seat = idle | called(Ticket) | working
 
 // Frame n always uses place n % pool.size, which is empty while a thread has the frame.
-pub type Dispatcher { schedule: Schedule, arrangement: Plan, pool: List<Frame?>, seats: List<Seat> }
+pub type Dispatcher { schedule: Schedule, arrangement: Plan, pool: List<Load?>, seats: List<Seat> }
 
 const bells = tasks.Notify.new()
 
@@ -26,10 +30,9 @@ pub fn Dispatcher.new(shift: Shift, take arrangement: Plan) -> Dispatcher {
   var dispatcher = Dispatcher {
     schedule: Schedule.new(shift.frames, shift.pool),
     arrangement,
-    pool: List.filled_by(
-      min(shift.pool, shift.frames),
-      _ => some(Frame.new(shift.width, shift.height)),
-    ),
+    pool: List.filled_by(min(shift.pool, shift.frames), _ => some(Load {
+      picture: Frame.new(shift.width, shift.height),
+    })),
     seats: List.filled(shift.threads, Seat.idle),
   }
 
@@ -45,19 +48,29 @@ pub fn Dispatcher.has_job(self, thread: Int) -> Bool? {
 
 pub fn Dispatcher.collect(edit self, thread: Int) -> Job {
   :called(ticket) = replace(edit @seats[thread], :working) else panic("the thread wasn't called")
-  var picture = @pool[ticket.number % @pool.size].take() else panic("two threads have one frame")
-  picture.number = ticket.number
-  Job { ticket, picture }
+  var load = @pool[ticket.number % @pool.size].take() else panic("two threads have one frame")
+  load.picture.number = ticket.number
+  is_handoff = load.holder is some(last) and last != thread
+  load.holder = thread
+  Job { ticket, is_handoff, load }
 }
 
 pub fn Dispatcher.hand_in(edit self, thread: Int, take job: Job) {
-  Job { ticket, picture } = take job
-  @pool[ticket.number % @pool.size] = picture
+  Job { ticket, load, .. } = take job
+  @pool[ticket.number % @pool.size] = load
   @schedule.finish(ticket)
   @seats[thread] = :idle
 
   // This thread is already awake, so it gets the first choice.
   _ = @call(thread)
+  @call_idle_threads()
+}
+
+// Jobs that have been given out go on as they are. Each thread's next one is at its new post.
+pub fn Dispatcher.adopt(edit self, take arrangement: Plan) {
+  require arrangement.posts.size <= @seats.size
+
+  @arrangement = arrangement
   @call_idle_threads()
 }
 

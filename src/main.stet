@@ -2,12 +2,16 @@
 //
 // Generates a night of frames, passes them through the pipeline, and lists the meteors in them.
 import cli
+import cores
 import io
+import ./controller { Controller, Percent, Policy, Window }
+import ./crew { Stopwatch }
 import ./dispatcher { Shift }
 import ./frame { Side }
 import ./night { Night }
 import ./pipeline
 import ./plan { Plan, Threads }
+import ./planner { Capacity }
 import ./schedule { PoolSize }
 
 const sample_night: List<Text> = ["stars:300", "clouds:300", "meteors:60", "dark:300"]
@@ -21,6 +25,8 @@ data Options {
   height: Side = 480,    // in pixels
   threads: Threads = 4,  // the size of the crew
   pool: PoolSize = 8,    // how many frames may be in flight
+  margin: Percent = 10,  // the gain in percent that a new plan must beat; 100 keeps the first
+  window: Window = 16,   // how many frames are measured for each decision
   plan: Text?,           // the first plan, such as capture+calibrate:3,background+streaks+record
 }
 
@@ -49,11 +55,17 @@ fn main() -> u8 {
   options = cli.read<Options>("skywatch") catch e { return cli.report(e) }
   weather = options.weather() catch e { return cli.report(e) }
   first_plan = options.first_plan() catch e { return cli.report(e) }
-  Options { width, height, threads, pool, .. } = options
+
+  Options { seed, width, height, threads, pool, margin, window, .. } = options
   shift = Shift { frames: weather.frames, width, height, threads, pool }
-  pipeline.observe(weather, options.seed, shift, first_plan) catch e {
-    // Like other commands, it ends quietly once its reader has gone.
-    return if e.reason is :closed { 141 } else { io.report(3, "skywatch: output was lost: {e}") }
+  capacity = Capacity { threads, at_once: min(pool, cores.count()) }
+  supervisor = Controller.new(Policy { margin, window, capacity }, first_plan)
+
+  with Stopwatch = crew.ThreadClock {} {
+    pipeline.observe(weather, seed, shift, supervisor) catch e {
+      // Like other commands, it ends quietly once its reader has gone.
+      return if e.reason is :closed { 141 } else { io.report(3, "skywatch: output was lost: {e}") }
+    }
   }
 
   0

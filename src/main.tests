@@ -33,7 +33,8 @@ test "the detections are the same wherever the stages are separated" with scenar
   with_tool(() => {
     expected = run_command("{scene} --threads 1 --pool 1")
     expect expected.stdout.contains("meteor from")
-    expect run_command("{scene} --threads 8 --pool 3 --plan {front}background{back}") == expected
+    expect run_command("{scene} --threads 8 --pool 3 --margin 100 --plan {front}background{back}")
+      == expected
   })
 }
 

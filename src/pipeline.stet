@@ -3,12 +3,13 @@ import io
 import ./background { Background }
 import ./calibrate
 import ./camera { Camera }
+import ./controller { Controller }
 import ./crew
 import ./dispatcher { Shift }
+import ./explain
 import ./frame { Frame }
 import ./night { Night }
 import ./optics { Optics }
-import ./plan { Plan }
 import ./recorder { Recorder }
 import ./stages { Stage }
 import ./streaks
@@ -21,7 +22,7 @@ type Rig { camera: Camera, lens: Optics, frames: Size }
 locked port Sky = Background { subtract }
 locked port Logbook = Recorder { record, summary }
 
-pub fn observe(weather: Night, seed: Int, shift: Shift, arrangement: Plan) {
+pub fn observe(weather: Night, seed: Int, shift: Shift, take supervisor: Controller) {
   rig = Rig {
     camera: Camera.new(seed, weather, shift.width),
     lens: Optics.new(shift.width, shift.height),
@@ -29,7 +30,13 @@ pub fn observe(weather: Night, seed: Int, shift: Shift, arrangement: Plan) {
   }
 
   with Sky = Background.new(shift.width, shift.height), Logbook = Recorder.new() {
-    crew.run(shift, arrangement, (stage, edit picture) => rig.run_stage(stage, edit picture))
+    crew.run(
+      shift,
+      supervisor,
+      (stage, edit picture) => rig.run_stage(stage, edit picture),
+      (number, change) => print(explain.rearrangement(number, change)),
+    )
+
     print(Logbook.summary())
   }
 }
