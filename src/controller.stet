@@ -31,7 +31,7 @@ pub type Controller {
   pub readonly current: Plan,
   frames: Size = 0,  // In this window so far.
   totals: Timings = Timings {},
-  handoff: Nanos = 0,  // The average in the last window that had any.
+  handoff: Nanos = 0,  // The latest average that was measured.
 }
 
 pub fn Controller.new(policy: Policy, take first: Plan) -> Controller {
@@ -49,7 +49,13 @@ pub fn Controller.observe(edit self, timings: Timings) -> Change? {
   @totals.add(timings)
   @frames += 1
   if @frames < @policy.window { return none }
-  if @totals.handoffs > 0 { @handoff = @totals.handoff_time / @totals.handoffs }
+
+  // A plan of one step only has a few handoffs left over from the plan before. Nobody sleeps for
+  // those, so they'd make separating the stages again look cheaper than it is.
+  if @current.steps.size > 1 and @totals.handoffs > 0 {
+    @handoff = @totals.handoff_time / @totals.handoffs
+  }
+
   costs = Costs { stages: arrays.map(@totals.stages, total => total / @frames), handoff: @handoff }
   (@frames, @totals) = (0, Timings {})
 

@@ -31,6 +31,7 @@ test "a gain that only equals the margin isn't enough" {
 
 test "the costs are the window's averages" {
   var controller = controller_with(0, 2, 2)
+  controller.current = Plan.parse("capture+calibrate+background,streaks+record")
   expect controller.observe(Timings { stages: [100, 0, 50, 8, 2], handoffs: 1, handoff_time: 9 })
     is none
   change =
@@ -41,7 +42,8 @@ test "the costs are the window's averages" {
 test "cheap stages are joined once handoffs prove costly, and stay joined" {
   alone = Timings { stages: [4, 4, 4, 4, 4] }
   apart = Timings { ..alone, handoffs: 2, handoff_time: 40 }
-  changes = controller_with(10, 1, 2).changes([alone, apart, alone, alone, alone])
+  left_over = Timings { ..alone, handoffs: 1, handoff_time: 1 }
+  changes = controller_with(10, 1, 2).changes([alone, apart, left_over, alone, alone])
   expect changes is [_, "1 capture+calibrate+background+streaks+record"]
 }
 
