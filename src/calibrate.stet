@@ -1,8 +1,7 @@
 // The calibration stage. It undoes the camera's flaws, and then measures each visible star of the
 // catalog and takes its light away. The second part makes it expensive under a starry sky.
-import arrays
 import ./frame { Frame, Side }
-import ./optics { Optics, patch_side, patch_size, phase_count }
+import ./optics { Optics, Patch, patch_side, patch_size, phase_count }
 
 // A star is visible if its center is this much brighter than the corners of its patch.
 const least_contrast = 200
@@ -14,14 +13,21 @@ const least_explained: F32 = 0.6
 data Fit { phase: Size, brightness: F32 }
 
 // Each phase's image, less its mean, so that the glow of the sky doesn't count toward a match.
-const outlines = arrays.map(optics.star_images, centered)
-const outline_norms = arrays.map(outlines, outline => energy(outline).sqrt())
+const outlines = optics.star_images.map(image => centered(image))
+const outline_norms = outlines.map(outline => energy(outline).sqrt())
 
 // The outlines, scaled to length 1. The phase is the inner index, so that it spans a vector's
 // lanes.
-const filters: [[F32; phase_count]; patch_size] = arrays.filled_by(at => {
-  arrays.filled_by(phase => outlines[phase][at] / outline_norms[phase])
-})
+const filters = make_filters()
+
+fn make_filters() -> [[F32; phase_count]; patch_size] {
+  var rows = [[F32(0); phase_count]; patch_size]
+  for phase, outline in outlines {
+    for at, light in outline { rows[at][phase] = light / outline_norms[phase] }
+  }
+
+  rows
+}
 
 pub fn calibrate(lens: Optics, edit picture: Frame) {
   flatten(edit picture.pixels, lens.dark, lens.gain)
@@ -66,7 +72,7 @@ inline fn is_visible(pixels: [u16], width: Side) -> Bool {
 }
 
 // Tries every phase at once. The patch's mean has to be zero.
-inline fn fit_star(patch: [F32; patch_size]) -> Fit? {
+inline fn fit_star(patch: Patch) -> Fit? {
   var scores = [F32(0); phase_count]
   for at in 0..patch_size {
     for phase in 0..phase_count { scores[phase] += patch[at] * filters[at][phase] }
@@ -81,17 +87,19 @@ inline fn fit_star(patch: [F32; patch_size]) -> Fit? {
   Fit { phase: best, brightness: best_score / outline_norms[best] }
 }
 
-inline fn centered(patch: [F32; patch_size]) -> [F32; patch_size] {
+inline fn centered(take patch: Patch) -> Patch {
   mean = total(patch) / F32(patch_size)
-  arrays.map(patch, light => light - mean)
+  for edit light in patch { light -= mean }
+  patch
 }
 
-inline fn energy(patch: [F32; patch_size]) -> F32 {
-  total(arrays.map(patch, light => light * light))
+inline fn energy(take patch: Patch) -> F32 {
+  for edit light in patch { light *= light }
+  total(patch)
 }
 
 // It adds up the columns first, since they fit in one vector.
-inline fn total(patch: [F32; patch_size]) -> F32 {
+inline fn total(patch: Patch) -> F32 {
   var columns = [F32(0); patch_side], sum = F32(0)
   for y in 0..patch_side {
     for x in 0..patch_side { columns[x] += patch[y * patch_side + x] }

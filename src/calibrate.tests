@@ -24,13 +24,15 @@ test "every star is counted and removed" {
 
 test "a fit finds a star's phase and brightness" {
   phase = each(0..phase_count)
-  patch = arrays.map(optics.star_images[phase], light => 1000.0 + 800.0 * light)
+  var patch = copy optics.star_images[phase]
+  for edit light in patch { light = 1000.0 + 800.0 * light }
   expect fit_star(centered(patch)) is some(fit)
     and fit.phase == phase
     and (fit.brightness - 800.0).abs() < 0.1
 }
 
 test "a meteor through a star's place isn't taken for the star" {
-  patch: [F32; patch_size] = arrays.filled_by(at => F32(if 2 <= at / 8 <= 4 { 1800 } else { 1000 }))
+  var patch = [F32(1000); patch_size]
+  patch[2 * patch_side..5 * patch_side].fill(1800.0)
   expect fit_star(centered(patch)) is none
 }

@@ -1,5 +1,4 @@
 // Averages the stages' costs over a window of frames, and decides whether to change the plan.
-import arrays
 import ./plan { Plan }
 import ./planner { Capacity, Costs, Nanos, predict }
 import ./stages { stage_count }
@@ -56,7 +55,8 @@ pub fn Controller.observe(edit self, timings: Timings) -> Change? {
     @handoff = @totals.handoff_time / @totals.handoffs
   }
 
-  costs = Costs { stages: arrays.map(@totals.stages, total => total / @frames), handoff: @handoff }
+  var costs = Costs { stages: @totals.stages, handoff: @handoff }
+  for edit cost in costs.stages { cost /= @frames }
   (@frames, @totals) = (0, Timings {})
 
   change = try judge(@current, planner.best_plan(costs, @policy.capacity), costs, @policy)

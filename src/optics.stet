@@ -1,11 +1,12 @@
 // What's known about the camera before the night begins: its flaws, and where its stars fall.
-import arrays
 import random
 import ./frame { Side }
 
 // A star's light falls inside a square patch of pixels.
 pub const patch_side = 8
 pub const patch_size = patch_side * patch_side
+
+pub type Patch = [F32; patch_size]
 
 // The air moves a star about within its pixel. A phase is one of 8 by 8 places that it can be.
 const phases_per_side = 8
@@ -28,17 +29,20 @@ pub type Optics {
 }
 
 // The image of a star of brightness 1, at each phase.
-pub const star_images: [[F32; patch_size]; phase_count] = arrays.filled_by(star_image)
+pub const star_images: List<Patch> = List.filled_by(phase_count, star_image)
 
 // Stars have a Moffat profile.
-fn star_image(phase: Int) -> [F32; patch_size] {
+fn star_image(phase: Int) -> Patch {
   center_x = 3.0 + F32(phase % phases_per_side) / F32(phases_per_side)
   center_y = 3.0 + F32(phase / phases_per_side) / F32(phases_per_side)
-  arrays.filled_by(at => {
+  var image = [F32(0); patch_size]
+  for at in 0..patch_size {
     (dx, dy) = (F32(at % patch_side) - center_x, F32(at / patch_side) - center_y)
     spread = 1.0 + (dx * dx + dy * dy) / 3.0
-    1.0 / (spread * spread * spread)
-  })
+    image[at] = 1.0 / (spread * spread * spread)
+  }
+
+  image
 }
 
 // It's the same camera every night, so the seed is fixed.

@@ -1,6 +1,5 @@
 // The streak-finding stage, a Hough transform. Each bright pixel votes for a line in every
 // direction, so meteors make this stage expensive.
-import arrays
 import math { pi }
 import ./frame { Frame, Point, Side, Streak }
 
@@ -15,8 +14,8 @@ data Direction { cos: i16, sin: i16 }
 const unit_bits = 14
 const direction_count = 360
 
-const directions: [Direction; direction_count] =
-  arrays.filled_by(i => { Direction.at(pi * F64(i) / F64(direction_count)) })
+const directions =
+  List.filled_by(direction_count, i => Direction.at(pi * F64(i) / F64(direction_count)))
 
 // The points that are `offset` pixels to the side of the origin, for someone who faces `direction`.
 data Line { direction: Direction, offset: Int, votes: Size }
