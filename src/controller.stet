@@ -45,6 +45,14 @@ pub fn Controller.observe(edit self, timings: Timings) -> Change? {
     change.from == old @current and change.to == @current and is_justified(change, @policy)
   }
 
+  // The costs behind a change are the averages of a full window's timings.
+  claim if result is some(change) {
+    old @frames + 1 >= @policy.window and every stage in 0..stage_count {
+      change.costs.stages[stage]
+        == ((old @totals).stages[stage] + timings.stages[stage]) / (old @frames + 1)
+    }
+  }
+
   @totals.add(timings)
   @frames += 1
   if @frames < @policy.window { return none }
@@ -83,6 +91,8 @@ fn judge(current: Plan, proposed: Plan, costs: Costs, policy: Policy) -> Change?
   claim if result is some(change) {
     change.from == current and change.to == proposed and is_justified(change, policy)
   }
+
+  claim if result is some(change) { change.costs == costs }
 
   // The crew is never moved for nothing, or to a plan that's expected to be slower.
   claim if result is some(change) { change.new_time < change.old_time and proposed != current }
