@@ -13,3 +13,18 @@
 3. A stage that remembers earlier frames gets them in order, on one thread.
 4. The plan changes only when the measured costs predict a gain above my margin, and I'm told why.
 5. It never uses more threads than my crew, or more frames than my pool.
+
+## Other rules
+- Without `--plan`, the night starts with every stage joined on one thread.
+- Costs are processor time, averaged over `--window` frames. A handoff counts as free until one has
+  been measured, and keeps its last cost while all stages are joined.
+- A prediction assumes that no more frames are worked on at once than there are cores or pool frames.
+- Among equally quick plans, the one with the fewest handoffs wins. Threads with no step sleep.
+- Background estimation stays on the first thread all night. Recording is on the first or the second.
+- A rearrangement is labeled with the last frame that was measured. Jobs under way finish as they were.
+- A meteor is listed once it has ended, or at the last frame. Frames are numbered from 0.
+- A streak has to be at least 20 pixels long in its frame.
+- The ends of a meteor that's seen in just one frame are in no special order.
+- Any sky has a stray meteor about every 150 frames. A shower starts one in every frame.
+- The checksum covers each frame's number, star count, sky level and streaks, in order.
+- A frame's sides are multiples of 8, up to 8,192. The crew and the pool are each at most 256.
