@@ -1,6 +1,6 @@
 // The background stage. It remembers the sky's level in each tile, and subtracts it. A level is
 // only estimated again when it no longer fits, so moving clouds make this stage expensive.
-import ./frame { Frame, Side, tile_side }
+import ./frame { Frame, Glint, Point, Side, bright, tile_side }
 
 const tile_size = tile_side * tile_side
 
@@ -15,41 +15,51 @@ pub fn Background.new(width: Side, height: Side) -> Background {
   Background { levels: List.filled(width * height / tile_size, u16(0)) }
 }
 
-// Leaves each pixel with the light that it has above the sky's, or zero.
+// Lists the pixels that are still bright once the sky's light is subtracted. No later stage needs
+// any others, so the picture is only read.
 pub simd fn Background.subtract(edit self, edit picture: Frame) {
   require picture.number == @frames_seen
 
   width = picture.width
+  picture.glints.clear()
   var index = 0, total = 0
   for top in 0..picture.height by tile_side {
-    edit band = picture.pixels[top * width..][..tile_side * width]
+    band = picture.pixels[top * width..][..tile_side * width]
     for left in 0..width by tile_side {
-      level = subtract_tile(edit band[left..], width, @levels[index])
-      @levels[index] = level
-      total += level
+      corner = Point { x: u16(left), y: u16(top) }
+      subtract_tile(band, width, corner, edit @levels[index], edit picture.glints)
+      total += @levels[index]
       index += 1
     }
   }
 
+  picture.glints.sort_by_int(glint => glint.point.rank())
   picture.sky_level = u16(total / @levels.size)
   @frames_seen += 1
 }
 
-// `pixels` begins at the tile's corner. Returns the level that was subtracted.
-inline fn subtract_tile(edit pixels: [u16], width: Side, remembered: u16) -> u16 {
-  var tile: Tile = [0; tile_size]
+// `band` is the row of tiles that this one is in.
+inline fn subtract_tile(
+  band: [u16],
+  width: Side,
+  corner: Point,
+  edit level: u16,
+  edit glints: List<Glint>,
+) {
+  var tile: Tile = [0; tile_size], brightest: u16 = 0
   for y in 0..tile_side {
-    row = pixels[y * width..][..tile_side]
+    row = band[y * width + corner.x..][..tile_side]
     for x in 0..tile_side { tile[y * tile_side + x] = row[x] }
   }
 
-  level = if is_near_median(tile, remembered) { remembered } else { median(tile) }
-  for y in 0..tile_side {
-    edit row = pixels[y * width..][..tile_side]
-    for x in 0..tile_side { row[x] = row[x].saturating_sub(level) }
+  if not is_near_median(tile, level) { level = median(tile) }
+  for pixel in tile { brightest = max(brightest, pixel) }
+  if brightest.saturating_sub(level) < bright { return }
+  for at, pixel in tile {
+    if pixel.saturating_sub(level) < bright { continue }
+    point = Point { x: corner.x + u16(at % tile_side), y: corner.y + u16(at / tile_side) }
+    glints.push(Glint { point, light: pixel - level })
   }
-
-  level
 }
 
 // This takes two counts, where finding the median takes sixteen.

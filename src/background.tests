@@ -1,4 +1,5 @@
 import random
+import ./plain
 
 test "the median is the middle of the sorted tile" (tile: Tile, level: u16) {
   middle = tile.sorted()[32]
@@ -26,9 +27,10 @@ test "it agrees with the plain version as the sky changes" (seed: Int, glows: Li
   for number, glow in glows {
     picture.number = number
     for edit pixel in picture.pixels { pixel = u16(glow + rng.below(100)) }
+    for _ in 0..20 { picture.pixels[rng.below(24 * 16)] += 250 }
     expected = plain_subtract(edit levels, picture.pixels)
     sky.subtract(edit picture)
-    expect picture.pixels == expected
+    expect picture.glints == plain.glints(expected, 24)
     expect picture.sky_level == levels.sum() / 6
   }
 }

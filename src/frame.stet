@@ -8,6 +8,15 @@ pub type Side = Int
 
 pub data Point { x: u16, y: u16 }
 
+// This much light above the background is more than noise.
+pub const bright: u16 = 250
+
+// A bright pixel, and the light that it has above the sky's.
+pub data Glint { point: Point, light: u16 }
+
+// Glints are listed row by row, like pixels.
+pub fn Point.rank(self) -> Int { (Int(@y) << 16) + @x }
+
 // One frame doesn't show which way a streak was drawn, so its ends are in no special order.
 pub data Streak { ends: (Point, Point), light: Int }
 
@@ -19,6 +28,7 @@ pub unique type Frame {
   pub number: Size = 0,
   pub stars: Size = 0,
   pub sky_level: u16 = 0,
+  pub glints: List<Glint> = [],
   pub streaks: List<Streak> = [],
 }
 

@@ -3,8 +3,8 @@
 import math { pi }
 import ./frame { Frame, Point, Side, Streak }
 
-const bright: u16 = 250  // This much light above the background is more than noise.
-const least_length = 20  // The rest of these are in pixels.
+// These are in pixels.
+const least_length = 20
 const longest_gap = 2
 const half_width = 3
 
@@ -44,7 +44,7 @@ fn is_stronger(a: Line, b: Line) -> Bool { a.votes > b.votes }
 
 // Takes the strongest line again and again, each time among the points that no earlier one used.
 pub fn find(picture: Frame) -> List<Streak> {
-  points = bright_points(picture.pixels, picture.width)
+  points = picture.glints.map(glint => glint.point)
   if points.size < least_length { return [] }
   var unused = copy points, found = List<Streak>()
   var tally = List.filled(2 * (picture.width + picture.height), u16(0))
@@ -62,25 +62,6 @@ pub fn find(picture: Frame) -> List<Streak> {
   }
 
   found
-}
-
-// Most of a frame is dark, so it tests a block at a time. Both sides are multiples of 8, so no
-// block is short.
-simd fn bright_points(pixels: [u16], width: Side) -> List<Point> {
-  var points = List<Point>()
-  for start in 0..pixels.size by 64 {
-    block = pixels[start..][..64]
-    var brightest: u16 = 0
-    for pixel in block { brightest = max(brightest, pixel) }
-    if brightest < bright { continue }
-    for i, pixel in block {
-      if pixel >= bright {
-        points.push(Point { x: u16((start + i) % width), y: u16((start + i) / width) })
-      }
-    }
-  }
-
-  points
 }
 
 // `tally` is scratch space, with offset 0 in its middle.
@@ -109,8 +90,12 @@ fn take_streak(picture: Frame, line: Line, points: [Point], edit unused: List<Po
   // A run of mostly used points is only the edge of a streak that's been found.
   is_new = 2 * (unused_before - unused.size) > run.points.size
   if not is_new or run.last - run.first + 1 < least_length { return none }
-  light = run.points.sum(point => Int(picture.pixels[point.y * picture.width + point.x]))
+  light = run.points.sum(point => light_at(picture, point))
   Streak { ends: (run.points[0], run.points[run.points.size - 1]), light }
+}
+
+fn light_at(picture: Frame, point: Point) -> Int {
+  picture.glints[picture.glints.partition_point(glint => glint.point.rank() < point.rank())].light
 }
 
 // The line with the least sum of squared distances from the points.

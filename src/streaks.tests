@@ -1,4 +1,6 @@
 import ./camera { Meteor }
+import ./frame { bright }
+import ./plain
 
 type Degrees = Int where 0 <= it < 360
 
@@ -11,6 +13,11 @@ fn through_middle(heading: Int, length: F64) -> Meteor {
 fn picture_of(meteors: [Meteor]) -> Frame {
   var picture = Frame.new(80, 72)
   for meteor in meteors { camera.draw_meteor(meteor, 0, edit picture) }
+  with_glints(picture)
+}
+
+fn with_glints(take picture: Frame) -> Frame {
+  picture.glints = plain.glints(picture.pixels, picture.width)
   picture
 }
 
@@ -40,7 +47,7 @@ test "two streaks that cross are both found whole" (heading: Degrees) {
 test "a streak is taken whole, even if the votes gave a tilted line" {
   meteor = through_middle(0, 70.0)
   picture = picture_of([meteor])
-  points = bright_points(picture.pixels, picture.width)
+  points = picture.glints.map(glint => glint.point)
   direction = Direction.at(0.2)
   tilted = Line { direction, offset: direction.across(Point { x: 40, y: 36 }), votes: 20 }
   var unused = copy points
@@ -53,18 +60,18 @@ test "a gap of three pixels separates two streaks on one line" {
   var picture = picture_of([])
   picture.pixels[..30].fill(bright)
   picture.pixels[30 + gap..70].fill(bright)
-  expect find(picture).size == count
+  expect find(with_glints(picture)).size == count
 }
 
 test "a streak has to be long enough and bright enough" {
   (length, light, count) = each((20, 250, 1), (19, 250, 0), (20, 249, 0))
   var picture = picture_of([])
   picture.pixels[picture.pixels.size - length..].fill(u16(light))
-  expect find(picture).size == count
+  expect find(with_glints(picture)).size == count
 }
 
 test "a dotted line isn't a streak" {
   var picture = picture_of([])
   for x in 0..80 by 4 { picture.pixels[x] = 5000 }
-  expect find(picture).is_empty()
+  expect find(with_glints(picture)).is_empty()
 }
