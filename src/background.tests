@@ -10,9 +10,12 @@ test "the median is the middle of the sorted tile" (tile: Tile, level: u16) {
   }
 }
 
-// The plain version sorts every tile of a frame that's 24 pixels wide.
-fn plain_subtract(edit levels: [Int], pixels: [u16]) -> List<u16> {
-  places = List.filled_by(pixels.size, at => (at / 24 / 8 * 3 + at % 24 / 8, Int(pixels[at])))
+// The plain version sorts every tile.
+fn plain_subtract(edit levels: [Int], pixels: [u16], width: Side) -> List<u16> {
+  places = List.filled_by(
+    pixels.size,
+    at => (at / width / 8 * (width / 8) + at % width / 8, Int(pixels[at])),
+  )
   for tile in 0..levels.size {
     middle = places.filter(place => place.0 == tile).sorted()[32].1
     if (middle - levels[tile]).abs() > 16 { levels[tile] = middle }
@@ -28,7 +31,8 @@ test "it agrees with the plain version as the sky changes" (seed: Int, glows: Li
     picture.number = number
     for edit pixel in picture.pixels { pixel = u16(glow + rng.below(100)) }
     for _ in 0..20 { picture.pixels[rng.below(24 * 16)] += 250 }
-    expected = plain_subtract(edit levels, picture.pixels)
+    expected = plain_subtract(edit levels, picture.pixels, 24)
+    picture.calibrated.store(0, picture.pixels)
     sky.subtract(edit picture)
     expect picture.glints == plain.glints(expected, 24)
     expect picture.sky_level == levels.sum() / 6
@@ -40,7 +44,29 @@ test "it keeps an earlier frame's level until the sky has changed enough" {
   for number, (glow, level) in [(1000, 1000), (1016, 1000), (1017, 1017), (1001, 1017)] {
     picture.number = number
     picture.pixels.fill(u16(glow))
+    picture.calibrated.store(0, picture.pixels)
     sky.subtract(edit picture)
     expect picture.sky_level == level
+  }
+}
+
+test "full groups agree with the plain version, under steady, lopsided and dazzling skies" (
+  seed: Int,
+) {
+  var rng = random.new(seed), sky = Background.new(72, 8), levels = [0; 9]
+  var picture = Frame.new(72, 8), glow = [0, 90, 1000, 8100, 65_100][rng.below(5)]
+  (noise, step, odds) =
+    ([3, 64, 120][rng.below(3)], [0, 60, 130, 255][rng.below(4)], 2 + rng.below(20))
+  for number in 0..6 {
+    glow += rng.below(20)
+    pixels = List.filled_by(
+      72 * 8,
+      _ => u16(min(glow + rng.below(noise) + step * Int(rng.below(odds) == 0), 65_535)),
+    )
+    picture.number = number
+    picture.calibrated.store(0, pixels)
+    sky.subtract(edit picture)
+    expect picture.glints == plain.glints(plain_subtract(edit levels, pixels, 72), 72)
+    expect sky.levels[..9].map(level => Int(level)) == levels
   }
 }

@@ -32,6 +32,7 @@ fn make_filters() -> [[F32; phase_count]; patch_size] {
 pub fn calibrate(lens: Optics, edit picture: Frame) {
   flatten(edit picture.pixels, lens.dark, lens.gain)
   picture.stars = remove_stars(lens.catalog, edit picture.pixels, picture.width)
+  picture.calibrated.store(0, picture.pixels)
 }
 
 simd fn flatten(edit pixels: [u16], dark: [u16], gain: [u16]) {

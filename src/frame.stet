@@ -1,4 +1,5 @@
 // A picture on its way through the pipeline, with what the stages have found in it so far.
+import ./tiles { Tiles }
 
 // The background is estimated in square tiles of this many pixels a side.
 pub const tile_side = 8
@@ -25,6 +26,7 @@ pub unique type Frame {
   pub readonly width: Side,
   pub readonly height: Side,
   pub pixels: List<u16>,
+  pub calibrated: Tiles,
   pub number: Size = 0,
   pub stars: Size = 0,
   pub sky_level: u16 = 0,
@@ -33,5 +35,10 @@ pub unique type Frame {
 }
 
 pub fn Frame.new(width: Side, height: Side) -> Frame {
-  Frame { width, height, pixels: List.filled(width * height, u16(0)) }
+  Frame {
+    width,
+    height,
+    pixels: List.filled(width * height, u16(0)),
+    calibrated: Tiles.new(width, height),
+  }
 }
