@@ -30,18 +30,9 @@ fn make_filters() -> [[F32; phase_count]; patch_size] {
 }
 
 pub fn calibrate(lens: Optics, edit picture: Frame) {
-  flatten(edit picture.pixels, lens.dark, lens.gain)
+  lens.flaws.flatten(0, edit picture.pixels)
   picture.stars = remove_stars(lens.catalog, edit picture.pixels, picture.width)
   picture.calibrated.store(0, picture.pixels)
-}
-
-simd fn flatten(edit pixels: [u16], dark: [u16], gain: [u16]) {
-  require dark.size == pixels.size, gain.size == pixels.size
-
-  for i in 0..pixels.size {
-    light = (u32(pixels[i].saturating_sub(dark[i])) * u32(gain[i])) >> optics.gain_bits
-    pixels[i] = u16(min(light, 65_535))
-  }
 }
 
 // Returns how many stars it removed.

@@ -44,7 +44,7 @@ pub fn Camera.capture(self, lens: Optics, edit picture: Frame) {
     if age < meteor.frames { draw_meteor(meteor, age, edit picture) }
   }
 
-  expose(edit picture.pixels, lens.transmission, lens.dark)
+  lens.flaws.expose(0, edit picture.pixels)
 }
 
 // Returns the meteor that begins in this frame, if any. In a shower, one begins in every frame.
@@ -110,13 +110,4 @@ pub fn draw_meteor(meteor: Meteor, age: Size, edit picture: Frame) {
 
 fn pixel_at(position: F64) -> Int {
   position.floor().to_int() else panic("a meteor is near the frame")
-}
-
-// Turns light into what the sensor reads. A pixel that gets too much light saturates.
-simd fn expose(edit pixels: [u16], transmission: [u16], dark: [u16]) {
-  require transmission.size == pixels.size, dark.size == pixels.size
-
-  for i in 0..pixels.size {
-    pixels[i] = u16((u32(pixels[i]) * u32(transmission[i])) >> 16).saturating_add(dark[i])
-  }
 }

@@ -1,5 +1,6 @@
 // What's known about the camera before the night begins: its flaws, and where its stars fall.
 import random
+import ./flaws { Flaws }
 import ./frame { Side }
 
 // A star's light falls inside a square patch of pixels.
@@ -12,21 +13,13 @@ pub type Patch = [F32; patch_size]
 const phases_per_side = 8
 pub const phase_count = phases_per_side * phases_per_side
 
-// A gain is a fixed-point number with this many bits after the point.
-pub const gain_bits = 14
-
 // There's one star in each square of this side, so no two patches overlap.
 const star_spacing = 10
 
 // `corner` is the index of the first pixel of the star's patch.
 pub data Star { corner: Size, brightness: F32 }
 
-pub type Optics {
-  pub readonly dark: List<u16>,          // What each pixel reads with no light.
-  pub readonly transmission: List<u16>,  // How much light the lens lets through, in 65,536ths.
-  pub readonly gain: List<u16>,          // What undoes that loss.
-  pub readonly catalog: List<Star>,
-}
+pub type Optics { pub readonly flaws: Flaws, pub readonly catalog: List<Star> }
 
 // The image of a star of brightness 1, at each phase.
 pub const star_images: List<Patch> = List.filled_by(phase_count, star_image)
@@ -48,18 +41,7 @@ fn star_image(phase: Int) -> Patch {
 // It's the same camera every night, so the seed is fixed.
 pub fn Optics.new(width: Side, height: Side) -> Optics {
   var rng = random.new(0)
-  dark = List.filled_by(width * height, _ => {
-    is_hot = rng.below(2000) == 0
-    u16(if is_hot { 3000 } else { 200 + rng.below(100) })
-  })
-
-  // The lens loses up to 30% of the light, toward the corners.
-  transmission = List.filled_by(width * height, at => {
-    (dx, dy) = (F64(at % width) / F64(width) - 0.5, F64(at / width) / F64(height) - 0.5)
-    u16((65_535.0 * (1.0 - 0.6 * (dx * dx + dy * dy))).to_int_clamped(0, 65_535))
-  })
-
-  gain = transmission.map(share => u16((65_536 << gain_bits) / Int(share)))
+  flaws = Flaws.new(width, height, edit rng)
   var catalog = List<Star>()
   for row in 0..height / star_spacing {
     for column in 0..width / star_spacing {
@@ -69,7 +51,7 @@ pub fn Optics.new(width: Side, height: Side) -> Optics {
     }
   }
 
-  Optics { dark, transmission, gain, catalog }
+  Optics { flaws, catalog }
 }
 
 // Adds a star's light to the patch at `corner`, or takes it away if `brightness` is negative.

@@ -14,3 +14,15 @@ pub inline fn words(lane: fn(Int) -> u16) -> Words {
   for k in 0..32 { made[k] = lane(k) }
   made
 }
+
+// Replaces each pixel, given its index and value. Unlike a plain loop, it uses the widest vectors.
+pub inline fn update(edit pixels: [u16], new_value: fn(Int, u16) -> u16) {
+  var at: Size = 0
+  while at + 32 <= pixels.size {
+    block = words(k => new_value(at + k, pixels[at + k]))
+    for k in 0..32 { pixels[at + k] = block[k] }
+    at += 32
+  }
+
+  for i in at..pixels.size { pixels[i] = new_value(i, pixels[i]) }
+}
