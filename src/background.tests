@@ -29,10 +29,10 @@ test "it agrees with the plain version as the sky changes" (seed: Int, glows: Li
   var picture = Frame.new(24, 16)
   for number, glow in glows {
     picture.number = number
-    for edit pixel in picture.pixels { pixel = u16(glow + rng.below(100)) }
-    for _ in 0..20 { picture.pixels[rng.below(24 * 16)] += 250 }
-    expected = plain_subtract(edit levels, picture.pixels, 24)
-    picture.calibrated.store(0, picture.pixels)
+    var pixels = List.filled_by(24 * 16, _ => u16(glow + rng.below(100)))
+    for _ in 0..20 { pixels[rng.below(24 * 16)] += 250 }
+    expected = plain_subtract(edit levels, pixels, 24)
+    picture.calibrated.store(0, pixels)
     sky.subtract(edit picture)
     expect picture.glints == plain.glints(expected, 24)
     expect picture.sky_level == levels.sum() / 6
@@ -43,8 +43,8 @@ test "it keeps an earlier frame's level until the sky has changed enough" {
   var sky = Background.new(8, 8), picture = Frame.new(8, 8)
   for number, (glow, level) in [(1000, 1000), (1016, 1000), (1017, 1017), (1001, 1017)] {
     picture.number = number
-    picture.pixels.fill(u16(glow))
-    picture.calibrated.store(0, picture.pixels)
+    pixels = [u16(glow); 64]
+    picture.calibrated.store(0, pixels)
     sky.subtract(edit picture)
     expect picture.sky_level == level
   }

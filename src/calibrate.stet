@@ -1,7 +1,7 @@
 // The calibration stage. It undoes the camera's flaws, and then measures each visible star of the
 // catalog and takes its light away. The second part makes it expensive under a starry sky.
 import ./frame { Frame, Side }
-import ./optics { Optics, Patch, patch_side, patch_size, phase_count }
+import ./optics { Optics, Patch, patch_side, patch_size, phase_count, star_spacing }
 
 // A star is visible if its center is this much brighter than the corners of its patch.
 const least_contrast = 200
@@ -29,10 +29,20 @@ fn make_filters() -> [[F32; phase_count]; patch_size] {
   rows
 }
 
+// Does the frame's strip, and adds it to the calibrated picture. They have to come from the top
+// down.
 pub fn calibrate(lens: Optics, edit picture: Frame) {
-  lens.flaws.flatten(0, edit picture.pixels)
-  picture.stars = remove_stars(lens.catalog, edit picture.pixels, picture.width)
-  picture.calibrated.store(0, picture.pixels)
+  if picture.strip.top == 0 { picture.stars = 0 }
+  width = picture.width
+  rows = picture.strip.pixels.size / width
+  for y in 0..rows by star_spacing {
+    edit band = picture.strip.pixels[y * width..min(y + star_spacing, rows) * width]
+    top = picture.strip.top + y
+    lens.flaws.flatten(top, edit band)
+    picture.stars += remove_stars(lens.stars_from(top), edit band, width)
+  }
+
+  picture.calibrated.store(picture.strip.top, picture.strip.pixels)
 }
 
 // Returns how many stars it removed.

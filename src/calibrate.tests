@@ -1,25 +1,33 @@
 import ./camera { Camera }
 import ./night { Night }
 
-fn calibrated(spell: Str, seed: Int) -> Frame {
-  lens = Optics.new(64, 48)
-  var picture = Frame.new(64, 48)
+// Returns a frame's pixels and its number of stars.
+fn calibrated(spell: Str, seed: Int, width: Side = 64) -> (List<u16>, Size) {
+  (lens, source) = (Optics.new(width, 48), Camera.new(seed, Night.parse([spell]), width))
+  var picture = Frame.new(width, 48), buffer = List<u16>(), pixels = List<u16>()
   picture.number = 5
-  Camera.new(seed, Night.parse([spell]), 64).capture(lens, edit picture)
-  calibrate(lens, edit picture)
-  picture
+  for index in 0..picture.strip_count() {
+    picture.with_strip(index, edit buffer, (edit lent) => {
+      source.capture(lens, edit lent)
+      calibrate(lens, edit lent)
+    })
+
+    pixels.extend(buffer)
+  }
+
+  (pixels, picture.stars)
 }
 
 test "a dark sky comes out flat, but for its noise" {
-  picture = calibrated("dark:6", 1)
-  expect picture.stars == 0
-  expect picture.pixels.all(pixel => 997 <= pixel < 1064)
+  (pixels, stars) = calibrated("dark:6", 1)
+  expect stars == 0
+  expect pixels.all(pixel => 997 <= pixel < 1064)
 }
 
 test "every star is counted and removed" {
-  picture = calibrated("stars:6", each(1..4))
-  expect picture.stars == 6 * 4
-  expect picture.pixels.all(pixel => 930 < pixel < 1130)
+  (pixels, stars) = calibrated("stars:6", each(1..4))
+  expect stars == 6 * 4
+  expect pixels.all(pixel => 930 < pixel < 1130)
 }
 
 test "a fit finds a star's phase and brightness" {

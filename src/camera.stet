@@ -4,7 +4,8 @@ import math { tau }
 import random
 import ./frame { Frame, Side }
 import ./night { Night }
-import ./optics { Optics }
+import ./optics { Optics, Star, star_spacing }
+import ./vectors
 
 const sky_glow = 1000
 const noise_range = 64
@@ -22,6 +23,19 @@ pub type Camera { seed: Int, night: Night, noisy_glow: List<u16>, wave: List<u16
 // A meteor starts at (x, y), and moves by (dx, dy) during each frame.
 pub data Meteor { x: F64, y: F64, dx: F64, dy: F64, frames: Size, brightness: u16 }
 
+// The light that a meteor adds to one pixel.
+pub data Spark { index: u32, light: u16 }
+
+// What's left to draw of one frame.
+pub type Exposure {
+  number: Size,
+  is_starry: Bool,
+  is_cloudy: Bool,
+  noise: random.Rng,
+  twinkling: random.Rng,
+  trails: List<Spark>,  // The next to be drawn is last.
+}
+
 pub fn Camera.new(seed: Int, take night: Night, width: Side) -> Camera {
   var rng = random.new(seed)
   noisy_glow = List.filled_by(noise_offsets + width, _ => u16(sky_glow + rng.below(noise_range)))
@@ -33,18 +47,46 @@ pub fn Camera.new(seed: Int, take night: Night, width: Side) -> Camera {
   Camera { seed, night, noisy_glow, wave }
 }
 
-// Overwrites every pixel with the picture that has the frame's number.
+// Overwrites the frame's strip with its part of the picture that has the frame's number. The strips
+// have to come from the top down.
 pub fn Camera.capture(self, lens: Optics, edit picture: Frame) {
-  number = picture.number
-  var rng = random.stream(@seed, 2 * number)
-  @draw_sky(edit picture, edit rng)
-  if @night.shows(:stars, number) { draw_stars(lens, edit picture, edit rng) }
-  for age in 0..min(longest_meteor, number + 1) {
-    meteor = @meteor_from(number - age, picture.width, picture.height) else continue
-    if age < meteor.frames { draw_meteor(meteor, age, edit picture) }
+  if picture.strip.top == 0 {
+    picture.exposure = @begin(picture.number, picture.width, picture.height)
   }
 
-  lens.flaws.expose(0, edit picture.pixels)
+  edit exposure = picture.exposure else panic("the top strip comes first")
+
+  // A band stays in the fastest cache while it's drawn.
+  width = picture.width
+  rows = picture.strip.pixels.size / width
+  for y in 0..rows by star_spacing {
+    edit band = picture.strip.pixels[y * width..min(y + star_spacing, rows) * width]
+    top = picture.strip.top + y
+    @draw_sky(edit exposure, top, edit band, width)
+    if exposure.is_starry {
+      draw_stars(lens.stars_from(top), edit band, width, edit exposure.twinkling)
+    }
+
+    exposure.draw_trails(top * width, edit band)
+    lens.flaws.expose(top, edit band)
+  }
+}
+
+fn Camera.begin(self, number: Size, width: Side, height: Side) -> Exposure {
+  // The stars' random numbers come after those of all the rows.
+  noise = random.stream(@seed, 2 * number)
+  var twinkling = noise
+  for _ in 0..height { _ = twinkling.below(noise_offsets) }
+
+  var trails = List<Spark>()
+  for age in 0..min(longest_meteor, number + 1) {
+    meteor = @meteor_from(number - age, width, height) else continue
+    if age < meteor.frames { trails.append(meteor.trail(age, width, height)) }
+  }
+
+  trails.sort_by_int(spark => -Int(spark.index))
+  (is_starry, is_cloudy) = (@night.shows(:stars, number), @night.shows(:clouds, number))
+  Exposure { number, is_starry, is_cloudy, noise, twinkling, trails }
 }
 
 // Returns the meteor that begins in this frame, if any. In a shower, one begins in every frame.
@@ -62,50 +104,55 @@ pub fn Camera.meteor_from(self, number: Size, width: Side, height: Side) -> Mete
 }
 
 // Clouds are two slanted waves that drift at different speeds.
-simd fn Camera.draw_sky(self, edit picture: Frame, edit rng: random.Rng) {
-  width = picture.width
-  is_cloudy = @night.shows(:clouds, picture.number)
-  for y in 0..picture.height {
-    edit row = picture.pixels[y * width..][..width]
-    row.copy_from(@noisy_glow[rng.below(noise_offsets)..][..width])
-    if not is_cloudy { continue }
-    high = @wave[(y + 23 * picture.number) % cloud_wavelength..][..width]
-    low = @wave[(9 * picture.number - 2 * y).floor_mod(cloud_wavelength)..][..width]
-    for x in 0..width {
-      row[x] = row[x].saturating_add(high[x]).saturating_add(low[x])
+simd fn Camera.draw_sky(self, edit exposure: Exposure, top: Size, edit band: [u16], width: Side) {
+  for y in top..top + band.size / width {
+    edit row = band[(y - top) * width..][..width]
+    glow = @noisy_glow[exposure.noise.below(noise_offsets)..][..width]
+    if not exposure.is_cloudy {
+      vectors.update(edit row, (x, _) => glow[x])
+      continue
     }
+
+    high = @wave[(y + 23 * exposure.number) % cloud_wavelength..][..width]
+    low = @wave[(9 * exposure.number - 2 * y).floor_mod(cloud_wavelength)..][..width]
+    vectors.update(edit row, (x, _) => glow[x].saturating_add(high[x]).saturating_add(low[x]))
   }
 }
 
-simd fn draw_stars(lens: Optics, edit picture: Frame, edit rng: random.Rng) {
-  for star in lens.catalog {
+simd fn draw_stars(stars: [Star], edit band: [u16], width: Side, edit rng: random.Rng) {
+  for star in stars {
     phase = rng.below(optics.phase_count)
     twinkle = 0.8 + F32(rng.below(256)) / 640.0
-    optics.add_star(
-      edit picture.pixels,
-      picture.width,
-      star.corner,
-      phase,
-      twinkle * star.brightness,
-    )
+    optics.add_star(edit band, width, star.corner, phase, twinkle * F32(star.brightness))
   }
 }
 
-// Draws the part of its path that a meteor covers in one frame, three pixels thick.
-pub fn draw_meteor(meteor: Meteor, age: Size, edit picture: Frame) {
-  is_steep = meteor.dy.abs() > meteor.dx.abs()
-  steps = pixel_at(max(meteor.dx.abs(), meteor.dy.abs()))
+// `start` is the index of the band's first pixel.
+fn Exposure.draw_trails(edit self, start: Size, edit band: [u16]) {
+  while @trails.last() is some(spark) and spark.index < start + band.size {
+    edit pixel = band[spark.index - start]
+    pixel = pixel.saturating_add(spark.light)
+    _ = @trails.pop()
+  }
+}
+
+// The part of its path that a meteor covers in one frame, three pixels thick.
+pub fn Meteor.trail(self, age: Size, width: Side, height: Side) -> List<Spark> {
+  is_steep = @dy.abs() > @dx.abs()
+  steps = pixel_at(max(@dx.abs(), @dy.abs()))
+  var sparks = List<Spark>()
   for step in 0..steps {
     time = F64(age) + F64(step) / F64(steps)
+    (middle_x, middle_y) = (pixel_at(@x + @dx * time), pixel_at(@y + @dy * time))
     for side in -1..=1 {
-      x = pixel_at(meteor.x + meteor.dx * time) + if is_steep { side } else { 0 }
-      y = pixel_at(meteor.y + meteor.dy * time) + if is_steep { 0 } else { side }
-      if 0 <= x < picture.width and 0 <= y < picture.height {
-        edit pixel = picture.pixels[y * picture.width + x]
-        pixel = pixel.saturating_add(meteor.brightness)
+      (x, y) = if is_steep { (middle_x + side, middle_y) } else { (middle_x, middle_y + side) }
+      if 0 <= x < width and 0 <= y < height {
+        sparks.push(Spark { index: u32(y * width + x), light: @brightness })
       }
     }
   }
+
+  sparks
 }
 
 fn pixel_at(position: F64) -> Int {

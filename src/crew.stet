@@ -2,7 +2,7 @@
 import cores
 import unix
 import ./controller { Change, Controller, Timings }
-import ./dispatcher { Dispatcher, Job, Shift }
+import ./dispatcher { Dispatcher, Job, Load, Shift }
 import ./frame { Frame }
 import ./planner { Nanos }
 import ./stages { Stage }
@@ -22,8 +22,9 @@ pub ThreadClock is Stopwatch {
 locked port Desk = Dispatcher { has_job, collect, hand_in, adopt }
 locked port Supervisor = Controller { observe }
 
-// Calls `work` for every stage of every frame, and `announce` before each change of plan, with the
-// last frame that was measured. If either fails, the whole crew stops.
+// Calls `work` for every stage of every frame, and for each strip in the first two. It calls
+// `announce` before each change of plan, with the last frame that was measured. If either fails,
+// the whole crew stops.
 pub fn run<E: Copy>(
   shift: Shift,
   take supervisor: Controller,
@@ -42,10 +43,10 @@ fn serve<E>(thread: Int, work: fn(Stage, edit Frame) fails E, announce: fn(Size,
     last Supervisor.observe returned some(change) and change.to == adopted
   }
 
-  var mark = Stopwatch.read()
+  var mark = Stopwatch.read(), buffer = List<u16>()
   while dispatcher.bell(thread).wait_for_item(() => Desk.has_job(thread)) is :ok(true) {
     var job = Desk.collect(thread)
-    run_timed(edit job, edit mark, work)
+    run_timed(edit job, edit buffer, edit mark, work)
 
     // No other thread can record until this job is handed in, so announcements stay in order.
     if job.ticket.span.has(:record) {
@@ -59,7 +60,12 @@ fn serve<E>(thread: Int, work: fn(Stage, edit Frame) fails E, announce: fn(Size,
 
 // `mark` is when the thread's last job ended. What it has spent since then, on the lock and on
 // sleeping and waking, is the cost of a handoff.
-fn run_timed<E>(edit job: Job, edit mark: Nanos, work: fn(Stage, edit Frame) fails E) {
+fn run_timed<E>(
+  edit job: Job,
+  edit buffer: List<u16>,
+  edit mark: Nanos,
+  work: fn(Stage, edit Frame) fails E,
+) {
   between_jobs = lap(edit mark)
   if job.is_handoff {
     job.load.timings.handoffs += 1
@@ -67,9 +73,55 @@ fn run_timed<E>(edit job: Job, edit mark: Nanos, work: fn(Stage, edit Frame) fai
   }
 
   span = job.ticket.span
+  is_fused = span.has(:capture) and span.has(:calibrate)
+  if is_fused { run_fused(edit job.load, edit buffer, edit mark, work) }
   for stage in Stage.all[span.start..span.end] {
-    work(stage, edit job.load.picture)
+    match stage {
+      :capture | :calibrate if is_fused => continue
+      :capture | :calibrate => run_apart(stage, edit job.load, work)
+      :background | :streaks | :record => work(stage, edit job.load.picture)
+    }
+
     job.load.timings.stages[Int(stage)] += lap(edit mark)
+  }
+}
+
+// Calibrates each strip as soon as it's captured, so raw pixels never leave the thread's own
+// buffer.
+fn run_fused<E>(
+  edit load: Load,
+  edit buffer: List<u16>,
+  edit mark: Nanos,
+  work: fn(Stage, edit Frame) fails E,
+) {
+  load.raw.clear()
+
+  // The clock takes a system call, so the stages are only timed apart on one strip, each in turn.
+  strips = load.picture.strip_count()
+  var sample: Nanos = 0
+  for index in 0..strips {
+    load.picture.with_strip(index, edit buffer, (edit picture) => {
+      start = if index == picture.number % strips { some(Stopwatch.read()) } else { none }
+      work(:capture, edit picture)
+      if start is some(time) { sample = Stopwatch.read() - time }
+      work(:calibrate, edit picture)
+    })
+  }
+
+  both = lap(edit mark)
+  capture = min(sample * strips, both)
+  load.timings.stages[Int(Stage.capture)] += capture
+  load.timings.stages[Int(Stage.calibrate)] += both - capture
+}
+
+fn run_apart<E>(stage: Stage, edit load: Load, work: fn(Stage, edit Frame) fails E) {
+  load.raw.grow_to(load.picture.strip_count(), [])
+  for index in 0..load.raw.size {
+    load.picture.with_strip(
+      index,
+      edit load.raw[index],
+      (edit picture) => work(stage, edit picture),
+    )
   }
 }
 

@@ -54,16 +54,21 @@ fn watched_run(shift: Shift, supervisor: Controller) {
 }
 
 // Stands in for the stages. Frames take different times, so that they overtake each other. Each
-// stage leaves a mark in the pixels, which the next one has to find.
+// stage leaves a mark in the frame, which the next one has to find.
 fn watched_work(stage: Stage, edit picture: Frame) {
   number = picture.number
   Witness.note(Event { stage, number, thread: ThisCore.me(), is_end: false })
-  if stage is not :capture and picture.pixels[0] != 10 * number + Int(stage) - 1 {
-    panic("a stage got another frame's pixels, or came out of turn")
+  if stage is not :capture and picture.stars != 10 * number + Int(stage) - 1 {
+    panic("a stage got another frame, or came out of turn")
   }
 
   _ = tasks.sleep(10ms * ((number * 7 + Int(stage) * 3) % 5))
-  picture.pixels[0] = u16(10 * number + Int(stage))
+  picture.stars = 10 * number + Int(stage)
+  if stage is :capture { picture.strip.pixels[0] = u16(number) }
+  if stage is :calibrate and picture.strip.pixels[0] != number {
+    panic("calibration got another frame's pixels")
+  }
+
   Witness.note(Event { stage, number, thread: ThisCore.me(), is_end: true })
 }
 

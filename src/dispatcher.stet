@@ -9,7 +9,13 @@ import ./schedule { PoolSize, Schedule, Ticket }
 pub data Shift { frames: Size, width: Side, height: Side, threads: Threads, pool: PoolSize }
 
 // A frame of the pool, with the time spent on it so far, and the thread that had it last.
-pub type Load { pub picture: Frame, pub timings: Timings = Timings {}, holder: Int? = none }
+pub type Load {
+  pub picture: Frame,
+  // All of its strips, but only if capture and calibration are apart.
+  pub raw: List<List<u16>> = [],
+  pub timings: Timings = Timings {},
+  holder: Int? = none,
+}
 
 // A thread owns the frame for as long as it has the job, so no other can touch it.
 pub unique type Job { pub readonly ticket: Ticket, pub readonly is_handoff: Bool, pub load: Load }

@@ -1,4 +1,5 @@
 // A picture on its way through the pipeline, with what the stages have found in it so far.
+import ./camera { Exposure }
 import ./tiles { Tiles }
 
 // The background is estimated in square tiles of this many pixels a side.
@@ -21,11 +22,19 @@ pub fn Point.rank(self) -> Int { (Int(@y) << 16) + @x }
 // One frame doesn't show which way a streak was drawn, so its ends are in no special order.
 pub data Streak { ends: (Point, Point), light: Int }
 
-// The pixels are stored row by row. It's unique so that a handoff can never copy them.
+// Capture and calibration work on this many rows at a time. It's a whole number of tiles, and of
+// rows of stars.
+const strip_height = 40
+
+// Some rows of raw pixels, one after another.
+pub data Strip { top: Size = 0, pixels: List<u16> = [] }
+
+// It's unique so that a handoff can never copy it.
 pub unique type Frame {
   pub readonly width: Side,
   pub readonly height: Side,
-  pub pixels: List<u16>,
+  pub exposure: Exposure? = none,
+  pub strip: Strip = Strip {},  // The one that's being worked on, if any.
   pub calibrated: Tiles,
   pub number: Size = 0,
   pub stars: Size = 0,
@@ -35,10 +44,23 @@ pub unique type Frame {
 }
 
 pub fn Frame.new(width: Side, height: Side) -> Frame {
-  Frame {
-    width,
-    height,
-    pixels: List.filled(width * height, u16(0)),
-    calibrated: Tiles.new(width, height),
-  }
+  Frame { width, height, calibrated: Tiles.new(width, height) }
+}
+
+pub fn Frame.strip_count(self) -> Size { @height.ceil_div(strip_height) }
+
+// Lends the frame a buffer, to hold one of its strips while `work` runs.
+pub fn Frame.with_strip<E>(
+  edit self,
+  index: Size,
+  edit buffer: List<u16>,
+  work: fn(edit Frame) fails E,
+) {
+  top = index * strip_height
+  size = min(strip_height, @height - top) * @width
+  buffer.truncate(size)
+  buffer.grow_to(size, 0)
+  @strip = Strip { top, pixels: replace(edit buffer, []) }
+  work(edit self)
+  buffer = replace(edit @strip.pixels, [])
 }

@@ -13,13 +13,13 @@ pub type Patch = [F32; patch_size]
 const phases_per_side = 8
 pub const phase_count = phases_per_side * phases_per_side
 
-// There's one star in each square of this side, so no two patches overlap.
-const star_spacing = 10
+// There's one star in each square of this side, so no two patches overlap. A band is a row of them.
+pub const star_spacing = 10
 
-// `corner` is the index of the first pixel of the star's patch.
-pub data Star { corner: Size, brightness: F32 }
+// `corner` is the index in its band of the first pixel of the star's patch.
+pub data Star { corner: u16, brightness: u16 }
 
-pub type Optics { pub readonly flaws: Flaws, pub readonly catalog: List<Star> }
+pub type Optics { pub readonly flaws: Flaws, catalog: List<List<Star>> }
 
 // The image of a star of brightness 1, at each phase.
 pub const star_images: List<Patch> = List.filled_by(phase_count, star_image)
@@ -42,16 +42,21 @@ fn star_image(phase: Int) -> Patch {
 pub fn Optics.new(width: Side, height: Side) -> Optics {
   var rng = random.new(0)
   flaws = Flaws.new(width, height, edit rng)
-  var catalog = List<Star>()
-  for row in 0..height / star_spacing {
-    for column in 0..width / star_spacing {
+  catalog = List.filled_by(
+    height / star_spacing,
+    _ => List.filled_by(width / star_spacing, column => {
       x = column * star_spacing + rng.below(star_spacing - patch_side + 1)
-      y = row * star_spacing + rng.below(star_spacing - patch_side + 1)
-      catalog.push(Star { corner: y * width + x, brightness: F32(600 + rng.below(600)) })
-    }
-  }
+      y = rng.below(star_spacing - patch_side + 1)
+      Star { corner: u16(y * width + x), brightness: u16(600 + rng.below(600)) }
+    }),
+  )
 
   Optics { flaws, catalog }
+}
+
+// The stars of the band that begins at this row. One that the picture's edge cuts short has none.
+pub fn Optics.stars_from(self, top: Size) -> [Star] {
+  if @catalog.get(top / star_spacing) is some(stars) { stars } else { [] }
 }
 
 // Adds a star's light to the patch at `corner`, or takes it away if `brightness` is negative.

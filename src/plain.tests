@@ -1,5 +1,9 @@
 // Plain versions of the image processing, which the fast ones have to match exactly.
+import math { tau }
 import random
+import ./camera { Camera, Meteor }
+import ./night { Night }
+import ./optics { star_images }
 import ./frame { Glint, Point, Side }
 
 pub data Star { corner: Size, brightness: F32 }
@@ -54,4 +58,64 @@ pub fn glints(pixels: [u16], width: Side) -> List<Glint> {
   }
 
   found
+}
+
+fn add_star(edit pixels: [u16], width: Side, corner: Size, phase: Size, brightness: F32) {
+  for at, share in star_images[phase] {
+    edit pixel = pixels[corner + at / 8 * width + at % 8]
+    pixel = u16((F32(pixel) + brightness * share + 0.5).to_int_clamped(0, 65_535))
+  }
+}
+
+pub fn draw_meteor(meteor: Meteor, age: Size, edit pixels: [u16], width: Side) {
+  is_steep = meteor.dy.abs() > meteor.dx.abs()
+  steps = max(meteor.dx.abs(), meteor.dy.abs()).to_int_clamped()
+  for step in 0..steps {
+    time = F64(age) + F64(step) / F64(steps)
+    for side in -1..=1 {
+      x = (meteor.x + meteor.dx * time).floor().to_int_clamped() + if is_steep { side } else { 0 }
+      y = (meteor.y + meteor.dy * time).floor().to_int_clamped() + if is_steep { 0 } else { side }
+      if 0 <= x < width and 0 <= y < pixels.size / width {
+        pixels[y * width + x] = pixels[y * width + x].saturating_add(meteor.brightness)
+      }
+    }
+  }
+}
+
+// Draws a whole picture, one feature after another.
+pub fn capture(seed: Int, weather: Night, number: Size, lens: Optics, width: Side) -> List<u16> {
+  var rng = random.new(seed), pixels = List<u16>()
+  glow = List.filled_by(4096 + width, _ => u16(1000 + rng.below(64)))
+  wave = List.filled_by(
+    512 + width,
+    x => u16((600.0 * ((1.0 + (tau * F64(x) / 512.0).sin()) / 2.0)).to_int_clamped()),
+  )
+
+  height = lens.dark.size / width
+  is_cloudy = weather.shows(:clouds, number)
+  rng = random.stream(seed, 2 * number)
+  for y in 0..height {
+    (noise, high, low) =
+      (rng.below(4096), (y + 23 * number) % 512, (9 * number - 2 * y).floor_mod(512))
+    for x in 0..width {
+      pixels.push(glow[noise + x] + if is_cloudy { wave[high + x] + wave[low + x] } else { 0 })
+    }
+  }
+
+  if weather.shows(:stars, number) {
+    for star in lens.catalog {
+      phase = rng.below(64)
+      twinkle = 0.8 + F32(rng.below(256)) / 640.0
+      add_star(edit pixels, width, star.corner, phase, twinkle * star.brightness)
+    }
+  }
+
+  source = Camera.new(seed, weather, width)
+  for age in 0..min(6, number + 1) {
+    meteor = source.meteor_from(number - age, width, height) else continue
+    if age < meteor.frames { draw_meteor(meteor, age, edit pixels, width) }
+  }
+
+  expose(edit pixels, lens)
+  pixels
 }

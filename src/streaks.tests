@@ -10,16 +10,19 @@ fn through_middle(heading: Int, length: F64) -> Meteor {
   Meteor { x: 40.0 - dx / 2.0, y: 36.0 - dy / 2.0, dx, dy, frames: 1, brightness: 600 }
 }
 
-fn picture_of(meteors: [Meteor]) -> Frame {
-  var picture = Frame.new(80, 72)
-  for meteor in meteors { camera.draw_meteor(meteor, 0, edit picture) }
-  with_glints(picture)
+fn pixels_of(meteors: [Meteor]) -> List<u16> {
+  var pixels = List.filled(80 * 72, u16(0))
+  for meteor in meteors { plain.draw_meteor(meteor, 0, edit pixels, 80) }
+  pixels
 }
 
-fn with_glints(take picture: Frame) -> Frame {
-  picture.glints = plain.glints(picture.pixels, picture.width)
+fn picture_with(pixels: [u16]) -> Frame {
+  var picture = Frame.new(80, 72)
+  picture.glints = plain.glints(pixels, 80)
   picture
 }
+
+fn picture_of(meteors: [Meteor]) -> Frame { picture_with(pixels_of(meteors)) }
 
 fn is_at(point: Point, x: F64, y: F64) -> Bool { (F64(point.x) - x).hypot(F64(point.y) - y) <= 4.0 }
 
@@ -34,7 +37,7 @@ test "a streak is found once, with its ends and all of its light" (heading: Degr
   picture = picture_of([meteor])
   expect find(picture) is [streak]
     and shows(streak, meteor)
-    and streak.light == picture.pixels.sum(pixel => Int(pixel))
+    and streak.light == pixels_of([meteor]).sum(pixel => Int(pixel))
 }
 
 test "two streaks that cross are both found whole" (heading: Degrees) {
@@ -57,21 +60,21 @@ test "a streak is taken whole, even if the votes gave a tilted line" {
 
 test "a gap of three pixels separates two streaks on one line" {
   (gap, count) = each((2, 1), (3, 2))
-  var picture = picture_of([])
-  picture.pixels[..30].fill(bright)
-  picture.pixels[30 + gap..70].fill(bright)
-  expect find(with_glints(picture)).size == count
+  var pixels = pixels_of([])
+  pixels[..30].fill(bright)
+  pixels[30 + gap..70].fill(bright)
+  expect find(picture_with(pixels)).size == count
 }
 
 test "a streak has to be long enough and bright enough" {
   (length, light, count) = each((20, 250, 1), (19, 250, 0), (20, 249, 0))
-  var picture = picture_of([])
-  picture.pixels[picture.pixels.size - length..].fill(u16(light))
-  expect find(with_glints(picture)).size == count
+  var pixels = pixels_of([])
+  pixels[pixels.size - length..].fill(u16(light))
+  expect find(picture_with(pixels)).size == count
 }
 
 test "a dotted line isn't a streak" {
-  var picture = picture_of([])
-  for x in 0..80 by 4 { picture.pixels[x] = 5000 }
-  expect find(with_glints(picture)).is_empty()
+  var pixels = pixels_of([])
+  for x in 0..80 by 4 { pixels[x] = 5000 }
+  expect find(picture_with(pixels)).is_empty()
 }
