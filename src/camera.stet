@@ -5,6 +5,7 @@ import random
 import ./frame { Frame, Side }
 import ./night { Night }
 import ./optics { Optics, Star, star_spacing }
+import ./patches { batch_size }
 import ./vectors
 
 const sky_glow = 1000
@@ -120,10 +121,20 @@ simd fn Camera.draw_sky(self, edit exposure: Exposure, top: Size, edit band: [u1
 }
 
 simd fn draw_stars(stars: [Star], edit band: [u16], width: Side, edit rng: random.Rng) {
-  for star in stars {
-    phase = rng.below(optics.phase_count)
-    twinkle = 0.8 + F32(rng.below(256)) / 640.0
-    optics.add_star(edit band, width, star.corner, phase, twinkle * F32(star.brightness))
+  var phases = [u8(0); batch_size], draws = [u8(0); batch_size], usual = [u16(0); batch_size]
+  for batch in stars.chunks(batch_size) {
+    for i, star in batch {
+      (phases[i], draws[i], usual[i]) =
+        (u8(rng.below(optics.phase_count)), u8(rng.below(256)), star.brightness)
+    }
+
+    brightness = vectors.floats(i => (0.8 + F32(draws[i]) / 640.0) * F32(usual[i]))
+    amounts = patches.amounts(brightness)
+    for i, star in batch {
+      if not patches.try_add(edit band[star.corner..], width, phases[i], amounts[i]) {
+        optics.add_star(edit band, width, star.corner, phases[i], brightness[i])
+      }
+    }
   }
 }
 

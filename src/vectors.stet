@@ -1,6 +1,9 @@
 // Small arrays that stand for the processor's vectors, and the operations that the stages share.
 
 pub type Words = [u16; 32]
+pub type Weights = [i16; 32]
+pub type Integers = [i32; 16]
+pub type Floats = [F32; 16]
 
 // Each of these makes a vector from the values of its lanes.
 pub inline fn bytes(lane: fn(Int) -> u8) -> [u8; 64] {
@@ -15,6 +18,18 @@ pub inline fn words(lane: fn(Int) -> u16) -> Words {
   made
 }
 
+pub inline fn integers(lane: fn(Int) -> i32) -> Integers {
+  var made = [i32(0); 16]
+  for k in 0..16 { made[k] = lane(k) }
+  made
+}
+
+pub inline fn floats(lane: fn(Int) -> F32) -> Floats {
+  var made = [F32(0); 16]
+  for k in 0..16 { made[k] = lane(k) }
+  made
+}
+
 // Replaces each pixel, given its index and value. Unlike a plain loop, it uses the widest vectors.
 pub inline fn update(edit pixels: [u16], new_value: fn(Int, u16) -> u16) {
   var at: Size = 0
@@ -25,4 +40,20 @@ pub inline fn update(edit pixels: [u16], new_value: fn(Int, u16) -> u16) {
   }
 
   for i in at..pixels.size { pixels[i] = new_value(i, pixels[i]) }
+}
+
+// The same bits, with each lane's low word first.
+pub inline fn split(pairs: Integers) -> Words {
+  words(k => if k % 2 == 0 { u16.wrap(pairs[k / 2]) } else { u16.wrap(pairs[k / 2] >> 16) })
+}
+
+// Adds two products to each sum, in one instruction. That takes the values as signed, and wraps.
+pub inline fn add_products(sums: Integers, weights: Weights, values: Words) -> Integers {
+  var signed = [i16(0); 32]
+  for k in 0..32 { signed[k] = i16.wrap(values[k]) }
+  integers(
+    k => sums[k] +% (
+      i32(weights[2 * k]) * i32(signed[2 * k]) +% i32(weights[2 * k + 1]) * i32(signed[2 * k + 1])
+    )
+  )
 }

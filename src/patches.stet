@@ -1,0 +1,99 @@
+// A star's patch as two vectors, and a way to add its light in whole numbers.
+//
+// `optics.add_star` rounds each pixel in floating point. Whole numbers give the same pixel unless
+// its light is very near a half, which happens in about one star of a hundred.
+import masks { bitmask_x32 }
+import ./frame { Side }
+import ./optics { patch_side, phase_count, star_images }
+import ./vectors { Floats, Integers, Weights, Words, integers, words }
+
+// This many stars are worked on together, one in each lane.
+pub const batch_size = 16
+
+// The middle four rows, and then the outer four.
+pub type Halves = [Words; 2]
+
+const rows: [[Int; 4]; 2] = [[2, 3, 4, 5], [0, 1, 6, 7]]
+
+// The index in a patch of the pixel that's in this lane.
+pub fn pixel_in(half: Int, lane: Int) -> Int {
+  rows[half][lane / patch_side] * patch_side + lane % patch_side
+}
+
+// In all of these, `pixels` begins at the patch's corner.
+pub inline fn load(pixels: [u16], width: Side) -> Halves {
+  require pixels.size >= (patch_side - 1) * width + patch_side
+
+  [
+    words(k => pixels[rows[0][k / 8] * width + k % 8]),
+    words(k => pixels[rows[1][k / 8] * width + k % 8]),
+  ]
+}
+
+inline fn store(edit pixels: [u16], width: Side, patch: Halves) {
+  require pixels.size >= (patch_side - 1) * width + patch_side
+
+  for half in 0..2 {
+    for k in 0..32 { pixels[rows[half][k / 8] * width + k % 8] = patch[half][k] }
+  }
+}
+
+// Each phase's image, by half and then by even and odd lanes. A pixel is two digits of 14 bits.
+const images: List<[[Weights; 2]; 2]> = List.filled_by(phase_count, image_digits)
+
+fn image_digits(phase: Int) -> [[Weights; 2]; 2] {
+  var digits = [[[i16(0); 32]; 2]; 2]
+  for half in 0..2 {
+    for lane in 0..32 {
+      share = F64(star_images[phase][pixel_in(half, lane)])
+      fixed = share.ldexp(28).round().to_int() else panic("an image is finite")
+      digits[half][lane % 2][lane / 2 * 2] = i16(fixed >> 14)
+      digits[half][lane % 2][lane / 2 * 2 + 1] = i16(fixed & 0x3fff)
+    }
+  }
+
+  digits
+}
+
+// Splits each brightness, which is below 8,192, into quarters in the high word and 14 more bits in
+// the low.
+pub inline fn amounts(brightness: Floats) -> Integers {
+  integers(k => {
+    fixed = i32((brightness[k] * 65_536.0).to_int_clamped(0, (1 << 29) - 64))
+    ((fixed >> 14) << 16) | (fixed & 0x3fff)
+  })
+}
+
+// Half of a star's light plus `bias`, as whole numbers and 65,536ths. Before the bias, each is
+// less than 4 of those too low, and less than 1 too high.
+inline fn light(image: [Weights; 2], amount: i32, bias: i32) -> (Words, Words) {
+  var sums = [[i32(0); 16]; 2]
+  both = [amount; 16]
+  high = integers(k => both[k] >> 16)
+  for i in 0..2 {
+    small = vectors.add_products([bias << 14; 16], image[i], vectors.split(both))
+    sums[i] = vectors.add_products(integers(k => small[k] >> 14), image[i], vectors.split(high))
+  }
+
+  wholes = integers(k => (sums[1][k] & -65_536) | i32.wrap(u32.wrap(sums[0][k]) >> 16))
+  fractions = integers(k => (sums[1][k] <<% 16) | (sums[0][k] & 65_535))
+  (vectors.split(wholes), vectors.split(fractions))
+}
+
+// Does what `optics.add_star` would, for a brightness and pixels that add up to less than 4,096. It
+// returns false, and changes nothing, if it can't be sure how a pixel would round.
+//
+// In 65,536ths, the plain product is off by up to 8 and its sum rounds up from 8 below a half. So
+// with the error of `light`, 20 more is never too little, and 9 less never too much.
+pub inline fn try_add(edit pixels: [u16], width: Side, phase: Size, amount: i32) -> Bool {
+  var patch = load(pixels, width), least = [u16.max_value(); 32]
+  for half in 0..2 {
+    (wholes, fractions) = light(images[phase][half], amount, 32_768 + 20)
+    patch[half] = words(k => patch[half][k].saturating_add(wholes[k]))
+    least = words(k => min(least[k], fractions[k]))
+  }
+
+  if bitmask_x32(k => least[k] < 20 + 9) != 0 { return false }
+  store(edit pixels, width, patch)
+  true
+}
