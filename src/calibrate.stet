@@ -1,33 +1,15 @@
 // The calibration stage. It undoes the camera's flaws, and then measures each visible star of the
 // catalog and takes its light away. The second part makes it expensive under a starry sky.
+import masks
+import ./estimate { Estimates }
+import ./fit { Window }
 import ./frame { Frame, Side }
-import ./optics { Optics, Patch, patch_side, patch_size, phase_count, star_spacing }
+import ./optics { Optics, Star, patch_side, patch_size, star_spacing }
+import ./patches { batch_size }
+import ./vectors { Integers }
 
 // A star is visible if its center is this much brighter than the corners of its patch.
 const least_contrast = 200
-
-// A fit has to explain this share of the variance in its patch. Otherwise something else is there,
-// such as a meteor, and the patch is left alone.
-const least_explained: F32 = 0.6
-
-data Fit { phase: Size, brightness: F32 }
-
-// Each phase's image, less its mean, so that the glow of the sky doesn't count toward a match.
-const outlines = optics.star_images.map(image => centered(image))
-const outline_norms = outlines.map(outline => energy(outline).sqrt())
-
-// The outlines, scaled to length 1. The phase is the inner index, so that it spans a vector's
-// lanes.
-const filters = make_filters()
-
-fn make_filters() -> [[F32; phase_count]; patch_size] {
-  var rows = [[F32(0); phase_count]; patch_size]
-  for phase, outline in outlines {
-    for at, light in outline { rows[at][phase] = light / outline_norms[phase] }
-  }
-
-  rows
-}
 
 // Does the frame's strip, and adds it to the calibrated picture. They have to come from the top
 // down.
@@ -46,22 +28,78 @@ pub fn calibrate(lens: Optics, edit picture: Frame) {
 }
 
 // Returns how many stars it removed.
-simd fn remove_stars(catalog: [optics.Star], edit pixels: [u16], width: Side) -> Size {
+fn remove_stars(stars: [Star], edit band: [u16], width: Side) -> Size {
   var removed = 0
-  for star in catalog {
-    if not is_visible(pixels[star.corner..], width) { continue }
-    var patch = [F32(0); patch_size]
-    for y in 0..patch_side {
-      row = pixels[star.corner + y * width..][..patch_side]
-      for x in 0..patch_side { patch[y * patch_side + x] = F32(row[x]) }
-    }
+  for corners in visible_corners(stars, band, width).chunks(batch_size) {
+    outcome = remove_by_estimates(corners, edit band, width)
+    removed += corners.size - outcome.doubtful.count_ones()
 
-    fit = fit_star(centered(patch)) else continue
-    optics.add_star(edit pixels, width, star.corner, fit.phase, -fit.brightness)
-    removed += 1
+    var left = u64(outcome.doubtful)
+    while left != 0 {
+      i = masks.first_set_bit(left)
+      window = if (outcome.close >> i) & 1 == 1 {
+        some(fit.window_around(outcome.phases[i]))
+      } else {
+        none
+      }
+
+      removed += Int(remove_by_fit(edit band[corners[i]..], width, window))
+      left = masks.clear_first_set_bit(left)
+    }
   }
 
   removed
+}
+
+// The masks have a bit for each star of a batch. Those that are doubtful haven't been removed.
+data Outcome { doubtful: u16, close: u16, phases: Integers }
+
+simd fn remove_by_estimates(corners: [u16], edit band: [u16], width: Side) -> Outcome {
+  require 1 <= corners.size <= batch_size
+
+  // A short batch is filled up with its last star.
+  var stars = [[[u16(0); 32]; 2]; batch_size]
+  for i in 0..batch_size {
+    stars[i] = patches.load(band[corners[min(i, corners.size - 1)]..], width)
+  }
+
+  Estimates { phases, brightness, certain, close } = estimate.estimate(stars)
+
+  amounts = patches.most_amounts(brightness)
+  var doubtful: u16 = 0
+  for i, corner in corners {
+    is_done = (certain >> i) & 1 == 1
+      and patches.try_remove(edit band[corner..], width, stars[i], phases[i], amounts[i])
+    if not is_done { doubtful |= u16(1) << i }
+  }
+
+  Outcome { doubtful, close, phases }
+}
+
+// Returns whether there was a star to remove. The window, if it's known, has the best phase.
+simd fn remove_by_fit(edit pixels: [u16], width: Side, window: Window?) -> Bool {
+  var patch = [F32(0); patch_size]
+  for y in 0..patch_side {
+    row = pixels[y * width..][..patch_side]
+    for x in 0..patch_side { patch[y * patch_side + x] = F32(row[x]) }
+  }
+
+  patch = fit.centered(patch)
+  found = if window is some(near) { fit.best_in(near, patch) } else { fit.best(patch) }
+  star = found else return false
+  optics.add_star(edit pixels, width, 0, star.phase, -star.brightness)
+  true
+}
+
+fn visible_corners(stars: [Star], band: [u16], width: Side) -> List<u16> {
+  var corners = List.filled(stars.size, u16(0)), count = 0
+  for star in stars {
+    corners[count] = star.corner
+    count += Int(is_visible(band[star.corner..], width))
+  }
+
+  corners.truncate(count)
+  corners
 }
 
 // `pixels` begins at the corner of the star's patch.
@@ -71,42 +109,4 @@ inline fn is_visible(pixels: [u16], width: Side) -> Bool {
   below_center = max(pixels[4 * diagonal - 1], pixels[4 * diagonal])
   corners = (Int(pixels[0]) + Int(pixels[(patch_side - 1) * diagonal])) / 2
   Int(max(center, below_center)) - corners >= least_contrast
-}
-
-// Tries every phase at once. The patch's mean has to be zero.
-inline fn fit_star(patch: Patch) -> Fit? {
-  var scores = [F32(0); phase_count]
-  for at in 0..patch_size {
-    for phase in 0..phase_count { scores[phase] += patch[at] * filters[at][phase] }
-  }
-
-  var best: Size = 0, best_score = scores[0]
-  for phase, score in scores {
-    if score > best_score { (best, best_score) = (phase, score) }
-  }
-
-  if best_score <= 0.0 or best_score * best_score < least_explained * energy(patch) { return none }
-  Fit { phase: best, brightness: best_score / outline_norms[best] }
-}
-
-inline fn centered(take patch: Patch) -> Patch {
-  mean = total(patch) / F32(patch_size)
-  for edit light in patch { light -= mean }
-  patch
-}
-
-inline fn energy(take patch: Patch) -> F32 {
-  for edit light in patch { light *= light }
-  total(patch)
-}
-
-// It adds up the columns first, since they fit in one vector.
-inline fn total(patch: Patch) -> F32 {
-  var columns = [F32(0); patch_side], sum = F32(0)
-  for y in 0..patch_side {
-    for x in 0..patch_side { columns[x] += patch[y * patch_side + x] }
-  }
-
-  for column in columns { sum += column }
-  sum
 }

@@ -1,5 +1,8 @@
+import random
 import ./camera { Camera }
 import ./night { Night }
+import ./plain
+import ./samples
 
 // Returns a frame's pixels and its number of stars.
 fn calibrated(spell: Str, seed: Int, width: Side = 64) -> (List<u16>, Size) {
@@ -30,17 +33,27 @@ test "every star is counted and removed" {
   expect pixels.all(pixel => 930 < pixel < 1130)
 }
 
-test "a fit finds a star's phase and brightness" {
-  phase = each(0..phase_count)
-  var patch = copy optics.star_images[phase]
-  for edit light in patch { light = 1000.0 + 800.0 * light }
-  expect fit_star(centered(patch)) is some(fit)
-    and fit.phase == phase
-    and (fit.brightness - 800.0).abs() < 0.1
+test "a generated frame comes out as the plain version's does" (seed: Int, is_cloudy: Bool) {
+  spell = if is_cloudy { "stars+clouds+meteors:6" } else { "stars+meteors:6" }
+  lens = plain.optics_for(72, 48)
+  var pixels = plain.capture(seed, Night.parse([spell]), 5, lens, 72), stars = 0
+  plain.flatten(edit pixels, lens)
+  for star in lens.catalog {
+    stars += Int(plain.remove_star(edit pixels, 72, star.corner))
+  }
+
+  expect calibrated(spell, seed, 72) == (pixels, stars)
 }
 
-test "a meteor through a star's place isn't taken for the star" {
-  var patch = [F32(1000); patch_size]
-  patch[2 * patch_side..5 * patch_side].fill(1800.0)
-  expect fit_star(centered(patch)) is none
+test "so do stars that the camera would never draw" (seed: Int) {
+  var rng = random.new(seed), removed = 0
+  stars = List.filled_by(1 + rng.below(40), i => Star { corner: u16(64 * i), brightness: 0 })
+  most = [2500, 2500, 4000, 70_000][rng.below(4)]
+  var pixels = stars.flat_map(_ => samples.any_patch(most, edit rng)), expected = copy pixels
+  for star in stars {
+    removed += Int(plain.remove_star(edit expected, 8, star.corner))
+  }
+
+  expect remove_stars(stars, edit pixels, 8) == removed
+  expect pixels == expected
 }

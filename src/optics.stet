@@ -10,7 +10,7 @@ pub const patch_size = patch_side * patch_side
 pub type Patch = [F32; patch_size]
 
 // The air moves a star about within its pixel. A phase is one of 8 by 8 places that it can be.
-const phases_per_side = 8
+pub const phases_per_side = 8
 pub const phase_count = phases_per_side * phases_per_side
 
 // There's one star in each square of this side, so no two patches overlap. A band is a row of them.

@@ -97,3 +97,33 @@ pub inline fn try_add(edit pixels: [u16], width: Side, phase: Size, amount: i32)
   store(edit pixels, width, patch)
   true
 }
+
+// The amounts for `try_remove`, of brightnesses that may each be off by 60 parts in 2^24.
+pub inline fn most_amounts(brightness: Floats) -> Integers {
+  amounts(vectors.floats(k => brightness[k] * (1.0 + 64.0 / 16_777_216.0)))
+}
+
+// Does what `optics.add_star` would to take a star away, if that's the same for every brightness
+// that the amount allows. Otherwise it returns false. `before` has the pixels, which are below
+// 4,096.
+//
+// The true light may be less by 128 parts in 2^24, which is half a 65,536th for each whole unit.
+// The plain difference also rounds up from 8 of those below a half.
+pub inline fn try_remove(
+  edit pixels: [u16],
+  width: Side,
+  before: Halves,
+  phase: Size,
+  amount: i32,
+) -> Bool {
+  var patch = before, doubts: u32 = 0
+  for half in 0..2 {
+    (wholes, fractions) = light(images[phase][half], amount, 32_768 + 4)
+    patch[half] = words(k => patch[half][k].saturating_sub(wholes[k]))
+    doubts |= bitmask_x32(k => fractions[k] <= u16((u32(wholes[k]) + 2 * (4 + 1 + 8) + 1) >> 1))
+  }
+
+  if doubts != 0 { return false }
+  store(edit pixels, width, patch)
+  true
+}

@@ -30,3 +30,25 @@ test "light that's all but a half is rounded as floats round it" (seed: Int) {
     expect not try_add(edit pixels, 8, phase, amounts([brightness; 16])[0]) or pixels == expected
   }
 }
+
+test "a star is only taken away if the brightness's error can't matter" (seed: Int) {
+  var rng = random.new(seed)
+  (phase, at) = (rng.below(phase_count), [27, 28, 35, 20, 13][rng.below(5)])
+  share = star_images[phase][at]
+  on_the_edge = ((F32(200 + rng.below(3800)) * share).floor() + 0.5) / share
+  before = List.filled_by(64, _ => u16(rng.below(4096)))
+  for step in -20..=20 {
+    brightness = on_the_edge * (1.0 + F32(step) * 8.0 / 16_777_216.0)
+    var pixels = copy before
+    if not try_remove(edit pixels, 8, load(before, 8), phase, most_amounts([brightness; 16])[0]) {
+      expect pixels == before
+      continue
+    }
+
+    for error in [F32(-58), 58.0] {
+      var expected = copy before
+      optics.add_star(edit expected, 8, 0, phase, -brightness * (1.0 + error / 16_777_216.0))
+      expect pixels == expected
+    }
+  }
+}

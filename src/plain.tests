@@ -119,3 +119,43 @@ pub fn capture(seed: Int, weather: Night, number: Size, lens: Optics, width: Sid
   expose(edit pixels, lens)
   pixels
 }
+
+// It adds up the columns first. The order matters to the last bit.
+fn total(patch: [F32]) -> F32 {
+  var columns = [F32(0); 8], sum = F32(0)
+  for at, light in patch { columns[at % 8] += light }
+  for column in columns { sum += column }
+  sum
+}
+
+fn centered(patch: [F32]) -> List<F32> {
+  mean = total(patch) / 64.0
+  patch.map(light => light - mean)
+}
+
+fn energy(patch: [F32]) -> F32 { total(patch.map(light => light * light)) }
+
+const norms = star_images.map(image => energy(centered(image)).sqrt())
+
+const filters =
+  List.filled_by(64, phase => centered(star_images[phase]).map(light => light / norms[phase]))
+
+// Scores every phase. Returns whether there was a star to remove.
+pub fn remove_star(edit pixels: [u16], width: Side, corner: Size) -> Bool {
+  raw = List.filled_by(64, at => Int(pixels[corner + at / 8 * width + at % 8]))
+  if max(max(raw[27], raw[28]), max(raw[35], raw[36])) - (raw[0] + raw[63]) / 2 < 200 {
+    return false
+  }
+
+  patch = centered(raw.map(light => F32(light)))
+  var best = 0, best_score = F32(0)
+  for phase, filter in filters {
+    var score = F32(0)
+    for at in 0..64 { score += patch[at] * filter[at] }
+    if score > best_score { (best, best_score) = (phase, score) }
+  }
+
+  if best_score <= 0.0 or best_score * best_score < 0.6 * energy(patch) { return false }
+  add_star(edit pixels, width, corner, best, -(best_score / norms[best]))
+  true
+}

@@ -49,11 +49,35 @@ pub inline fn split(pairs: Integers) -> Words {
 
 // Adds two products to each sum, in one instruction. That takes the values as signed, and wraps.
 pub inline fn add_products(sums: Integers, weights: Weights, values: Words) -> Integers {
-  var signed = [i16(0); 32]
-  for k in 0..32 { signed[k] = i16.wrap(values[k]) }
+  factors = signed(values)
   integers(
     k => sums[k] +% (
-      i32(weights[2 * k]) * i32(signed[2 * k]) +% i32(weights[2 * k + 1]) * i32(signed[2 * k + 1])
+      i32(weights[2 * k]) * i32(factors[2 * k]) +% i32(weights[2 * k + 1]) * i32(factors[2 * k + 1])
     )
   )
+}
+
+pub inline fn signed(values: Words) -> Weights {
+  var made = [i16(0); 32]
+  for k in 0..32 { made[k] = i16.wrap(values[k]) }
+  made
+}
+
+// Lane i of the result is the sum of all the lanes of `vector(i)`.
+pub inline fn totals(vector: fn(Int) -> Integers) -> Integers {
+  var quarters = [[i32(0); 16]; 4]
+  for i in 0..4 {
+    quarters[i] = add_pairs(
+      add_pairs(vector(4 * i), vector(4 * i + 1)),
+      add_pairs(vector(4 * i + 2), vector(4 * i + 3)),
+    )
+  }
+
+  add_pairs(add_pairs(quarters[0], quarters[1]), add_pairs(quarters[2], quarters[3]))
+}
+
+inline fn add_pairs(a: Integers, b: Integers) -> Integers {
+  evens = integers(k => if k < 8 { a[2 * k] } else { b[2 * k - 16] })
+  odds = integers(k => if k < 8 { a[2 * k + 1] } else { b[2 * k - 15] })
+  integers(k => evens[k] +% odds[k])
 }
