@@ -1,7 +1,9 @@
 // The streak-finding stage, a Hough transform. Each bright pixel votes for a line in every
 // direction, so meteors make this stage expensive.
+import masks
 import math { pi }
-import ./frame { Frame, Point, Side, Streak }
+import ./frame { Frame, Glint, Point, Side, Streak }
+import ./votes { Ballot, Fan, most_votes, unit_bits }
 
 // These are in pixels.
 const least_length = 20
@@ -9,16 +11,31 @@ const longest_gap = 2
 const half_width = 3
 
 // A unit vector, in fixed point.
-data Direction { cos: i16, sin: i16 }
+data Direction { cos: Unit, sin: Unit }
 
-const unit_bits = 14
+type Unit = i16 where -(1 << unit_bits) <= it <= 1 << unit_bits
+
 const direction_count = 360
 
 const directions =
   List.filled_by(direction_count, i => Direction.at(pi * F64(i) / F64(direction_count)))
 
+const fans = directions.chunks(16).map(fan_of)
+
+fn fan_of(some_directions: [Direction]) -> Fan {
+  var fan = [i16(0); 32]
+  for k, direction in some_directions {
+    (fan[2 * k], fan[2 * k + 1]) = (-direction.sin, direction.cos)
+  }
+
+  fan
+}
+
+// A direction, and the votes of its best line when they were last counted.
+data Candidate { direction: Direction, votes: u32 }
+
 // The points that are `offset` pixels to the side of the origin, for someone who faces `direction`.
-data Line { direction: Direction, offset: Int, votes: Size }
+data Line { direction: Direction, offset: i32, votes: Size }
 
 fn Direction.at(angle: F64) -> Direction {
   Direction { cos: fixed_point(angle.cos()), sin: fixed_point(angle.sin()) }
@@ -28,49 +45,72 @@ fn fixed_point(x: F64) -> i16 {
   i16((x * F64(1 << unit_bits)).round().to_int() else panic("a sine is finite"))
 }
 
-inline fn Direction.along(self, point: Point) -> Int {
-  (Int(point.x) * @cos + Int(point.y) * @sin) >> unit_bits
+inline fn Direction.along(self, point: Point) -> i32 { project(point, @cos, @sin) }
+
+inline fn Direction.across(self, point: Point) -> i32 { project(point, -@sin, @cos) }
+
+inline fn project(point: Point, x: Unit, y: Unit) -> i32 {
+  (i32(point.x) * i32(x) + i32(point.y) * i32(y)) >> unit_bits
 }
 
-inline fn Direction.across(self, point: Point) -> Int {
-  (Int(point.y) * @cos - Int(point.x) * @sin) >> unit_bits
+inline fn Line.is_near(self, point: Point) -> Bool {
+  across = @direction.across(point)
+  (across >= @offset - half_width) & (across <= @offset + half_width)
 }
 
-fn Line.is_near(self, point: Point) -> Bool {
-  (@direction.across(point) - @offset).abs() <= half_width
-}
+fn is_stronger(a: Candidate, b: Candidate) -> Bool { a.votes > b.votes }
 
-fn is_stronger(a: Line, b: Line) -> Bool { a.votes > b.votes }
+// A frame's bright points, row by row, and those that no streak has used yet.
+type Search { points: List<Point>, is_used: List<Bool>, unused: List<Point> }
+
+fn Search.new(points: [Point]) -> Search {
+  Search { points, is_used: List.filled(points.size, false), unused: points }
+}
 
 // Takes the strongest line again and again, each time among the points that no earlier one used.
 pub fn find(picture: Frame) -> List<Streak> {
   points = picture.glints.map(glint => glint.point)
   if points.size < least_length { return [] }
-  var unused = copy points, found = List<Streak>()
+  var search = Search.new(points), found = List<Streak>()
   var tally = List.filled(2 * (picture.width + picture.height), u16(0))
-  var lines = Heap.of(directions.map(each => best_line(each, unused, edit tally)), is_stronger)
+  var lines = Heap.of(candidates(points, picture.width, picture.height, edit tally), is_stronger)
 
   // Votes only fall as points are used, so a direction is counted again only when it reaches the
   // top. That needs one row of the usual table of votes, which stays in the fastest cache.
-  while unused.size >= least_length {
+  while search.unused.size >= least_length {
     stale = lines.pop(is_stronger) else break
     if stale.votes < least_length { break }
-    line = best_line(stale.direction, unused, edit tally)
-    lines.push(line, is_stronger)
+    line = best_line(stale.direction, search.unused, edit tally)
+    lines.push(Candidate { direction: line.direction, votes: u32(line.votes) }, is_stronger)
     if line.votes < stale.votes { continue }
-    if take_streak(picture, line, points, edit unused) is some(streak) { found.push(streak) }
+    if search.take_streak(line, picture.glints) is some(streak) { found.push(streak) }
   }
 
   found
 }
 
-// `tally` is scratch space, with offset 0 in its middle.
-fn best_line(direction: Direction, points: [Point], edit tally: [u16]) -> Line {
+fn candidates(points: [Point], width: Side, height: Side, edit tally: [u16]) -> List<Candidate> {
+  var ballot = Ballot.new(points, width, height)
+  counts = fans.map(fan => ballot.count(fan))
+  List.filled_by(direction_count, i => {
+    (direction, count) = (directions[i], counts[i / 16][i % 16])
+    exact = if count < most_votes {
+      Int(count)
+    } else {
+      best_line(direction, points, edit tally).votes
+    }
+
+    Candidate { direction, votes: u32(exact) }
+  })
+}
+
+// Of the lines with the most votes, it returns the one that got them first. `tally` is scratch
+// space, with offset 0 in its middle.
+simd fn best_line(direction: Direction, points: [Point], edit tally: [u16]) -> Line {
   middle = tally.size / 2
   tally.fill(0)
-  var offset = 0, most: u16 = 0
-  for point in points {
-    across = direction.across(point)
+  var offset: i32 = 0, most: u16 = 0
+  for across in points.map(point => direction.across(point)) {
     votes = tally[middle + across] + 1
     tally[middle + across] = votes
     if votes > most { (offset, most) = (across, votes) }
@@ -80,22 +120,23 @@ fn best_line(direction: Direction, points: [Point], edit tally: [u16]) -> Line {
 }
 
 // Uses up the line's best run, and returns it if it's long enough.
-fn take_streak(picture: Frame, line: Line, points: [Point], edit unused: List<Point>) -> Streak? {
+fn Search.take_streak(edit self, voted: Line, glints: [Glint]) -> Streak? {
   // Votes from other streaks may have tilted the line, so it's fitted again to this run alone.
-  rough = best_run(line, points, unused) else panic("unused points voted for the line")
-  run = best_run(fit_line(unused.filter(point => rough.has(point))), points, unused) else rough
-  unused_before = unused.size
-  unused.retain(point => not run.has(point))
+  rough = @best_run(voted) else panic("unused points voted for the line")
+  run = @best_run(fit_line(rough.members.filter(i => not @is_used[i]).map(i => @points[i])))
+    else rough
+
+  unused_before = @unused.size
+  for i in run.members { @is_used[i] = true }
+  @unused.clear()
+  for i, point in @points {
+    if not @is_used[i] { @unused.push(point) }
+  }
 
   // A run of mostly used points is only the edge of a streak that's been found.
-  is_new = 2 * (unused_before - unused.size) > run.points.size
-  if not is_new or run.last - run.first + 1 < least_length { return none }
-  light = run.points.sum(point => light_at(picture, point))
-  Streak { ends: (run.points[0], run.points[run.points.size - 1]), light }
-}
-
-fn light_at(picture: Frame, point: Point) -> Int {
-  picture.glints[picture.glints.partition_point(glint => glint.point.rank() < point.rank())].light
+  is_new = 2 * (unused_before - @unused.size) > run.members.size
+  if not is_new or run.length < least_length { return none }
+  Streak { ends: run.ends, light: run.members.sum(i => Int(glints[i].light)) }
 }
 
 // The line with the least sum of squared distances from the points.
@@ -111,37 +152,72 @@ fn fit_line(points: [Point]) -> Line {
 
   angle = skew.atan2(stretch) / 2.0
   offset = (mean_y * angle.cos() - mean_x * angle.sin()).floor().to_int() else panic("no points")
-  Line { direction: Direction.at(angle), offset, votes: points.size }
+  Line { direction: Direction.at(angle), offset: i32(offset), votes: points.size }
 }
 
-// Points near a line with no gap between them, which lie from `first` to `last` along it.
-data Run { line: Line, first: Int, last: Int, points: List<Point> }
-
-fn Run.has(self, point: Point) -> Bool {
-  @line.is_near(point) and @first <= @line.direction.along(point) <= @last
-}
+// Points near a line with no gap between them. `members` has their indexes.
+data Run { members: List<Size>, ends: (Point, Point), length: Size }
 
 // Returns the run that has the most unused points, if any has one. Used points still fill gaps, so
 // that a streak isn't cut where another crosses it.
-fn best_run(line: Line, points: [Point], unused: [Point]) -> Run? {
-  fresh = unused.filter(point => line.is_near(point))
-  if fresh.is_empty() { return none }
-  runs = runs_along(line, points)
-  runs.max_by(run => fresh.count(point => run.has(point)))
-}
-
-fn runs_along(line: Line, points: [Point]) -> List<Run> {
-  var runs = List<Run>(), near = points.filter(point => line.is_near(point))
-  near.sort_by_int(point => line.direction.along(point))
-  for point in near {
-    along = line.direction.along(point)
-    if edit runs.last() is some(run) and along - run.last <= longest_gap + 1 {
-      run.last = along
-      run.points.push(point)
-    } else {
-      runs.push(Run { line, first: along, last: along, points: [point] })
-    }
+fn Search.best_run(self, line: Line) -> Run? {
+  near = indexes_near(line, @points)
+  places = near.map(i => line.direction.along(@points[i]))
+  (start, end) = (try places.min(), try places.max())
+  var stations = List.filled(end - start + 1, Station {})
+  for k, place in places {
+    stations[place - start].points += 1
+    stations[place - start].unused += u16(Int(not @is_used[near[k]]))
   }
 
-  runs
+  (first, last) = try fullest_stretch(stations)
+  var members = List<Size>()
+  for k, place in places {
+    if first <= place - start <= last { members.push(near[k]) }
+  }
+
+  head = places.find_where(place => place - start == first) else panic("a run begins at a point")
+  tail = places.find_last_where(place => place - start == last) else panic("a run ends at a point")
+  Run { members, ends: (@points[near[head]], @points[near[tail]]), length: last - first + 1 }
+}
+
+// The points that are beside one pixel of a line.
+data Station { points: u16 = 0, unused: u16 = 0 }
+
+// Returns the first and last stations of the earliest run that has the most unused points.
+fn fullest_stretch(stations: [Station]) -> (Int, Int)? {
+  var best: (Int, Int)? = none, most = 0, first = 0, last = 0, unused = 0
+  for at, station in stations {
+    if station.points == 0 { continue }
+    if at - last > longest_gap + 1 {
+      if unused > most { (best, most) = (some((first, last)), unused) }
+      (first, unused) = (at, 0)
+    }
+
+    last = at
+    unused += station.unused
+  }
+
+  if unused > most { (first, last) } else { best }
+}
+
+// Most points are far from any one line, so it tests sixteen at a time.
+simd fn indexes_near(line: Line, points: [Point]) -> List<Size> {
+  var near = List<Size>(), at: Size = 0
+  near.reserve(points.size)
+  while at + 16 <= points.size {
+    var hits = u64(masks.bitmask_x16(k => line.is_near(points[at + k])))
+    while hits != 0 {
+      near.push(at + masks.first_set_bit(hits))
+      hits = masks.clear_first_set_bit(hits)
+    }
+
+    at += 16
+  }
+
+  for i in at..points.size {
+    if line.is_near(points[i]) { near.push(i) }
+  }
+
+  near
 }

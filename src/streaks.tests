@@ -1,6 +1,8 @@
+import random
 import ./camera { Meteor }
 import ./frame { bright }
 import ./plain
+import ./plain_streaks
 
 type Degrees = Int where 0 <= it < 360
 
@@ -53,9 +55,9 @@ test "a streak is taken whole, even if the votes gave a tilted line" {
   points = picture.glints.map(glint => glint.point)
   direction = Direction.at(0.2)
   tilted = Line { direction, offset: direction.across(Point { x: 40, y: 36 }), votes: 20 }
-  var unused = copy points
-  expect take_streak(picture, tilted, points, edit unused) is some(streak) and shows(streak, meteor)
-  expect unused.is_empty()
+  var search = Search.new(points)
+  expect search.take_streak(tilted, picture.glints) is some(streak) and shows(streak, meteor)
+  expect search.unused.is_empty()
 }
 
 test "a gap of three pixels separates two streaks on one line" {
@@ -77,4 +79,25 @@ test "a dotted line isn't a streak" {
   var pixels = pixels_of([])
   for x in 0..80 by 4 { pixels[x] = 5000 }
   expect find(picture_with(pixels)).is_empty()
+}
+
+test "it finds what the plain version does, among meteors and specks" (seed: Int) {
+  var rng = random.new(seed)
+  var pixels = pixels_of(List.filled_by(rng.below(5), _ => {
+    meteor = through_middle(rng.below(48) * 15 / 2, 15.0 + 60.0 * rng.float())
+    Meteor {
+      ..meteor,
+      x: meteor.x + F64(rng.between(-30, 30)),
+      y: meteor.y + F64(rng.between(-5, 5)),
+    }
+  }))
+
+  for _ in 0..rng.below(3) * 150 { pixels[rng.below(pixels.size)] = u16(rng.below(700)) }
+  expect find(picture_with(pixels)) == plain_streaks.find(picture_with(pixels))
+}
+
+test "a line may have more votes than a byte holds" {
+  var picture = Frame.new(400, 8)
+  picture.glints = plain.glints(List.filled(300, bright), 400)
+  expect find(picture).size == 1 and find(picture) == plain_streaks.find(picture)
 }

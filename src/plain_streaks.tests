@@ -1,0 +1,141 @@
+// The plain version of streak finding, which the fast one has to match exactly.
+import math { pi }
+import ./frame { Frame, Point, Streak }
+
+const least_length = 20
+const longest_gap = 2
+const half_width = 3
+
+// A unit vector, in fixed point.
+data Direction { cos: i16, sin: i16 }
+
+const unit_bits = 14
+const direction_count = 360
+
+const directions =
+  List.filled_by(direction_count, i => Direction.at(pi * F64(i) / F64(direction_count)))
+
+// The points that are `offset` pixels to the side of the origin, for someone who faces `direction`.
+data Line { direction: Direction, offset: Int, votes: Size }
+
+fn Direction.at(angle: F64) -> Direction {
+  Direction { cos: fixed_point(angle.cos()), sin: fixed_point(angle.sin()) }
+}
+
+fn fixed_point(x: F64) -> i16 {
+  i16((x * F64(1 << unit_bits)).round().to_int() else panic("a sine is finite"))
+}
+
+inline fn Direction.along(self, point: Point) -> Int {
+  (Int(point.x) * @cos + Int(point.y) * @sin) >> unit_bits
+}
+
+inline fn Direction.across(self, point: Point) -> Int {
+  (Int(point.y) * @cos - Int(point.x) * @sin) >> unit_bits
+}
+
+fn Line.is_near(self, point: Point) -> Bool {
+  (@direction.across(point) - @offset).abs() <= half_width
+}
+
+fn is_stronger(a: Line, b: Line) -> Bool { a.votes > b.votes }
+
+// Takes the strongest line again and again, each time among the points that no earlier one used.
+pub fn find(picture: Frame) -> List<Streak> {
+  points = picture.glints.map(glint => glint.point)
+  if points.size < least_length { return [] }
+  var unused = copy points, found = List<Streak>()
+  var tally = List.filled(2 * (picture.width + picture.height), u16(0))
+  var lines = Heap.of(directions.map(each => best_line(each, unused, edit tally)), is_stronger)
+
+  // Votes only fall as points are used, so a direction is counted again only when it reaches the
+  // top. That needs one row of the usual table of votes, which stays in the fastest cache.
+  while unused.size >= least_length {
+    stale = lines.pop(is_stronger) else break
+    if stale.votes < least_length { break }
+    line = best_line(stale.direction, unused, edit tally)
+    lines.push(line, is_stronger)
+    if line.votes < stale.votes { continue }
+    if take_streak(picture, line, points, edit unused) is some(streak) { found.push(streak) }
+  }
+
+  found
+}
+
+// `tally` is scratch space, with offset 0 in its middle.
+fn best_line(direction: Direction, points: [Point], edit tally: [u16]) -> Line {
+  middle = tally.size / 2
+  tally.fill(0)
+  var offset = 0, most: u16 = 0
+  for point in points {
+    across = direction.across(point)
+    votes = tally[middle + across] + 1
+    tally[middle + across] = votes
+    if votes > most { (offset, most) = (across, votes) }
+  }
+
+  Line { direction, offset, votes: most }
+}
+
+// Uses up the line's best run, and returns it if it's long enough.
+fn take_streak(picture: Frame, line: Line, points: [Point], edit unused: List<Point>) -> Streak? {
+  // Votes from other streaks may have tilted the line, so it's fitted again to this run alone.
+  rough = best_run(line, points, unused) else panic("unused points voted for the line")
+  run = best_run(fit_line(unused.filter(point => rough.has(point))), points, unused) else rough
+  unused_before = unused.size
+  unused.retain(point => not run.has(point))
+
+  // A run of mostly used points is only the edge of a streak that's been found.
+  is_new = 2 * (unused_before - unused.size) > run.points.size
+  if not is_new or run.last - run.first + 1 < least_length { return none }
+  light = picture.glints.filter(glint => run.has(glint.point)).sum(glint => Int(glint.light))
+  Streak { ends: (run.points[0], run.points[run.points.size - 1]), light }
+}
+
+// The line with the least sum of squared distances from the points.
+fn fit_line(points: [Point]) -> Line {
+  mean_x = F64(points.sum(point => Int(point.x))) / F64(points.size)
+  mean_y = F64(points.sum(point => Int(point.y))) / F64(points.size)
+  var skew = 0.0, stretch = 0.0
+  for point in points {
+    (dx, dy) = (F64(point.x) - mean_x, F64(point.y) - mean_y)
+    skew += 2.0 * dx * dy
+    stretch += dx * dx - dy * dy
+  }
+
+  angle = skew.atan2(stretch) / 2.0
+  offset = (mean_y * angle.cos() - mean_x * angle.sin()).floor().to_int() else panic("no points")
+  Line { direction: Direction.at(angle), offset, votes: points.size }
+}
+
+// Points near a line with no gap between them, which lie from `first` to `last` along it.
+data Run { line: Line, first: Int, last: Int, points: List<Point> }
+
+fn Run.has(self, point: Point) -> Bool {
+  @line.is_near(point) and @first <= @line.direction.along(point) <= @last
+}
+
+// Returns the run that has the most unused points, if any has one. Used points still fill gaps, so
+// that a streak isn't cut where another crosses it.
+fn best_run(line: Line, points: [Point], unused: [Point]) -> Run? {
+  fresh = unused.filter(point => line.is_near(point))
+  if fresh.is_empty() { return none }
+  runs = runs_along(line, points)
+  runs.max_by(run => fresh.count(point => run.has(point)))
+}
+
+fn runs_along(line: Line, points: [Point]) -> List<Run> {
+  var runs = List<Run>(), near = points.filter(point => line.is_near(point))
+  near.sort_by_int(point => line.direction.along(point))
+  for point in near {
+    along = line.direction.along(point)
+    if edit runs.last() is some(run) and along - run.last <= longest_gap + 1 {
+      run.last = along
+      run.points.push(point)
+    } else {
+      runs.push(Run { line, first: along, last: along, points: [point] })
+    }
+  }
+
+  runs
+}

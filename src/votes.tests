@@ -1,0 +1,32 @@
+import math { pi }
+import random
+
+fn plain_count(points: [Point], minus_sin: Int, cos: Int) -> Int {
+  var tally = Map<Int, Int>()
+  for point in points { tally.increment((point.x * minus_sin + point.y * cos) >> 14) }
+  tally.values().max() else 0
+}
+
+test "it counts as a plain tally does, even in a picture's corners" (seed: Int) {
+  var rng = random.new(seed), points = List<Point>()
+  (width, height) = ([8, 40, 1280, 8192][rng.below(4)], [8, 24, 720, 8192][rng.below(4)])
+  for _ in 0..rng.below(600) {
+    (x, y) = (rng.below(8) + rng.below(2) * (width - 8), rng.below(8) + rng.below(2) * (height - 8))
+    points.push(Point { x: u16(x), y: u16(y) })
+  }
+
+  points.sort_by_int(point => point.rank())
+  points.dedup()
+  var ballot = Ballot.new(points, width, height), fan = [i16(0); 32]
+  for _ in 0..2 {
+    for k in 0..16 {
+      angle = pi * F64(rng.below(360)) / 360.0
+      fan[2 * k] = i16((-16_384.0 * angle.sin()).round().to_int_clamped())
+      fan[2 * k + 1] = i16((16_384.0 * angle.cos()).round().to_int_clamped())
+    }
+
+    for k, count in ballot.count(fan) {
+      expect count == plain_count(points, fan[2 * k], fan[2 * k + 1])
+    }
+  }
+}
