@@ -1,7 +1,7 @@
 // Averages the stages' costs over a window of frames, and decides whether to change the plan.
 import ./plan { Plan }
 import ./planner { Capacity, Costs, Nanos, predict }
-import ./stages { stage_count }
+import ./stages { Stage, stage_count }
 
 pub type Percent = Int where 0 <= it <= 100
 pub type Window = Int where it >= 1
@@ -66,6 +66,12 @@ pub fn Controller.observe(edit self, timings: Timings) -> Change? {
   var costs = Costs { stages: @totals.stages, handoff: @handoff }
   for edit cost in costs.stages { cost /= @frames }
   (@frames, @totals) = (0, Timings {})
+
+  // While it's joined to calibration, capture writes to one strip that stays in the cache. Writing
+  // whole pictures for another core takes about as long again.
+  if @current.steps.any(step => step.span.has(:capture) and step.span.has(:calibrate)) {
+    costs.raw_handoff = costs.stages[Int(Stage.capture)]
+  }
 
   change = try judge(@current, planner.best_plan(costs, @policy.capacity), costs, @policy)
   @current = change.to

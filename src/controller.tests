@@ -36,7 +36,7 @@ test "the costs are the window's averages" {
     is none
   change =
     controller.observe(Timings { stages: [300, 10, 70, 0, 2], handoffs: 3, handoff_time: 11 })
-  expect change?.costs == Costs { stages: [200, 5, 60, 4, 2], handoff: 5 }
+  expect change?.costs == Costs { stages: [200, 5, 60, 4, 2], handoff: 5, raw_handoff: 200 }
 }
 
 test "cheap stages are joined once handoffs prove costly, and stay joined" {
@@ -50,4 +50,10 @@ test "cheap stages are joined once handoffs prove costly, and stay joined" {
 test "costs of zero, or of days, are handled" {
   expect controller_with(0, 1, 4).changes([Timings {}]).is_empty()
   expect controller_with(0, 1, 256).changes([Timings { stages: [1 << 50; 5] }]).size == 1
+}
+
+test "capture is only separated from calibration if that pays for passing raw pixels" {
+  expect controller_with(10, 1, 2).changes([Timings { stages: [50, 50, 0, 0, 0] }]).is_empty()
+  expect controller_with(10, 1, 2).changes([Timings { stages: [30, 70, 0, 0, 0] }])
+    == ["0 capture,calibrate+background+streaks+record"]
 }

@@ -1,11 +1,12 @@
 // Predicts how quick a plan would be, and finds the quickest.
 import ./plan { Plan, Step, Threads }
-import ./stages { Span, stage_count }
+import ./stages { Span, Stage, stage_count }
 
 pub type Nanos = Size
 
 // The processor time that a frame takes in each stage, and to pass from one thread to another.
-pub data Costs { stages: [Nanos; stage_count], handoff: Nanos }
+// `raw_handoff` is what capture would take besides, to pass raw pixels on.
+pub data Costs { stages: [Nanos; stage_count], handoff: Nanos, raw_handoff: Nanos = 0 }
 
 // `at_once` is how many frames can be worked on together, given the cores and the pool.
 pub data Capacity { threads: Threads, at_once: Threads }
@@ -33,7 +34,8 @@ fn pace(step: Step, costs: Costs) -> Nanos { load(step.span, costs).ceil_div(ste
 // way of the pool.
 fn load(span: Span, costs: Costs) -> Nanos {
   handoff = if span == stages.all_stages { 0 } else { costs.handoff }
-  costs.stages[span.start..span.end].sum() + handoff
+  raw_handoff = if span.end == Int(Stage.calibrate) { costs.raw_handoff } else { 0 }
+  costs.stages[span.start..span.end].sum() + handoff + raw_handoff
 }
 
 pub fn slowest_step(steps: [Step], costs: Costs) -> Step {

@@ -48,10 +48,11 @@ type Few = Int where 1 <= it <= 9
 test "no plan is quicker than the best, or as quick with fewer handoffs" (
   times: [u16; stage_count],
   handoff: u8,
+  raw_handoff: u16,
   threads: Few,
   at_once: Few,
 ) {
-  costs = Costs { stages: [times[0], times[1], times[2], times[3], times[4]], handoff }
+  costs = Costs { stages: [times[0], times[1], times[2], times[3], times[4]], handoff, raw_handoff }
   best = best_plan(costs, Capacity { threads, at_once }).steps
   plans = every_plan(0, threads)
   expect plans.has(best)

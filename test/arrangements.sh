@@ -37,5 +37,5 @@ test "$justified" -eq "$(grep -c ': new plan ' out)"
 # The stars bring threads to calibration, and the meteors bring them to streak finding. That
 # only outweighs the stages that visit every pixel if the picture is small.
 grep -q 'new plan .*calibrate:[23]' out
-"$PROGRAM" --width 192 --height 160 --margin 20 stars:150 meteors:1000 > out
+"$PROGRAM" --width 128 --height 128 stars:150 meteors:2000 > out
 grep -q 'new plan .*streaks:2' out
