@@ -1,12 +1,12 @@
 // The calibration stage. It undoes the camera's flaws, and then measures each visible star of the
 // catalog and takes its light away. The second part makes it expensive under a starry sky.
+import hint
 import masks
 import ./estimate { Estimates }
-import ./fit { Window }
+import ./fit { Fit, Window, team_size }
 import ./frame { Frame, Side }
 import ./optics { Optics, Star, patch_side, patch_size, star_spacing }
-import ./patches { batch_size }
-import ./vectors { Integers }
+import ./patches { Halves, batch_size }
 
 // A star is visible if its center is this much brighter than the corners of its patch.
 const least_contrast = 200
@@ -27,71 +27,25 @@ pub fn calibrate(lens: Optics, edit picture: Frame) {
   picture.calibrated.store(picture.strip.top, picture.strip.pixels)
 }
 
+// A star that has to be fitted in full. The window, if there is one, has its best phase.
+data Doubt { corner: u16, window: Window? }
+
 // Returns how many stars it removed.
 fn remove_stars(stars: [Star], edit band: [u16], width: Side) -> Size {
-  var removed = 0
-  for corners in visible_corners(stars, band, width).chunks(batch_size) {
-    outcome = remove_by_estimates(corners, edit band, width)
-    removed += corners.size - outcome.doubtful.count_ones()
-
-    var left = u64(outcome.doubtful)
-    while left != 0 {
-      i = masks.first_set_bit(left)
-      window = if (outcome.close >> i) & 1 == 1 {
-        some(fit.window_around(outcome.phases[i]))
-      } else {
-        none
-      }
-
-      removed += Int(remove_by_fit(edit band[corners[i]..], width, window))
-      left = masks.clear_first_set_bit(left)
-    }
+  corners = visible_corners(stars, band, u16(width))
+  if corners.is_empty() { return 0 }
+  var doubts = List<Doubt>(), scratch = [[[u16(0); 32]; 2]; batch_size]
+  doubts.reserve(corners.size)
+  for batch in corners.chunks(batch_size) {
+    remove_by_estimates(batch, edit band, u16(width), edit scratch, edit doubts)
   }
 
-  removed
+  corners.size - doubts.size + remove_by_fits(doubts, edit band, width)
 }
 
-// The masks have a bit for each star of a batch. Those that are doubtful haven't been removed.
-data Outcome { doubtful: u16, close: u16, phases: Integers }
+fn visible_corners(stars: [Star], band: [u16], width: u16) -> List<u16> {
+  hint.no_inline()
 
-simd fn remove_by_estimates(corners: [u16], edit band: [u16], width: Side) -> Outcome {
-  require 1 <= corners.size <= batch_size
-
-  // A short batch is filled up with its last star.
-  var stars = [[[u16(0); 32]; 2]; batch_size]
-  for i in 0..batch_size {
-    stars[i] = patches.load(band[corners[min(i, corners.size - 1)]..], width)
-  }
-
-  Estimates { phases, brightness, certain, close } = estimate.estimate(stars)
-
-  amounts = patches.most_amounts(brightness)
-  var doubtful: u16 = 0
-  for i, corner in corners {
-    is_done = (certain >> i) & 1 == 1
-      and patches.try_remove(edit band[corner..], width, stars[i], phases[i], amounts[i])
-    if not is_done { doubtful |= u16(1) << i }
-  }
-
-  Outcome { doubtful, close, phases }
-}
-
-// Returns whether there was a star to remove. The window, if it's known, has the best phase.
-simd fn remove_by_fit(edit pixels: [u16], width: Side, window: Window?) -> Bool {
-  var patch = [F32(0); patch_size]
-  for y in 0..patch_side {
-    row = pixels[y * width..][..patch_side]
-    for x in 0..patch_side { patch[y * patch_side + x] = F32(row[x]) }
-  }
-
-  patch = fit.centered(patch)
-  found = if window is some(near) { fit.best_in(near, patch) } else { fit.best(patch) }
-  star = found else return false
-  optics.add_star(edit pixels, width, 0, star.phase, -star.brightness)
-  true
-}
-
-fn visible_corners(stars: [Star], band: [u16], width: Side) -> List<u16> {
   var corners = List.filled(stars.size, u16(0)), count = 0
   for star in stars {
     corners[count] = star.corner
@@ -103,10 +57,78 @@ fn visible_corners(stars: [Star], band: [u16], width: Side) -> List<u16> {
 }
 
 // `pixels` begins at the corner of the star's patch.
-inline fn is_visible(pixels: [u16], width: Side) -> Bool {
-  diagonal = width + 1
+inline fn is_visible(pixels: [u16], width: u16) -> Bool {
+  require pixels.size > (patch_side - 1) * (Int(width) + 1)
+
+  diagonal = Int(width) + 1
   center = max(pixels[3 * diagonal], pixels[3 * diagonal + 1])
   below_center = max(pixels[4 * diagonal - 1], pixels[4 * diagonal])
   corners = (Int(pixels[0]) + Int(pixels[(patch_side - 1) * diagonal])) / 2
   Int(max(center, below_center)) - corners >= least_contrast
+}
+
+// Adds the stars that it can't be sure of to `doubts`. `stars` is scratch space.
+simd fn remove_by_estimates(
+  corners: [u16],
+  edit band: [u16],
+  width: u16,
+  edit stars: [Halves; batch_size],
+  edit doubts: List<Doubt>,
+) {
+  require 1 <= corners.size <= batch_size
+
+  // A short batch is filled up with its first star.
+  var batch = [corners[0]; batch_size]
+  batch[..corners.size].copy_from(corners)
+  for i in 0..batch_size { stars[i] = patches.load(band[batch[i]..], width) }
+  Estimates { phases, brightness, certain, close } = estimate.estimate(stars)
+
+  // It's quicker to take every star away, and put the doubtful ones back, than to branch on each.
+  amounts = patches.most_amounts(brightness)
+  var inexact: u64 = 0
+  for i, corner in reverse corners {
+    (after, is_exact) = patches.without_star(stars[i], phases[i], amounts[i])
+    patches.store(edit band[corner..], width, after)
+    inexact = (inexact <<% 1) | u64(Int(not is_exact))
+  }
+
+  var left = (inexact | ~certain) & ((u64(1) << corners.size) - 1)
+  while left != 0 {
+    i = masks.first_set_bit(left)
+    patches.store(edit band[corners[i]..], width, stars[i])
+    window = if (close >> i) & 1 == 1 { some(fit.window_around(phases[i])) } else { none }
+    doubts.push(Doubt { corner: corners[i], window })
+    left = masks.clear_first_set_bit(left)
+  }
+}
+
+// Returns how many of them turned out to be stars.
+simd fn remove_by_fits(doubts: [Doubt], edit band: [u16], width: Side) -> Size {
+  var removed = 0
+  var team = [[F32(0); patch_size]; team_size]
+  var windows = [Window { index: 0 }; team_size]
+  for members in doubts.chunks(team_size) {
+    for i, doubt in members {
+      team[i] = patches.centered(patches.load(band[doubt.corner..], u16(width)))
+      if doubt.window is some(window) { windows[i] = window }
+    }
+
+    scores = fit.scores_in(windows, team)
+    var fits: [Fit?; team_size] = [none; team_size]
+    for i, doubt in members {
+      fits[i] = if doubt.window is some(window) {
+        window.best(scores[i], team[i])
+      } else {
+        fit.best(team[i])
+      }
+    }
+
+    for i, doubt in members {
+      star = fits[i] else continue
+      optics.add_star(edit band, width, doubt.corner, star.phase, -star.brightness)
+      removed += 1
+    }
+  }
+
+  removed
 }

@@ -1,5 +1,6 @@
 // The capture stage, which generates frames. A frame depends only on the seed and its number, so
 // any thread can make any frame.
+import hint
 import math { tau }
 import random
 import ./frame { Frame, Side }
@@ -110,7 +111,7 @@ simd fn Camera.draw_sky(self, edit exposure: Exposure, top: Size, edit band: [u1
     edit row = band[(y - top) * width..][..width]
     glow = @noisy_glow[exposure.noise.below(noise_offsets)..][..width]
     if not exposure.is_cloudy {
-      vectors.update(edit row, (x, _) => glow[x])
+      copy_row(glow, edit row)
       continue
     }
 
@@ -118,6 +119,14 @@ simd fn Camera.draw_sky(self, edit exposure: Exposure, top: Size, edit band: [u1
     low = @wave[(9 * exposure.number - 2 * y).floor_mod(cloud_wavelength)..][..width]
     vectors.update(edit row, (x, _) => glow[x].saturating_add(high[x]).saturating_add(low[x]))
   }
+}
+
+simd fn copy_row(from: [u16], edit to: [u16]) {
+  require from.size == to.size
+
+  hint.no_inline()
+
+  vectors.update(edit to, (x, _) => from[x])
 }
 
 simd fn draw_stars(stars: [Star], edit band: [u16], width: Side, edit rng: random.Rng) {
@@ -131,7 +140,7 @@ simd fn draw_stars(stars: [Star], edit band: [u16], width: Side, edit rng: rando
     brightness = vectors.floats(i => (0.8 + F32(draws[i]) / 640.0) * F32(usual[i]))
     amounts = patches.amounts(brightness)
     for i, star in batch {
-      if not patches.try_add(edit band[star.corner..], width, phases[i], amounts[i]) {
+      if not patches.try_add(edit band[star.corner..], u16(width), phases[i], amounts[i]) {
         optics.add_star(edit band, width, star.corner, phases[i], brightness[i])
       }
     }

@@ -9,7 +9,9 @@ import masks { bitmask_x16, bitmask_x32 }
 import ./optics { patch_size, phases_per_side }
 import ./patches { Halves, batch_size }
 import ./weights { centroid, low_scale, probes, scale }
-import ./vectors { Floats, Integers, Weights, add_products, floats, integers, totals, words }
+import ./vectors {
+  Floats, Integers, Weights, add_products, floats, integers, look_up, totals, words,
+}
 
 // Each star has a lane, and a bit in the masks.
 pub data Estimates {
@@ -28,16 +30,6 @@ const least_explained: F32 = 0.8
 
 pub inline fn estimate(stars: [Halves; batch_size]) -> Estimates {
   phases = guess_phases(stars)
-  var limits = [[F32(0); batch_size]; 5]
-  for i in 0..batch_size {
-    probe = probes[phases[i]]
-    limits[0][i] = probe.unit_brightness
-    limits[1][i] = probe.others.lean
-    limits[2][i] = probe.others.remainder
-    limits[3][i] = probe.distant.lean
-    limits[4][i] = probe.distant.remainder
-  }
-
   high = totals(i => dot(probes[phases[i]].high, stars[i]))
   low = totals(i => dot(probes[phases[i]].low, stars[i]))
   across = totals(i => dot(probes[phases[i]].across, stars[i]))
@@ -49,11 +41,15 @@ pub inline fn estimate(stars: [Halves; batch_size]) -> Estimates {
 
   // The extra energy covers the rounding in this difference.
   rest = floats(k => (1.00001 * energy[k] - score[k] * score[k]).sqrt())
-  brightness = floats(k => score[k] * limits[0][k])
+  unit_brightness = look_up(weights.unit_brightness, phases)
+  brightness = floats(k => score[k] * unit_brightness[k])
+  (leans, remainders) = (look_up(weights.leans, phases), look_up(weights.remainders, phases))
+  most_lean = floats(k => leans[k] * (score[k] - remainders[k] * rest[k]))
+
   is_strong =
     bitmask_x16(k => (score[k] * score[k] > least_explained * energy[k]) & (brightness[k] < 8000.0))
-  certain = bitmask_x16(k => lean[k] < limits[1][k] * (score[k] - limits[2][k] * rest[k]))
-  close = bitmask_x16(k => lean[k] < limits[3][k] * (score[k] - limits[4][k] * rest[k]))
+  certain = bitmask_x16(k => lean[k] < most_lean[k])
+  close = bitmask_x16(k => lean[k] < weights.window_leeway * most_lean[k])
   valid = if are_all_dim(stars) { u16.max_value() } else { 0 }
   Estimates { phases, brightness, certain: certain & is_strong & valid, close: close & valid }
 }

@@ -1,4 +1,5 @@
 // Finds the phase and brightness of the star that best matches a patch.
+import hint
 import masks { bitmask_x16 }
 import ./optics { Patch, patch_side, patch_size, phase_count, phases_per_side }
 import ./vectors { Floats, floats }
@@ -53,24 +54,46 @@ fn filters_in(window: Window) -> [Floats; patch_size] {
 }
 
 // Tries every phase at once. The patch's mean has to be zero.
-pub inline fn best(patch: Patch) -> Fit? {
-  (phase, score) = highest_score(patch, filters)
+pub simd fn best(patch: Patch) -> Fit? {
+  hint.no_inline()
+
+  var scores = [F32(0); phase_count]
+  for at in 0..patch_size {
+    for phase in 0..phase_count { scores[phase] += patch[at] * filters[at][phase] }
+  }
+
+  (phase, score) = first_highest(scores)
   judge(patch, phase, score)
 }
 
-// Returns what `best` would, if the best phase is in the window.
-pub inline fn best_in(window: Window, patch: Patch) -> Fit? {
-  (lane, score) = highest_score(patch, window_filters[window.index])
-  judge(patch, window.phase_in(lane), score)
+// Each addition to a score waits for the last, so this many patches are scored side by side.
+pub const team_size = 4
+
+pub inline fn scores_in(
+  windows: [Window; team_size],
+  team: [Patch; team_size],
+) -> [Floats; team_size] {
+  var scores = [[F32(0); 16]; team_size]
+  (a, b) = (window_filters[windows[0].index][..], window_filters[windows[1].index][..])
+  (c, d) = (window_filters[windows[2].index][..], window_filters[windows[3].index][..])
+  for at in 0..patch_size {
+    scores[0] = floats(k => scores[0][k] + team[0][at] * a[at][k])
+    scores[1] = floats(k => scores[1][k] + team[1][at] * b[at][k])
+    scores[2] = floats(k => scores[2][k] + team[2][at] * c[at][k])
+    scores[3] = floats(k => scores[3][k] + team[3][at] * d[at][k])
+  }
+
+  scores
+}
+
+// Returns what `fit.best` would, if the best phase is in the window.
+pub inline fn Window.best(self, scores: Floats, patch: Patch) -> Fit? {
+  (lane, score) = first_highest(scores)
+  judge(patch, @phase_in(lane), score)
 }
 
 // Returns the first lane that has the highest score, and that score.
-inline fn highest_score<n>(patch: Patch, candidates: [[F32; n]; patch_size]) -> (Size, F32) {
-  var scores = [F32(0); n]
-  for at in 0..patch_size {
-    for lane in 0..n { scores[lane] += patch[at] * candidates[at][lane] }
-  }
-
+inline fn first_highest<n>(scores: [F32; n]) -> (Size, F32) {
   var highest = floats(k => scores[k])
   for start in 16..n by 16 { highest = floats(k => larger(highest[k], scores[start + k])) }
   highest = floats(k => larger(highest[k], highest[k ^ 8]))

@@ -18,6 +18,8 @@ test "a phase's window has its neighbors, and gives the same fit for each" {
   for other in 0..phase_count {
     if (other / 8 - phase / 8).abs() > 1 or (other % 8 - phase % 8).abs() > 1 { continue }
     patch = centered(optics.star_images[other])
-    expect best_in(window_around(phase), patch) == best(patch)
+    window = window_around(phase)
+    expect window.best(scores_in([window; team_size], [patch; team_size])[other % team_size], patch)
+      == best(patch)
   }
 }

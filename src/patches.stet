@@ -3,8 +3,7 @@
 // `optics.add_star` rounds each pixel in floating point. Whole numbers give the same pixel unless
 // its light is very near a half, which happens in about one star of a hundred.
 import masks { bitmask_x32 }
-import ./frame { Side }
-import ./optics { patch_side, phase_count, star_images }
+import ./optics { Patch, patch_side, patch_size, phase_count, star_images }
 import ./vectors { Floats, Integers, Weights, Words, integers, words }
 
 // This many stars are worked on together, one in each lane.
@@ -20,9 +19,10 @@ pub fn pixel_in(half: Int, lane: Int) -> Int {
   rows[half][lane / patch_side] * patch_side + lane % patch_side
 }
 
-// In all of these, `pixels` begins at the patch's corner.
-pub inline fn load(pixels: [u16], width: Side) -> Halves {
-  require pixels.size >= (patch_side - 1) * width + patch_side
+// In all of these, `pixels` begins at the patch's corner. With a u16 for the width, one test covers
+// all of the rows.
+pub inline fn load(pixels: [u16], width: u16) -> Halves {
+  require pixels.size >= (patch_side - 1) * Int(width) + patch_side
 
   [
     words(k => pixels[rows[0][k / 8] * width + k % 8]),
@@ -30,12 +30,23 @@ pub inline fn load(pixels: [u16], width: Side) -> Halves {
   ]
 }
 
-inline fn store(edit pixels: [u16], width: Side, patch: Halves) {
-  require pixels.size >= (patch_side - 1) * width + patch_side
+pub inline fn store(edit pixels: [u16], width: u16, patch: Halves) {
+  require pixels.size >= (patch_side - 1) * Int(width) + patch_side
 
   for half in 0..2 {
     for k in 0..32 { pixels[rows[half][k / 8] * width + k % 8] = patch[half][k] }
   }
+}
+
+// Returns the patch in floats, less its mean. Nothing in it is rounded.
+pub inline fn centered(halves: Halves) -> Patch {
+  var sum: i32 = 0, patch = [F32(0); patch_size]
+  for k in 0..32 { sum += i32(halves[0][k]) + i32(halves[1][k]) }
+  mean = F32(sum) / F32(patch_size)
+  for k in 0..16 { patch[k] = F32(halves[1][k]) - mean }
+  for k in 0..32 { patch[16 + k] = F32(halves[0][k]) - mean }
+  for k in 0..16 { patch[48 + k] = F32(halves[1][16 + k]) - mean }
+  patch
 }
 
 // Each phase's image, by half and then by even and odd lanes. A pixel is two digits of 14 bits.
@@ -85,7 +96,7 @@ inline fn light(image: [Weights; 2], amount: i32, bias: i32) -> (Words, Words) {
 //
 // In 65,536ths, the plain product is off by up to 8 and its sum rounds up from 8 below a half. So
 // with the error of `light`, 20 more is never too little, and 9 less never too much.
-pub inline fn try_add(edit pixels: [u16], width: Side, phase: Size, amount: i32) -> Bool {
+pub inline fn try_add(edit pixels: [u16], width: u16, phase: Size, amount: i32) -> Bool {
   var patch = load(pixels, width), least = [u16.max_value(); 32]
   for half in 0..2 {
     (wholes, fractions) = light(images[phase][half], amount, 32_768 + 20)
@@ -98,32 +109,24 @@ pub inline fn try_add(edit pixels: [u16], width: Side, phase: Size, amount: i32)
   true
 }
 
-// The amounts for `try_remove`, of brightnesses that may each be off by 60 parts in 2^24.
+// The amounts for `without_star`, of brightnesses that may each be off by 60 parts in 2^24.
 pub inline fn most_amounts(brightness: Floats) -> Integers {
   amounts(vectors.floats(k => brightness[k] * (1.0 + 64.0 / 16_777_216.0)))
 }
 
-// Does what `optics.add_star` would to take a star away, if that's the same for every brightness
-// that the amount allows. Otherwise it returns false. `before` has the pixels, which are below
-// 4,096.
+// Takes a star away from pixels that are below 4,096. It also returns whether `optics.add_star`
+// would leave the same, for every brightness that the amount allows.
 //
 // The true light may be less by 128 parts in 2^24, which is half a 65,536th for each whole unit.
 // The plain difference also rounds up from 8 of those below a half.
-pub inline fn try_remove(
-  edit pixels: [u16],
-  width: Side,
-  before: Halves,
-  phase: Size,
-  amount: i32,
-) -> Bool {
-  var patch = before, doubts: u32 = 0
+pub inline fn without_star(before: Halves, phase: Size, amount: i32) -> (Halves, Bool) {
+  var patch = [[u16(0); 32]; 2], room = [u16.max_value(); 32]
   for half in 0..2 {
     (wholes, fractions) = light(images[phase][half], amount, 32_768 + 4)
-    patch[half] = words(k => patch[half][k].saturating_sub(wholes[k]))
-    doubts |= bitmask_x32(k => fractions[k] <= u16((u32(wholes[k]) + 2 * (4 + 1 + 8) + 1) >> 1))
+    patch[half] = words(k => before[half][k].saturating_sub(wholes[k]))
+    errors = words(k => u16((u32(wholes[k]) + 2 * (4 + 1 + 8) + 1) >> 1))
+    room = words(k => min(room[k], fractions[k].saturating_sub(errors[k])))
   }
 
-  if doubts != 0 { return false }
-  store(edit pixels, width, patch)
-  true
+  (patch, bitmask_x32(k => room[k] == 0) == 0)
 }

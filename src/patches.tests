@@ -39,12 +39,10 @@ test "a star is only taken away if the brightness's error can't matter" (seed: I
   before = List.filled_by(64, _ => u16(rng.below(4096)))
   for step in -20..=20 {
     brightness = on_the_edge * (1.0 + F32(step) * 8.0 / 16_777_216.0)
-    var pixels = copy before
-    if not try_remove(edit pixels, 8, load(before, 8), phase, most_amounts([brightness; 16])[0]) {
-      expect pixels == before
-      continue
-    }
-
+    (after, is_exact) = without_star(load(before, 8), phase, most_amounts([brightness; 16])[0])
+    if not is_exact { continue }
+    var pixels = [u16(0); 64]
+    store(edit pixels, 8, after)
     for error in [F32(-58), 58.0] {
       var expected = copy before
       optics.add_star(edit expected, 8, 0, phase, -brightness * (1.0 + error / 16_777_216.0))

@@ -65,19 +65,32 @@ pub inline fn signed(values: Words) -> Weights {
 
 // Lane i of the result is the sum of all the lanes of `vector(i)`.
 pub inline fn totals(vector: fn(Int) -> Integers) -> Integers {
-  var quarters = [[i32(0); 16]; 4]
+  var fours = [[i32(0); 16]; 4]
   for i in 0..4 {
-    quarters[i] = add_pairs(
-      add_pairs(vector(4 * i), vector(4 * i + 1)),
-      add_pairs(vector(4 * i + 2), vector(4 * i + 3)),
-    )
+    (first, second) =
+      (merge(vector(4 * i), vector(4 * i + 1), 1), merge(vector(4 * i + 2), vector(4 * i + 3), 1))
+    fours[i] = merge(first, second, 2)
   }
 
-  add_pairs(add_pairs(quarters[0], quarters[1]), add_pairs(quarters[2], quarters[3]))
+  merge(merge(fours[0], fours[1], 4), merge(fours[2], fours[3], 4), 8)
 }
 
-inline fn add_pairs(a: Integers, b: Integers) -> Integers {
-  evens = integers(k => if k < 8 { a[2 * k] } else { b[2 * k - 16] })
-  odds = integers(k => if k < 8 { a[2 * k + 1] } else { b[2 * k - 15] })
-  integers(k => evens[k] +% odds[k])
+// Adds the lanes whose indexes differ in this bit. `a`'s sums go where it's clear, and `b`'s where
+// it's set.
+inline fn merge(a: Integers, b: Integers, bit: Int) -> Integers {
+  own = integers(k => if k & bit == 0 { a[k] } else { b[k] })
+  other = integers(k => if k & bit == 0 { a[k ^ bit] } else { b[k ^ bit] })
+  integers(k => own[k] +% other[k])
+}
+
+// Reads a table of 64 numbers with shuffles. Each index has to be in range.
+pub inline fn look_up(quarters: [Floats; 4], indexes: Integers) -> Floats {
+  var found = [F32(0); 16]
+  for i in 0..4 {
+    quarter = floats(k => quarters[i][k])
+    items = floats(k => quarter[indexes[k] & 15])
+    found = floats(k => if indexes[k] >= 16 * i32(i) { items[k] } else { found[k] })
+  }
+
+  found
 }

@@ -2,7 +2,7 @@
 import ./fit
 import ./optics { patch_size, phase_count, phases_per_side }
 import ./patches
-import ./vectors { Weights }
+import ./vectors { Floats, Weights }
 
 // A filter or a slope has this length once it's in whole numbers.
 pub const scale = 1 << 15
@@ -10,20 +10,11 @@ pub const low_scale = 1 << 13
 
 // A phase beats some rivals if the patch leans by less than `lean * (score - remainder * rest)`
 // along both slopes, where `rest` is the length of what its filter leaves unexplained.
-pub data Lead { lean: F32, remainder: F32 }
+data Lead { lean: F32, remainder: F32 }
 
 // One phase's filter, as two digits, and its slopes. Each adds up to zero, so the sky doesn't
 // count.
-pub data Probe {
-  high: [Weights; 2],
-  low: [Weights; 2],
-  across: [Weights; 2],
-  down: [Weights; 2],
-  unit_brightness: F32,  // Of a star whose score is 1.
-  others: Lead,
-  distant: Lead,                   // Over the phases that are outside its window.
-  padding: [F32; 11] = [0.0; 11],  // To a whole number of cache lines.
-}
+pub data Probe { high: [Weights; 2], low: [Weights; 2], across: [Weights; 2], down: [Weights; 2] }
 
 // Weights for a patch's middle rows. `across` or `down` over `light` is about how many phases the
 // star is from the middle one.
@@ -41,31 +32,50 @@ const filters = List.filled_by(phase_count, phase => {
 pub const probes = List.filled_by(phase_count, probe_for)
 pub const centroid = make_centroid()
 
+// The brightness of a star whose score is 1.
+pub const unit_brightness = by_phase(phase => 1.0 / fit.outline_norms[phase])
+
+// Each phase's lead over all the others.
+const leads = List.filled_by(phase_count, phase => lead_over_all(phase, rival => rival != phase))
+pub const leans = by_phase(phase => leads[phase].lean)
+pub const remainders = by_phase(phase => leads[phase].remainder)
+
+// A patch may lean this many times as far before a phase outside the window could win.
+pub const window_leeway = List
+    .filled_by(phase_count, phase => {
+      lead_over_all(phase, rival => not fit.window_around(phase).has(rival)).lean
+        / leads[phase].lean
+    })
+    .min()
+  else panic("there are phases")
+
+fn by_phase(value: fn(Int) -> F32) -> [Floats; 4] {
+  var quarters = [[F32(0); 16]; 4]
+  for phase in 0..phase_count { quarters[phase / 16][phase % 16] = value(phase) }
+  quarters
+}
+
 fn probe_for(phase: Int) -> Probe {
-  filter = filters[phase]
-  high = rounded(times(filter, F64(scale)))
-  low = rounded(times(less(times(filter, F64(scale)), high), F64(low_scale)))
-  (across, down) = (slope(phase, 1), slope(phase, phases_per_side))
-  slopes = [times(across, 1.0 / F64(scale)), times(down, 1.0 / F64(scale))]
-
-  var others = Lead { lean: F32.infinity(), remainder: 0.0 }, distant = others
-  for rival in 0..phase_count {
-    if rival == phase { continue }
-    lead = lead_over(filters[rival], filter, slopes)
-    others = others.and_also(lead)
-    if not fit.window_around(phase).has(rival) { distant = distant.and_also(lead) }
-  }
-
-  unit_brightness = 1.0 / fit.outline_norms[phase]
+  filter = times(filters[phase], F64(scale))
+  high = rounded(filter)
   Probe {
     high: halves(high),
-    low: halves(low),
-    across: halves(across),
-    down: halves(down),
-    unit_brightness,
-    others,
-    distant,
+    low: halves(rounded(times(less(filter, high), F64(low_scale)))),
+    across: halves(slope(phase, 1)),
+    down: halves(slope(phase, phases_per_side)),
   }
+}
+
+fn lead_over_all(phase: Int, is_rival: fn(Int) -> Bool) -> Lead {
+  slopes = [1, phases_per_side].map(stride => times(slope(phase, stride), 1.0 / F64(scale)))
+  var least = Lead { lean: F32.infinity(), remainder: 0.0 }
+  for rival in 0..phase_count {
+    if is_rival(rival) {
+      least = least.and_also(lead_over(filters[rival], filters[phase], slopes))
+    }
+  }
+
+  least
 }
 
 // Takes the slopes and then the filter out of the difference between two filters. What remains is
