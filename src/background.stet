@@ -11,9 +11,9 @@ const half_tile: u8 = 32
 const tolerance: u8 = 16
 
 // A median is nearly always close to the mean, so a group's search covers only these heights.
-const lowest_median: u8 = floor_depth - 14
-const median_steps: [u8; 5] = [16, 8, 4, 2, 1]
-const highest_median: u8 = lowest_median + 31
+const lowest_median: u8 = floor_depth - 6
+const median_steps: [u8; 4] = [8, 4, 2, 1]
+const highest_median: u8 = lowest_median + 15
 
 pub type Background { levels: List<u16>, frames_seen: Size = 0 }
 

@@ -82,6 +82,7 @@ simd fn Tiles.store_groups(edit self, first: Size, band: [u16], width: Side) {
   edit groups = @groups[first / group_size..][..width / group_width]
   edit floors = @floors[first..][..width / group_width * group_size]
   for i in 0..width / group_width {
+    groups.prefetch(i + 4)
     var left = [[u16(0); 32]; tile_side], right = [[u16(0); 32]; tile_side]
     pixels = band[i * group_width..][..(tile_side - 1) * width + group_width]
     for y in 0..tile_side {
