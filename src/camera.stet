@@ -1,8 +1,8 @@
 // The capture stage, which generates frames. A frame depends only on the seed and its number, so
 // any thread can make any frame.
-import hint
 import math { tau }
 import random
+import ./flaws { Flaws }
 import ./frame { Frame, Side }
 import ./night { Night }
 import ./optics { Optics, Star, star_spacing }
@@ -19,8 +19,11 @@ const cloud_brightness = 600.0
 const longest_meteor = 6   // In frames.
 const sporadic_odds = 150  // Outside a shower, a meteor begins in one frame of this many.
 
+// Three of these can be added with no test for overflow.
+type Faint = u16 where it < sky_glow + noise_range
+
 // A row of noise or of cloud is a slice of one of these lists, at some offset.
-pub type Camera { seed: Int, night: Night, noisy_glow: List<u16>, wave: List<u16> }
+pub type Camera { seed: Int, night: Night, noisy_glow: List<Faint>, wave: List<Faint> }
 
 // A meteor starts at (x, y), and moves by (dx, dy) during each frame.
 pub data Meteor { x: F64, y: F64, dx: F64, dy: F64, frames: Size, brightness: u16 }
@@ -40,8 +43,9 @@ pub type Exposure {
 
 pub fn Camera.new(seed: Int, take night: Night, width: Side) -> Camera {
   var rng = random.new(seed)
-  noisy_glow = List.filled_by(noise_offsets + width, _ => u16(sky_glow + rng.below(noise_range)))
-  wave = List.filled_by(cloud_wavelength + width, x => {
+  noisy_glow: List<Faint> =
+    List.filled_by(noise_offsets + width, _ => u16(sky_glow + rng.below(noise_range)))
+  wave: List<Faint> = List.filled_by(cloud_wavelength + width, x => {
     height = (1.0 + (tau * F64(x) / F64(cloud_wavelength)).sin()) / 2.0
     u16((cloud_brightness * height).to_int_clamped(0, 65_535))
   })
@@ -64,7 +68,14 @@ pub fn Camera.capture(self, lens: Optics, edit picture: Frame) {
   for y in 0..rows by star_spacing {
     edit band = picture.strip.pixels[y * width..min(y + star_spacing, rows) * width]
     top = picture.strip.top + y
-    @draw_sky(edit exposure, top, edit band, width)
+    is_bare = not exposure.is_starry and not exposure.has_trail_before(top * width + band.size)
+    for row in 0..band.size / width {
+      sky = @sky_row(edit exposure, top + row, width)
+      edit pixels = band[row * width..][..width]
+      if is_bare { sky.expose(lens.flaws, top + row, edit pixels) } else { sky.draw(edit pixels) }
+    }
+
+    if is_bare { continue }
     if exposure.is_starry {
       draw_stars(lens.stars_from(top), edit band, width, edit exposure.twinkling)
     }
@@ -105,28 +116,30 @@ pub fn Camera.meteor_from(self, number: Size, width: Side, height: Side) -> Mete
   Meteor { x, y, dx, dy, frames, brightness: u16(600 + rng.below(1400)) }
 }
 
-// Clouds are two slanted waves that drift at different speeds.
-simd fn Camera.draw_sky(self, edit exposure: Exposure, top: Size, edit band: [u16], width: Side) {
-  for y in top..top + band.size / width {
-    edit row = band[(y - top) * width..][..width]
-    glow = @noisy_glow[exposure.noise.below(noise_offsets)..][..width]
-    if not exposure.is_cloudy {
-      copy_row(glow, edit row)
-      continue
-    }
+type SkyRow { glow: [Faint], clouds: ([Faint], [Faint])? }
 
-    high = @wave[(y + 23 * exposure.number) % cloud_wavelength..][..width]
-    low = @wave[(9 * exposure.number - 2 * y).floor_mod(cloud_wavelength)..][..width]
-    vectors.update(edit row, (x, _) => glow[x].saturating_add(high[x]).saturating_add(low[x]))
-  }
+// Clouds are two slanted waves that drift at different speeds.
+fn Camera.sky_row(self, edit exposure: Exposure, y: Size, width: Side) -> SkyRow {
+  glow = @noisy_glow[exposure.noise.below(noise_offsets)..][..width]
+  if not exposure.is_cloudy { return SkyRow { glow, clouds: none } }
+  high = @wave[(y + 23 * exposure.number) % cloud_wavelength..]
+  low = @wave[(9 * exposure.number - 2 * y).floor_mod(cloud_wavelength)..]
+  SkyRow { glow, clouds: (high, low) }
 }
 
-simd fn copy_row(from: [u16], edit to: [u16]) {
-  require from.size == to.size
+simd fn SkyRow.draw(self, edit row: [u16]) {
+  glow = @glow[..row.size]
+  waves = @clouds else return vectors.update(edit row, (x, _) => glow[x])
+  (high, low) = (waves.0[..row.size], waves.1[..row.size])
+  vectors.update(edit row, (x, _) => glow[x] + high[x] + low[x])
+}
 
-  hint.no_inline()
-
-  vectors.update(edit to, (x, _) => from[x])
+// With nothing to draw on top of the sky, one pass does it all.
+simd fn SkyRow.expose(self, flaws: Flaws, y: Size, edit row: [u16]) {
+  glow = @glow[..row.size]
+  waves = @clouds else return flaws.expose_to(y, edit row, x => glow[x])
+  (high, low) = (waves.0[..row.size], waves.1[..row.size])
+  flaws.expose_to(y, edit row, x => glow[x] + high[x] + low[x])
 }
 
 simd fn draw_stars(stars: [Star], edit band: [u16], width: Side, edit rng: random.Rng) {
@@ -145,6 +158,10 @@ simd fn draw_stars(stars: [Star], edit band: [u16], width: Side, edit rng: rando
       }
     }
   }
+}
+
+fn Exposure.has_trail_before(self, end: Size) -> Bool {
+  @trails.last() is some(spark) and spark.index < end
 }
 
 // `start` is the index of the band's first pixel.

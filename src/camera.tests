@@ -50,7 +50,9 @@ test "the strips make up the picture that the plain version draws" (
   number: u16,
 ) {
   (width, height) = (8 + 8 * (Int(across) % 12), 8 + 8 * (Int(down) % 12))
-  sky = ["dark", "stars+meteors", "stars+clouds+meteors"][seed.floor_mod(3)]
+  sky = [
+    "dark", "clouds", "clouds+meteors", "stars+meteors", "stars+clouds+meteors",
+  ][seed.floor_mod(5)]
   weather = Night.parse(["{sky}:65536"])
   var picture = Frame.new(width, height), buffer = List<u16>()
   picture.number = number

@@ -140,12 +140,24 @@ inline fn Flaws.convert(
 }
 
 simd fn Flaws.expose_row(self, y: Size, edit row: [u16]) {
+  @expose_by_tables(y, edit row, (_, pixel) => pixel)
+}
+
+// Overwrites row y with what the sensor reads, given the light in each column.
+pub inline fn Flaws.expose_to(self, y: Size, edit row: [u16], light: fn(Int) -> u16) {
+  @expose_by_tables(y, edit row, (x, _) => light(x))
+  for odd in @odd[@odd_above[y]..@odd_above[y + 1]] {
+    x = odd.index - y * @width
+    row[x] = exposed(light(x), odd.dark, odd.transmission)
+  }
+}
+
+inline fn Flaws.expose_by_tables(self, y: Size, edit row: [u16], light: fn(Int, u16) -> u16) {
   (wholes, fractions) = (@column_wholes[..row.size], @column_fractions[..row.size])
   (dark, loss) = (@dark[y * @width..][..row.size], @row_losses[y])
-  vectors.update(
-    edit row,
-    (x, light) => exposed(light, least_dark + dark[x], less_loss(wholes[x], fractions[x], loss)),
-  )
+  vectors.update(edit row, (x, pixel) => {
+    exposed(light(x, pixel), least_dark + dark[x], less_loss(wholes[x], fractions[x], loss))
+  })
 }
 
 simd fn Flaws.flatten_row(self, y: Size, edit row: [u16]) {
