@@ -1,4 +1,5 @@
 import net { ThisCore }
+import sim
 import tasks
 import ./controller { Percent, Policy }
 import ./plan { Plan }
@@ -113,6 +114,8 @@ test "no frame is lost or out of order while the plan changes" (
 }
 
 test "the threads follow the bottleneck" {
+  is_punctual = each(true, false)
+  if is_punctual { sim.set_max_delay(0s) }
   shift = Shift { frames: 18, width: 8, height: 8, threads: 4, pool: 3 }
   watched_run(shift, supervisor_for(shift, 10, 1, Plan.fused()))
   changes = Witness.all_changes()
@@ -123,8 +126,10 @@ test "the threads follow the bottleneck" {
   ]
   expect changes[1].costs.stages == [50, 50, 400, 50, 50]
 
-  // The plans were carried out, and not just announced.
-  expect threads_in(:calibrate).size == 4
+  // The plans were carried out, and not just announced. The last thread is only called while the
+  // others are busy, which may never happen if threads wake late.
+  expect [0, 1, 2].all(thread => threads_in(:calibrate).has(thread))
+  if is_punctual { expect threads_in(:calibrate).size == 4 }
   expect Witness.events_in(:record).last()?.thread == 1
 }
 
