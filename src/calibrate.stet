@@ -1,6 +1,5 @@
 // The calibration stage. It undoes the camera's flaws, and then measures each visible star of the
 // catalog and takes its light away. The second part makes it expensive under a starry sky.
-import hint
 import masks
 import ./estimate { Estimates }
 import ./fit { Fit, Window, team_size }
@@ -27,25 +26,30 @@ pub fn calibrate(lens: Optics, edit picture: Frame) {
   picture.calibrated.store(picture.strip.top, picture.strip.pixels)
 }
 
-// A star that has to be fitted in full. The window, if there is one, has its best phase.
-data Doubt { corner: u16, window: Window? }
+// The corners of stars that have to be fitted. For most, the best phase is in a known window.
+data Doubts { near: List<(u16, Window)> = [], anywhere: List<u16> = [] }
 
 // Returns how many stars it removed.
 fn remove_stars(stars: [Star], edit band: [u16], width: Side) -> Size {
   corners = visible_corners(stars, band, u16(width))
   if corners.is_empty() { return 0 }
-  var doubts = List<Doubt>(), scratch = [[[u16(0); 32]; 2]; batch_size]
-  doubts.reserve(corners.size)
+  var doubts = Doubts {}, scratch = [[[u16(0); 32]; 2]; batch_size]
+  doubts.near.reserve(corners.size)
   for batch in corners.chunks(batch_size) {
     remove_by_estimates(batch, edit band, u16(width), edit scratch, edit doubts)
   }
 
-  corners.size - doubts.size + remove_by_fits(doubts, edit band, width)
+  var removed = corners.size - doubts.near.size - doubts.anywhere.size
+  removed += remove_by_windows(doubts.near, edit band, width)
+  for corner in doubts.anywhere {
+    removed += Int(remove_by_full_fit(edit band[corner..], width))
+  }
+
+  removed
 }
 
-fn visible_corners(stars: [Star], band: [u16], width: u16) -> List<u16> {
-  hint.no_inline()
-
+// It's `simd` only so that it isn't inlined, which would leave its loop short of registers.
+simd fn visible_corners(stars: [Star], band: [u16], width: u16) -> List<u16> {
   var corners = List.filled(stars.size, u16(0)), count = 0
   for star in stars {
     corners[count] = star.corner
@@ -73,7 +77,7 @@ simd fn remove_by_estimates(
   edit band: [u16],
   width: u16,
   edit stars: [Halves; batch_size],
-  edit doubts: List<Doubt>,
+  edit doubts: Doubts,
 ) {
   require 1 <= corners.size <= batch_size
 
@@ -96,39 +100,43 @@ simd fn remove_by_estimates(
   while left != 0 {
     i = masks.first_set_bit(left)
     patches.store(edit band[corners[i]..], width, stars[i])
-    window = if (close >> i) & 1 == 1 { some(fit.window_around(phases[i])) } else { none }
-    doubts.push(Doubt { corner: corners[i], window })
+    if (close >> i) & 1 == 1 {
+      doubts.near.push((corners[i], fit.window_around(phases[i])))
+    } else {
+      doubts.anywhere.push(corners[i])
+    }
+
     left = masks.clear_first_set_bit(left)
   }
 }
 
 // Returns how many of them turned out to be stars.
-simd fn remove_by_fits(doubts: [Doubt], edit band: [u16], width: Side) -> Size {
+simd fn remove_by_windows(doubts: [(u16, Window)], edit band: [u16], width: Side) -> Size {
   var removed = 0
   var team = [[F32(0); patch_size]; team_size]
   var windows = [Window { index: 0 }; team_size]
   for members in doubts.chunks(team_size) {
-    for i, doubt in members {
-      team[i] = patches.centered(patches.load(band[doubt.corner..], u16(width)))
-      if doubt.window is some(window) { windows[i] = window }
+    for i, (corner, window) in members {
+      team[i] = patches.centered(patches.load(band[corner..], u16(width)))
+      windows[i] = window
     }
 
     scores = fit.scores_in(windows, team)
     var fits: [Fit?; team_size] = [none; team_size]
-    for i, doubt in members {
-      fits[i] = if doubt.window is some(window) {
-        window.best(scores[i], team[i])
-      } else {
-        fit.best(team[i])
-      }
-    }
-
-    for i, doubt in members {
+    for i in 0..members.size { fits[i] = windows[i].best(scores[i], team[i]) }
+    for i, (corner, _) in members {
       star = fits[i] else continue
-      optics.add_star(edit band, width, doubt.corner, star.phase, -star.brightness)
+      optics.add_star(edit band, width, corner, star.phase, -star.brightness)
       removed += 1
     }
   }
 
   removed
+}
+
+// Returns whether there was a star to remove.
+simd fn remove_by_full_fit(edit pixels: [u16], width: Side) -> Bool {
+  star = fit.best(patches.centered(patches.load(pixels, u16(width)))) else return false
+  optics.add_star(edit pixels, width, 0, star.phase, -star.brightness)
+  true
 }

@@ -1,5 +1,4 @@
 // Finds the phase and brightness of the star that best matches a patch.
-import hint
 import masks { bitmask_x16 }
 import ./optics { Patch, patch_side, patch_size, phase_count, phases_per_side }
 import ./vectors { Floats, floats }
@@ -54,9 +53,7 @@ fn filters_in(window: Window) -> [Floats; patch_size] {
 }
 
 // Tries every phase at once. The patch's mean has to be zero.
-pub simd fn best(patch: Patch) -> Fit? {
-  hint.no_inline()
-
+pub inline fn best(patch: Patch) -> Fit? {
   var scores = [F32(0); phase_count]
   for at in 0..patch_size {
     for phase in 0..phase_count { scores[phase] += patch[at] * filters[at][phase] }
