@@ -18,6 +18,7 @@
 - Without `--plan`, the night starts with every stage joined on one thread.
 - Costs are processor time, averaged over `--window` frames. A handoff counts as free until one has
   been measured, and keeps its last cost while all stages are joined.
+- While capture and calibration are joined, separating them is predicted to double capture's cost.
 - A prediction assumes that no more frames are worked on at once than there are cores or pool frames.
 - Among equally quick plans, the one with the fewest handoffs wins. Threads with no step sleep.
 - Background estimation stays on the first thread all night. Recording is on the first or the second.

@@ -6,7 +6,7 @@ a fixed crew of threads between them, while frames are in flight.
 
     stet build -o tmp/skywatch
     tmp/skywatch                                  # a sample night
-    tmp/skywatch stars:48 clouds:48 meteors:12 --window 8
+    tmp/skywatch stars:48 clouds:48 meteors:24 --width 256 --height 192 --window 8
     tmp/skywatch stars+meteors:100 --margin 100 --plan capture+calibrate:3,background+streaks+record
 
 A night is a list of `SKY:FRAMES`, where a sky is `dark`, or any of `stars`, `clouds` and `meteors`
@@ -15,14 +15,15 @@ threads. `--margin 100` keeps the first plan all night. `--help` lists the other
 
 Here is part of the second run. The rearrangements vary with the machine; the detections don't.
 
-    frames 97-100: meteor from (189, 247) to (372, 241), light 419964
-    frame 103: new plan capture+calibrate+background,streaks:2,record
-      measured: capture 63.9, calibrate 53.0, background 91.9, streaks 348.4, record 2.3, handoff 24.9 us
-      slowest step: streaks+record
-      predicted: 375.6 -> 233.8 us a frame, a gain of 37.8% (margin 10%)
-      changes: joined calibrate to background, separated streaks from record, capture threads 2 -> 1, calibrate threads 2 -> 1, streaks threads 1 -> 2
+    frames 97-100: meteor from (20, 100) to (204, 95), light 422251
     ...
-    recorded 108 frames and 13 meteors, checksum 16152d2ee7160811
+    frame 111: new plan capture+calibrate+background,streaks:2,record
+      measured: capture 27.1, calibrate 33.0, background 16.9, streaks 96.9, record 4.1, handoff 12.9 us
+      slowest step: streaks
+      predicted: 109.9 -> 90.0 us a frame, a gain of 18.1% (margin 10%)
+      changes: joined capture to calibrate, streaks threads 1 -> 2
+    ...
+    recorded 120 frames and 24 meteors, checksum 71464746d4dd3b0d
 
 It exits with 2 for a bad command line, 3 if output was lost, and 141 if its reader went away.
 
@@ -40,8 +41,18 @@ There are no queues to drain when the plan changes. src/schedule.stet knows how 
 come, and a frame goes on from there on whichever thread now runs its next stage. src/planner.stet
 proposes the quickest plan, and src/controller.stet decides whether it's worth a change.
 
-On four cores, `stars:2000 clouds:2000 meteors:2000 dark:2000` took 1.6 s and 13 MB. It took 3.1 s
-on one thread, and 2.2 to 2.5 s when held to the plan for stars, for clouds or for meteors.
+## Speed
+
+On four cores with AVX-512, the 12,000 frames at 1280x720 of test/long-night.sh take 2.5 to 3 s and
+14 MB. They take about 8 s on one thread, and 4.6 s with only AVX2.
+
+- While capture and calibration are joined, they share one strip of 40 rows, which stays in the
+  cache. A frame then only carries its calibrated picture, at a byte a pixel (src/tiles.stet). A plan
+  that separates them triples the pool's memory.
+- Stars are estimated sixteen at a time (src/estimate.stet). One is fitted in floating point only if
+  error bounds can't show that its pixels would come out the same, which is about one in ten.
+- The background settles eight tiles at a time, and passes on just the bright pixels.
+- Streak finding counts its votes for sixteen directions at a time (src/votes.stet).
 
 ## What's proved
 
@@ -66,7 +77,10 @@ These hold for calls that return.
 - The threads follow the schedule and are woken when they have work, on real and simulated threads.
 - The planner finds the quickest plan with the fewest handoffs, compared with trying every plan.
 - Each change is printed with its reason.
-- The image processing. In a shower, about 1% of meteors overlap another and are split or merged.
+- The fast image processing gives exactly what the plain versions in src/plain.tests,
+  src/plain_streaks.tests and src/background.tests do. Its error bounds are argued in comments.
+- The image processing itself. In a shower, about 1% of meteors overlap another and are split or merged.
 
 Predictions are estimates. The time to fetch a frame from another core's cache counts toward the
 stage that reads it, not the handoff, so separating cheap stages can gain less than predicted.
+While capture and calibration are joined, their total is measured, and is split by timing one strip.
