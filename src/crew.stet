@@ -66,6 +66,19 @@ fn run_timed<E>(
   edit mark: Nanos,
   work: fn(Stage, edit Frame) fails E,
 ) {
+  spec before = (old job).load.timings
+  claim job.load.timings.handoffs == before.handoffs + Int(job.is_handoff)
+
+  // Only the job's own stages are charged, and never for more time than the thread has used.
+  claim every stage: Stage {
+    job.ticket.span.has(stage) or job.load.timings.stages[Int(stage)] == before.stages[Int(stage)]
+  }
+
+  claim time_in(job.load.timings) - time_in(before) <= mark - old mark
+  claim if succeeds and job.is_handoff {
+    time_in(job.load.timings) - time_in(before) == mark - old mark
+  }
+
   between_jobs = lap(edit mark)
   if job.is_handoff {
     job.load.timings.handoffs += 1
@@ -85,6 +98,8 @@ fn run_timed<E>(
     job.load.timings.stages[Int(stage)] += lap(edit mark)
   }
 }
+
+spec fn time_in(timings: Timings) -> Int { timings.stages.sum() + timings.handoff_time }
 
 // Calibrates each strip as soon as it's captured, so raw pixels never leave the thread's own
 // buffer.

@@ -1,3 +1,4 @@
+import cores
 import net { ThisCore }
 import sim
 import tasks
@@ -148,4 +149,90 @@ test "a stage that fails stops the crew" {
     failing_work,
     (_, _) => {},
   ) fails Broken {}
+}
+
+// The rest of these tests measure frames of several strips, on clocks that only the test advances.
+type Clocks { used: Map<Int, Nanos> = Map(), hands: Map<(Int, Stage), Int> = Map() }
+
+fn Clocks.spend(edit self, thread: Int, time: Nanos) -> Nanos {
+  @used.get_or_insert(thread, 0) += time
+  @used[thread]
+}
+
+fn Clocks.sign(edit self, number: Int, stage: Stage, thread: Int) {
+  @hands[(number, stage)] = thread
+}
+
+fn Clocks.thread_of(self, number: Int, stage: Stage) -> Int? { @hands.get((number, stage)) }
+
+locked port Meter = Clocks { spend, sign, thread_of }
+
+// A reading takes a nanosecond, which is all that a thread spends between two jobs.
+type TickingStopwatch {}
+
+TickingStopwatch is Stopwatch {
+  fn read(self) -> Nanos { Meter.spend(ThisCore.me(), 1) }
+}
+
+// In microseconds. The first two stages are charged by the row, so a short strip costs less.
+fn price_of(stage: Stage, number: Int, rows: Int) -> Int {
+  match stage {
+    :capture => 2 * rows
+    :calibrate => 5 * rows
+    :background => if number / 4 % 2 == 0 { 30 } else { 3000 }
+    :streaks => 70 + number
+    :record => 11
+  }
+}
+
+fn metered_work(stage: Stage, edit picture: Frame) {
+  rows = picture.strip.pixels.size / picture.width
+  _ = Meter.spend(ThisCore.me(), 1000 * price_of(stage, picture.number, rows))
+  Meter.sign(picture.number, stage, ThisCore.me())
+}
+
+// Returns the timings that the controller was given for each frame. Announcing a change takes a
+// second, which mustn't be charged to anything.
+fn metered_run(shift: Shift, margin: Percent, first: Plan) -> List<Timings> {
+  with Desk = Dispatcher.new(shift, first), Supervisor = supervisor_for(shift, margin, 1, first) {
+    simulate(only: [], () => cores.each(shift.threads, thread => {
+      serve(thread, metered_work, (_, _) => { _ = Meter.spend(thread, 1_000_000_000) })
+    }))
+
+    Supervisor.observe.calls.map(call => call.args.timings)
+  }
+}
+
+// How often a frame changed threads, counting from the last frame that had its place in the pool.
+fn moves_of(number: Int, pool: Int) -> Int {
+  path = [Meter.thread_of(number - pool, :record)].filter_map(thread => thread)
+    + Stage.all.filter_map(stage => Meter.thread_of(number, stage))
+  path.chunks_by(thread => thread).size - 1
+}
+
+test "each frame is charged its own work, and a handoff each time that it moves"
+    with Meter = Clocks {}, Stopwatch = TickingStopwatch {} {
+  (text, margin) = each(
+    ("capture+calibrate+background+streaks+record", 100),
+    ("capture+calibrate:2,background+streaks+record", 100),
+    ("capture,calibrate,background,streaks,record", 100),
+    ("capture,calibrate+background,streaks:2,record", 0),
+  )
+  shift = Shift { frames: 10, width: 8, height: 120, threads: 5, pool: 3 }
+  measured = metered_run(shift, margin, Plan.parse(text))
+  expect measured.size == 10
+  for number, timings in measured {
+    expect timings.stages.map(time => time / 1000)
+      == Stage.all.map(stage => price_of(stage, number, 120))
+    expect timings.handoffs == moves_of(number, 3) and timings.handoff_time == timings.handoffs
+  }
+}
+
+test "a short last strip evens out, since each strip is timed in turn"
+    with Meter = Clocks {}, Stopwatch = TickingStopwatch {} {
+  shift = Shift { frames: 3, width: 8, height: 96, threads: 1, pool: 1 }
+  measured = metered_run(shift, 100, Plan.fused())
+  for stage in [Stage.capture, :calibrate] {
+    expect measured.sum(timings => timings.stages[Int(stage)] / 1000) == 3 * price_of(stage, 0, 96)
+  }
 }

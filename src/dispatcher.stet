@@ -53,6 +53,12 @@ pub fn Dispatcher.has_job(self, thread: Int) -> Bool? {
 }
 
 pub fn Dispatcher.collect(edit self, thread: Int) -> Job {
+  // It's a handoff just if another thread had this frame of the pool last.
+  claim (old @pool)[result.ticket.number % @pool.size] is some(load)
+    and result.is_handoff == (load.holder is not none and load.holder != thread)
+    and result.load.timings == load.timings
+  claim result.load.holder == thread
+
   :called(ticket) = replace(edit @seats[thread], :working) else panic("the thread wasn't called")
   var load = @pool[ticket.number % @pool.size].take() else panic("two threads have one frame")
   load.picture.number = ticket.number
