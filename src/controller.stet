@@ -26,7 +26,7 @@ pub data Change {
 }
 
 pub type Controller {
-  policy: Policy,
+  pub readonly policy: Policy,
   pub readonly current: Plan,
   frames: Size = 0,  // In this window so far.
   totals: Timings = Timings {},

@@ -51,14 +51,40 @@ fn Options.first_plan(self) -> Plan {
   first
 }
 
+// A claim can name this call, but not the library's.
+fn core_count() -> Threads { cores.count() }
+
 fn main() -> u8 {
+  // The night is run with just the options that were given.
+  claim before pipeline.observe(weather, seed, shift, _) {
+    any cli.read<Options>(_, _, _, _, _) returned options {
+      Options { width, height, threads, pool, .. } = options
+      seed == options.seed
+        and options.weather() returns asked
+        and weather == asked
+        and shift == Shift { frames: asked.frames, width, height, threads, pool }
+    }
+  }
+
+  claim before pipeline.observe(_, _, _, supervisor) {
+    any cli.read<Options>(_, _, _, _, _) returned options {
+      supervisor.policy.margin == options.margin
+        and supervisor.policy.window == options.window
+        and supervisor.policy.capacity.threads == options.threads
+        and (options.first_plan() returns first and supervisor.current == first)
+        and any core_count returned count {
+          supervisor.policy.capacity.at_once == min(options.pool, count)
+        }
+    }
+  }
+
   options = cli.read<Options>("skywatch") catch e { return cli.report(e) }
   weather = options.weather() catch e { return cli.report(e) }
   first_plan = options.first_plan() catch e { return cli.report(e) }
 
   Options { seed, width, height, threads, pool, margin, window, .. } = options
   shift = Shift { frames: weather.frames, width, height, threads, pool }
-  capacity = Capacity { threads, at_once: min(pool, cores.count()) }
+  capacity = Capacity { threads, at_once: min(pool, core_count()) }
   supervisor = Controller.new(Policy { margin, window, capacity }, first_plan)
 
   with Stopwatch = crew.ThreadClock {} {

@@ -23,6 +23,10 @@ locked port Sky = Background { subtract }
 locked port Logbook = Recorder { record, summary }
 
 pub fn observe(weather: Night, seed: Int, shift: Shift, take supervisor: Controller) {
+  claim before crew.run(given_shift, given_supervisor, _, _) {
+    given_shift == shift and given_supervisor == old supervisor
+  }
+
   rig = Rig {
     camera: Camera.new(seed, weather, shift.width),
     lens: Optics.new(shift.width, shift.height),
