@@ -32,8 +32,12 @@ pub type Controller {
   totals: Timings = Timings {},
   handoff: Nanos = 0,  // The latest average that was measured.
 }
+  claim @frames < @policy.window
 
 pub fn Controller.new(policy: Policy, take first: Plan) -> Controller {
+  claim result.policy == policy and result.current == old first
+  claim result.frames == 0 and result.totals == Timings {} and result.handoff == 0
+
   Controller { policy, current: first }
 }
 
@@ -45,13 +49,20 @@ pub fn Controller.observe(edit self, timings: Timings) -> Change? {
     change.from == old @current and change.to == @current and is_justified(change, @policy)
   }
 
-  // The costs behind a change are the averages of a full window's timings.
-  claim if result is some(change) {
-    old @frames + 1 >= @policy.window and every stage in 0..stage_count {
-      change.costs.stages[stage]
-        == ((old @totals).stages[stage] + timings.stages[stage]) / (old @frames + 1)
-    }
+  // Each frame's timings count toward just one window, and nothing is decided until that's full.
+  spec is_full = old @frames + 1 >= old @policy.window
+  claim if is_full {
+    @frames == 0 and @totals == Timings {}
+  } else {
+    result is none
+      and @frames == old @frames + 1
+      and is_sum(@totals, old @totals, timings)
+      and @handoff == old @handoff
   }
+
+  // The costs behind a change are the window's own, so none of them can make up a gain.
+  claim if is_full { @handoff == handoff_cost(old self, timings) }
+  claim if result is some(change) { are_measured(change.costs, old self, timings) }
 
   @totals.add(timings)
   @frames += 1
@@ -79,9 +90,35 @@ pub fn Controller.observe(edit self, timings: Timings) -> Change? {
 }
 
 fn Timings.add(edit self, more: Timings) {
+  claim is_sum(self, old self, more)
+
   for stage in 0..stage_count { @stages[stage] += more.stages[stage] }
   @handoffs += more.handoffs
   @handoff_time += more.handoff_time
+}
+
+spec fn is_sum(sum: Timings, a: Timings, b: Timings) -> Bool {
+  sum.handoffs == a.handoffs + b.handoffs
+    and sum.handoff_time == a.handoff_time + b.handoff_time
+    and every stage in 0..stage_count { sum.stages[stage] == a.stages[stage] + b.stages[stage] }
+}
+
+// Whether these are the costs for the window that `last` completes.
+spec fn are_measured(costs: Costs, before: Controller, last: Timings) -> Bool {
+  shares_a_strip = before.current.steps[0].span.has(:calibrate)
+  costs.handoff == handoff_cost(before, last)
+    and costs.raw_handoff == (if shares_a_strip { costs.stages[Int(Stage.capture)] } else { 0 })
+    and every stage in 0..stage_count {
+      costs.stages[stage]
+        == (before.totals.stages[stage] + last.stages[stage]) / before.policy.window
+    }
+}
+
+// The window's average, or the last one if it had no handoffs or its stages are all joined.
+spec fn handoff_cost(before: Controller, last: Timings) -> Int {
+  count = before.totals.handoffs + last.handoffs
+  if count == 0 or before.current.steps.size == 1 { return before.handoff }
+  (before.totals.handoff_time + last.handoff_time) / count
 }
 
 // Whether a change reports the true predictions, and they gain more than the margin.

@@ -11,6 +11,23 @@ pub data Costs { stages: [Nanos; stage_count], handoff: Nanos, raw_handoff: Nano
 // `at_once` is how many frames can be worked on together, given the cores and the pool.
 pub data Capacity { threads: Threads, at_once: Threads }
 
+// What a step's threads spend on each frame, all told.
+spec fn work_in(span: Span, costs: Costs) -> Int {
+  claim result >= 0
+
+  is_alone = span.has(:capture) and span.has(:record)
+  passes_raw_pixels = span.has(:capture) and not span.has(:calibrate)
+  costs.stages[span.start..span.end].sum()
+    + (if is_alone { 0 } else { costs.handoff })
+    + (if passes_raw_pixels { costs.raw_handoff } else { 0 })
+}
+
+// Whether the steps could finish a frame once in every `period`.
+pub spec fn keeps_up(steps: [Step], costs: Costs, at_once: Threads, period: Int) -> Bool {
+  (every step in steps { work_in(step.span, costs) <= period * step.threads })
+    and steps.sum(step => work_in(step.span, costs)) <= period * at_once
+}
+
 // The time from one finished frame to the next. The slowest step sets it, unless the cores or the
 // pool run out first.
 pub fn predict(steps: [Step], costs: Costs, at_once: Threads) -> Nanos {
@@ -19,8 +36,18 @@ pub fn predict(steps: [Step], costs: Costs, at_once: Threads) -> Nanos {
     result * step.threads >= costs.stages[step.span.start..step.span.end].sum()
   }
 
+  // It's the shortest time in which every step, and the machine as a whole, can keep up.
+  claim keeps_up(steps, costs, at_once, result)
+  claim result == 0 or not keeps_up(steps, costs, at_once, result - 1)
+
   var slowest: Nanos = 0, total = 0
-  for step in steps {
+  for i, step in steps {
+    invariant total == steps[..i].sum(each => work_in(each.span, costs))
+    invariant every k in 0..i { work_in(steps[k].span, costs) <= slowest * steps[k].threads }
+    invariant slowest == 0 or any k in 0..i {
+      work_in(steps[k].span, costs) > (slowest - 1) * steps[k].threads
+    }
+
     slowest = max(slowest, pace(step, costs))
     total += load(step.span, costs)
   }
@@ -28,11 +55,17 @@ pub fn predict(steps: [Step], costs: Costs, at_once: Threads) -> Nanos {
   max(slowest, total.ceil_div(at_once))
 }
 
-fn pace(step: Step, costs: Costs) -> Nanos { load(step.span, costs).ceil_div(step.threads) }
+fn pace(step: Step, costs: Costs) -> Nanos {
+  claim (result - 1) * step.threads < work_in(step.span, costs) <= result * step.threads
+
+  load(step.span, costs).ceil_div(step.threads)
+}
 
 // A step gets each frame from another thread, unless it's the only step. Even the first does, by
 // way of the pool.
 fn load(span: Span, costs: Costs) -> Nanos {
+  claim result == work_in(span, costs)
+
   handoff = if span == stages.all_stages { 0 } else { costs.handoff }
   raw_handoff = if span.end == Int(Stage.calibrate) { costs.raw_handoff } else { 0 }
   costs.stages[span.start..span.end].sum() + handoff + raw_handoff
