@@ -1,5 +1,7 @@
 // Predicts how quick a plan would be, and finds the quickest.
-import ./plan { Plan, Step, Threads }
+part proofs/planner
+
+import ./plan { Plan, Step, Threads, crew_size, is_in_order, is_legal }
 import ./stages { Span, Stage, stage_count }
 
 pub type Nanos = Size
@@ -75,18 +77,66 @@ pub fn slowest_step(steps: [Step], costs: Costs) -> Step {
   steps.max_by(step => pace(step, costs)) else panic("a plan has a step")
 }
 
+// Whether the crew could run these steps.
+pub spec fn is_possible(steps: [Step], capacity: Capacity) -> Bool {
+  is_legal(steps) and crew_size(steps) <= capacity.threads
+}
+
 // Tries all 16 ways to join the stages. Among equally quick plans, the fewest handoffs win.
 pub fn best_plan(costs: Costs, capacity: Capacity) -> Plan {
-  candidates = List.filled_by(1 << (stage_count - 1), cut_at)
-    .filter(steps => steps.size <= capacity.threads)
-    .map(steps => with_spare_threads(steps, costs, capacity))
+  claim Plan.new never failed
+  claim is_possible(result.steps, capacity)
+
+  // No other plan is quicker, or as quick with fewer handoffs.
+  claim every other: List<Step> {
+    every period: Int {
+      if is_possible(other, capacity) and keeps_up(other, costs, capacity.at_once, period) {
+        keeps_up(result.steps, costs, capacity.at_once, period)
+          and (result.steps.size <= other.size
+            or keeps_up(result.steps, costs, capacity.at_once, period - 1))
+      }
+    }
+  }
+
+  joinings = List.filled_by(1 << (stage_count - 1), cut_at)
+  fitting = joinings.filter(steps => steps.size <= capacity.threads)
+  candidates = fitting.map(steps => with_spare_threads(steps, costs, capacity))
   best = candidates.min_by(steps => (predict(steps, costs, capacity.at_once), steps.size))
     else panic("one step fits any crew")
+  prove every steps in candidates { is_possible(steps, capacity) }
+  prove every other: List<Step> {
+    every period: Int {
+      if is_possible(other, capacity) and keeps_up(other, costs, capacity.at_once, period) {
+        keeps_up(best, costs, capacity.at_once, period)
+          and (best.size <= other.size or keeps_up(best, costs, capacity.at_once, period - 1))
+      }
+    }
+  } by {
+    spec joining = joinings[cuts_of(other)]
+    same_cuts_give_same_spans(joining, other)
+    needs_a_thread_for_each_step(other)
+    prove fitting.has(joining)
+    spec at = fitting.find(joining) else 0
+    spec rival = candidates[at]
+    prove has_same_spans(rival, other)
+    well_staffed_is_quickest(rival, other, costs, capacity, period)
+    spec (best_time, rival_time) =
+      (predict(best, costs, capacity.at_once), predict(rival, costs, capacity.at_once))
+    prove (best_time, best.size) <= (rival_time, rival.size)
+    keeps_up_given_longer(rival, costs, capacity.at_once, period, rival_time - 1)
+    prove rival_time <= period
+    keeps_up_given_longer(best, costs, capacity.at_once, best_time, period)
+    keeps_up_given_longer(best, costs, capacity.at_once, best_time, period - 1)
+  }
+
   Plan.new(best) catch _ { panic("the planner made a plan that breaks the rules") }
 }
 
 // Separates stage n from the next if bit n of `cuts` is set. Each step gets one thread.
 fn cut_at(cuts: Int) -> List<Step> {
+  claim is_in_order(result) and every step in result { step.threads == 1 }
+  claim if 0 <= cuts < 16 { cuts_of(result) == cuts }
+
   var steps = List<Step>(), start = 0
   for end in 1..=stage_count {
     if end == stage_count or (cuts >> (end - 1)) & 1 == 1 {
@@ -100,7 +150,16 @@ fn cut_at(cuts: Int) -> List<Step> {
 
 // Gives each spare thread in turn to the slowest step that can use one.
 fn with_spare_threads(take steps: List<Step>, costs: Costs, capacity: Capacity) -> List<Step> {
-  for _ in steps.size..capacity.threads {
+  proved require steps.size <= capacity.threads
+  proved require is_in_order(steps) and every step in steps { step.threads == 1 }
+  claim has_same_spans(result, old steps) and is_possible(result, capacity)
+  claim is_well_staffed(result, costs, capacity)
+
+  for posted in steps.size..capacity.threads {
+    invariant has_same_spans(steps, old steps) and crew_size(steps) == posted
+    invariant every step in steps { step.threads == 1 or not step.span.remembers() }
+    invariant is_balanced(steps, costs, capacity)
+
     neediest = steps.find_max_by(step => (can_grow(step, capacity), pace(step, costs))) else break
     if not can_grow(steps[neediest], capacity) { break }
     steps[neediest].threads += 1
