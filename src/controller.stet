@@ -1,6 +1,6 @@
 // Averages the stages' costs over a window of frames, and decides whether to change the plan.
-import ./plan { Plan }
-import ./planner { Capacity, Costs, Nanos, predict }
+import ./plan { Plan, Step }
+import ./planner { Capacity, Costs, Nanos, is_possible, keeps_up, predict }
 import ./stages { Stage, stage_count }
 
 pub type Percent = Int where 0 <= it <= 100
@@ -33,8 +33,10 @@ pub type Controller {
   handoff: Nanos = 0,  // The latest average that was measured.
 }
   claim @frames < @policy.window
+  claim @current.posts.size <= @policy.capacity.threads
 
 pub fn Controller.new(policy: Policy, take first: Plan) -> Controller {
+  proved require first.posts.size <= policy.capacity.threads
   claim result.policy == policy and result.current == old first
   claim result.frames == 0 and result.totals == Timings {} and result.handoff == 0
 
@@ -64,6 +66,20 @@ pub fn Controller.observe(edit self, timings: Timings) -> Change? {
   claim if is_full { @handoff == handoff_cost(old self, timings) }
   claim if result is some(change) { are_measured(change.costs, old self, timings) }
 
+  // If any plan that the crew could run would gain more than the margin, the plan changes.
+  claim every costs: Costs {
+    if is_full
+        and are_measured(costs, old self, timings)
+        and could_gain(old @current, costs, @policy) {
+      result is not none
+    }
+  }
+
+  // The new plan is one that no other would improve on.
+  claim if result is some(change) {
+    not could_gain(change.to, change.costs, Policy { ..@policy, margin: 0 })
+  }
+
   @totals.add(timings)
   @frames += 1
   if @frames < @policy.window { return none }
@@ -84,6 +100,7 @@ pub fn Controller.observe(edit self, timings: Timings) -> Change? {
     costs.raw_handoff = costs.stages[Int(Stage.capture)]
   }
 
+  prove every other: Costs { are_measured(other, old self, timings) == (other == costs) }
   change = try judge(@current, planner.best_plan(costs, @policy.capacity), costs, @policy)
   @current = change.to
   change
@@ -129,6 +146,18 @@ spec fn is_justified(change: Change, policy: Policy) -> Bool {
     and 100 * change.new_time < (100 - policy.margin) * change.old_time
 }
 
+// Whether the crew has a way to beat this plan's time by more than the margin.
+spec fn could_gain(current: Plan, costs: Costs, policy: Policy) -> Bool {
+  any other: List<Step> {
+    any period: Int {
+      is_possible(other, policy.capacity)
+        and keeps_up(other, costs, policy.capacity.at_once, period)
+        and 100 * period
+          < (100 - policy.margin) * predict(current.steps, costs, policy.capacity.at_once)
+    }
+  }
+}
+
 // The planner only proposes. This decides.
 fn judge(current: Plan, proposed: Plan, costs: Costs, policy: Policy) -> Change? {
   claim if result is some(change) {
@@ -136,6 +165,10 @@ fn judge(current: Plan, proposed: Plan, costs: Costs, policy: Policy) -> Change?
   }
 
   claim if result is some(change) { change.costs == costs }
+  claim if result is none {
+    100 * predict(proposed.steps, costs, policy.capacity.at_once)
+      >= (100 - policy.margin) * predict(current.steps, costs, policy.capacity.at_once)
+  }
 
   // The crew is never moved for nothing, or to a plan that's expected to be slower.
   claim if result is some(change) { change.new_time < change.old_time and proposed != current }

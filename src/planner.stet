@@ -40,7 +40,9 @@ pub fn predict(steps: [Step], costs: Costs, at_once: Threads) -> Nanos {
 
   // It's the shortest time in which every step, and the machine as a whole, can keep up.
   claim keeps_up(steps, costs, at_once, result)
-  claim result == 0 or not keeps_up(steps, costs, at_once, result - 1)
+  claim every period: Size {
+    if period < result { not keeps_up(steps, costs, at_once, period) }
+  }
 
   var slowest: Nanos = 0, total = 0
   for i, step in steps {
