@@ -12,10 +12,15 @@ pub type PoolSize = Int where 1 <= it <= 256
 pub data Ticket { number: Size, span: Span }
 
 // A frame's way through the stages. A thread is running those between `done` and `begun`, if any.
-data Progress { done: Boundary = 0, begun: Boundary = 0 } where done <= begun
+pub data Progress { done: Boundary = 0, begun: Boundary = 0 } where done <= begun
 
 // Frames finish in order, so `flights[i]` is the progress of frame `finished + i`.
-pub type Schedule { total: Size, pool: PoolSize, finished: Size, flights: List<Progress> }
+pub type Schedule {
+  pub readonly total: Size,
+  pub readonly pool: PoolSize,
+  pub readonly finished: Size,
+  flights: List<Progress>,
+}
   // Each frame in flight has a place in the pool, and no place is empty while a frame needs one.
   claim @flights.size == min(@pool, @total - @finished)
   claim every flight in @flights { flight.done < stage_count }
@@ -31,23 +36,40 @@ fn may_follow(earlier: Progress, end: Boundary) -> Bool {
 }
 
 pub fn Schedule.new(total: Size, pool: PoolSize) -> Schedule {
-  claim result.total == total
+  claim result.total == total and result.pool == pool and result.finished == 0
   claim every number in 0..total { result.progress(number) == Progress {} }
 
   Schedule { total, pool, finished: 0, flights: List.filled(min(pool, total), Progress {}) }
 }
 
-fn Schedule.progress(self, number: Int) -> Progress {
+pub fn Schedule.progress(self, number: Int) -> Progress {
   if number < @finished { return Progress { done: stage_count, begun: stage_count } }
   @flights.get(number - @finished) else Progress {}
 }
 
-fn Schedule.is_running(self, ticket: Ticket) -> Bool {
+pub fn Schedule.is_running(self, ticket: Ticket) -> Bool {
   progress = @progress(ticket.number)
   progress.done == ticket.span.start and progress.begun == ticket.span.end
 }
 
+// The frames from `finished` up to this one are in flight.
+pub spec fn Schedule.admitted(self) -> Int { min(@finished + @pool, @total) }
+
+// Whether the frame is waiting for a stage of this post, with no earlier frame in its way.
+pub spec fn Schedule.is_ready(self, number: Int, post: Span) -> Bool {
+  @finished <= number < @admitted()
+    and @progress(number).begun == @progress(number).done
+    and post.start <= @progress(number).done < post.end
+    and every earlier in @finished..number { may_follow(@progress(earlier), post.end) }
+}
+
+pub spec fn Schedule.has_work_for(self, post: Span) -> Bool {
+  any number in @finished..@admitted() { @is_ready(number, post) }
+}
+
 pub fn Schedule.is_over(self) -> Bool {
+  claim result == (@finished == @total)
+
   // The night doesn't end until every frame has been through every stage.
   claim if result {
     every number in 0..@total { @progress(number).done == stage_count }
@@ -62,7 +84,19 @@ pub fn Schedule.is_over(self) -> Bool {
 
 // Gives a thread the oldest frame that's ready for its post, if there is one.
 pub fn Schedule.begin(edit self, post: Span) -> Ticket? {
-  claim @total == old @total
+  claim @total == old @total and @pool == old @pool and @finished == old @finished
+
+  // A thread is only turned away if no frame is ready for it.
+  claim if result is some(ticket) {
+    (old self).is_ready(ticket.number, post)
+      and every earlier in 0..ticket.number { not (old self).is_ready(earlier, post) }
+  } else {
+    not @has_work_for(post) and self == old self
+  }
+
+  claim every other: Span {
+    if @has_work_for(other) { (old self).has_work_for(other) }
+  }
 
   // The frame goes on from just where it stopped, and nobody else has it.
   claim if result is some(ticket) {
@@ -111,7 +145,8 @@ pub fn Schedule.begin(edit self, post: Span) -> Ticket? {
 // Notes that a ticket's stages have run. After the last stage, a new frame gets its place.
 pub fn Schedule.finish(edit self, ticket: Ticket) {
   require @is_running(ticket)
-  claim @total == old @total
+  claim @total == old @total and @pool == old @pool
+  claim @finished == if ticket.span.end == stage_count { ticket.number + 1 } else { old @finished }
   claim @progress(ticket.number) == Progress { done: ticket.span.end, begun: ticket.span.end }
   claim every number in 0..@total {
     number == ticket.number or @progress(number) == (old self).progress(number)
