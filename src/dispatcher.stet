@@ -20,10 +20,55 @@ pub type Load {
 // A thread owns the frame for as long as it has the job, so no other can touch it.
 pub unique type Job { pub readonly ticket: Ticket, pub readonly is_handoff: Bool, pub load: Load }
 
-type Seat = idle | called(Ticket) | working
+type Seat = idle | called(Ticket) | working(Ticket)
+
+spec fn Seat.ticket(self) -> Ticket? {
+  match self {
+    :idle => none
+    :called(ticket) | :working(ticket) => ticket
+  }
+}
 
 // Frame n always uses place n % pool.size, which is empty while a thread has the frame.
 pub type Dispatcher { schedule: Schedule, arrangement: Plan, pool: List<Load?>, seats: List<Seat> }
+  claim @pool.size == min(@schedule.pool, @schedule.total)
+  claim @arrangement.posts.size <= @seats.size
+
+  // Each frame that the schedule has given out is with a thread, and with only one.
+  claim every seat in @seats {
+    if seat.ticket() is some(ticket) { @schedule.is_running(ticket) }
+  }
+  claim every number in @schedule.finished..@schedule.admitted() {
+    @schedule.progress(number).done == @schedule.progress(number).begun
+      or any seat in @seats { seat.ticket()?.number == number }
+  }
+  claim every j in 0..@seats.size {
+    every i in 0..j {
+      @seats[i] is :idle or @seats[i].ticket()?.number != @seats[j].ticket()?.number
+    }
+  }
+
+  // A frame's place is its own. It's empty only while a thread works on that very frame, and
+  // otherwise has what the frame's last job left there.
+  claim every number in @schedule.finished..@schedule.admitted() {
+    if @pool[number % @pool.size] is some(load) {
+      not is_in_hand(@seats, number)
+        and (@schedule.progress(number).done == 0 or load.picture.number == number)
+    } else {
+      is_in_hand(@seats, number)
+    }
+  }
+
+spec fn is_in_hand(seats: [Seat], number: Int) -> Bool {
+  any seat in seats { seat is :working(ticket) and ticket.number == number }
+}
+
+// No two frames in flight share a place, since they're less than the pool's size apart.
+proof fn places_differ(number: Int, first: Int, size: Int) {
+  require 0 <= first <= number < first + size
+  claim every other in first..first + size { other == number or other % size != number % size }
+  claim (number + size) % size == number % size
+}
 
 const bells = tasks.Notify.new()
 
@@ -53,13 +98,26 @@ pub fn Dispatcher.has_job(self, thread: Int) -> Bool? {
 }
 
 pub fn Dispatcher.collect(edit self, thread: Int) -> Job {
+  require @seats.get(thread) is some(:called(_))
+  claim never panics
+  claim (old @seats)[thread] == :called(result.ticket)
+  claim @seats == (old @seats).with_item_at(thread, :working(result.ticket))
+
   // It's a handoff just if another thread had this frame of the pool last.
   claim (old @pool)[result.ticket.number % @pool.size] is some(load)
     and result.is_handoff == (load.holder is not none and load.holder != thread)
     and result.load.timings == load.timings
   claim result.load.holder == thread
 
-  :called(ticket) = replace(edit @seats[thread], :working) else panic("the thread wasn't called")
+  // The job goes on with the same frame, unless it starts a new one.
+  claim (old @pool)[result.ticket.number % @pool.size] is some(load)
+    and (result.ticket.span.start == 0 or identical(result.load.picture, load.picture))
+    and result.load.raw == load.raw
+  claim result.load.picture.number == result.ticket.number
+
+  :called(ticket) = copy @seats[thread] else never
+  proof places_differ(ticket.number, @schedule.finished, @pool.size)
+  @seats[thread] = :working(ticket)
   var load = @pool[ticket.number % @pool.size].take() else panic("two threads have one frame")
   load.picture.number = ticket.number
   is_handoff = load.holder is some(last) and last != thread
@@ -68,7 +126,14 @@ pub fn Dispatcher.collect(edit self, thread: Int) -> Job {
 }
 
 pub fn Dispatcher.hand_in(edit self, thread: Int, take job: Job) {
+  require @seats[thread] == :working(job.ticket), job.load.picture.number == job.ticket.number
+
+  // The frame goes back to its own place, and no other is touched.
+  spec place = (old job).ticket.number % (old @pool).size
+  claim identical(@pool, (old @pool).with_item_at(place, some((old job).load)))
+
   Job { ticket, load, .. } = take job
+  proof places_differ(ticket.number, @schedule.finished, @pool.size)
   @pool[ticket.number % @pool.size] = load
   @schedule.finish(ticket)
   @seats[thread] = :idle
