@@ -134,6 +134,30 @@ test "the threads follow the bottleneck" {
   expect Witness.events_in(:record).last()?.thread == 1
 }
 
+const arrivals = tasks.Notify.new()
+
+// Frames 1 to 3 can only leave calibration once all three are in it.
+fn work_together(stage: Stage, edit picture: Frame) {
+  number = picture.number
+  Witness.note(Event { stage, number, thread: ThisCore.me(), is_end: false })
+  if stage is :calibrate and 1 <= number <= 3 {
+    arrivals.wake_all()
+    _ = arrivals.wait_until(
+      () => Witness.events_in(:calibrate).count(event => not event.is_end) >= 4
+    )
+  }
+
+  Witness.note(Event { stage, number, thread: ThisCore.me(), is_end: true })
+}
+
+test "every thread that a new plan gives work is woken, however late threads wake" {
+  shift = Shift { frames: 5, width: 8, height: 8, threads: 4, pool: 3 }
+  supervisor = supervisor_for(shift, 10, 1, Plan.fused())
+  simulate(only: [], () => run(shift, supervisor, work_together, (_, _) => {}))
+  for stage in Stage.all { expect kept_the_rules(stage, 5) }
+  expect threads_in(:calibrate).size == 4
+}
+
 type Broken {}
 
 fn failing_work(stage: Stage, edit picture: Frame) {

@@ -1,9 +1,12 @@
 // Hands the pool's frames to the crew's threads. It's the one value that they all share.
+part proofs/dispatcher
+
 import tasks
 import ./controller { Timings }
 import ./frame { Frame, Side }
 import ./plan { Plan, Threads }
 import ./schedule { PoolSize, Schedule, Ticket }
+import ./stages { Span, Stage }
 
 // The sizes that are fixed for the whole night.
 pub data Shift { frames: Size, width: Side, height: Side, threads: Threads, pool: PoolSize }
@@ -59,15 +62,38 @@ pub type Dispatcher { schedule: Schedule, arrangement: Plan, pool: List<Load?>, 
     }
   }
 
-spec fn is_in_hand(seats: [Seat], number: Int) -> Bool {
-  any seat in seats { seat is :working(ticket) and ticket.number == number }
+  // Between operations, no thread is left idle while a frame is ready for it.
+  claim every pub method {
+    if (old self).is_settled() { @is_settled() }
+  }
+
+  // The crew, the pool and the night keep their sizes.
+  claim every method {
+    @seats.size == old @seats.size
+      and @pool.size == old @pool.size
+      and @schedule.total == old @schedule.total
+  }
+
+  // Each new job is at the thread's post in the plan that was last adopted.
+  claim every method except [adopt] { @arrangement == old @arrangement }
+  claim every pub method {
+    every thread, seat in @seats {
+      if seat is :called(_) and (old @seats).get(thread) != seat { @is_called_to_post(thread) }
+    }
+  }
+
+spec fn Dispatcher.is_settled(self) -> Bool {
+  every thread in 0..@seats.size { not @is_overlooked(thread) }
 }
 
-// No two frames in flight share a place, since they're less than the pool's size apart.
-proof fn places_differ(number: Int, first: Int, size: Int) {
-  require 0 <= first <= number < first + size
-  claim every other in first..first + size { other == number or other % size != number % size }
-  claim (number + size) % size == number % size
+spec fn Dispatcher.is_overlooked(self, thread: Int) -> Bool {
+  @seats.get(thread) == Seat.idle
+    and @arrangement.posts.get(thread) is some(post)
+    and @schedule.has_work_for(post)
+}
+
+spec fn is_in_hand(seats: [Seat], number: Int) -> Bool {
+  any seat in seats { seat is :working(ticket) and ticket.number == number }
 }
 
 const bells = tasks.Notify.new()
@@ -75,8 +101,13 @@ const bells = tasks.Notify.new()
 // Each thread has its own, so that a handoff wakes only the one that gets the frame.
 pub fn bell(thread: Int) -> tasks.Notify { bells.derive(thread) }
 
+fn wake(thread: Int) { bell(thread).wake_all() }
+
 pub fn Dispatcher.new(shift: Shift, take arrangement: Plan) -> Dispatcher {
   require arrangement.posts.size <= shift.threads
+  claim result.seats.size == shift.threads and result.pool.size <= shift.pool
+  claim result.schedule.total == shift.frames and result.schedule.finished == 0
+  claim result.arrangement == old arrangement and result.is_settled()
 
   var dispatcher = Dispatcher {
     schedule: Schedule.new(shift.frames, shift.pool),
@@ -94,6 +125,10 @@ pub fn Dispatcher.new(shift: Shift, take arrangement: Plan) -> Dispatcher {
 // Returns true if the thread has a job to collect, false if the night is over, and none if it has
 // to wait for its bell.
 pub fn Dispatcher.has_job(self, thread: Int) -> Bool? {
+  // No thread goes home before the last frame is recorded, or waits after that.
+  claim (result == false) == (@schedule.finished == @schedule.total)
+  claim (result == true) == (@seats[thread] is :called(_))
+
   if @seats[thread] is :called(_) { true } else if @schedule.is_over() { false } else { none }
 }
 
@@ -132,6 +167,11 @@ pub fn Dispatcher.hand_in(edit self, thread: Int, take job: Job) {
   spec place = (old job).ticket.number % (old @pool).size
   claim identical(@pool, (old @pool).with_item_at(place, some((old job).load)))
 
+  // Every other thread that now has a reason to stop waiting is woken.
+  claim every other in 0..@seats.size {
+    if other != thread and has_news(old self, self, other) { wake(other) called }
+  }
+
   Job { ticket, load, .. } = take job
   proof places_differ(ticket.number, @schedule.finished, @pool.size)
   @pool[ticket.number % @pool.size] = load
@@ -146,22 +186,56 @@ pub fn Dispatcher.hand_in(edit self, thread: Int, take job: Job) {
 // Jobs that have been given out go on as they are. Each thread's next one is at its new post.
 pub fn Dispatcher.adopt(edit self, take arrangement: Plan) {
   require arrangement.posts.size <= @seats.size
+  claim @arrangement == old arrangement and identical(@pool, old @pool)
+  claim every thread in 0..@seats.size {
+    if has_news(old self, self, thread) { wake(thread) called }
+  }
 
   @arrangement = arrangement
   @call_idle_threads()
 }
 
+// Whether a thread that was waiting for its bell would get another answer from `has_job`.
+spec fn has_news(before: Dispatcher, after: Dispatcher, thread: Int) -> Bool {
+  before.seats.get(thread) != after.seats.get(thread)
+    or after.schedule.finished == after.schedule.total
+}
+
 fn Dispatcher.call_idle_threads(edit self) {
+  claim @is_settled() and only_calls(old self, self)
+  claim every thread in 0..@seats.size {
+    if has_news(old self, self, thread) { wake(thread) called }
+  }
+
   for thread in 0..@seats.size {
-    if @call(thread) or @schedule.is_over() { bell(thread).wake_all() }
+    invariant only_calls(old self, self)
+    invariant every earlier in 0..thread { not @is_overlooked(earlier) }
+    invariant every later in thread..@seats.size { @seats[later] == (old @seats)[later] }
+    invariant every earlier in 0..thread {
+      if has_news(old self, self, earlier) { wake(earlier) called }
+    }
+
+    if @call(thread) or @schedule.is_over() { wake(thread) }
   }
 }
 
 // Sets a frame aside for the thread, if it's idle and one is ready for its post.
 fn Dispatcher.call(edit self, thread: Int) -> Bool {
+  claim only_calls(old self, self) and not @is_overlooked(thread)
+  claim every other in 0..@seats.size {
+    (result and other == thread) or @seats[other] == (old @seats)[other]
+  }
+
   if @seats[thread] is not :idle { return false }
   post = @arrangement.posts.get(thread) else return false
   ticket = @schedule.begin(post) else return false
   @seats[thread] = :called(ticket)
   true
+}
+
+spec fn Dispatcher.is_called_to_post(self, thread: Int) -> Bool {
+  @seats.get(thread) is some(:called(ticket))
+    and @arrangement.posts.get(thread) is some(post)
+    and post.start <= ticket.span.start
+    and ticket.span.end == post.end
 }

@@ -1,0 +1,36 @@
+part of dispatcher
+
+// The crew can't all be asleep while a frame is unfinished, whatever the plan has changed to.
+pub proof fn never_stalls(desk: Dispatcher) {
+  require desk.is_settled(), not desk.schedule.is_over()
+  claim any seat in desk.seats { seat is not :idle }
+
+  spec oldest = desk.schedule.finished
+  spec stage = Stage.all[desk.schedule.progress(oldest).done]
+  prove any post in desk.arrangement.posts { post.has(stage) }
+  spec thread = desk.arrangement.posts.find_where(post => post.has(stage)) else 0
+  prove not desk.is_overlooked(thread)
+}
+
+// No two frames in flight share a place, since they're less than the pool's size apart.
+proof fn places_differ(number: Int, first: Int, size: Int) {
+  require 0 <= first <= number < first + size
+  claim every other in first..first + size { other == number or other % size != number % size }
+  claim (number + size) % size == number % size
+}
+
+// Whether all that has happened is that idle threads were called to their own posts.
+spec fn only_calls(before: Dispatcher, after: Dispatcher) -> Bool {
+  after.arrangement == before.arrangement
+    and identical(after.pool, before.pool)
+    and after.schedule.total == before.schedule.total
+    and after.schedule.finished == before.schedule.finished
+    and (every post: Span {
+      if after.schedule.has_work_for(post) { before.schedule.has_work_for(post) }
+    })
+    and after.seats.size == before.seats.size
+    and every thread, seat in after.seats {
+      seat == before.seats[thread]
+        or (before.seats[thread] is :idle and after.is_called_to_post(thread))
+    }
+}
