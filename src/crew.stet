@@ -31,6 +31,10 @@ pub fn run<E: Copy>(
   work: concurrent fn(Stage, edit Frame) fails E,
   announce: concurrent fn(Size, Change) fails E,
 ) {
+  // The threads start on the controller's own plan, and there are no more than the crew.
+  claim before Dispatcher.new(given, first) { given == shift and first == (old supervisor).current }
+  claim before serve(thread, _, _) { 0 <= thread < shift.threads }
+
   desk = Dispatcher.new(shift, supervisor.current)
   with Desk = desk, Supervisor = supervisor {
     cores.each(shift.threads, thread => serve(thread, work, announce))
@@ -42,6 +46,9 @@ fn serve<E>(thread: Int, work: fn(Stage, edit Frame) fails E, announce: fn(Size,
   claim before Desk.adopt(adopted) {
     last Supervisor.observe returned some(change) and change.to == adopted
   }
+
+  // A thread that stops without failing has handed in every job that it took.
+  claim if succeeds { Desk.hand_in.calls.size == Desk.collect.calls.size }
 
   var mark = Stopwatch.read(), buffer = List<u16>()
   while dispatcher.bell(thread).wait_for_item(() => Desk.has_job(thread)) is :ok(true) {
@@ -146,6 +153,12 @@ fn lap(edit mark: Nanos) -> Nanos {
 }
 
 fn reconsider<E>(number: Size, timings: Timings, announce: fn(Size, Change) fails E) {
+  // The threads are told of each change that the controller makes.
+  claim if succeeds {
+    last Supervisor.observe(timings) returned decision
+      and if decision is some(change) { Desk.adopt(change.to) called }
+  }
+
   change = Supervisor.observe(timings) else return
   announce(number, change)
   Desk.adopt(change.to)

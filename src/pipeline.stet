@@ -5,7 +5,7 @@ import ./calibrate
 import ./camera { Camera }
 import ./controller { Controller }
 import ./crew
-import ./dispatcher { Shift }
+import ./dispatcher { Dispatcher, Shift }
 import ./explain
 import ./frame { Frame }
 import ./night { Night }
@@ -25,6 +25,13 @@ locked port Logbook = Recorder { record, summary }
 pub fn observe(weather: Night, seed: Int, shift: Shift, take supervisor: Controller) {
   claim before crew.run(given_shift, given_supervisor, _, _) {
     given_shift == shift and given_supervisor == old supervisor
+  }
+
+  // The threads move to no plan until its reason has been printed.
+  claim before Dispatcher.adopt(_, adopted) {
+    any explain.rearrangement(_, change) returned reason {
+      change.to == adopted and print(reason) returned _
+    }
   }
 
   rig = Rig {
