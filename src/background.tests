@@ -10,20 +10,6 @@ test "the median is the middle of the sorted tile" (tile: Tile, level: u16) {
   }
 }
 
-// The plain version sorts every tile.
-fn plain_subtract(edit levels: [Int], pixels: [u16], width: Side) -> List<u16> {
-  places = List.filled_by(
-    pixels.size,
-    at => (at / width / 8 * (width / 8) + at % width / 8, Int(pixels[at])),
-  )
-  for tile in 0..levels.size {
-    middle = places.filter(place => place.0 == tile).sorted()[32].1
-    if (middle - levels[tile]).abs() > 16 { levels[tile] = middle }
-  }
-
-  places.map(((tile, light)) => u16(max(light - levels[tile], 0)))
-}
-
 test "it agrees with the plain version as the sky changes" (seed: Int, glows: List<u8>) {
   var rng = random.new(seed), sky = Background.new(24, 16), levels = [0; 6]
   var picture = Frame.new(24, 16)
@@ -31,7 +17,7 @@ test "it agrees with the plain version as the sky changes" (seed: Int, glows: Li
     picture.number = number
     var pixels = List.filled_by(24 * 16, _ => u16(glow + rng.below(100)))
     for _ in 0..20 { pixels[rng.below(24 * 16)] += 250 }
-    expected = plain_subtract(edit levels, pixels, 24)
+    expected = plain.subtract(edit levels, pixels, 24)
     picture.calibrated.store(0, pixels)
     sky.subtract(edit picture)
     expect picture.glints == plain.glints(expected, 24)
@@ -66,7 +52,7 @@ test "full groups agree with the plain version, under steady, lopsided and dazzl
     picture.number = number
     picture.calibrated.store(0, pixels)
     sky.subtract(edit picture)
-    expect picture.glints == plain.glints(plain_subtract(edit levels, pixels, 72), 72)
+    expect picture.glints == plain.glints(plain.subtract(edit levels, pixels, 72), 72)
     expect sky.levels[..9].map(level => Int(level)) == levels
   }
 }

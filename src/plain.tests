@@ -48,6 +48,19 @@ pub fn flatten(edit pixels: [u16], lens: Optics) {
   }
 }
 
+// Sorts every tile to find its median.
+pub fn subtract(edit levels: [Int], pixels: [u16], width: Side) -> List<u16> {
+  tile_of = List.filled_by(pixels.size, at => at / width / 8 * (width / 8) + at % width / 8)
+  var tiles = List.filled(levels.size, List<Int>())
+  for at, light in pixels { tiles[tile_of[at]].push(light) }
+  for index, tile in tiles {
+    middle = tile.sorted()[32]
+    if (middle - levels[index]).abs() > 16 { levels[index] = middle }
+  }
+
+  List.filled_by(pixels.size, at => u16(max(pixels[at] - levels[tile_of[at]], 0)))
+}
+
 // The bright pixels of a picture whose background has been subtracted.
 pub fn glints(pixels: [u16], width: Side) -> List<Glint> {
   var found = List<Glint>()

@@ -1,0 +1,132 @@
+// These tests run the real stages on simulated threads, and compare a whole night's detections with
+// those of the plain versions, which use no threads, pool or strips.
+import random
+import system { FakeStdout }
+import ./controller { Policy }
+import ./crew { Stopwatch }
+import ./frame { Glint, Point, Side, Streak }
+import ./plain
+import ./plain_streaks
+import ./plan { Plan }
+import ./planner { Capacity, Nanos }
+
+fn plain_detections(weather: Night, seed: Int, width: Side, height: Side) -> List<Text> {
+  lens = plain.optics_for(width, height)
+  var levels = List.filled(width * height / 64, 0), logbook = Recorder.new(), lines = List<Text>()
+  for number in 0..weather.frames {
+    var picture = Frame.new(width, height)
+    var pixels = plain.capture(seed, weather, number, lens, width)
+    picture.number = number
+    plain.flatten(edit pixels, lens)
+    for star in lens.catalog {
+      picture.stars += Int(plain.remove_star(edit pixels, width, star.corner))
+    }
+
+    picture.glints = plain.glints(plain.subtract(edit levels, pixels, width), width)
+    picture.sky_level = u16(levels.sum() / levels.size)
+    picture.streaks = plain_streaks.find(picture)
+    for meteor in logbook.record(picture, number == weather.frames - 1) { lines.push("{meteor}") }
+  }
+
+  lines + [logbook.summary()]
+}
+
+with Stdout, Console = FakeStdout.new()
+
+fn printed_lines() -> List<Text> { Stdout.out.utf8_lossy().lines().map(line => "{line}") }
+
+fn printed_detections() -> List<Text> {
+  printed_lines().filter(line => line.starts_with("frames ") or line.starts_with("recorded "))
+}
+
+// Every reading is far from the last, by a random amount, so the plan keeps changing.
+locked type ErraticStopwatch { rng: random.Rng, now: Nanos = 0 }
+
+ErraticStopwatch is Stopwatch {
+  fn read(edit self) -> Nanos {
+    @now += 1 << @rng.below(30)
+    @now
+  }
+}
+
+// A night, and a crew whose pool is small enough that each of its frames is used again.
+data Scene { seed: Int, weather: Night, shift: Shift, supervisor: Controller }
+
+fn any_scene(edit rng: random.Rng) -> Scene {
+  skies = ["dark", "stars", "clouds", "meteors", "stars+meteors", "stars+clouds+meteors"]
+  spells = List.filled_by(4, _ => "{skies[rng.below(skies.size)]}:{1 + rng.below(3)}")
+  weather = Night.parse(spells.map(spell => spell[..]))
+  (width, height) = (8 + 8 * rng.below(10), 8 + 8 * rng.below(12))
+  shift = Shift {
+    frames: weather.frames,
+    width,
+    height,
+    threads: 3 + rng.below(5),
+    pool: 2 + rng.below(2),
+  }
+
+  first = Plan.parse(
+    [
+      "capture,calibrate+background,streaks+record",
+      "capture+calibrate:2,background+streaks+record",
+    ][rng.below(2)]
+  )
+  policy = Policy {
+    margin: 0,
+    window: 1,
+    capacity: Capacity { threads: shift.threads, at_once: 8 },
+  }
+
+  Scene { seed: rng.below(1 << 40), weather, shift, supervisor: Controller.new(policy, first) }
+}
+
+test "any night's detections are the plain ones, while the plan keeps changing" (choice: Int) {
+  var rng = random.new(choice)
+  Scene { seed, weather, shift, supervisor } = any_scene(edit rng)
+  with Stopwatch = ErraticStopwatch { rng } {
+    simulate(only: [], () => observe(weather, seed, shift, supervisor))
+    expect printed_detections() == plain_detections(weather, seed, shift.width, shift.height)
+  }
+}
+
+// Fills with rubbish whatever the stage is about to overwrite, or has no business reading.
+fn scribble(stage: Stage, edit picture: Frame, rig: Rig) {
+  var rng = random.new(picture.number)
+  if stage is not :calibrate {
+    for edit pixel in picture.strip.pixels { pixel = u16(rng.below(65_536)) }
+  }
+
+  if stage is not :capture or picture.strip.top > 0 { return }
+  rig.camera.capture(rig.lens, edit picture)
+  picture.calibrated.store(
+    0,
+    List.filled_by(picture.width * picture.height, _ => u16(rng.below(300) << rng.below(2))),
+  )
+  (picture.stars, picture.sky_level) = (99, 99)
+  picture.glints =
+    List.filled_by(picture.width, x => Glint { point: Point { x: u16(x), y: 0 }, light: 999 })
+  picture.streaks = [Streak { ends: (Point { x: 0, y: 0 }, Point { x: 7, y: 7 }), light: 999 }]
+  for edit pixel in picture.strip.pixels { pixel = u16(rng.below(65_536)) }
+}
+
+test "nothing that a frame or a buffer held before shows in the detections" (choice: Int) {
+  var rng = random.new(choice)
+  Scene { seed, weather, shift, supervisor } = any_scene(edit rng)
+  Shift { frames, width, height, .. } = shift
+  rig = Rig { camera: Camera.new(seed, weather, width), lens: Optics.new(width, height), frames }
+  with Stopwatch = ErraticStopwatch { rng },
+      Sky = Background.new(width, height),
+      Logbook = Recorder.new() {
+    crew.run(
+      shift,
+      supervisor,
+      (stage, edit picture) => {
+        scribble(stage, edit picture, rig)
+        rig.run_stage(stage, edit picture)
+      },
+      (_, _) => {},
+    )
+    expect printed_detections() + [Logbook.summary()]
+      == plain_detections(weather, seed, width, height)
+  }
+}

@@ -1,0 +1,27 @@
+#!/bin/sh
+# Runs nights of other seeds and awkward sizes on real threads, with capture and calibration joined,
+# apart and changing. The checksums are those that the plain code gave, before any of it was tuned.
+set -e
+
+export STET_CORES=4
+night="stars:30 stars+clouds:30 clouds+meteors:30 dark:10 stars+meteors:30 stars+clouds+meteors:30"
+apart=capture:2,calibrate:2,background,streaks:2,record
+
+while read -r seed width height checksum; do
+  scene="$night --seed $seed --width $width --height $height"
+  "$PROGRAM" $scene --threads 1 --pool 1 > expected
+  tail -n 1 expected | grep -q "checksum $checksum$"
+
+  for crew in "--margin 100 --pool 7" "--margin 0 --window 1 --pool 3"; do
+    "$PROGRAM" $scene --threads 8 --plan "$apart" $crew > out
+    grep -E '^(frames|recorded) ' out | diff expected -
+  done
+done <<END
+2 200 104 3ed5885201b5e5bb
+-3 8 328 f3c8c4e82b236bde
+4 1288 48 be67832d30760a8a
+5 72 8 9f8770fe0b69098a
+6 64 40 8d5b66c5f288ee5c
+7 8192 16 33178cb71dc71454
+9223372036854775807 504 376 e90a07c94cc9a15e
+END
