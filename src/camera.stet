@@ -150,7 +150,7 @@ simd fn draw_stars(stars: [Star], edit band: [u16], width: Side, edit rng: rando
         (u8(rng.below(optics.phase_count)), u8(rng.below(256)), star.brightness)
     }
 
-    brightness = vectors.floats(i => (0.8 + F32(draws[i]) / 640.0) * F32(usual[i]))
+    brightness = vectors.floats(i => twinkled(usual[i], draws[i]))
     amounts = patches.amounts(brightness)
     for i, star in batch {
       if not patches.try_add(edit band[star.corner..], u16(width), phases[i], amounts[i]) {
@@ -159,6 +159,8 @@ simd fn draw_stars(stars: [Star], edit band: [u16], width: Side, edit rng: rando
     }
   }
 }
+
+inline fn twinkled(usual: u16, draw: u8) -> F32 { (0.8 + F32(draw) / 640.0) * F32(usual) }
 
 fn Exposure.has_trail_before(self, end: Size) -> Bool {
   @trails.last() is some(spark) and spark.index < end

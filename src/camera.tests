@@ -60,3 +60,11 @@ test "the strips make up the picture that the plain version draws" (
       .photograph(Optics.new(width, height), edit picture, edit buffer)
     == plain.capture(seed, weather, number, plain.optics_for(width, height), width)
 }
+
+test "the brightest star on the brightest sky is dim enough for `patches.try_add`" {
+  (source, lens) = (Camera.new(1, Night.parse([]), 640), Optics.new(640, 480))
+  sky = Int(source.noisy_glow.max() else never) + 2 * (source.wave.max() else never)
+  for top in 0..480 by star_spacing {
+    expect lens.stars_from(top).all(star => F32(sky) + twinkled(star.brightness, 255) < 4095.0)
+  }
+}

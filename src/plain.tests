@@ -76,8 +76,12 @@ pub fn glints(pixels: [u16], width: Side) -> List<Glint> {
 fn add_star(edit pixels: [u16], width: Side, corner: Size, phase: Size, brightness: F32) {
   for at, share in star_images[phase] {
     edit pixel = pixels[corner + at / 8 * width + at % 8]
-    pixel = u16((F32(pixel) + brightness * share + 0.5).to_int_clamped(0, 65_535))
+    pixel = lit(pixel, brightness, share)
   }
+}
+
+pub fn lit(pixel: u16, brightness: F32, share: F32) -> u16 {
+  u16((F32(pixel) + brightness * share + 0.5).to_int_clamped(0, 65_535))
 }
 
 pub fn draw_meteor(meteor: Meteor, age: Size, edit pixels: [u16], width: Side) {

@@ -44,11 +44,22 @@ pub inline fn update(edit pixels: [u16], new_value: fn(Int, u16) -> u16) {
 
 // The same bits, with each lane's low word first.
 pub inline fn split(pairs: Integers) -> Words {
+  claim every k in 0..16 {
+    result[2 * k] == u16.wrap(pairs[k]) and result[2 * k + 1] == u16.wrap(pairs[k] >> 16)
+  }
+
   words(k => if k % 2 == 0 { u16.wrap(pairs[k / 2]) } else { u16.wrap(pairs[k / 2] >> 16) })
 }
 
 // Adds two products to each sum, in one instruction. That takes the values as signed, and wraps.
 pub inline fn add_products(sums: Integers, weights: Weights, values: Words) -> Integers {
+  claim every k in 0..16 {
+    exact = sums[k]
+      + weights[2 * k] * i16.wrap(values[2 * k])
+      + weights[2 * k + 1] * i16.wrap(values[2 * k + 1])
+    if i32.min_value() <= exact <= i32.max_value() { result[k] == exact }
+  }
+
   factors = signed(values)
   integers(
     k => sums[k] +% (
