@@ -3,6 +3,8 @@
 //
 // A calibrated sky is smooth, so nearly every tile is kept as a floor, and a byte for each pixel's
 // height above it. The few that don't fit, as where a meteor passes, are kept whole.
+part proofs/tiles
+
 import masks { bitmask_x64 }
 import ./frame { Side, tile_side }
 import ./vectors { Words, bytes, words }
@@ -31,7 +33,11 @@ pub type Tiles {
   pub readonly groups: List<Group>,
   pub readonly floors: List<u16>,
   pub readonly whole: List<WholeTile> = [],
+  pub readonly filled: Size = 0,  // Tiles from this one on are left from an earlier picture.
 }
+  claim @columns == @width.ceil_div(group_width) * group_size
+  claim @floors.size == @groups.size * group_size
+  claim @filled % group_size == 0 and @is_stored_up_to(@filled)
 
 pub fn Tiles.new(width: Side, height: Side) -> Tiles {
   size = count(width, height)
@@ -56,67 +62,189 @@ pub inline fn tile_in_lane(lane: Int) -> Int { lane / 16 + lane / 8 % 2 * 4 }
 // Overwrites the rows from `top` on. A picture has to be stored from the top down.
 pub fn Tiles.store(edit self, top: Size, pixels: [u16]) {
   require top % tile_side == 0, pixels.size % (tile_side * @width) == 0
+  require top == 0 or top / tile_side * @columns == @filled
 
-  if top == 0 { @whole.clear() }
-  var first = top / tile_side * @columns
-  for band in pixels.chunks(tile_side * @width) {
-    @store_groups(first, band, @width)
-    done = @width.round_down(group_width)
-    if done < @width {
-      var padded = [u16(0); tile_side * group_width]
-      for y in 0..tile_side {
-        padded[y * group_width..][..@width - done].copy_from(band[y * @width..][done..@width])
-      }
+  // Every pixel reads back as it was given, whatever was there before, and those above are kept.
+  spec first = top / tile_side * old @columns
+  spec rows = pixels.size / (tile_side * old @width)
+  claim @filled == first + rows * @columns and keeps_tiles(old self, self, first)
+  claim every row in 0..rows {
+    @has_row(first + row * @columns, pixels, row * tile_side * @width)
+  }
 
-      @store_groups(first + done / tile_side, padded, group_width)
+  if top == 0 {
+    @whole.clear()
+    @filled = 0
+  }
+
+  for row in 0..pixels.size / (tile_side * @width) {
+    invariant @filled == first + row * @columns and keeps_tiles(old self, self, first)
+    invariant every done in 0..row {
+      @has_row(first + done * @columns, pixels, done * tile_side * @width)
     }
 
-    first += @columns
+    spec before = self
+    @store_row(pixels[row * tile_side * @width..][..tile_side * @width])
+    prove @has_row(first + row * @columns, pixels, row * tile_side * @width)
+    prove every done in 0..row {
+      @has_row(first + done * @columns, pixels, done * tile_side * @width)
+    } by {
+      prove first + done * @columns + @columns <= before.filled
+      prove before.has_row(first + done * @columns, pixels, done * tile_side * @width)
+    }
   }
 }
 
-// Stores each full group of a row of tiles, the first of which has the number `first`.
-simd fn Tiles.store_groups(edit self, first: Size, band: [u16], width: Side) {
-  require band.size == tile_side * width
+fn Tiles.store_row(edit self, band: [u16]) {
+  claim @filled == old @filled + @columns and keeps_tiles(old self, self, old @filled)
+  claim @has_row(old @filled, band, 0)
 
-  edit groups = @groups[first / group_size..][..width / group_width]
-  edit floors = @floors[first..][..width / group_width * group_size]
-  for i in 0..width / group_width {
-    groups.prefetch(i + 4)
-    var left = [[u16(0); 32]; tile_side], right = [[u16(0); 32]; tile_side]
-    pixels = band[i * group_width..][..(tile_side - 1) * width + group_width]
-    for y in 0..tile_side {
-      left[y] = words(k => pixels[y * width + k])
-      right[y] = words(k => pixels[y * width + 32 + k])
+  @store_groups(band, @width)
+  done = @width.round_down(group_width)
+  if done < @width { @store_groups(padded(band, done, @width), group_width) }
+}
+
+// The columns from `start` on, filled up to a group with black.
+inline fn padded(band: [u16], start: Size, width: Side) -> [u16; tile_side * group_width] {
+  proved require 0 <= width - start <= group_width
+  claim every y in 0..tile_side {
+    every x in 0..group_width {
+      result[y * group_width + x] == if start + x < width { band[y * width + start + x] } else { 0 }
     }
+  }
 
-    (left_floors, left_excess) = lower_to_floors(edit left)
-    (right_floors, right_excess) = lower_to_floors(edit right)
-    for y in 0..tile_side { groups[i][y] = to_bytes(left[y], right[y]) }
-    edit group_floors = floors[i * group_size..][..group_size]
-    for tile in 0..group_size {
-      group_floors[tile] = if tile < 4 {
-        left_floors[8 * tile]
-      } else {
-        right_floors[8 * tile - 32]
+  var group = [u16(0); tile_side * group_width]
+  for y in 0..tile_side {
+    invariant every row in 0..tile_side {
+      every x in 0..group_width {
+        group[row * group_width + x]
+          == if row < y and start + x < width { band[row * width + start + x] } else { 0 }
       }
     }
 
-    excess = to_bytes(left_excess, right_excess)
-    misfits = bitmask_x64(k => excess[k] != 0)
-    if misfits == 0 { continue }
-    for tile in 0..group_size {
-      if u8.wrap(misfits >> first_lane(tile)) == 0 { continue }
-      group_floors[tile] = no_floor
-      index = first + i * group_size + tile
-      @whole.push(WholeTile { index, pixels: cut_tile(pixels[tile * tile_side..], width) })
+    group[y * group_width..][..width - start].copy_from(band[y * width..][start..width])
+  }
+
+  group
+}
+
+// Stores each full group of a row of tiles.
+simd fn Tiles.store_groups(edit self, band: [u16], width: Side) {
+  require band.size == tile_side * width
+  spec first = old @filled
+  claim @filled == first + width / group_width * group_size and keeps_tiles(old self, self, first)
+  claim every tile in 0..@filled - first { @has_tile(first + tile, band, tile * tile_side, width) }
+
+  for i in 0..width / group_width {
+    invariant @filled == first + i * group_size and keeps_tiles(old self, self, first)
+    invariant every tile in 0..i * group_size {
+      @has_tile(first + tile, band, tile * tile_side, width)
+    }
+
+    @groups.prefetch(@filled / group_size + 4)
+    @store_group(band[i * group_width..][..(tile_side - 1) * width + group_width], width)
+  }
+}
+
+// `pixels` begins at the group's corner.
+inline fn Tiles.store_group(edit self, pixels: [u16], width: Side) {
+  require pixels.size == (tile_side - 1) * width + group_width
+  claim @filled == old @filled + group_size and keeps_tiles(old self, self, old @filled)
+  claim every tile in 0..group_size {
+    @has_tile(old @filled + tile, pixels, tile * tile_side, width)
+  }
+
+  first = @filled
+  @filled += group_size
+  misfits =
+    pack(pixels, width, edit @groups[first / group_size], edit @floors[first..][..group_size])
+  prove keeps_tiles(old self, self, first)
+  if misfits == 0 { return }
+  for tile in 0..group_size {
+    invariant @is_stored_up_to(first + tile) and keeps_tiles(old self, self, first)
+    invariant every done in 0..tile { @has_tile(first + done, pixels, done * tile_side, width) }
+    invariant every later in tile..group_size {
+      @floors[first + later] != no_floor
+        and (u8.wrap(misfits >> first_lane(later)) != 0
+          or @has_tile(first + later, pixels, later * tile_side, width))
+    }
+
+    if u8.wrap(misfits >> first_lane(tile)) == 0 { continue }
+    @floors[first + tile] = no_floor
+    @whole.push(WholeTile {
+      index: first + tile,
+      pixels: cut_tile(pixels[tile * tile_side..], width),
+    })
+  }
+}
+
+// Returns the lanes whose pixels didn't fit.
+inline fn pack(pixels: [u16], width: Side, edit group: Group, edit floors: [u16]) -> u64 {
+  require pixels.size == (tile_side - 1) * width + group_width, floors.size == group_size
+  claim every tile in 0..group_size { floors[tile] != no_floor }
+  claim every tile in 0..group_size {
+    every y in 0..tile_side {
+      every x in 0..tile_side {
+        u8.wrap(result >> first_lane(tile)) != 0
+          or pixels[tile * tile_side + y * width + x]
+            == floors[tile] + group[y][first_lane(tile) + x]
+      }
     }
   }
+
+  var left = [[u16(0); 32]; tile_side], right = [[u16(0); 32]; tile_side]
+  for y in 0..tile_side {
+    invariant every done in 0..y {
+      every k in 0..32 {
+        left[done][k] == pixels[done * width + k]
+          and right[done][k] == pixels[done * width + 32 + k]
+      }
+    }
+
+    left[y] = words(k => pixels[y * width + k])
+    right[y] = words(k => pixels[y * width + 32 + k])
+  }
+
+  (left_floors, left_excess) = lower_to_floors(edit left)
+  (right_floors, right_excess) = lower_to_floors(edit right)
+  for y in 0..tile_side {
+    invariant every done in 0..y { group[done] == to_bytes(left[done], right[done]) }
+
+    group[y] = to_bytes(left[y], right[y])
+  }
+
+  for tile in 0..group_size {
+    floors[tile] = if tile < 4 { left_floors[8 * tile] } else { right_floors[8 * tile - 32] }
+  }
+
+  excess = to_bytes(left_excess, right_excess)
+  misfits = bitmask_x64(k => excess[k] != 0)
+  prove every tile in 0..group_size {
+    every x in 0..tile_side {
+      u8.wrap(misfits >> first_lane(tile)) != 0 or excess[first_lane(tile) + x] == 0
+    }
+  } by {
+    clear_byte(misfits, first_lane(tile), x)
+  }
+
+  misfits
 }
 
 // Subtracts their floors from four tiles. It returns the floors, and a vector that isn't zero in
 // any column whose pixels don't then fit in bytes. Those include the ones that wrapped.
 inline fn lower_to_floors(edit rows: [Words; tile_side]) -> (Words, Words) {
+  claim every k in 0..32 {
+    result.0[k] == result.0[k / 8 * 8] and result.0[k] < 8192 and result.1[k] < 256
+  }
+
+  claim every y in 0..tile_side {
+    every k in 0..32 {
+      if result.1[k] == 0 {
+        rows[y][k] < 256 and result.0[k] + rows[y][k] == (old rows)[y][k]
+      }
+    }
+  }
+
   // The sums wrap if the sky is very bright, which only leads to a floor that doesn't fit.
   var sums = rows[0]
   for y in 1..tile_side { sums = words(k => sums[k] +% rows[y][k]) }
@@ -126,9 +254,35 @@ inline fn lower_to_floors(edit rows: [Words; tile_side]) -> (Words, Words) {
   sums = words(k => sums[k] +% sums[k ^ 1])
   floors = words(k => (sums[k] / 8).saturating_sub(floor_depth))
 
+  prove every k in 0..32 { floors[k] < 8192 }
+  prove every k in 0..32 { sums[k] == sums[k / 8 * 8] } by { cases k }
+
   var all_bits = [u16(0); 32]
   for y in 0..tile_side {
+    invariant every later in y..tile_side { rows[later] == (old rows)[later] }
+    invariant every done in 0..y {
+      every k in 0..32 {
+        all_bits[k] >= 256
+          or (rows[done][k] < 256 and floors[k] + rows[done][k] == (old rows)[done][k])
+      }
+    }
+
+    prove every k in 0..32 {
+      (rows[y][k] -% floors[k]) >= 256 or floors[k] + (rows[y][k] -% floors[k]) == rows[y][k]
+    }
+
+    spec row = rows[y]
+    prove row == (old rows)[y]
     rows[y] = words(k => rows[y][k] -% floors[k])
+    prove every k in 0..32 { rows[y][k] == row[k] -% floors[k] }
+    prove every k in 0..32 {
+      rows[y][k] >= 256 or floors[k] + rows[y][k] == (old rows)[y][k]
+    }
+
+    prove every k in 0..32 {
+      ((all_bits[k] | rows[y][k]) < 256) == (all_bits[k] < 256 and rows[y][k] < 256)
+    }
+
     all_bits = words(k => all_bits[k] | rows[y][k])
   }
 
@@ -136,6 +290,13 @@ inline fn lower_to_floors(edit rows: [Words; tile_side]) -> (Words, Words) {
 }
 
 inline fn to_bytes(left: Words, right: Words) -> [u8; group_width] {
+  claim every tile in 0..group_size {
+    every x in 0..tile_side {
+      word = if tile < 4 { left[8 * tile + x] } else { right[8 * tile - 32 + x] }
+      if word < 256 { result[first_lane(tile) + x] == word }
+    }
+  }
+
   bytes(k => {
     word = if k & 8 == 0 { left[k / 16 * 8 + k % 8] } else { right[k / 16 * 8 + k % 8] }
     u8(i16.wrap(word).clamp(0, 255))
@@ -144,6 +305,8 @@ inline fn to_bytes(left: Words, right: Words) -> [u8; group_width] {
 
 // `pixels` begins at the tile's corner.
 fn cut_tile(pixels: [u16], width: Side) -> Tile {
+  claim is_cut_from(result, pixels, 0, width)
+
   var tile: Tile = [0; tile_size]
   for y in 0..tile_side {
     tile[y * tile_side..][..tile_side].copy_from(pixels[y * width..][..tile_side])
@@ -154,6 +317,9 @@ fn cut_tile(pixels: [u16], width: Side) -> Tile {
 
 pub inline fn Tiles.unpack(self, index: Size) -> Tile {
   require @floors[index] != no_floor
+  claim every y in 0..tile_side {
+    every x in 0..tile_side { result[y * tile_side + x] == @packed_pixel(index, y, x) }
+  }
 
   var tile: Tile = [0; tile_size]
   for y in 0..tile_side {
