@@ -1,5 +1,7 @@
 // The background stage. It remembers the sky's level in each tile, and subtracts it. A level is
 // only estimated again when it no longer fits, so moving clouds make this stage expensive.
+part proofs/background
+
 import masks { bitmask_x64 }
 import ./frame { Frame, Glint, Point, Side, bright, tile_side }
 import ./tiles { Group, Tile, Tiles, first_lane, floor_depth, group_size, no_floor, tile_size }
@@ -25,26 +27,56 @@ pub fn Background.new(width: Side, height: Side) -> Background {
 // any others, so the picture is only read.
 pub fn Background.subtract(edit self, edit picture: Frame) {
   require picture.number == @frames_seen
+  require picture.calibrated.is_complete(), picture.calibrated.floors.size == @levels.size
+  claim @frames_seen == old @frames_seen + 1 and picture.calibrated == old picture.calibrated
+  claim picture.sky_level == @levels.sum() / (picture.width * picture.height / tile_size)
+
+  // A level is kept if it's near its tile's median, and otherwise becomes that median. The black
+  // tiles that pad a row may be skipped.
+  claim every index in 0..@levels.size {
+    is_next_level(pixels_at(picture.calibrated, index), (old @levels)[index], @levels[index])
+      or (picture.calibrated.is_padding(index) and @levels[index] == (old @levels)[index])
+  }
+
+  // Each bright pixel is listed once, row by row, and nothing else is.
+  claim every glint: Glint {
+    picture.glints.count_of(glint) == Int(is_glint(glint, picture.calibrated, @levels))
+      or (not picture.glints.has(glint)
+        and index_of(glint.point, picture.calibrated) >= 0
+        and picture.calibrated.is_padding(index_of(glint.point, picture.calibrated)))
+  }
+
+  claim every i in 1..picture.glints.size {
+    picture.glints[i - 1].point.rank() <= picture.glints[i].point.rank()
+  }
 
   picture.glints.clear()
   sky = picture.calibrated
-  for index in settle_groups(sky, edit @levels) {
-    if sky.floors[index] == no_floor or sky.is_padding(index) { continue }
-    subtract_tile(
-      sky.unpack(index),
-      corner_of(index, sky),
-      edit @levels[index],
-      edit picture.glints,
+  unsettled = settle_groups(sky, edit @levels)
+  for i, index in unsettled {
+    invariant is_subtracted(
+      sky,
+      old @levels,
+      @levels,
+      picture.glints,
+      each => is_done(sky, unsettled, i, 0, each),
     )
+
+    if sky.floors[index] == no_floor or sky.is_padding(index) { continue }
+    subtract_at(sky, index, sky.unpack(index), edit @levels, edit picture.glints)
   }
 
-  for tile in sky.whole {
-    subtract_tile(
-      tile.pixels,
-      corner_of(tile.index, sky),
-      edit @levels[tile.index],
-      edit picture.glints,
+  for i, tile in sky.whole {
+    invariant is_subtracted(
+      sky,
+      old @levels,
+      @levels,
+      picture.glints,
+      each => is_done(sky, unsettled, unsettled.size, i, each),
     )
+
+    prove every at in 0..64 { sky.pixel(tile.index, at / 8, at % 8) == tile.pixels[at] }
+    subtract_at(sky, tile.index, tile.pixels, edit @levels, edit picture.glints)
   }
 
   picture.glints.sort_by_int(glint => glint.point.rank())
@@ -52,7 +84,29 @@ pub fn Background.subtract(edit self, edit picture: Frame) {
   @frames_seen += 1
 }
 
+inline fn subtract_at(
+  sky: Tiles,
+  index: Size,
+  tile: Tile,
+  edit levels: [u16],
+  edit glints: List<Glint>,
+) {
+  proved require every at in 0..64 { sky.pixel(index, at / 8, at % 8) == tile[at] }
+  claim is_next_level(pixels_at(sky, index), (old levels)[index], levels[index])
+  claim every other in 0..levels.size { other == index or levels[other] == (old levels)[other] }
+  claim every glint: Glint {
+    glints.count_of(glint)
+      == (old glints).count_of(glint)
+        + Int(index_of(glint.point, sky) == index and is_glint(glint, sky, levels))
+  }
+
+  prove pixels_of(tile) == pixels_at(sky, index)
+  subtract_tile(tile, corner_of(index, sky), edit levels[index], edit glints)
+}
+
 simd fn total(levels: [u16]) -> Int {
+  claim result == levels.sum()
+
   var sum = 0
   for start in 0..levels.size by 1 << 16 {
     var part: u32 = 0
@@ -64,13 +118,22 @@ simd fn total(levels: [u16]) -> Int {
 }
 
 fn corner_of(index: Size, sky: Tiles) -> Point {
+  claim result.x % 8 == 0 and result.y % 8 == 0
+  claim every point: Point {
+    (index_of(point, sky) == index) == (point.x / 8 == result.x / 8 and point.y / 8 == result.y / 8)
+  }
+
   Point { x: u16(index % sky.columns * tile_side), y: u16(index / sky.columns * tile_side) }
 }
 
 // Updates the levels of nearly all the tiles that have floors, and returns the rest's numbers.
 simd fn settle_groups(sky: Tiles, edit levels: [u16]) -> List<Size> {
+  claim are_settled_but(result, sky, old levels, levels, sky.floors.size)
+
   var unsettled = List<Size>()
   for i in 0..sky.groups.size {
+    invariant are_settled_but(unsettled, sky, old levels, levels, i * group_size)
+
     sky.groups.prefetch(i + 8)
     first = i * group_size
     lanes = settle_group(
@@ -78,8 +141,33 @@ simd fn settle_groups(sky: Tiles, edit levels: [u16]) -> List<Size> {
       sky.floors[first..][..group_size],
       edit levels[first..][..group_size],
     )
+    prove every index in first..first + group_size {
+      if sky.floors[index] == no_floor or has_bit(lanes, first_lane(index - first)) {
+        levels[index] == (old levels)[index]
+      } else {
+        is_settled(sky, index, (old levels)[index], levels[index])
+      }
+    } by {
+      if sky.floors[index] != no_floor { packed_tile_is_in_group(sky, index) }
+    }
+
     if lanes == 0 { continue }
+    spec earlier = unsettled
     for tile in 0..group_size {
+      invariant every j in 0..unsettled.size {
+        every k in 0..j { unsettled[k] < unsettled[j] }
+      }
+
+      invariant every index in unsettled { index < first + tile }
+      invariant every index in 0..first + tile {
+        unsettled.has(index)
+          == if index < first {
+            earlier.has(index)
+          } else {
+            has_bit(lanes, first_lane(index - first))
+          }
+      }
+
       if (lanes >> first_lane(tile)) & 1 == 1 { unsettled.push(first + tile) }
     }
   }
@@ -91,6 +179,17 @@ simd fn settle_groups(sky: Tiles, edit levels: [u16]) -> List<Size> {
 // end up with levels far above their floors, so none of their bytes can be bright.
 inline fn settle_group(group: Group, floors: [u16], edit levels: [u16]) -> u64 {
   require floors.size == group_size, levels.size == group_size
+  proved require every floor in floors { floor < 8192 or floor == no_floor }
+  claim every tile in 0..group_size {
+    if floors[tile] == no_floor or has_bit(result, first_lane(tile)) {
+      levels[tile] == (old levels)[tile]
+    } else {
+      is_next_level(pixels_in(group, tile, floors[tile]), (old levels)[tile], levels[tile])
+        and floors[tile] + 255 - levels[tile] < bright
+    }
+  }
+
+  proof floors_shift_counts(group)
 
   var heights = [u16(0); group_size]
   for tile in 0..group_size {
@@ -99,15 +198,34 @@ inline fn settle_group(group: Group, floors: [u16], edit levels: [u16]) -> u64 {
 
   if are_near_medians(group, bytes(k => u8.wrap(heights[tiles.tile_in_lane(k)]))) { return 0 }
 
-  var found = [lowest_median; 64]
-  for step in median_steps {
-    guess = bytes(k => found[k] +% step)
-    darker = darker_than(group, guess)
-    found = bytes(k => if darker[k] <= half_tile { guess[k] } else { found[k] })
+  found = search_medians(group)
+  for tile in 0..group_size { heights[tile] = found[first_lane(tile)] }
+  prove every tile in 0..group_size {
+    pixels = pixels_in(group, tile, floors[tile])
+    middle = floors[tile] + heights[tile]
+    if is_inside_search(heights[tile]) {
+      is_median(pixels, middle)
+        and fits(pixels, levels[tile]) == ((Int(middle) - levels[tile]).abs() <= 16)
+    }
+  } by {
+    fits_near_median(
+      pixels_in(group, tile, floors[tile]),
+      floors[tile] + heights[tile],
+      levels[tile],
+    )
   }
 
-  for tile in 0..group_size { heights[tile] = found[first_lane(tile)] }
   for tile in 0..group_size {
+    invariant every later in tile..group_size { levels[later] == (old levels)[later] }
+    invariant every done in 0..tile {
+      if floors[done] == no_floor or not is_inside_search(heights[done]) {
+        levels[done] == (old levels)[done]
+      } else {
+        is_next_level(pixels_in(group, done, floors[done]), (old levels)[done], levels[done])
+          and floors[done] + 255 - levels[done] < bright
+      }
+    }
+
     middle = floors[tile].saturating_add(heights[tile])
     is_known = (floors[tile] != no_floor) & is_inside_search(heights[tile])
     has_moved = max(middle, levels[tile]) - min(middle, levels[tile]) > tolerance
@@ -115,6 +233,36 @@ inline fn settle_group(group: Group, floors: [u16], edit levels: [u16]) -> u64 {
   }
 
   bitmask_x64(k => not is_inside_search(found[k]))
+}
+
+inline fn search_medians(group: Group) -> [u8; 64] {
+  claim is_by_tile(result)
+  claim every tile in 0..group_size {
+    height = result[first_lane(tile)]
+    lowest_median <= height <= highest_median
+      and (height == lowest_median
+        or height == highest_median
+        or is_median(pixels_in(group, tile, 0), height))
+  }
+
+  var found = [lowest_median; 64]
+  for i, step in median_steps {
+    invariant is_by_tile(found)
+    invariant every tile in 0..group_size {
+      (low, high) = (found[first_lane(tile)], found[first_lane(tile)] + (16 >> i))
+      lowest_median <= low
+        and high <= highest_median + 1
+        and (low == lowest_median or darker(pixels_in(group, tile, 0), low) <= 32)
+        and (high == highest_median + 1 or darker(pixels_in(group, tile, 0), high) > 32)
+    }
+
+    prove 2 * step == 16 >> i and step == 16 >> (i + 1)
+    guess = bytes(k => found[k] +% step)
+    counts = darker_than(group, guess)
+    found = bytes(k => if counts[k] <= half_tile { guess[k] } else { found[k] })
+  }
+
+  found
 }
 
 // A result at either end of the search may stand for a median that's beyond it.
@@ -125,6 +273,14 @@ inline fn is_inside_search(height: u16) -> Bool {
 // Under a steady sky, two counts show that all eight levels still fit. They're only worth taking if
 // every level is near its tile's mean.
 inline fn are_near_medians(group: Group, heights: [u8; 64]) -> Bool {
+  proved require is_by_tile(heights)
+  claim every tile in 0..group_size {
+    height = heights[first_lane(tile)]
+    if result {
+      108 <= height <= 148 and fits(pixels_in(group, tile, 0), height)
+    }
+  }
+
   if bitmask_x64(k => (heights[k] < floor_depth - 20) | (heights[k] > floor_depth + 20)) != 0 {
     return false
   }
@@ -136,29 +292,80 @@ inline fn are_near_medians(group: Group, heights: [u8; 64]) -> Bool {
 
 // Counts each tile's pixels that are below its limit. The count is in all eight of its lanes.
 inline fn darker_than(group: Group, limits: [u8; 64]) -> [u8; 64] {
+  proved require is_by_tile(limits)
+  claim is_by_tile(result)
+  claim every tile in 0..group_size {
+    result[first_lane(tile)] == darker(pixels_in(group, tile, 0), limits[first_lane(tile)])
+  }
+
   var counts = [u8(0); 64]
   for y in 0..tile_side {
+    invariant every k in 0..64 { counts[k] == darker_in_lane(group, k, limits[k], y) }
+
     counts = bytes(k => if group[y][k] < limits[k] { counts[k] + 1 } else { counts[k] })
   }
 
-  counts = bytes(k => counts[k] + counts[k ^ 4])
-  counts = bytes(k => counts[k] + counts[k ^ 2])
-  bytes(k => counts[k] + counts[k ^ 1])
+  totals = by_tile(counts)
+  prove every tile in 0..group_size {
+    totals[first_lane(tile)] == darker(pixels_in(group, tile, 0), limits[first_lane(tile)])
+  } by {
+    lanes_add_up(group, tile, limits[first_lane(tile)], 8)
+  }
+
+  totals
+}
+
+// Adds up each tile's lanes.
+inline fn by_tile(counts: [u8; 64]) -> [u8; 64] {
+  claim every k in 0..64 {
+    at = k / 8 * 8
+    result[k]
+      == counts[at]
+        + counts[at + 1]
+        + counts[at + 2]
+        + counts[at + 3]
+        + counts[at + 4]
+        + counts[at + 5]
+        + counts[at + 6]
+        + counts[at + 7]
+  }
+
+  pairs = bytes(k => counts[k] + counts[k ^ 4])
+  fours = bytes(k => pairs[k] + pairs[k ^ 2])
+  bytes(k => fours[k] + fours[k ^ 1])
 }
 
 simd fn subtract_tile(tile: Tile, corner: Point, edit level: u16, edit glints: List<Glint>) {
+  claim is_next_level(pixels_of(tile), old level, level)
+  claim every glint: Glint {
+    glints.count_of(glint)
+      == (old glints).count_of(glint) + Int(is_glint_in(glint, pixels_of(tile), corner, level))
+  }
+
   if not is_near_median(tile, level) { level = median(tile) }
   var lit = bitmask_x64(at => tile[at].saturating_sub(level) >= bright)
+  spec var from = 0
   while lit != 0 {
+    invariant every k in 0..64 { has_bit(lit, k) == (k >= from and tile[k] - level >= bright) }
+    invariant every glint: Glint {
+      at = 8 * (glint.point.y - corner.y) + glint.point.x - corner.x
+      glints.count_of(glint)
+        == (old glints).count_of(glint)
+          + Int(at < from and is_glint_in(glint, pixels_of(tile), corner, level))
+    }
+
     at = masks.first_set_bit(lit)
     point = Point { x: corner.x + u16(at % tile_side), y: corner.y + u16(at / tile_side) }
     glints.push(Glint { point, light: tile[at] - level })
     lit = masks.clear_first_set_bit(lit)
+    spec from = at + 1
   }
 }
 
 // This takes two counts, where finding the median takes sixteen.
 inline fn is_near_median(tile: Tile, level: u16) -> Bool {
+  claim result == fits(pixels_of(tile), level)
+
   if not median_reaches(tile, level.saturating_sub(tolerance)) { return false }
   too_high = level.checked_add(tolerance + 1) else return true
   not median_reaches(tile, too_high)
@@ -166,8 +373,19 @@ inline fn is_near_median(tile: Tile, level: u16) -> Bool {
 
 // Finds the upper median a bit at a time, which needs no sorting and no branches.
 inline fn median(tile: Tile) -> u16 {
+  claim is_median(pixels_of(tile), result)
+
   var found: u16 = 0
   for bit in reverse 0..16 {
+    invariant found % (1 << bit) == 0
+    invariant darker(pixels_of(tile), found) <= 32 < darker(pixels_of(tile), found + (1 << bit))
+
+    prove found | (u16(1) << bit) == found + (1 << bit)
+        and (found + (1 << bit)) % (1 << bit) == 0
+        and found % (1 << bit) == 0 by {
+      cases bit
+    }
+
     guess = found | (u16(1) << bit)
     found = if median_reaches(tile, guess) { guess } else { found }
   }
@@ -176,10 +394,14 @@ inline fn median(tile: Tile) -> u16 {
 }
 
 inline fn median_reaches(tile: Tile, level: u16) -> Bool {
-  var darker: u16 = 0
+  claim result == (darker(pixels_of(tile), level) <= 32)
+
+  var count: u16 = 0
   for at in 0..tile_size {
-    darker += if tile[at] < level { 1 } else { 0 }
+    invariant count == darker(pixels_of(tile)[..at], level)
+
+    count += if tile[at] < level { 1 } else { 0 }
   }
 
-  darker <= half_tile
+  count <= half_tile
 }

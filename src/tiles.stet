@@ -37,6 +37,7 @@ pub type Tiles {
 }
   claim @columns == @width.ceil_div(group_width) * group_size
   claim @floors.size == @groups.size * group_size
+  claim every floor in @floors { floor < 8192 or floor == no_floor }
   claim @filled % group_size == 0 and @is_stored_up_to(@filled)
 
 pub fn Tiles.new(width: Side, height: Side) -> Tiles {
@@ -51,6 +52,8 @@ pub fn Tiles.new(width: Side, height: Side) -> Tiles {
 
 // How many tiles a picture has, with its padding.
 pub fn count(width: Side, height: Side) -> Size { width.round_up(group_width) * height / tile_size }
+
+pub fn Tiles.is_complete(self) -> Bool { @filled == @floors.size }
 
 pub fn Tiles.is_padding(self, index: Size) -> Bool { index % @columns * tile_side >= @width }
 
@@ -161,6 +164,7 @@ inline fn Tiles.store_group(edit self, pixels: [u16], width: Side) {
   prove keeps_tiles(old self, self, first)
   if misfits == 0 { return }
   for tile in 0..group_size {
+    invariant every floor in @floors { floor < 8192 or floor == no_floor }
     invariant @is_stored_up_to(first + tile) and keeps_tiles(old self, self, first)
     invariant every done in 0..tile { @has_tile(first + done, pixels, done * tile_side, width) }
     invariant every later in tile..group_size {
@@ -181,7 +185,7 @@ inline fn Tiles.store_group(edit self, pixels: [u16], width: Side) {
 // Returns the lanes whose pixels didn't fit.
 inline fn pack(pixels: [u16], width: Side, edit group: Group, edit floors: [u16]) -> u64 {
   require pixels.size == (tile_side - 1) * width + group_width, floors.size == group_size
-  claim every tile in 0..group_size { floors[tile] != no_floor }
+  claim every tile in 0..group_size { floors[tile] < 8192 }
   claim every tile in 0..group_size {
     every y in 0..tile_side {
       every x in 0..tile_side {
