@@ -1,5 +1,7 @@
 // The camera's flaws: what each pixel reads with no light, and how much light the lens loses.
 // They're read for every frame, so they're kept in a byte and a half a pixel, to stay in the cache.
+part proofs/flaws
+
 import random
 import ./frame { Side }
 import ./vectors
@@ -16,7 +18,7 @@ data OddPixel { index: Size, dark: u16, transmission: u16 }
 // A pixel's transmission is the light that the lens lets through, in 65,536ths. It's its column's
 // share less its row's loss, which have 16 more bits after the point.
 pub type Flaws {
-  width: Side,
+  pub readonly width: Side,
   height: Side,
   dark: List<u8> = [],  // Above `least_dark`.
   column_wholes: List<u16> = [],
@@ -26,8 +28,18 @@ pub type Flaws {
   odd: List<OddPixel> = [],
   odd_above: List<Size> = [0],  // How many odd pixels come before each row.
 }
+  claim are_indexed(@odd, @odd_above, @width)
 
 pub fn Flaws.new(width: Side, height: Side, edit rng: random.Rng) -> Flaws {
+  claim result.width == width
+  claim every y in 0..height {
+    every x in 0..width {
+      transmission = true_transmission(y, x, width, height)
+      result.at(y, x).transmission == transmission
+        and result.at(y, x).boost == boost_in(transmission)
+    }
+  }
+
   var flaws = Flaws { width, height, dark: List.filled(width * height, u8(0)) }
   (across, down) = (squared_distances(width), squared_distances(height))
   shares = across.map(square => fixed_point(let_through(square)))
@@ -41,8 +53,21 @@ pub fn Flaws.new(width: Side, height: Side, edit rng: random.Rng) -> Flaws {
     flaws.boosts.append(transmissions(across[..=width / 2], down[y]).reversed())
   }
 
-  for y in 0..height { flaws.add_row(y, transmissions(across, down[y]), edit rng) }
+  for y in 0..height {
+    invariant flaws.odd_above.size == y + 1 and every pixel in flaws.odd { pixel.index < y * width }
+    invariant every done in 0..y {
+      every x in 0..width {
+        flaws.knows(done, x, true_transmission(done, x, width, height))
+      }
+    }
+
+    prove every done in 0..y { done * width + width <= y * width }
+    flaws.add_row(y, transmissions(across, down[y]), edit rng)
+  }
+
+  spec unboosted = flaws
   for edit boost in flaws.boosts { boost = boost_for(boost) }
+  prove every i in 0..flaws.boosts.size { flaws.boosts[i] == boost_in(unboosted.boosts[i]) }
   flaws
 }
 
@@ -65,13 +90,29 @@ fn fixed_point(x: F64) -> u32 { u32((x * 65_536.0).to_int() else panic("a share 
 
 // The gain that undoes a transmission, less 1, in 65,536ths.
 fn boost_for(transmission: u16) -> u16 {
+  claim transmission > 32_768 and result == boost_in(transmission)
+
   gain = u32(65_536 << gain_bits) / transmission
   u16((gain << (16 - gain_bits)) - 65_536)
 }
 
 fn Flaws.add_row(edit self, y: Size, exact: [u16], edit rng: random.Rng) {
+  proved require @odd_above.size == y + 1,
+    exact.size == @width,
+    every pixel in @odd { pixel.index < y * @width }
+  claim @odd_above.size == y + 2 and every pixel in @odd { pixel.index < (y + 1) * @width }
+  claim every x in 0..@width { @knows(y, x, exact[x]) }
+  claim (old @odd).is_prefix_of(@odd)
+    and every i in (old @odd).size..@odd.size { @odd[i].index >= y * @width }
+
   boosts = @boosts[(y - @height / 2).abs() * (@width / 2 + 1)..]
   for x, transmission in exact {
+    invariant are_indexed(@odd, @odd_above, @width)
+      and every pixel in @odd { pixel.index < y * @width + x }
+    invariant (old @odd).is_prefix_of(@odd)
+      and every i in (old @odd).size..@odd.size { @odd[i].index >= y * @width }
+    invariant every done in 0..x { @knows(y, done, exact[done]) }
+
     is_hot = rng.below(2000) == 0
     dark = if is_hot { hot_dark } else { least_dark + u16(rng.below(100)) }
     if is_hot
@@ -106,20 +147,64 @@ inline fn flattened(reading: u16, dark: u16, boost: u16) -> u16 {
 
 // Turns the light in the rows from `top` on into what the sensor reads.
 pub fn Flaws.expose(self, top: Size, edit pixels: [u16]) {
+  claim every y in 0..pixels.size / @width {
+    every x in 0..@width {
+      pixels[y * @width + x] == @reading(top + y, x, (old pixels)[y * @width + x])
+    }
+  }
+
   @convert(
     top,
     edit pixels,
-    (y, edit row) => @expose_row(y, edit row),
+    (y, edit row) => {
+      invariant every later in (y - top) * @width..pixels.size {
+        pixels[later] == (old pixels)[later]
+      }
+
+      invariant every done in 0..y - top {
+        every x in 0..@width {
+          pixels[done * @width + x] == exposed(
+            (old pixels)[done * @width + x],
+            @in_tables(top + done, x).dark,
+            @in_tables(top + done, x).transmission,
+          )
+        }
+      }
+
+      @expose_row(y, edit row)
+    },
     (light, odd) => exposed(light, odd.dark, odd.transmission),
   )
 }
 
 // Turns what the sensor read back into light.
 pub fn Flaws.flatten(self, top: Size, edit pixels: [u16]) {
+  claim every y in 0..pixels.size / @width {
+    every x in 0..@width {
+      pixels[y * @width + x] == @light_for(top + y, x, (old pixels)[y * @width + x])
+    }
+  }
+
   @convert(
     top,
     edit pixels,
-    (y, edit row) => @flatten_row(y, edit row),
+    (y, edit row) => {
+      invariant every later in (y - top) * @width..pixels.size {
+        pixels[later] == (old pixels)[later]
+      }
+
+      invariant every done in 0..y - top {
+        every x in 0..@width {
+          pixels[done * @width + x] == flattened(
+            (old pixels)[done * @width + x],
+            @in_tables(top + done, x).dark,
+            @in_tables(top + done, x).boost,
+          )
+        }
+      }
+
+      @flatten_row(y, edit row)
+    },
     (reading, odd) => flattened(reading, odd.dark, boost_for(odd.transmission)),
   )
 }
@@ -129,24 +214,60 @@ inline fn Flaws.convert(
   self,
   top: Size,
   edit pixels: [u16],
-  convert_row: fn(Size, edit [u16]),
+  convert_row: fn(Int, edit [u16]),
   convert_odd: fn(u16, OddPixel) -> u16,
 ) {
   (start, rows) = (top * @width, pixels.size / @width)
   odd = @odd[@odd_above[top]..@odd_above[top + rows]]
   exact = odd.map(pixel => convert_odd(pixels[pixel.index - start], pixel))
   for y in 0..rows { convert_row(top + y, edit pixels[y * @width..][..@width]) }
-  for i, pixel in odd { pixels[pixel.index - start] = exact[i] }
+  spec by_tables = pixels
+  for i, pixel in odd {
+    invariant every done in 0..i { pixels[odd[done].index - start] == exact[done] }
+    invariant every at in 0..pixels.size {
+      pixels[at] == by_tables[at] or odd[..i].any(each => each.index == start + at)
+    }
+
+    pixels[pixel.index - start] = exact[i]
+  }
+
+  prove every y in 0..rows {
+    every x in 0..@width {
+      if @odd.first_where(pixel => pixel.index == (top + y) * @width + x) is some(pixel) {
+        odd.has(pixel)
+          and pixels[y * @width + x] == convert_odd((old pixels)[y * @width + x], pixel)
+      } else {
+        pixels[y * @width + x] == by_tables[y * @width + x]
+      }
+    }
+  }
 }
 
 simd fn Flaws.expose_row(self, y: Size, edit row: [u16]) {
+  claim every x in 0..row.size {
+    row[x] == exposed((old row)[x], @in_tables(y, x).dark, @in_tables(y, x).transmission)
+  }
+
   @expose_by_tables(y, edit row, (_, pixel) => pixel)
 }
 
 // Overwrites row y with what the sensor reads, given the light in each column.
 pub inline fn Flaws.expose_to(self, y: Size, edit row: [u16], light: fn(Int) -> u16) {
+  claim if row.size == @width {
+    every x in 0..row.size { row[x] == @reading(y, x, light(x)) }
+  }
+
   @expose_by_tables(y, edit row, (x, _) => light(x))
-  for odd in @odd[@odd_above[y]..@odd_above[y + 1]] {
+  for i, odd in @odd[@odd_above[y]..@odd_above[y + 1]] {
+    invariant every x in 0..row.size {
+      row[x]
+        == if @odd[..@odd_above[y] + i].any(pixel => pixel.index == y * @width + x) {
+          @reading(y, x, light(x))
+        } else {
+          exposed(light(x), @in_tables(y, x).dark, @in_tables(y, x).transmission)
+        }
+    }
+
     x = odd.index - y * @width
     row[x] = exposed(light(x), odd.dark, odd.transmission)
   }
@@ -161,6 +282,10 @@ inline fn Flaws.expose_by_tables(self, y: Size, edit row: [u16], light: fn(Int, 
 }
 
 simd fn Flaws.flatten_row(self, y: Size, edit row: [u16]) {
+  claim every x in 0..@width {
+    row[x] == flattened((old row)[x], @in_tables(y, x).dark, @in_tables(y, x).boost)
+  }
+
   half = @width / 2
   boosts = @boosts[(y - @height / 2).abs() * (half + 1)..][..half + 1]
   (left, right) = (@dark[y * @width..][..half], @dark[y * @width + half..][..half])

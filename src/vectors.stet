@@ -32,8 +32,13 @@ pub inline fn floats(lane: fn(Int) -> F32) -> Floats {
 
 // Replaces each pixel, given its index and value. Unlike a plain loop, it uses the widest vectors.
 pub inline fn update(edit pixels: [u16], new_value: fn(Int, u16) -> u16) {
+  claim every i in 0..pixels.size { pixels[i] == new_value(i, (old pixels)[i]) }
+
   var at: Size = 0
   while at + 32 <= pixels.size {
+    invariant every i in 0..at { pixels[i] == new_value(i, (old pixels)[i]) }
+    invariant every i in at..pixels.size { pixels[i] == (old pixels)[i] }
+
     block = words(k => new_value(at + k, pixels[at + k]))
     for k in 0..32 { pixels[at + k] = block[k] }
     at += 32
