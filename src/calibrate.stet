@@ -13,10 +13,17 @@ const least_contrast = 200
 // Does the frame's strip, and adds it to the calibrated picture. They have to come from the top
 // down.
 pub fn calibrate(lens: Optics, edit picture: Frame) {
+  // A new picture's stars are counted from zero, and its tiles get just the calibrated pixels.
+  spec counted = if (old picture).strip.top == 0 { 0 } else { (old picture).stars }
+  claim picture.stars == counted + remove_stars.calls.sum(call => call.result else 0)
+  claim picture.calibrated.has_rows((old picture).strip.top, picture.strip.pixels)
+
   if picture.strip.top == 0 { picture.stars = 0 }
   width = picture.width
   rows = picture.strip.pixels.size / width
   for y in 0..rows by star_spacing {
+    invariant picture.stars == counted + remove_stars.calls.sum(call => call.result else 0)
+
     edit band = picture.strip.pixels[y * width..min(y + star_spacing, rows) * width]
     top = picture.strip.top + y
     lens.flaws.flatten(top, edit band)

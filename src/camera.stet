@@ -1,9 +1,11 @@
 // The capture stage, which generates frames. A frame depends only on the seed and its number, so
 // any thread can make any frame.
+part proofs/camera
+
 import math { tau }
 import random
 import ./flaws { Flaws }
-import ./frame { Frame, Side }
+import ./frame { Frame, Side, Strip }
 import ./night { Night }
 import ./optics { Optics, Star, star_spacing }
 import ./patches { batch_size }
@@ -56,33 +58,79 @@ pub fn Camera.new(seed: Int, take night: Night, width: Side) -> Camera {
 // Overwrites the frame's strip with its part of the picture that has the frame's number. The strips
 // have to come from the top down.
 pub fn Camera.capture(self, lens: Optics, edit picture: Frame) {
+  // A new picture starts from its own number, and not from what the last one left.
+  claim before Camera.draw_strip(_, _, exposure, _, _) {
+    (old picture).strip.top > 0
+      or exposure == @begin((old picture).number, (old picture).width, (old picture).height)
+  }
+
   if picture.strip.top == 0 {
     picture.exposure = @begin(picture.number, picture.width, picture.height)
   }
 
   edit exposure = picture.exposure else panic("the top strip comes first")
+  @draw_strip(lens, edit exposure, picture.width, edit picture.strip)
+}
 
-  // A band stays in the fastest cache while it's drawn.
-  width = picture.width
-  rows = picture.strip.pixels.size / width
+// A band stays in the fastest cache while it's drawn.
+fn Camera.draw_strip(self, lens: Optics, edit exposure: Exposure, width: Side, edit strip: Strip) {
+  rows = strip.pixels.size / width
   for y in 0..rows by star_spacing {
-    edit band = picture.strip.pixels[y * width..min(y + star_spacing, rows) * width]
-    top = picture.strip.top + y
-    is_bare = not exposure.is_starry and not exposure.has_trail_before(top * width + band.size)
-    for row in 0..band.size / width {
-      sky = @sky_row(edit exposure, top + row, width)
-      edit pixels = band[row * width..][..width]
-      if is_bare { sky.expose(lens.flaws, top + row, edit pixels) } else { sky.draw(edit pixels) }
-    }
-
-    if is_bare { continue }
-    if exposure.is_starry {
-      draw_stars(lens.stars_from(top), edit band, width, edit exposure.twinkling)
-    }
-
-    exposure.draw_trails(top * width, edit band)
-    lens.flaws.expose(top, edit band)
+    edit band = strip.pixels[y * width..min(y + star_spacing, rows) * width]
+    @draw_band(lens, edit exposure, strip.top + y, width, edit band)
   }
+}
+
+inline fn Camera.draw_band(
+  self,
+  lens: Optics,
+  edit exposure: Exposure,
+  top: Size,
+  width: Side,
+  edit band: [u16],
+) {
+  is_bare = not exposure.is_starry and not exposure.has_trail_before(top * width + band.size)
+  @draw_sky(lens.flaws, is_bare, edit exposure, top, width, edit band)
+  if is_bare { return }
+  if exposure.is_starry {
+    draw_stars(lens.stars_from(top), edit band, width, edit exposure.twinkling)
+  }
+
+  exposure.draw_trails(top * width, edit band)
+  lens.flaws.expose(top, edit band)
+}
+
+// Overwrites the band. If nothing is to be drawn on top, it's exposed in the same pass.
+inline fn Camera.draw_sky(
+  self,
+  flaws: Flaws,
+  is_bare: Bool,
+  edit exposure: Exposure,
+  top: Size,
+  width: Side,
+  edit band: [u16],
+) {
+  claim exposure
+    == Exposure { ..old exposure, noise: noise_after((old exposure).noise, band.size / width) }
+  claim if flaws.width == width and band.size % width == 0 {
+    band == @sky_band(flaws, is_bare, old exposure, top, band.size)
+  }
+
+  for row in 0..band.size / width {
+    invariant exposure == Exposure { ..old exposure, noise: noise_after((old exposure).noise, row) }
+    invariant every y in 0..row {
+      every x in 0..width {
+        flaws.width != width
+          or band[y * width + x] == @sky_pixel(flaws, is_bare, old exposure, top, y, x)
+      }
+    }
+
+    sky = @sky_row(edit exposure, top + row, width)
+    edit pixels = band[row * width..][..width]
+    if is_bare { sky.expose(flaws, top + row, edit pixels) } else { sky.draw(edit pixels) }
+  }
+
+  prove every at in 0..band.size { at == at / width * width + at % width }
 }
 
 fn Camera.begin(self, number: Size, width: Side, height: Side) -> Exposure {
@@ -128,6 +176,8 @@ fn Camera.sky_row(self, edit exposure: Exposure, y: Size, width: Side) -> SkyRow
 }
 
 simd fn SkyRow.draw(self, edit row: [u16]) {
+  claim every x in 0..row.size { row[x] == @light(x) }
+
   glow = @glow[..row.size]
   waves = @clouds else return vectors.update(edit row, (x, _) => glow[x])
   (high, low) = (waves.0[..row.size], waves.1[..row.size])
@@ -136,6 +186,10 @@ simd fn SkyRow.draw(self, edit row: [u16]) {
 
 // With nothing to draw on top of the sky, one pass does it all.
 simd fn SkyRow.expose(self, flaws: Flaws, y: Size, edit row: [u16]) {
+  claim every x in 0..row.size {
+    flaws.width != row.size or row[x] == flaws.reading(y, x, @light(x))
+  }
+
   glow = @glow[..row.size]
   waves = @clouds else return flaws.expose_to(y, edit row, x => glow[x])
   (high, low) = (waves.0[..row.size], waves.1[..row.size])

@@ -71,9 +71,7 @@ pub fn Tiles.store(edit self, top: Size, pixels: [u16]) {
   spec first = top / tile_side * old @columns
   spec rows = pixels.size / (tile_side * old @width)
   claim @filled == first + rows * @columns and keeps_tiles(old self, self, first)
-  claim every row in 0..rows {
-    @has_row(first + row * @columns, pixels, row * tile_side * @width)
-  }
+  claim @has_rows(top, pixels)
 
   if top == 0 {
     @whole.clear()

@@ -28,6 +28,13 @@ pub spec fn Tiles.is_stored_up_to(self, end: Int) -> Bool {
     }
 }
 
+// Whether the rows from `top` on read back as these pixels, and are padded with black.
+pub spec fn Tiles.has_rows(self, top: Int, pixels: [u16]) -> Bool {
+  every row in 0..pixels.size / (tile_side * @width) {
+    @has_row(top / tile_side * @columns + row * @columns, pixels, row * tile_side * @width)
+  }
+}
+
 spec fn Tiles.has_row(self, first: Int, pixels: [u16], start: Int) -> Bool {
   (every column in 0..@width / tile_side {
     @has_tile(first + column, pixels, start + column * tile_side, @width)
