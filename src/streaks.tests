@@ -101,3 +101,12 @@ test "a line may have more votes than a byte holds" {
   picture.glints = plain.glints(List.filled(300, bright), 400)
   expect find(picture).size == 1 and find(picture) == plain_streaks.find(picture)
 }
+
+test "of two lines with more votes than a byte holds, the stronger comes first" {
+  (across, down) = each((300, 390), (390, 300))
+  var picture = Frame.new(400, 400), pixels = List.filled(400 * 400, u16(0))
+  pixels[200 * 400..][..across].fill(bright)
+  for y in 0..down { pixels[y * 400 + 150] = bright }
+  picture.glints = plain.glints(pixels, 400)
+  expect find(picture).size == 2 and find(picture) == plain_streaks.find(picture)
+}
