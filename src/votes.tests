@@ -7,6 +7,18 @@ fn plain_count(points: [Point], minus_sin: Int, cos: Int) -> Int {
   tally.values().max() else 0
 }
 
+// The directions are in half degrees.
+fn fan_at(directions: [Int]) -> Fan {
+  var fan = [i16(0); 32]
+  for k, direction in directions {
+    angle = pi * F64(direction) / 360.0
+    fan[2 * k] = i16((-16_384.0 * angle.sin()).round().to_int_clamped())
+    fan[2 * k + 1] = i16((16_384.0 * angle.cos()).round().to_int_clamped())
+  }
+
+  fan
+}
+
 test "it counts as a plain tally does, even in a picture's corners" (seed: Int) {
   var rng = random.new(seed), points = List<Point>()
   (width, height) = ([8, 40, 1280, 8192][rng.below(4)], [8, 24, 720, 8192][rng.below(4)])
@@ -17,16 +29,25 @@ test "it counts as a plain tally does, even in a picture's corners" (seed: Int) 
 
   points.sort_by_int(point => point.rank())
   points.dedup()
-  var ballot = Ballot.new(points, width, height), fan = [i16(0); 32]
+  var ballot = Ballot.new(points, width, height)
   for _ in 0..2 {
-    for k in 0..16 {
-      angle = pi * F64(rng.below(360)) / 360.0
-      fan[2 * k] = i16((-16_384.0 * angle.sin()).round().to_int_clamped())
-      fan[2 * k + 1] = i16((16_384.0 * angle.cos()).round().to_int_clamped())
-    }
+    fan = fan_at(List.filled_by(16, _ => rng.below(360)))
 
     for k, count in ballot.count(fan) {
       expect count == plain_count(points, fan[2 * k], fan[2 * k + 1])
+    }
+  }
+}
+
+// A full cell has the most votes for a nibble, and spans the most lines.
+test "it counts a frame that's all bright, in every direction, and stops at a byte's limit" {
+  (width, height) = each((32, 24), (264, 8))
+  points = List.filled_by(width * height, at => Point { x: u16(at % width), y: u16(at / width) })
+  var ballot = Ballot.new(points, width, height)
+  for first in 0..360 by 16 {
+    fan = fan_at(List.filled_by(16, k => (first + k) % 360))
+    for k, count in ballot.count(fan) {
+      expect count == min(plain_count(points, fan[2 * k], fan[2 * k + 1]), 255)
     }
   }
 }
