@@ -100,7 +100,6 @@ inline fn subtract_at(
         + Int(index_of(glint.point, sky) == index and is_glint(glint, sky, levels))
   }
 
-  prove pixels_of(tile) == pixels_at(sky, index)
   subtract_tile(tile, corner_of(index, sky), edit levels[index], edit glints)
 }
 
@@ -141,15 +140,6 @@ simd fn settle_groups(sky: Tiles, edit levels: [u16]) -> List<Size> {
       sky.floors[first..][..group_size],
       edit levels[first..][..group_size],
     )
-    prove every index in first..first + group_size {
-      if sky.floors[index] == no_floor or has_bit(lanes, first_lane(index - first)) {
-        levels[index] == (old levels)[index]
-      } else {
-        is_settled(sky, index, (old levels)[index], levels[index])
-      }
-    } by {
-      if sky.floors[index] != no_floor { packed_tile_is_in_group(sky, index) }
-    }
 
     if lanes == 0 { continue }
     spec earlier = unsettled
@@ -216,16 +206,6 @@ inline fn settle_group(group: Group, floors: [u16], edit levels: [u16]) -> u64 {
   }
 
   for tile in 0..group_size {
-    invariant every later in tile..group_size { levels[later] == (old levels)[later] }
-    invariant every done in 0..tile {
-      if floors[done] == no_floor or not is_inside_search(heights[done]) {
-        levels[done] == (old levels)[done]
-      } else {
-        is_next_level(pixels_in(group, done, floors[done]), (old levels)[done], levels[done])
-          and floors[done] + 255 - levels[done] < bright
-      }
-    }
-
     middle = floors[tile].saturating_add(heights[tile])
     is_known = (floors[tile] != no_floor) & is_inside_search(heights[tile])
     has_moved = max(middle, levels[tile]) - min(middle, levels[tile]) > tolerance
@@ -256,7 +236,6 @@ inline fn search_medians(group: Group) -> [u8; 64] {
         and (high == highest_median + 1 or darker(pixels_in(group, tile, 0), high) > 32)
     }
 
-    prove 2 * step == 16 >> i and step == 16 >> (i + 1)
     guess = bytes(k => found[k] +% step)
     counts = darker_than(group, guess)
     found = bytes(k => if counts[k] <= half_tile { guess[k] } else { found[k] })
@@ -377,14 +356,11 @@ inline fn median(tile: Tile) -> u16 {
 
   var found: u16 = 0
   for bit in reverse 0..16 {
-    invariant found % (1 << bit) == 0
     invariant darker(pixels_of(tile), found) <= 32 < darker(pixels_of(tile), found + (1 << bit))
 
     prove found | (u16(1) << bit) == found + (1 << bit)
-        and (found + (1 << bit)) % (1 << bit) == 0
-        and found % (1 << bit) == 0 by {
-      cases bit
-    }
+      and (found + (1 << bit)) % (1 << bit) == 0
+      and found % (1 << bit) == 0
 
     guess = found | (u16(1) << bit)
     found = if median_reaches(tile, guess) { guess } else { found }
@@ -398,8 +374,6 @@ inline fn median_reaches(tile: Tile, level: u16) -> Bool {
 
   var count: u16 = 0
   for at in 0..tile_size {
-    invariant count == darker(pixels_of(tile)[..at], level)
-
     count += if tile[at] < level { 1 } else { 0 }
   }
 

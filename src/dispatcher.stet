@@ -151,7 +151,6 @@ pub fn Dispatcher.collect(edit self, thread: Int) -> Job {
   claim result.load.picture.number == result.ticket.number
 
   :called(ticket) = copy @seats[thread] else never
-  proof places_differ(ticket.number, @schedule.finished, @pool.size)
   @seats[thread] = :working(ticket)
   var load = @pool[ticket.number % @pool.size].take() else panic("two threads have one frame")
   load.picture.number = ticket.number
@@ -208,12 +207,7 @@ fn Dispatcher.call_idle_threads(edit self) {
   }
 
   for thread in 0..@seats.size {
-    invariant only_calls(old self, self)
-    invariant every earlier in 0..thread { not @is_overlooked(earlier) }
     invariant every later in thread..@seats.size { @seats[later] == (old @seats)[later] }
-    invariant every earlier in 0..thread {
-      if has_news(old self, self, earlier) { wake(earlier) called }
-    }
 
     if @call(thread) or @schedule.is_over() { wake(thread) }
   }

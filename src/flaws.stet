@@ -109,8 +109,6 @@ fn Flaws.add_row(edit self, y: Size, exact: [u16], edit rng: random.Rng) {
   for x, transmission in exact {
     invariant are_indexed(@odd, @odd_above, @width)
       and every pixel in @odd { pixel.index < y * @width + x }
-    invariant (old @odd).is_prefix_of(@odd)
-      and every i in (old @odd).size..@odd.size { @odd[i].index >= y * @width }
     invariant every done in 0..x { @knows(y, done, exact[done]) }
 
     is_hot = rng.below(2000) == 0

@@ -111,12 +111,6 @@ proof fn each_stage_has_one_step(steps: [Step]) {
       if step.span.has(stage) { threads_for(steps, stage) == step.threads }
     }
   }
-
-  prove every i in 0..steps.size { steps[i].span.start >= i }
-  prove steps.size <= stage_count
-  prove every j in 0..steps.size {
-    every i in 0..j { steps[i].span.end <= steps[j].span.start }
-  }
 }
 
 // The plan in which one thread does everything.

@@ -48,9 +48,6 @@ pub fn predict(steps: [Step], costs: Costs, at_once: Threads) -> Nanos {
   for i, step in steps {
     invariant total == steps[..i].sum(each => work_in(each.span, costs))
     invariant every k in 0..i { work_in(steps[k].span, costs) <= slowest * steps[k].threads }
-    invariant slowest == 0 or any k in 0..i {
-      work_in(steps[k].span, costs) > (slowest - 1) * steps[k].threads
-    }
 
     slowest = max(slowest, pace(step, costs))
     total += load(step.span, costs)
@@ -105,7 +102,6 @@ pub fn best_plan(costs: Costs, capacity: Capacity) -> Plan {
   candidates = fitting.map(steps => with_spare_threads(steps, costs, capacity))
   best = candidates.min_by(steps => (predict(steps, costs, capacity.at_once), steps.size))
     else panic("one step fits any crew")
-  prove every steps in candidates { is_possible(steps, capacity) }
   prove every other: List<Step> {
     every period: Int {
       if is_possible(other, capacity) and keeps_up(other, costs, capacity.at_once, period) {

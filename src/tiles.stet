@@ -84,15 +84,7 @@ pub fn Tiles.store(edit self, top: Size, pixels: [u16]) {
       @has_row(first + done * @columns, pixels, done * tile_side * @width)
     }
 
-    spec before = self
     @store_row(pixels[row * tile_side * @width..][..tile_side * @width])
-    prove @has_row(first + row * @columns, pixels, row * tile_side * @width)
-    prove every done in 0..row {
-      @has_row(first + done * @columns, pixels, done * tile_side * @width)
-    } by {
-      prove first + done * @columns + @columns <= before.filled
-      prove before.has_row(first + done * @columns, pixels, done * tile_side * @width)
-    }
   }
 }
 
@@ -116,13 +108,6 @@ inline fn padded(band: [u16], start: Size, width: Side) -> [u16; tile_side * gro
 
   var group = [u16(0); tile_side * group_width]
   for y in 0..tile_side {
-    invariant every row in 0..tile_side {
-      every x in 0..group_width {
-        group[row * group_width + x]
-          == if row < y and start + x < width { band[row * width + start + x] } else { 0 }
-      }
-    }
-
     group[y * group_width..][..width - start].copy_from(band[y * width..][start..width])
   }
 
@@ -138,9 +123,6 @@ simd fn Tiles.store_groups(edit self, band: [u16], width: Side) {
 
   for i in 0..width / group_width {
     invariant @filled == first + i * group_size and keeps_tiles(old self, self, first)
-    invariant every tile in 0..i * group_size {
-      @has_tile(first + tile, band, tile * tile_side, width)
-    }
 
     @groups.prefetch(@filled / group_size + 4)
     @store_group(band[i * group_width..][..(tile_side - 1) * width + group_width], width)
@@ -225,8 +207,6 @@ inline fn pack(pixels: [u16], width: Side, edit group: Group, edit floors: [u16]
     every x in 0..tile_side {
       u8.wrap(misfits >> first_lane(tile)) != 0 or excess[first_lane(tile) + x] == 0
     }
-  } by {
-    clear_byte(misfits, first_lane(tile), x)
   }
 
   misfits

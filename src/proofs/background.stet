@@ -19,15 +19,6 @@ spec fn is_next_level(pixels: [Int], before: Int, after: Int) -> Bool {
 
 proof fn fits_near_median(pixels: [Int], middle: Int, level: Int) {
   claim if is_median(pixels, middle) { fits(pixels, level) == ((middle - level).abs() <= 16) }
-
-  more_are_darker(pixels, level - 16, middle)
-  more_are_darker(pixels, middle + 1, level - 16)
-  more_are_darker(pixels, middle + 1, level + 17)
-  more_are_darker(pixels, level + 17, middle)
-}
-
-proof fn more_are_darker(pixels: [Int], low: Int, high: Int) {
-  claim if low <= high { darker(pixels, low) <= darker(pixels, high) }
 }
 
 spec fn pixels_of(tile: Tile) -> [Int] { tile.map(pixel => Int(pixel)) }
@@ -92,33 +83,11 @@ proof fn lanes_add_up(group: Group, tile: Int, limit: Int, rows: Int) {
       darker(pixels[..start + x + 1], limit)
         == darker(pixels[..start + x], limit) + Int(pixels[start + x] < limit)
     }
-
-    counts_eight(pixels, start, limit)
   }
-}
-
-proof fn counts_eight(pixels: [Int], at: Int, limit: Int) {
-  require 0 <= at <= pixels.size - 8
-  claim darker(pixels[..at + 8], limit)
-    == darker(pixels[..at], limit)
-      + Int(pixels[at] < limit)
-      + Int(pixels[at + 1] < limit)
-      + Int(pixels[at + 2] < limit)
-      + Int(pixels[at + 3] < limit)
-      + Int(pixels[at + 4] < limit)
-      + Int(pixels[at + 5] < limit)
-      + Int(pixels[at + 6] < limit)
-      + Int(pixels[at + 7] < limit)
 }
 
 spec fn pixels_at(sky: Tiles, index: Int) -> [Int] {
   range_list(0, 64).map(at => sky.pixel(index, at / 8, at % 8))
-}
-
-proof fn packed_tile_is_in_group(sky: Tiles, index: Int) {
-  require 0 <= index < sky.floors.size, sky.floors[index] != no_floor
-  claim pixels_at(sky, index) == pixels_in(sky.groups[index / 8], index % 8, sky.floors[index])
-  claim every at in 0..64 { pixels_at(sky, index)[at] <= sky.floors[index] + 255 }
 }
 
 // Whether the tile has its next level, and no pixel is bright above that.

@@ -1,3 +1,4 @@
+// Lemmas about the dispatcher's seats and its pool.
 part of dispatcher
 
 // The crew can't all be asleep while a frame is unfinished, whatever the plan has changed to.
@@ -5,6 +6,7 @@ pub proof fn never_stalls(desk: Dispatcher) {
   require desk.is_settled(), not desk.schedule.is_over()
   claim any seat in desk.seats { seat is not :idle }
 
+  // Nothing holds the oldest frame back, and its next stage has a thread.
   spec oldest = desk.schedule.finished
   spec stage = Stage.all[desk.schedule.progress(oldest).done]
   prove any post in desk.arrangement.posts { post.has(stage) }

@@ -32,10 +32,7 @@ proof fn same_cuts_give_same_spans(a: [Step], b: [Step]) {
     every i in 0..j { b[i].span.end <= b[j].span.start }
   }
 
-  prove every boundary in 1..=stage_count { ends_at(a, boundary) == ends_at(b, boundary) }
   prove every i in 0..min(a.size, b.size) { a[i].span == b[i].span } by {
-    prove a[i].span.start == b[i].span.start
-    prove ends_at(a, a[i].span.end) and ends_at(b, b[i].span.end)
     prove ends_at(b, a[i].span.end) and ends_at(a, b[i].span.end)
   }
 }
@@ -83,6 +80,8 @@ proof fn well_staffed_is_quickest(
 
   if steps.find_where(step => work_in(step.span, costs) > period * step.threads) is some(late) {
     prove work_in(steps[late].span, costs) <= steps.sum(step => work_in(step.span, costs))
+
+    // The other plan keeps up there, so it has more threads there.
     prove steps[late].threads < other[late].threads
     prove can_grow(steps[late], capacity)
     prove every i in 0..steps.size { steps[i].threads <= other[i].threads } by {

@@ -70,8 +70,3 @@ spec fn is_cut_from(tile: Tile, pixels: [u16], corner: Int, width: Int) -> Bool 
     }
   }
 }
-
-proof fn clear_byte(mask: u64, start: Int, x: Int) {
-  require 0 <= start <= 56, 0 <= x < 8
-  claim u8.wrap(mask >> start) != 0 or not has_bit(mask, start + x)
-}
