@@ -56,29 +56,66 @@ On four cores with AVX-512, the 12,000 frames at 1280x720 of test/long-night.sh 
 
 ## What's proved
 
-These hold for calls that return.
-- The schedule resumes each frame just where it stopped, gives it to one thread at a time, and isn't
-  over until every frame has been through every stage, however the plan changes.
-- It lets a frame into a stage that remembers only once all earlier frames have left that stage.
-- It never has more frames in flight than the pool holds, and never turns away a thread that could
-  go on with the oldest frame.
-- The controller changes the plan only if its costs predict a gain above the margin, and the threads
-  move to no other plan. Taking the timings, adding them up and the prediction's formula are only
-  tested.
+These hold for calls that return. `stet prove --list-claims` has their exact words, and src/proofs
+has the longer arguments.
+
+**No frame is lost or out of order.**
+- Each frame goes on just where it stopped, with one thread at a time, and the night isn't over until
+  every frame has been handed in from every stage, however the plan changes.
+- A frame gets into a stage that remembers only once all earlier frames have left that stage.
+- Each frame in flight has its own place in the pool, and its next job gets what its last one left there.
+- No thread is left idle while a frame is ready for its post, so some thread has a job until the night
+  ends. A thread that's given a job by another is rung, and all are at the end.
+- That a thread runs its job's stages, and that ringing wakes it, are only tested.
+
+**The plan changes just when that's predicted to pay.**
+- The options reach the crew and the controller unchanged, and no more threads start than the crew.
+- A plan is accepted just if it has each stage once, in order, with one thread for a stage that
+  remembers. The planner's plan is such a plan, and fits the crew. No other that does is predicted to
+  be quicker, or as quick with fewer handoffs.
+- A prediction is exactly the shortest time per frame at which each step, and the machine, keep up.
+- At the end of each window, the plan changes if and only if some plan would gain more than the margin.
+  Every cost behind that is worked out from the frames' timings, by the rules in NOTES.md.
+- Each change is printed and then carried out, and the threads move to no other plan.
+- A handoff is counted just when a frame moves to another thread. Only a job's own stages are charged
+  for it, and for no more time than its thread used. How that time is shared among them is only tested.
+
+**The tuned image processing, in parts.**
+- Capture draws each band of rows the same whatever its buffer held. A new picture is begun from its
+  own number, and its stars are counted from zero.
+- The compact tables give each pixel the lens's plain transmission, and the gain that undoes it. That
+  they keep the right dark levels is only tested.
+- Each row that's stored in the tiles reads back exactly, whatever they held before.
+- The background's levels and bright pixels are just those that the rule about medians gives for
+  those tiles. The tiles that pad a row are left out of that.
+- Whole numbers add or take away a star's exact fixed-point light, and are only trusted where that's
+  a set distance from a half. That the distance is enough for floating point is tested, as below.
+
+These parts aren't joined into one proof that the detections are identical under every arrangement.
 
 ## What's checked as it runs
 
-- Every plan gives each stage a thread, gives just one to a stage that remembers, and fits the crew.
 - Background estimation and recording each check that they've been given the next frame.
+- A picture's strips are stored from the top down, and all before the background reads them.
+- A thread only collects a job that it was called to, and only hands in the job and frame that it has.
+- A new plan fits the crew. That's proved of the controller, and checked again by the dispatcher.
 
 ## What's only tested
 
 - Detections are identical under all 16 ways to join the stages, and while the plan keeps changing.
-- The threads follow the schedule and are woken when they have work, on real and simulated threads.
-- The planner finds the quickest plan with the fewest handoffs, compared with trying every plan.
-- Each change is printed with its reason.
-- The fast image processing gives exactly what the plain versions in src/plain.tests,
-  src/plain_streaks.tests and src/background.tests do. Its error bounds are argued in comments.
+  On simulated threads, generated nights are compared with the plain versions in src/plain.tests and
+  src/plain_streaks.tests, also with rubbish in every reused frame and buffer. On real threads, eight
+  nights have the checksums that the untuned program gave.
+- The threads follow the schedule and wake when they have work, however late they wake.
+- Each stage is charged its own time, on frames of several strips.
+- The wording of a change's reason.
+- Star estimates give the full fit's answer. The error bounds are checked on the tables, for every
+  phase and rival (src/weights.tests, src/estimate.tests), and on generated patches. The step from
+  the tables to every patch is an argument in those files' comments.
+- Floating point rounds a star's light as whole numbers do. That's checked at both ends of every
+  range of brightness, for every pixel of every phase, on the darkest and brightest skies
+  (src/patches.tests).
+- Streak finding gives exactly what its plain version does.
 - The image processing itself. In a shower, about 1% of meteors overlap another and are split or merged.
 
 Predictions are estimates. The time to fetch a frame from another core's cache counts toward the
