@@ -77,12 +77,14 @@ has the longer arguments.
 - At the end of each window, the plan changes if and only if some plan would gain more than the margin.
   Every cost behind that is worked out from the frames' timings, by the rules in NOTES.md.
 - Each change is printed and then carried out, and the threads move to no other plan.
-- A handoff is counted just when a frame moves to another thread. Only a job's own stages are charged
-  for it, and for no more time than its thread used. How that time is shared among them is only tested.
+- A handoff is counted just when a frame of the pool moves to another thread. Only a job's own stages
+  are charged, and for no more time than its thread used. How that time is shared among them, and
+  that each frame's timings reach the controller, are only tested.
 
 **The tuned image processing, in parts.**
 - Capture draws each band of rows the same whatever its buffer held. A new picture is begun from its
-  own number, and its stars are counted from zero.
+  own number, and its stars are counted from zero. That the bands and strips cover the picture is
+  only tested.
 - The compact tables give each pixel the lens's plain transmission, and the gain that undoes it. That
   they keep the right dark levels is only tested.
 - Each row that's stored in the tiles reads back exactly, whatever they held before.
