@@ -2,8 +2,8 @@
 
 pub type Feature = stars | clouds | meteors
 
-// A spell with no features is a dark, hazy sky.
-pub data Spell { features: List<Feature>, frames: Size }
+// A spell with no features is a dark, hazy sky. The next one begins at frame `end`.
+data Spell { features: List<Feature>, end: Size }
 
 pub type Night { spells: List<Spell>, pub readonly frames: Size }
 
@@ -15,31 +15,28 @@ pub table NightError | message: LogLine {
 
 // Reads spells such as "dark:100" and "stars+meteors:50".
 pub fn Night.parse(words: [Str]) -> Night {
-  spells = words.map(parse_spell)
-  var frames: Size = 0
-  for spell in spells {
-    frames = Size.of(frames + spell.frames) else fail NightError.too_long
+  var night = Night { spells: [], frames: 0 }
+  for word in words {
+    (features, frames) = parse_spell(word)
+    night.frames = Size.of(night.frames + frames) else fail NightError.too_long
+    night.spells.push(Spell { features, end: night.frames })
   }
 
-  Night { spells, frames }
+  night
 }
 
-fn parse_spell(word: Str) -> Spell {
+// Returns the spell's features, and its number of frames.
+fn parse_spell(word: Str) -> (List<Feature>, Size) {
   (sky, some(digits)) = word.cut(':') else fail NightError.bad_count
   count = digits.parse_digits(10) else fail NightError.bad_count
   frames = Size.of(count) else fail NightError.too_long
-  if sky == "dark" { return Spell { features: [], frames } }
-  features = sky.split('+').map(name => Feature.from_name(name) else fail NightError.bad_sky)
-  Spell { features, frames }
+  if sky == "dark" { return ([], frames) }
+  (sky.split('+').map(name => Feature.from_name(name) else fail NightError.bad_sky), frames)
 }
 
 // Whether the frame that has this number shows the feature.
 pub fn Night.shows(self, feature: Feature, number: Size) -> Bool {
-  var end = 0
-  for spell in @spells {
-    end += spell.frames
-    if number < end { return spell.features.has(feature) }
-  }
+  require number < @frames
 
-  panic("the frame comes after the end of the night")
+  @spells[@spells.partition_point(spell => spell.end <= number)].features.has(feature)
 }
