@@ -260,3 +260,11 @@ test "a short last strip evens out, since each strip is timed in turn"
     expect measured.sum(timings => timings.stages[Int(stage)] / 1000) == 3 * price_of(stage, 0, 96)
   }
 }
+
+test "frames that cost the same are charged the same, though the last strip is short"
+    with Meter = Clocks {}, Stopwatch = TickingStopwatch {} {
+  shift = Shift { frames: 2, width: 8, height: 48, threads: 1, pool: 1 }
+  for timings in metered_run(shift, 100, Plan.fused()) {
+    expect timings.stages[..2].map(time => time / 1000) == [96, 240]
+  }
+}
