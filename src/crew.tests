@@ -198,11 +198,12 @@ TickingStopwatch is Stopwatch {
   fn read(self) -> Nanos { Meter.spend(ThisCore.me(), 1) }
 }
 
-// In microseconds. The first two stages are charged by the row, so a short strip costs less.
-fn price_of(stage: Stage, number: Int, rows: Int) -> Int {
+// In microseconds. The first two stages are charged for the rows from `top` to `end`. As in the
+// real ones, the top strip has more to do, and some rows cost more than others.
+fn price_of(stage: Stage, number: Int, top: Int, end: Int) -> Int {
   match stage {
-    :capture => 2 * rows
-    :calibrate => 5 * rows
+    :capture => 2 * (end - top) + if top == 0 { 300 } else { 0 }
+    :calibrate => end * end / 16 - top * top / 16
     :background => if number / 4 % 2 == 0 { 30 } else { 3000 }
     :streaks => 70 + number
     :record => 11
@@ -210,8 +211,9 @@ fn price_of(stage: Stage, number: Int, rows: Int) -> Int {
 }
 
 fn metered_work(stage: Stage, edit picture: Frame) {
-  rows = picture.strip.pixels.size / picture.width
-  _ = Meter.spend(ThisCore.me(), 1000 * price_of(stage, picture.number, rows))
+  top = picture.strip.top
+  price = price_of(stage, picture.number, top, top + picture.strip.pixels.size / picture.width)
+  _ = Meter.spend(ThisCore.me(), 1000 * price)
   Meter.sign(picture.number, stage, ThisCore.me())
 }
 
@@ -242,22 +244,14 @@ test "each frame is charged its own work, and a handoff each time that it moves"
     ("capture,calibrate,background,streaks,record", 100),
     ("capture,calibrate+background,streaks:2,record", 0),
   )
-  shift = Shift { frames: 10, width: 8, height: 120, threads: 5, pool: 3 }
+  height = each(8, 40, 48, 96, 120)
+  shift = Shift { frames: 10, width: 8, height, threads: 5, pool: 3 }
   measured = metered_run(shift, margin, Plan.parse(text))
   expect measured.size == 10
   for number, timings in measured {
     expect timings.stages.map(time => time / 1000)
-      == Stage.all.map(stage => price_of(stage, number, 120))
+      == Stage.all.map(stage => price_of(stage, number, 0, height))
     expect timings.handoffs == moves_of(number, 3) and timings.handoff_time == timings.handoffs
-  }
-}
-
-test "a short last strip evens out, since each strip is timed in turn"
-    with Meter = Clocks {}, Stopwatch = TickingStopwatch {} {
-  shift = Shift { frames: 3, width: 8, height: 96, threads: 1, pool: 1 }
-  measured = metered_run(shift, 100, Plan.fused())
-  for stage in [Stage.capture, :calibrate] {
-    expect measured.sum(timings => timings.stages[Int(stage)] / 1000) == 3 * price_of(stage, 0, 96)
   }
 }
 
@@ -265,6 +259,6 @@ test "frames that cost the same are charged the same, though the last strip is s
     with Meter = Clocks {}, Stopwatch = TickingStopwatch {} {
   shift = Shift { frames: 2, width: 8, height: 48, threads: 1, pool: 1 }
   for timings in metered_run(shift, 100, Plan.fused()) {
-    expect timings.stages[..2].map(time => time / 1000) == [96, 240]
+    expect timings.stages[..2].map(time => time / 1000) == [396, 144]
   }
 }
