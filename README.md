@@ -109,7 +109,7 @@ These parts aren't joined into one proof that the detections are identical under
   src/plain_streaks.tests, also with rubbish in every reused frame and buffer. On real threads, eight
   nights have the checksums that the untuned program gave.
 - The threads follow the schedule and wake when they have work, however late they wake.
-- Each stage is charged its own time, on frames of several strips.
+- Each stage is charged its own time, on frames of full, short and uneven strips.
 - The wording of a change's reason.
 - Star estimates give the full fit's answer. The error bounds are checked on the tables, for every
   phase and rival (src/weights.tests, src/estimate.tests), and on generated patches. The step from
@@ -122,4 +122,3 @@ These parts aren't joined into one proof that the detections are identical under
 
 Predictions are estimates. The time to fetch a frame from another core's cache counts toward the
 stage that reads it, not the handoff, so separating cheap stages can gain less than predicted.
-While capture and calibration are joined, their total is measured, and is split by timing one strip.

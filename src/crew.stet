@@ -109,7 +109,7 @@ fn run_timed<E>(
 spec fn time_in(timings: Timings) -> Int { timings.stages.sum() + timings.handoff_time }
 
 // Calibrates each strip as soon as it's captured, so raw pixels never leave the thread's own
-// buffer.
+// buffer. Strips differ too much in cost for one to stand for the rest, so each is timed.
 fn run_fused<E>(
   edit load: Load,
   edit buffer: List<u16>,
@@ -117,23 +117,14 @@ fn run_fused<E>(
   work: fn(Stage, edit Frame) fails E,
 ) {
   load.raw.clear()
-
-  // The clock takes a system call, so the stages are only timed apart on one strip, each in turn.
-  strips = load.picture.strip_count()
-  var sample: Nanos = 0
-  for index in 0..strips {
+  for index in 0..load.picture.strip_count() {
     load.picture.with_strip(index, edit buffer, (edit picture) => {
-      start = if index == picture.number % strips { some(Stopwatch.read()) } else { none }
       work(:capture, edit picture)
-      if start is some(time) { sample = Stopwatch.read() - time }
+      load.timings.stages[Int(Stage.capture)] += lap(edit mark)
       work(:calibrate, edit picture)
+      load.timings.stages[Int(Stage.calibrate)] += lap(edit mark)
     })
   }
-
-  both = lap(edit mark)
-  capture = min(sample * strips, both)
-  load.timings.stages[Int(Stage.capture)] += capture
-  load.timings.stages[Int(Stage.calibrate)] += both - capture
 }
 
 fn run_apart<E>(stage: Stage, edit load: Load, work: fn(Stage, edit Frame) fails E) {
