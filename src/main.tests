@@ -20,6 +20,15 @@ test "meteors are listed, and counted at the end" with scenarios {
   })
 }
 
+test "a lone meteor is listed once, though stars beside it move its streaks' ends" with scenarios {
+  // An end jumps sideways in the first night, and a short streak is tilted in the second.
+  seed = each(1206, 256)
+  with_tool(() => {
+    output = run_command("--width 320 --height 240 --seed {seed} stars+meteors:1 stars:5").stdout
+    expect output.contains("recorded 6 frames and 1 meteor,")
+  })
+}
+
 test "the detections are the same wherever the stages are separated" with scenarios {
   // The steps before and after the background get two threads if they can.
   front = each(
