@@ -1,3 +1,5 @@
+import random
+
 fn streak(x1: u16, y1: u16, x2: u16, y2: u16) -> Streak {
   Streak { ends: (Point { x: x1, y: y1 }, Point { x: x2, y: y2 }), light: 100 }
 }
@@ -44,6 +46,31 @@ test "a meteor can't skip a frame, or grow at its start" {
   expect lines_for([[first], [], [second]]).size == 2
   expect lines_for([[second], [third], [first]]).size == 2
 }
+
+// With rounding, each end is up to 4.4 pixels beside the path.
+test "streaks along one path are one meteor, though their ends stray from it" (seed: Int) {
+  var rng = random.new(seed)
+  (heading, frames) = (F64(rng.below(360)).to_radians(), 2 + rng.below(5))
+  var streaks = List<List<Streak>>(), start = 0.0
+  for _ in 0..frames {
+    end = start + [22.0, 40.0, 80.0][rng.below(3)]
+    ends = [start, end].map(along => {
+      beside = 3.7 * F64(rng.between(-1, 1))
+      Point {
+        x: pixel_near(along * heading.cos() - beside * heading.sin()),
+        y: pixel_near(along * heading.sin() + beside * heading.cos()),
+      }
+    })
+
+    first = rng.below(2)
+    streaks.push([Streak { ends: (ends[first], ends[1 - first]), light: 100 }])
+    start = end + 1.0
+  }
+
+  expect record_night(streaks).0 is [meteor] and meteor.light == 100 * frames
+}
+
+fn pixel_near(position: F64) -> u16 { u16((500.0 + position).round().to_int() else never) }
 
 type Place = u16 where it < 4
 
