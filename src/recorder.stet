@@ -2,12 +2,11 @@
 // night's totals.
 import ./frame { Frame, Point, Streak }
 
-// A streak continues a track if it starts this near the track's end, in pixels, and turns by less
-// than the angle that has this cosine. Crossing streaks blur where each one ends, so there's more
-// slack along the track than beside it.
+// A streak continues a track if it starts this near the track's end, in pixels. Crossing streaks
+// blur where each one ends, so there's more slack along the track than beside it. A star that a
+// meteor touches can pass for a streak's end, and put it half of `slack_beside` to either side.
 const slack_along = 35.0
-const slack_beside = 7.0
-const least_cosine = 0.97
+const slack_beside = 9.0
 
 // If it was seen in just one frame, it may have gone either way between its two points.
 pub data Meteor { first_frame: Size, last_frame: Size, from: Point, to: Point, light: Int }
@@ -81,9 +80,13 @@ fn Meteor.extended_by(self, streak: Streak) -> Meteor? {
 // Whether the path from c to d goes on from where the one from a to b ends.
 fn continues(a: Point, b: Point, c: Point, d: Point) -> Bool {
   (track, jump, streak) = (Vector.between(a, b), Vector.between(b, c), Vector.between(c, d))
+
+  // Stray ends tilt both the streak and the track, and tilt a short one more.
+  most_drift = slack_beside * (1.0 + streak.length() / track.length())
   jump.along(track).abs() <= slack_along
     and jump.beside(track).abs() <= slack_beside
-    and streak.along(track) > least_cosine * streak.length()
+    and streak.beside(track).abs() <= most_drift
+    and streak.along(track) > 0.0
     and jump.along(track) + streak.along(track) > 0.0
 }
 

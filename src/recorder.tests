@@ -32,7 +32,7 @@ test "a meteor that's still in view at the end of the night is recorded" {
 
 test "a streak that's far off, turns or doubles back is another meteor" {
   next =
-    each(streak(76, 0, 120, 0), streak(41, 8, 80, 8), streak(41, 0, 80, 20), streak(40, 0, 0, 0))
+    each(streak(76, 0, 120, 0), streak(41, 10, 80, 10), streak(41, 0, 80, 20), streak(40, 0, 0, 0))
   expect lines_for([[streak(0, 0, 40, 0)], [next]]).size == 2
 }
 
