@@ -57,3 +57,26 @@ test "capture is only separated from calibration if that pays for passing raw pi
   expect controller_with(10, 1, 2).changes([Timings { stages: [30, 70, 0, 0, 0] }])
     == ["0 capture,calibrate+background+streaks+record"]
 }
+
+// Returns the plan that two threads end up with, under a sky that never changes. A frame takes 30
+// us on one thread and 17 us on two. In one frame, a handoff takes `delay` longer than its usual 2
+// us.
+fn plan_after_delay(window: Window, delayed: Int, delay: Nanos) -> Text {
+  var controller = controller_with(10, window, 2)
+  for number in 0..200 {
+    handoffs = if controller.current.steps.size > 1 { 2 } else { 0 }
+    _ = controller.observe(Timings {
+      stages: [5000, 5000, 5000, 15_000, 0],
+      handoffs,
+      handoff_time: 2000 * handoffs + if number == delayed and handoffs > 0 { delay } else { 0 },
+    })
+  }
+
+  "{controller.current}"
+}
+
+const shared_evenly = "capture+calibrate+background,streaks+record"
+
+test "a thread that's slow to wake for its first frame is still used" {
+  expect plan_after_delay(1, 1, 150_000) == shared_evenly
+}
