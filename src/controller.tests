@@ -80,3 +80,15 @@ const shared_evenly = "capture+calibrate+background,streaks+record"
 test "a thread that's slow to wake for its first frame is still used" {
   expect plan_after_delay(1, 1, 150_000) == shared_evenly
 }
+
+type ShortWindow = Int where 1 <= it <= 20
+type EarlyFrame = Int where 0 <= it < 100
+type Delay = Int where 0 <= it <= 300_000
+
+test "no one handoff decides the night, even if it takes as long as ten frames" (
+  window: ShortWindow,
+  delayed: EarlyFrame,
+  delay: Delay,
+) {
+  expect plan_after_delay(window, delayed, delay) == shared_evenly
+}
