@@ -16,8 +16,9 @@
 
 ## Other rules
 - Without `--plan`, the night starts with every stage joined on one thread.
-- Costs are processor time, averaged over `--window` frames. A handoff counts as free until one has
-  been measured, and keeps its last cost while all stages are joined.
+- Costs are processor time, averaged over `--window` frames. Handoffs are averaged over as many
+  windows as it takes to have 32 of them. One counts as free until then, and keeps its last cost
+  while all stages are joined.
 - While capture and calibration are joined, separating them is predicted to double capture's cost.
 - A prediction assumes that no more frames are worked on at once than there are cores or pool frames.
 - Among equally quick plans, the one with the fewest handoffs wins. Threads with no step sleep.

@@ -6,6 +6,10 @@ import ./stages { Stage, stage_count }
 pub type Percent = Int where 0 <= it <= 100
 pub type Window = Int where it >= 1
 
+// Joined stages measure no handoffs, so a cost that joins them may stand for the rest of the night.
+// It's taken from at least this many, which is what two steps have in the default window.
+const least_handoffs = 32
+
 pub data Policy { margin: Percent, window: Window, capacity: Capacity }
 
 // The time that was spent on one frame, or on several.
@@ -51,10 +55,10 @@ pub fn Controller.observe(edit self, timings: Timings) -> Change? {
     change.from == old @current and change.to == @current and is_justified(change, @policy)
   }
 
-  // Each frame's timings count toward just one window, and nothing is decided until that's full.
+  // Each frame's timings count toward just one average, and nothing is decided mid-window.
   spec is_full = old @frames + 1 >= old @policy.window
   claim if is_full {
-    @frames == 0 and @totals == Timings {}
+    @frames == 0 and @totals == carried_over(old self, timings)
   } else {
     result is none
       and @frames == old @frames + 1
@@ -62,7 +66,7 @@ pub fn Controller.observe(edit self, timings: Timings) -> Change? {
       and @handoff == old @handoff
   }
 
-  // The costs behind a change are the window's own, so none of them can make up a gain.
+  // The costs behind a change are the measured ones, so none of them can make up a gain.
   claim if is_full { @handoff == handoff_cost(old self, timings) }
   claim if result is some(change) { are_measured(change.costs, old self, timings) }
 
@@ -86,13 +90,18 @@ pub fn Controller.observe(edit self, timings: Timings) -> Change? {
 
   // A plan of one step only has a few handoffs left over from the plan before. Nobody sleeps for
   // those, so they'd make separating the stages again look cheaper than it is.
-  if @current.steps.size > 1 and @totals.handoffs > 0 {
-    @handoff = @totals.handoff_time / @totals.handoffs
+  var carried = Timings {}
+  if @current.steps.size > 1 {
+    if @totals.handoffs >= least_handoffs {
+      @handoff = @totals.handoff_time / @totals.handoffs
+    } else {
+      carried = Timings { handoffs: @totals.handoffs, handoff_time: @totals.handoff_time }
+    }
   }
 
   var costs = Costs { stages: @totals.stages, handoff: @handoff }
   for edit cost in costs.stages { cost /= @frames }
-  (@frames, @totals) = (0, Timings {})
+  (@frames, @totals) = (0, carried)
 
   // While it's joined to calibration, capture writes to one strip that stays in the cache. Writing
   // whole pictures for another core takes about as long again.
@@ -131,11 +140,18 @@ spec fn are_measured(costs: Costs, before: Controller, last: Timings) -> Bool {
     }
 }
 
-// The window's average, or the last one if it had no handoffs or its stages are all joined.
+// The new average, or the last one if there are too few handoffs or the stages are all joined.
 spec fn handoff_cost(before: Controller, last: Timings) -> Int {
   count = before.totals.handoffs + last.handoffs
-  if count == 0 or before.current.steps.size == 1 { return before.handoff }
+  if count < 32 or before.current.steps.size == 1 { return before.handoff }
   (before.totals.handoff_time + last.handoff_time) / count
+}
+
+// Handoffs that are too few to average wait for those of the next window.
+spec fn carried_over(before: Controller, last: Timings) -> Timings {
+  handoffs = before.totals.handoffs + last.handoffs
+  if handoffs >= 32 or before.current.steps.size == 1 { return Timings {} }
+  Timings { handoffs, handoff_time: before.totals.handoff_time + last.handoff_time }
 }
 
 // Whether a change reports the true predictions, and they gain more than the margin.

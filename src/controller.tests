@@ -32,19 +32,25 @@ test "a gain that only equals the margin isn't enough" {
 test "the costs are the window's averages" {
   var controller = controller_with(0, 2, 2)
   controller.current = Plan.parse("capture+calibrate+background,streaks+record")
-  expect controller.observe(Timings { stages: [100, 0, 50, 8, 2], handoffs: 1, handoff_time: 9 })
+  expect controller.observe(Timings { stages: [100, 0, 50, 8, 2], handoffs: 8, handoff_time: 72 })
     is none
   change =
-    controller.observe(Timings { stages: [300, 10, 70, 0, 2], handoffs: 3, handoff_time: 11 })
+    controller.observe(Timings { stages: [300, 10, 70, 0, 2], handoffs: 24, handoff_time: 88 })
   expect change?.costs == Costs { stages: [200, 5, 60, 4, 2], handoff: 5, raw_handoff: 200 }
 }
 
 test "cheap stages are joined once handoffs prove costly, and stay joined" {
   alone = Timings { stages: [4, 4, 4, 4, 4] }
-  apart = Timings { ..alone, handoffs: 2, handoff_time: 40 }
-  left_over = Timings { ..alone, handoffs: 1, handoff_time: 1 }
+  apart = Timings { ..alone, handoffs: 32, handoff_time: 640 }
+  left_over = Timings { ..alone, handoffs: 32, handoff_time: 32 }
   changes = controller_with(10, 1, 2).changes([alone, apart, left_over, alone, alone])
   expect changes is [_, "1 capture+calibrate+background+streaks+record"]
+}
+
+test "short windows save up their handoffs until there are 32" {
+  apart = Timings { stages: [4, 4, 4, 4, 4], handoffs: 2, handoff_time: 40 }
+  changes = controller_with(10, 1, 2).changes(List.filled(20, apart))
+  expect changes is [_, "16 capture+calibrate+background+streaks+record"]
 }
 
 test "costs of zero, or of days, are handled" {
