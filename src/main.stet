@@ -33,12 +33,21 @@ data Options {
 Options is cli.Cli { spells as "SKY:FRAMES", plan as "--plan PLAN" }
 
 fn Options.weather(self) -> Night {
+  claim if succeeds and not @spells.is_empty() {
+    Night.parse(@spells) returns asked and result == asked
+  }
+
   words = if @spells.is_empty() { sample_night[..] } else { @spells[..] }
-  Night.parse(words.map(word => word[..])) catch e { fail cli.invalid("skywatch", e.message) }
+  Night.parse(words) catch e { fail cli.invalid("skywatch", e.message) }
 }
 
 // Nothing has been measured yet, so by default there's no reason for any handoff.
 fn Options.first_plan(self) -> Plan {
+  // A plan that's given is the one that's used. It's only refused if it's wrong or too big.
+  claim if @plan is some(text) and Plan.parse(text) returns asked {
+    succeeds == (asked.posts.size <= @threads) and if succeeds { result == asked }
+  }
+
   text = @plan else return Plan.fused()
   first = Plan.parse(text) catch e { fail cli.invalid("skywatch", "--plan: {e.message}") }
   if first.posts.size > @threads {

@@ -14,7 +14,7 @@ pub table NightError | message: LogLine {
 }
 
 // Reads spells such as "dark:100" and "stars+meteors:50".
-pub fn Night.parse(words: [Str]) -> Night {
+pub fn Night.parse(words: [Text]) -> Night {
   var night = Night { spells: [], frames: 0 }
   for word in words {
     (features, frames) = parse_spell(word)

@@ -9,7 +9,7 @@ type Few = Int where 0 <= it <= 3
 
 test "any night shows what its spells do when they're written out" (spells: List<(Feature, Few)>) {
   words = spells.map(((feature, frames)) => "{feature.name}:{frames}")
-  night = Night.parse(words.map(word => word[..]))
+  night = Night.parse(words)
   skies = spells.flat_map(((feature, frames)) => List.filled(frames, feature))
   expect night.frames == skies.size
   for number, sky in skies {

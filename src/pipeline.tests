@@ -55,7 +55,7 @@ data Scene { seed: Int, weather: Night, shift: Shift, supervisor: Controller }
 fn any_scene(edit rng: random.Rng) -> Scene {
   skies = ["dark", "stars", "clouds", "meteors", "stars+meteors", "stars+clouds+meteors"]
   spells = List.filled_by(4, _ => "{skies[rng.below(skies.size)]}:{1 + rng.below(3)}")
-  weather = Night.parse(spells.map(spell => spell[..]))
+  weather = Night.parse(spells)
   (width, height) = (8 + 8 * rng.below(10), 8 + 8 * rng.below(12))
   shift = Shift {
     frames: weather.frames,

@@ -25,6 +25,10 @@ plans --threads 2
 test -s plans
 test "$(grep -c -e ':' -e ',.*,' plans)" = 0
 
+# The first plan is the one that's given. Detections can't show that, but the first change does.
+plans --plan capture+calibrate+background+streaks,record
+grep -m 1 'slowest step' out | grep -q ': capture+calibrate+background+streaks$'
+
 # A handoff can't gain anything with one frame in the pool, or with one core.
 plans --pool 1
 test ! -s plans
