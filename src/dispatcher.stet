@@ -74,6 +74,11 @@ pub type Dispatcher { schedule: Schedule, arrangement: Plan, pool: List<Load?>, 
       and @schedule.total == old @schedule.total
   }
 
+  // A stage only counts as done once a thread has handed it in, so none can be skipped.
+  claim every method except [hand_in] {
+    every number in 0..@schedule.total { @stages_done(number) == (old self).stages_done(number) }
+  }
+
   // Each new job is at the thread's post in the plan that was last adopted.
   claim every method except [adopt] { @arrangement == old @arrangement }
   claim every pub method {
@@ -81,6 +86,8 @@ pub type Dispatcher { schedule: Schedule, arrangement: Plan, pool: List<Load?>, 
       if seat is :called(_) and (old @seats).get(thread) != seat { @is_called_to_post(thread) }
     }
   }
+
+spec fn Dispatcher.stages_done(self, number: Int) -> Int { @schedule.progress(number).done }
 
 spec fn Dispatcher.is_settled(self) -> Bool {
   every thread in 0..@seats.size { not @is_overlooked(thread) }
@@ -107,6 +114,7 @@ pub fn Dispatcher.new(shift: Shift, take arrangement: Plan) -> Dispatcher {
   require arrangement.posts.size <= shift.threads
   claim result.seats.size == shift.threads and result.pool.size <= shift.pool
   claim result.schedule.total == shift.frames and result.schedule.finished == 0
+  claim every number in 0..shift.frames { result.stages_done(number) == 0 }
   claim result.arrangement == old arrangement and result.is_settled()
 
   var dispatcher = Dispatcher {
@@ -162,8 +170,17 @@ pub fn Dispatcher.collect(edit self, thread: Int) -> Job {
 pub fn Dispatcher.hand_in(edit self, thread: Int, take job: Job) {
   require @seats[thread] == :working(job.ticket), job.load.picture.number == job.ticket.number
 
+  // Just this job's stages are counted as done, and its thread is rid of it.
+  spec handed = (old job).ticket
+  claim every number in 0..@schedule.total {
+    @stages_done(number)
+      == if number == handed.number { handed.span.end } else { (old self).stages_done(number) }
+  }
+
+  claim @seats[thread] is not :working(_)
+
   // The frame goes back to its own place, and no other is touched.
-  spec place = (old job).ticket.number % (old @pool).size
+  spec place = handed.number % (old @pool).size
   claim identical(@pool, (old @pool).with_item_at(place, some((old job).load)))
 
   // Every other thread that now has a reason to stop waiting is woken.
