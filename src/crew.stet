@@ -47,11 +47,13 @@ fn serve<E>(thread: Int, work: fn(Stage, edit Frame) fails E, announce: fn(Size,
     last Supervisor.observe returned some(change) and change.to == adopted
   }
 
-  // A thread that stops without failing has handed in every job that it took.
+  // A thread that stops without failing was told to, and has run and handed in every job it took.
+  claim if succeeds { last wait_for_job(thread) returned false }
   claim if succeeds { Desk.hand_in.calls.size == Desk.collect.calls.size }
+  claim if succeeds { run_timed.calls.size == Desk.collect.calls.size }
 
   var mark = Stopwatch.read(), buffer = List<u16>()
-  while dispatcher.bell(thread).wait_for_item(() => Desk.has_job(thread)) is :ok(true) {
+  while wait_for_job(thread) {
     var job = Desk.collect(thread)
     run_timed(edit job, edit buffer, edit mark, work)
 
@@ -65,6 +67,11 @@ fn serve<E>(thread: Int, work: fn(Stage, edit Frame) fails E, announce: fn(Size,
   }
 }
 
+// Returns false once the night is over, or another thread has failed.
+fn wait_for_job(thread: Int) -> Bool {
+  dispatcher.bell(thread).wait_for_item(() => Desk.has_job(thread)) is :ok(true)
+}
+
 // `mark` is when the thread's last job ended. What it has spent since then, on the lock and on
 // sleeping and waking, is the cost of a handoff.
 fn run_timed<E>(
@@ -73,6 +80,17 @@ fn run_timed<E>(
   edit mark: Nanos,
   work: fn(Stage, edit Frame) fails E,
 ) {
+  // It runs all of the job's stages and no others, and begins none before the one ahead of it.
+  spec given = (old job).ticket.span
+  claim every stage: Stage {
+    if succeeds and given.has(stage) { run_stage(stage) returned _ }
+  }
+
+  claim before run_stage(stage, _, _) {
+    given.has(stage)
+      and (Int(stage) == given.start or run_stage(Stage.all[Int(stage) - 1]) returned _)
+  }
+
   spec before = (old job).load.timings
   claim job.load.timings.handoffs == before.handoffs + Int(job.is_handoff)
 
@@ -95,11 +113,17 @@ fn run_timed<E>(
   span = job.ticket.span
   is_fused = span.has(:capture) and span.has(:calibrate)
   if is_fused { run_fused(edit job.load, edit buffer, edit mark, work) }
-  for stage in Stage.all[span.start..span.end] {
+  for i, stage in Stage.all[span.start..span.end] {
+    invariant every done: Stage {
+      if span.start <= Int(done) < span.start + i or (is_fused and Int(done) < 2) {
+        run_stage(done) returned _
+      }
+    }
+
     match stage {
       :capture | :calibrate if is_fused => continue
       :capture | :calibrate => run_apart(stage, edit job.load, work)
-      :background | :streaks | :record => work(stage, edit job.load.picture)
+      :background | :streaks | :record => run_stage(stage, edit job.load.picture, work)
     }
 
     job.load.timings.stages[Int(stage)] += lap(edit mark)
@@ -116,26 +140,41 @@ fn run_fused<E>(
   edit mark: Nanos,
   work: fn(Stage, edit Frame) fails E,
 ) {
+  claim if succeeds {
+    run_stage(:capture) returned _ and run_stage(:calibrate) returned _
+  }
+
   load.raw.clear()
   for index in 0..load.picture.strip_count() {
+    invariant index == 0 or (run_stage(:capture) returned _ and run_stage(:calibrate) returned _)
+
     load.picture.with_strip(index, edit buffer, (edit picture) => {
-      work(:capture, edit picture)
+      run_stage(:capture, edit picture, work)
       load.timings.stages[Int(Stage.capture)] += lap(edit mark)
-      work(:calibrate, edit picture)
+      run_stage(:calibrate, edit picture, work)
       load.timings.stages[Int(Stage.calibrate)] += lap(edit mark)
     })
   }
 }
 
 fn run_apart<E>(stage: Stage, edit load: Load, work: fn(Stage, edit Frame) fails E) {
+  claim if succeeds { run_stage(stage) returned _ }
+
   load.raw.grow_to(load.picture.strip_count(), [])
   for index in 0..load.raw.size {
+    invariant index == 0 or run_stage(stage) returned _
+
     load.picture.with_strip(
       index,
       edit load.raw[index],
-      (edit picture) => work(stage, edit picture),
+      (edit picture) => run_stage(stage, edit picture, work),
     )
   }
+}
+
+// A claim can name this call, but not that of a closure.
+fn run_stage<E>(stage: Stage, edit picture: Frame, work: fn(Stage, edit Frame) fails E) {
+  work(stage, edit picture)
 }
 
 fn lap(edit mark: Nanos) -> Nanos {
