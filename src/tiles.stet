@@ -55,7 +55,14 @@ pub fn count(width: Side, height: Side) -> Size { width.round_up(group_width) * 
 
 pub fn Tiles.is_complete(self) -> Bool { @filled == @floors.size }
 
-pub fn Tiles.is_padding(self, index: Size) -> Bool { index % @columns * tile_side >= @width }
+pub fn Tiles.is_padding(self, index: Size) -> Bool {
+  // No pixel of the picture is in such a tile, so skipping it can't hide a meteor.
+  claim every x in 0..@width {
+    if result { x / tile_side != index % @columns }
+  }
+
+  index % @columns * tile_side >= @width
+}
 
 // A group's two halves take turns in its lanes, since one instruction packs them in that order.
 pub inline fn first_lane(tile: Int) -> Int { tile % 4 * 16 + tile / 4 * 8 }

@@ -170,3 +170,8 @@ spec fn are_settled_but(left: [Size], sky: Tiles, before: [u16], levels: [u16], 
       }
     }
 }
+
+// Sorting glints by rank puts them row by row, from left to right.
+pub proof fn ranks_go_by_rows(a: Point, b: Point) {
+  claim (a.rank() < b.rank()) == (a.y < b.y or (a.y == b.y and a.x < b.x))
+}
