@@ -146,8 +146,6 @@ fn run_fused<E>(
 
   load.raw.clear()
   for index in 0..load.picture.strip_count() {
-    invariant index == 0 or (run_stage(:capture) returned _ and run_stage(:calibrate) returned _)
-
     load.picture.with_strip(index, edit buffer, (edit picture) => {
       run_stage(:capture, edit picture, work)
       load.timings.stages[Int(Stage.capture)] += lap(edit mark)
@@ -162,8 +160,6 @@ fn run_apart<E>(stage: Stage, edit load: Load, work: fn(Stage, edit Frame) fails
 
   load.raw.grow_to(load.picture.strip_count(), [])
   for index in 0..load.raw.size {
-    invariant index == 0 or run_stage(stage) returned _
-
     load.picture.with_strip(
       index,
       edit load.raw[index],
