@@ -66,10 +66,14 @@ has the longer arguments.
 - Each frame in flight has its own place in the pool, and its next job gets what its last one left there.
 - No thread is left idle while a frame is ready for its post, so some thread has a job until the night
   ends. A thread that's given a job by another is rung, and all are at the end.
-- That a thread runs its job's stages, and that ringing wakes it, are only tested.
+- A stage only counts as done when its job is handed in. A thread runs all of a job's stages and no
+  others, and doesn't stop until its wait for a job tells it to.
+- That it runs a stage just once on each strip or frame, that ringing wakes it, and that its wait
+  only ends it when the night is over or another thread has failed, are only tested.
 
 **The plan changes just when that's predicted to pay.**
 - The options reach the crew and the controller unchanged, and no more threads start than the crew.
+  Reading the words of a night or a plan is only tested, as is passing the seed and night to the camera.
 - A plan is accepted just if it has each stage once, in order, with one thread for a stage that
   remembers. The planner's plan is such a plan, and fits the crew. No other that does is predicted to
   be quicker, or as quick with fewer handoffs.
@@ -118,7 +122,10 @@ These parts aren't joined into one proof that the detections are identical under
   range of brightness, for every pixel of every phase, on the darkest and brightest skies
   (src/patches.tests).
 - Streak finding gives exactly what its plain version does.
-- The image processing itself. In a shower, about 1% of meteors overlap another and are split or merged.
+- The image processing itself. A lone meteor is listed once, in test/lone-meteors.sh's 6,000 tries.
+  In a larger trial among stars, one in 77,000 was split. In a shower, meteors overlap, and some are
+  split or merged: about 1.3% at the default size, 5% at 256x192 and 8% at 128x128.
 
 Predictions are estimates. The time to fetch a frame from another core's cache counts toward the
-stage that reads it, not the handoff, so separating cheap stages can gain less than predicted.
+stage that reads it, not the handoff, so separating cheap stages can gain less than predicted, or
+even lose. NOTES.md asks what should be done about that.
