@@ -98,3 +98,34 @@ test "no one handoff decides the night, even if it takes as long as ten frames" 
 ) {
   expect plan_after_delay(window, delayed, delay) == shared_evenly
 }
+
+const all_joined = "capture+calibrate+background+streaks+record"
+
+// Runs that same sky, with what a handoff would take in each frame. Returns the frames at which the
+// plan changed, with each change.
+fn Controller.steady_night(
+  edit self,
+  frames: Size,
+  handoff_in: fn(Int) -> Nanos,
+) -> Map<Int, Change> {
+  var changes = Map<Int, Change>()
+  for number in 0..frames {
+    handoffs = if @current.steps.size > 1 { 2 } else { 0 }
+    timings = Timings {
+      stages: [5000, 5000, 5000, 15_000, 0],
+      handoffs,
+      handoff_time: handoffs * handoff_in(number),
+    }
+
+    if @observe(timings) is some(change) { changes[number] = change }
+  }
+
+  changes
+}
+
+test "stages that a slow moment joined are separated again after 4,096 frames" {
+  var controller = controller_with(10, 16, 2)
+  changes = controller.steady_night(9000, number => if number < 32 { 50_000 } else { 2000 })
+  expect changes.map((number, change) => "{number} {change.to}")
+    == ["15 {shared_evenly}", "31 {all_joined}", "4127 {shared_evenly}"]
+}
