@@ -129,3 +129,26 @@ test "stages that a slow moment joined are separated again after 4,096 frames" {
   expect changes.map((number, change) => "{number} {change.to}")
     == ["15 {shared_evenly}", "31 {all_joined}", "4127 {shared_evenly}"]
 }
+
+type AnyWindow = Int where 1 <= it <= 5000
+type Stretch = Int where 0 <= it <= 5000
+
+test "the crew recovers from any busy spell, with any window" (
+  window: AnyWindow,
+  start: Stretch,
+  length: Stretch,
+  delay: u32,
+) {
+  longest = 4096.round_up(window)
+  var controller = controller_with(10, window, 2)
+  changes = controller.steady_night(
+    start + length + 2 * longest,
+    number => if start <= number < start + length { 50_000 + Int(delay) } else { 2000 },
+  )
+
+  for number, change in changes {
+    if change.to == Plan.fused() { expect changes.has(number + longest) }
+  }
+
+  expect "{controller.current}" == shared_evenly
+}
