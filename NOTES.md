@@ -1,34 +1,30 @@
 # Notes
 
-## Open questions
-- **Should a change be undone if it turns out slower?** Today it isn't. Separating capture from
-  calibration makes both dearer, and joining them again is predicted from those dearer costs. With
-  `--threads 2 dark:4000`, that plan is kept all night, and takes about 30% longer than one thread.
-  The controller could remember what each plan really took, but would then be using old costs.
-- **May the crew try a handoff just to measure it?** It's read as no, since the plan only changes for
-  a predicted gain. So if handoffs are slow for a while and all stages get joined, that cost stands
-  until frames are dear enough to outweigh it. It could instead be forgotten after some time.
-- **Does "on one thread" mean the same thread all night?** It's read as: a plan gives such a stage
-  exactly one thread, and only a rearrangement can pass it to another, between two frames. Otherwise
-  background estimation and recording could never be joined or separated.
-- **What is the margin a share of?** It's read as a percentage of the time per frame that's
-  predicted for the current plan. A gain that only equals the margin changes nothing.
-
 ## Rules that must always hold
 1. I get the same detections however the threads are arranged, and however often that changes.
 2. Every frame goes through every stage exactly once. None is lost or left waiting by a change.
 3. A stage that remembers earlier frames gets them in order, on one thread.
 4. The plan changes only when the measured costs predict a gain above my margin, and I'm told why.
 5. It never uses more threads than my crew, or more frames than my pool.
+6. A handoff's old cost keeps all the stages joined for no more than 4,096 frames, rounded up to a
+   whole window.
 
 ## Other rules
 - Without `--plan`, the night starts with every stage joined on one thread.
 - Costs are processor time, averaged over `--window` frames. Handoffs are averaged over as many
-  windows as it takes to have 32 of them. One counts as free until then, and keeps its last cost
-  while all stages are joined.
+  windows as it takes to have 32 of them. They count as free until the first 32.
+- A handoff's cost is forgotten at the end of a window, before its decision, if all five stages are
+  joined and at least 4,096 frames have been measured since the latest change that joined them.
+  Handoffs then count as free until 32 new ones have been measured. Nothing is forgotten under a plan
+  of two or more steps.
+- The crew never tries a handoff just to measure it, and a change isn't undone for turning out slower.
+- The margin is a percentage of the time per frame that's predicted for the current plan. A gain that
+  only equals it changes nothing.
 - While capture and calibration are joined, separating them is predicted to double capture's cost.
 - A prediction assumes that no more frames are worked on at once than there are cores or pool frames.
 - Among equally quick plans, the one with the fewest handoffs wins. Threads with no step sleep.
+- "On one thread" means that a plan gives a stage that remembers exactly one thread. Only a
+  rearrangement can pass it to another, between two frames.
 - Background estimation stays on the first thread all night. Recording is on the first or the second.
 - The runtime keeps one idle thread of its own, besides the crew.
 - A rearrangement is labeled with the last frame that was measured, even if that ends the night. Jobs

@@ -41,6 +41,19 @@ There are no queues to drain when the plan changes. src/schedule.stet knows how 
 come, and a frame goes on from there on whichever thread now runs its next stage. src/planner.stet
 proposes the quickest plan, and src/controller.stet decides whether it's worth a change.
 
+No handoff is measured while all five stages are joined, and the cost that joined them may have come
+from a busy moment. So it's forgotten 4,096 frames after they were joined, rounded up to a whole
+window. Handoffs then count as free, as at the start of the night, until 32 new ones have been
+measured. Where handoffs really are too dear, the crew will separate and join again about every
+4,096 frames.
+
+Predictions are estimates. The time to fetch a frame from another core's cache counts toward the
+stage that reads it, not the handoff, so separating cheap stages can gain less than predicted, or
+even lose. A change that turns out slower isn't undone for that reason, since old timings can't tell
+a worse plan from worse weather. For example, `--threads 2 dark:4000` can separate capture from
+calibration and keep that plan, though it takes about 30% longer than one thread. To hold a plan
+instead, give it as `--plan`, with `--margin 100`. Without `--plan`, that holds one thread.
+
 ## Speed
 
 On four cores with AVX-512, the 12,000 frames at 1280x720 of test/long-night.sh take 2.5 to 3 s and
@@ -125,7 +138,3 @@ These parts aren't joined into one proof that the detections are identical under
 - The image processing itself. A lone meteor is listed once, in test/lone-meteors.sh's 6,000 tries.
   In a larger trial among stars, one in 77,000 was split. In a shower, meteors overlap, and some are
   split or merged: about 1.3% at the default size, 5% at 256x192 and 8% at 128x128.
-
-Predictions are estimates. The time to fetch a frame from another core's cache counts toward the
-stage that reads it, not the handoff, so separating cheap stages can gain less than predicted, or
-even lose. NOTES.md asks what should be done about that.

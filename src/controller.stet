@@ -6,9 +6,12 @@ import ./stages { Stage, stage_count }
 pub type Percent = Int where 0 <= it <= 100
 pub type Window = Int where it >= 1
 
-// Joined stages measure no handoffs, so a cost that joins them may stand for the rest of the night.
-// It's taken from at least this many, which is what two steps have in the default window.
+// Joined stages measure no handoffs, so a cost that joins them stands until it's forgotten. It's
+// taken from at least this many, which is what two steps have in the default window.
 const least_handoffs = 32
+
+// That cost may come from a busy moment, so it's forgotten after this many frames in one step.
+const frames_to_forget = 4096
 
 pub data Policy { margin: Percent, window: Window, capacity: Capacity }
 
@@ -32,17 +35,22 @@ pub data Change {
 pub type Controller {
   pub readonly policy: Policy,
   pub readonly current: Plan,
-  frames: Size = 0,  // In this window so far.
+  plan_age: Size = 0,  // The frames that have been measured since the plan last changed.
+  frames: Size = 0,    // In this window so far.
   totals: Timings = Timings {},
-  handoff: Nanos = 0,  // The latest average that was measured.
+  handoff: Nanos = 0,  // The latest average that was measured, unless it's been forgotten.
 }
   claim @frames < @policy.window
   claim @current.posts.size <= @policy.capacity.threads
+
+  // An old cost keeps the stages all joined for at most 4,096 frames, rounded up to a whole window.
+  claim if @current.steps.size == 1 and @handoff > 0 { @plan_age - @frames < 4096 }
 
 pub fn Controller.new(policy: Policy, take first: Plan) -> Controller {
   proved require first.posts.size <= policy.capacity.threads
   claim result.policy == policy and result.current == old first
   claim result.frames == 0 and result.totals == Timings {} and result.handoff == 0
+  claim result.plan_age == 0
 
   Controller { policy, current: first }
 }
@@ -50,6 +58,7 @@ pub fn Controller.new(policy: Policy, take first: Plan) -> Controller {
 // Takes in a finished frame's timings, and reconsiders the plan if that fills the window.
 pub fn Controller.observe(edit self, timings: Timings) -> Change? {
   claim @policy == old @policy
+  claim @plan_age == if result is none { old @plan_age + 1 } else { 0 }
   claim if result is none { @current == old @current }
   claim if result is some(change) {
     change.from == old @current and change.to == @current and is_justified(change, @policy)
@@ -85,6 +94,7 @@ pub fn Controller.observe(edit self, timings: Timings) -> Change? {
   }
 
   @totals.add(timings)
+  @plan_age += 1
   @frames += 1
   if @frames < @policy.window { return none }
 
@@ -97,6 +107,8 @@ pub fn Controller.observe(edit self, timings: Timings) -> Change? {
     } else {
       carried = Timings { handoffs: @totals.handoffs, handoff_time: @totals.handoff_time }
     }
+  } else if @plan_age >= frames_to_forget {
+    @handoff = 0
   }
 
   var costs = Costs { stages: @totals.stages, handoff: @handoff }
@@ -111,7 +123,7 @@ pub fn Controller.observe(edit self, timings: Timings) -> Change? {
 
   prove every other: Costs { are_measured(other, old self, timings) == (other == costs) }
   change = try judge(@current, planner.best_plan(costs, @policy.capacity), costs, @policy)
-  @current = change.to
+  (@current, @plan_age) = (change.to, 0)
   change
 }
 
@@ -140,10 +152,15 @@ spec fn are_measured(costs: Costs, before: Controller, last: Timings) -> Bool {
     }
 }
 
-// The new average, or the last one if there are too few handoffs or the stages are all joined.
+// The new average, or the last one if there are too few handoffs. While the stages are all joined,
+// it's the last one until that's forgotten.
 spec fn handoff_cost(before: Controller, last: Timings) -> Int {
+  if before.current.steps.size == 1 {
+    return if before.plan_age + 1 < 4096 { before.handoff } else { 0 }
+  }
+
   count = before.totals.handoffs + last.handoffs
-  if count < 32 or before.current.steps.size == 1 { return before.handoff }
+  if count < 32 { return before.handoff }
   (before.totals.handoff_time + last.handoff_time) / count
 }
 

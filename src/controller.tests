@@ -130,6 +130,57 @@ test "stages that a slow moment joined are separated again after 4,096 frames" {
     == ["15 {shared_evenly}", "31 {all_joined}", "4127 {shared_evenly}"]
 }
 
+test "handoffs that are dear again are averaged alone, and start the 4,096 frames again" {
+  var controller = controller_with(10, 16, 2)
+  changes = controller.steady_night(8250, number => if number < 32 { 90_000 } else { 50_000 })
+  expect changes.keys() == [15, 31, 4127, 4143, 8239]
+  expect changes.map((_, change) => change.costs.handoff) == [0, 90_000, 0, 50_000, 0]
+}
+
+test "a cost is only forgotten at the end of a window" {
+  var controller = controller_with(10, 1000, 2)
+  expect controller.steady_night(7500, _ => 50_000).keys() == [999, 1999, 6999]
+}
+
+test "no handoff from before a cost was forgotten counts toward the next 32" {
+  // Even the frames of the joined plan have handoffs here.
+  apart = Timings { stages: [4, 4, 4, 4, 4], handoffs: 2, handoff_time: 40 }
+  changes = controller_with(10, 1, 2).changes(List.filled(4200, apart))
+  expect changes is [_, _, separated, joined]
+    and separated.starts_with("4112 ")
+    and joined == "4128 {all_joined}"
+}
+
+test "forgetting changes no plan until the gain is above the margin" {
+  even = Timings { stages: [0, 50, 50, 0, 0], handoffs: 2, handoff_time: 2000 }
+  uneven = Timings { stages: [0, 10, 90, 0, 0] }
+  frames = List.filled(32, even) + List.filled(4800, uneven) + List.filled(16, even)
+  expect controller_with(10, 16, 2).changes(frames) == [
+    "15 capture+calibrate,background+streaks+record",
+    "31 {all_joined}",
+    "4847 capture+calibrate,background+streaks+record",
+  ]
+}
+
+test "stages that are joined again on the same cost keep it for another 4,096 frames" {
+  cheap = Timings { stages: [0, 50, 50, 0, 0] }
+  slow_moment = Timings { ..cheap, handoffs: 32, handoff_time: 32_000 }
+  dear = Timings { stages: [0, 5000, 5000, 0, 0] }
+  frames = List.filled(2, slow_moment) + List.filled(98, cheap) + [dear] + List.filled(4200, cheap)
+  expect controller_with(10, 1, 2).changes(frames).map(change => "{change.cut(' ').0}")
+    == ["0", "1", "100", "101", "4197"]
+}
+
+test "nothing is forgotten under a plan of two steps" {
+  var controller = controller_with(10, 16, 2)
+  expect controller.steady_night(32, _ => 2000).keys() == [15]
+  for _ in 0..5000 {
+    expect controller.observe(Timings { stages: [5000, 5000, 5000, 15_000, 0] }) is none
+  }
+
+  expect controller.handoff == 2000
+}
+
 type AnyWindow = Int where 1 <= it <= 5000
 type Stretch = Int where 0 <= it <= 5000
 
