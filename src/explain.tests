@@ -1,3 +1,4 @@
+import arrays
 import ./controller { Controller, Policy, Timings, Window }
 import ./plan { Threads }
 import ./planner { Capacity }
@@ -44,4 +45,52 @@ test "a first change that separates capture gives both of its assumptions" {
     "  predicted: 100.0 -> 70.0 us a frame, a gain of 30.0% (margin 10%)",
     "  changes: separated capture from calibrate",
   ]
+}
+
+// Works out a plan's time for a frame as a reader would, from just the costs that a reason names.
+fn time_by_hand(reason: Str, arrangement: Plan, cores: Int) -> Int {
+  var costs = Map<Text, Int>()
+  for item in reason.lines()[1].trim_prefix("  measured: ").trim_suffix(" us").split_text(", ") {
+    (name, some(figure)) = item.cut(' ') else panic("a cost has a name and a figure")
+    costs[name] = 100 * (figure.replace(".", "").to_int() else panic("a cost is a number"))
+  }
+
+  if reason.contains("handoffs are free") { costs["handoff"] = 0 }
+  var slowest = 0, total = 0
+  for step in arrangement.steps {
+    var work = "{step.span}".split('+').map(name => costs[name]).sum()
+    if "{step.span}" == "capture" and reason.contains("doubles its cost") { work *= 2 }
+    if arrangement.steps.size > 1 { work += costs["handoff"] }
+    slowest = max(slowest, work.ceil_div(step.threads))
+    total += work
+  }
+
+  max(slowest, total.ceil_div(cores))
+}
+
+// A frame's costs, in whole microseconds so that printing them loses nothing. It has either no
+// handoffs, or enough to average.
+data Sample { stages: [u8; 5], handoff: u8? }
+type Crew = Int where 2 <= it <= 6
+
+test "any prediction can be worked out from its reason, which tells measured from assumed" (
+  samples: List<Sample>,
+  threads: Crew,
+) {
+  var supervisor = controller_for(Plan.fused(), 1, threads), is_measured = false
+  for number, sample in samples {
+    var timings = Timings { stages: arrays.map(sample.stages, cost => 1000 * Int(cost)) }
+    if sample.handoff is some(cost) and supervisor.current.steps.size > 1 {
+      (timings.handoffs, timings.handoff_time) = (32, 32_000 * Int(cost))
+      is_measured = true
+    }
+
+    change = supervisor.observe(timings) else continue
+    reason = rearrangement(number, change)
+    expect time_by_hand(reason, change.from, threads) == change.old_time
+    expect time_by_hand(reason, change.to, threads) == change.new_time
+    expect reason.contains(", handoff ") == is_measured
+    expect reason.contains("handoffs are free") != is_measured
+    expect reason.contains("doubles its cost") == reason.contains("separated capture from")
+  }
 }
