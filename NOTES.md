@@ -4,7 +4,8 @@
 1. I get the same detections however the threads are arranged, and however often that changes.
 2. Every frame goes through every stage exactly once. None is lost or left waiting by a change.
 3. A stage that remembers earlier frames gets them in order, on one thread.
-4. The plan changes only when the measured costs predict a gain above my margin, and I'm told why.
+4. The plan changes only for a predicted gain above my margin, and the reason names every cost that
+   was measured or assumed for that prediction.
 5. It never uses more threads than my crew, or more frames than my pool.
 6. A handoff's old cost keeps all the stages joined for no more than 4,096 frames, rounded up to a
    whole window.

@@ -25,6 +25,11 @@ Here is part of the second run. The rearrangements vary with the machine; the de
     ...
     recorded 120 frames and 24 meteors, checksum 71464746d4dd3b0d
 
+A reason also names what its prediction assumed, after the measured costs:
+
+- `assumed: handoffs are free until measured`, in place of a handoff's cost.
+- `assumed: separating capture doubles its cost`, if the change separates capture from calibration.
+
 It exits with 2 for a bad command line, 3 if output was lost, and 141 if its reader went away.
 
 ## How it works
@@ -127,7 +132,8 @@ These parts aren't joined into one proof that the detections are identical under
   nights have the checksums that the untuned program gave.
 - The threads follow the schedule and wake when they have work, however late they wake.
 - Each stage is charged its own time, on frames of full, short and uneven strips.
-- The wording of a change's reason.
+- The wording of a change's reason, and that it names every cost that was measured or assumed. On
+  generated nights, both predicted times are worked out again from just the costs that it names.
 - Star estimates give the full fit's answer. The error bounds are checked on the tables, for every
   phase and rival (src/weights.tests, src/estimate.tests), and on generated patches. The step from
   the tables to every patch is an argument in those files' comments.

@@ -38,18 +38,18 @@ pub type Controller {
   plan_age: Size = 0,  // The frames that have been measured since the plan last changed.
   frames: Size = 0,    // In this window so far.
   totals: Timings = Timings {},
-  handoff: Nanos = 0,  // The latest average that was measured, unless it's been forgotten.
+  handoff: Nanos? = none,  // The latest average that was measured, unless it's been forgotten.
 }
   claim @frames < @policy.window
   claim @current.posts.size <= @policy.capacity.threads
 
   // An old cost keeps the stages all joined for at most 4,096 frames, rounded up to a whole window.
-  claim if @current.steps.size == 1 and @handoff > 0 { @plan_age - @frames < 4096 }
+  claim if @current.steps.size == 1 and @handoff is not none { @plan_age - @frames < 4096 }
 
 pub fn Controller.new(policy: Policy, take first: Plan) -> Controller {
   proved require first.posts.size <= policy.capacity.threads
   claim result.policy == policy and result.current == old first
-  claim result.frames == 0 and result.totals == Timings {} and result.handoff == 0
+  claim result.frames == 0 and result.totals == Timings {} and result.handoff is none
   claim result.plan_age == 0
 
   Controller { policy, current: first }
@@ -108,7 +108,7 @@ pub fn Controller.observe(edit self, timings: Timings) -> Change? {
       carried = Timings { handoffs: @totals.handoffs, handoff_time: @totals.handoff_time }
     }
   } else if @plan_age >= frames_to_forget {
-    @handoff = 0
+    @handoff = none
   }
 
   var costs = Costs { stages: @totals.stages, handoff: @handoff }
@@ -117,9 +117,7 @@ pub fn Controller.observe(edit self, timings: Timings) -> Change? {
 
   // While it's joined to calibration, capture writes to one strip that stays in the cache. Writing
   // whole pictures for another core takes about as long again.
-  if @current.steps.any(step => step.span.has(:capture) and step.span.has(:calibrate)) {
-    costs.raw_handoff = costs.stages[Int(Stage.capture)]
-  }
+  if not @current.passes_raw_pixels() { costs.raw_handoff = costs.stages[Int(Stage.capture)] }
 
   prove every other: Costs { are_measured(other, old self, timings) == (other == costs) }
   change = try judge(@current, planner.best_plan(costs, @policy.capacity), costs, @policy)
@@ -154,9 +152,9 @@ spec fn are_measured(costs: Costs, before: Controller, last: Timings) -> Bool {
 
 // The new average, or the last one if there are too few handoffs. While the stages are all joined,
 // it's the last one until that's forgotten.
-spec fn handoff_cost(before: Controller, last: Timings) -> Int {
+spec fn handoff_cost(before: Controller, last: Timings) -> Int? {
   if before.current.steps.size == 1 {
-    return if before.plan_age + 1 < 4096 { before.handoff } else { 0 }
+    return if before.plan_age + 1 < 4096 { before.handoff } else { none }
   }
 
   count = before.totals.handoffs + last.handoffs

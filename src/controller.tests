@@ -134,7 +134,7 @@ test "handoffs that are dear again are averaged alone, and start the 4,096 frame
   var controller = controller_with(10, 16, 2)
   changes = controller.steady_night(8250, number => if number < 32 { 90_000 } else { 50_000 })
   expect changes.keys() == [15, 31, 4127, 4143, 8239]
-  expect changes.map((_, change) => change.costs.handoff) == [0, 90_000, 0, 50_000, 0]
+  expect changes.map((_, change) => change.costs.handoff) == [none, 90_000, none, 50_000, none]
 }
 
 test "a cost is only forgotten at the end of a window" {

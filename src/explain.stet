@@ -1,22 +1,43 @@
 // Puts a rearrangement into words.
 import ./controller { Change }
 import ./plan { Plan, Step }
-import ./planner { Nanos }
+import ./planner { Costs, Nanos }
 import ./stages { Stage }
 
 // `number` is the last frame that was measured.
 pub fn rearrangement(number: Size, change: Change) -> Text {
-  costs = Stage.all.map(stage => "{stage.name} {micros(change.costs.stages[Int(stage)])}")
   slowest = planner.slowest_step(change.from.steps, change.costs)
   (old_time, new_time) = (micros(change.old_time), micros(change.new_time))
   gain = (100.0 * F64(change.old_time - change.new_time) / F64(change.old_time)).to_fixed(1)
-  [
+  var lines: List<Text> = [
     "frame {number}: new plan {change.to}",
-    "  measured: {costs.join(", ")}, handoff {micros(change.costs.handoff)} us",
+    "  measured: {measurements(change.costs).join(", ")} us",
+  ]
+
+  lines += assumptions(change).map(assumption => "  assumed: {assumption}")
+  lines += [
     "  slowest step: {slowest}",
     "  predicted: {old_time} -> {new_time} us a frame, a gain of {gain}% (margin {change.margin}%)",
     "  changes: {differences(change.from, change.to).join(", ")}",
-  ].join("\n")
+  ]
+
+  lines.join("\n")
+}
+
+fn measurements(costs: Costs) -> List<Text> {
+  var measured = Stage.all.map(stage => "{stage.name} {micros(costs.stages[Int(stage)])}")
+  if costs.handoff is some(cost) { measured.push("handoff {micros(cost)}") }
+  measured
+}
+
+fn assumptions(change: Change) -> List<Text> {
+  var assumed = List<Text>()
+  if change.costs.handoff is none { assumed.push("handoffs are free until measured") }
+  if change.to.passes_raw_pixels() and not change.from.passes_raw_pixels() {
+    assumed.push("separating capture doubles its cost")
+  }
+
+  assumed
 }
 
 fn differences(from: Plan, to: Plan) -> List<Text> {

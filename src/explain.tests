@@ -1,5 +1,5 @@
 import arrays
-import ./controller { Controller, Policy, Timings, Window }
+import ./controller { Controller, Policy, Timings }
 import ./plan { Threads }
 import ./planner { Capacity }
 
@@ -25,15 +25,15 @@ test "a rearrangement comes with its costs, its gain and what moved" {
   ]
 }
 
-fn controller_for(first: Plan, window: Window, threads: Threads) -> Controller {
+fn controller_for(first: Plan, threads: Threads) -> Controller {
   Controller.new(
-    Policy { margin: 10, window, capacity: Capacity { threads, at_once: threads } },
+    Policy { margin: 10, window: 1, capacity: Capacity { threads, at_once: threads } },
     first,
   )
 }
 
 test "a first change that separates capture gives both of its assumptions" {
-  var supervisor = controller_for(Plan.fused(), 1, 2)
+  var supervisor = controller_for(Plan.fused(), 2)
   change = supervisor.observe(Timings { stages: [30_000, 50_000, 10_000, 9500, 500] })
     else panic("two threads are quicker")
   expect rearrangement(0, change).lines() == [
@@ -44,6 +44,32 @@ test "a first change that separates capture gives both of its assumptions" {
     "  slowest step: capture+calibrate+background+streaks+record",
     "  predicted: 100.0 -> 70.0 us a frame, a gain of 30.0% (margin 10%)",
     "  changes: separated capture from calibrate",
+  ]
+}
+
+test "a handoff that's measured at zero isn't called assumed" {
+  first = Plan.parse("capture+calibrate+background+streaks,record")
+  var supervisor = controller_for(first, 2)
+  change = supervisor.observe(Timings { stages: [30_000, 70_000, 0, 0, 0], handoffs: 32 })
+    else panic("the first step has all the work")
+  expect rearrangement(0, change).lines()[1..4] == [
+    "  measured: capture 30.0, calibrate 70.0, background 0.0, streaks 0.0, record 0.0,"
+      + " handoff 0.0 us",
+    "  assumed: separating capture doubles its cost",
+    "  slowest step: capture+calibrate+background+streaks",
+  ]
+}
+
+test "31 handoffs still count as free, and capture that's already apart isn't doubled" {
+  first = Plan.parse("capture,calibrate+background+streaks+record")
+  var supervisor = controller_for(first, 3)
+  timings = Timings { stages: [90_000, 0, 10_000, 0, 0], handoffs: 31, handoff_time: 31_000 }
+  change = supervisor.observe(timings) else panic("capture can use the third thread")
+  expect rearrangement(0, change).lines()[..4] == [
+    "frame 0: new plan capture:2,calibrate+background+streaks+record",
+    "  measured: capture 90.0, calibrate 0.0, background 10.0, streaks 0.0, record 0.0 us",
+    "  assumed: handoffs are free until measured",
+    "  slowest step: capture",
   ]
 }
 
@@ -77,7 +103,7 @@ test "any prediction can be worked out from its reason, which tells measured fro
   samples: List<Sample>,
   threads: Crew,
 ) {
-  var supervisor = controller_for(Plan.fused(), 1, threads), is_measured = false
+  var supervisor = controller_for(Plan.fused(), threads), is_measured = false
   for number, sample in samples {
     var timings = Timings { stages: arrays.map(sample.stages, cost => 1000 * Int(cost)) }
     if sample.handoff is some(cost) and supervisor.current.steps.size > 1 {

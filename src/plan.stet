@@ -118,6 +118,9 @@ pub fn Plan.fused() -> Plan {
   Plan.new([Step { span: all_stages }]) catch _ { panic("one thread can run every stage") }
 }
 
+// Whether capture is separated from calibration.
+pub fn Plan.passes_raw_pixels(self) -> Bool { not @steps[0].span.has(:calibrate) }
+
 // Reads a plan as it's printed, such as "capture+calibrate:3,background+streaks+record".
 pub fn Plan.parse(text: Str) -> Plan { Plan.new(text.split(',').map(parse_step)) }
 

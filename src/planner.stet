@@ -7,8 +7,9 @@ import ./stages { Span, Stage, stage_count }
 pub type Nanos = Size
 
 // The processor time that a frame takes in each stage, and to pass from one thread to another.
+// `handoff` is none until it's been measured, and counts as free until then.
 // `raw_handoff` is what capture would take besides, to pass raw pixels on.
-pub data Costs { stages: [Nanos; stage_count], handoff: Nanos, raw_handoff: Nanos = 0 }
+pub data Costs { stages: [Nanos; stage_count], handoff: Nanos?, raw_handoff: Nanos = 0 }
 
 // `at_once` is how many frames can be worked on together, given the cores and the pool.
 pub data Capacity { threads: Threads, at_once: Threads }
@@ -20,7 +21,7 @@ spec fn work_in(span: Span, costs: Costs) -> Int {
   is_alone = span.has(:capture) and span.has(:record)
   passes_raw_pixels = span.has(:capture) and not span.has(:calibrate)
   costs.stages[span.start..span.end].sum()
-    + (if is_alone { 0 } else { costs.handoff })
+    + (if is_alone { 0 } else { costs.handoff else 0 })
     + (if passes_raw_pixels { costs.raw_handoff } else { 0 })
 }
 
@@ -67,7 +68,7 @@ fn pace(step: Step, costs: Costs) -> Nanos {
 fn load(span: Span, costs: Costs) -> Nanos {
   claim result == work_in(span, costs)
 
-  handoff = if span == stages.all_stages { 0 } else { costs.handoff }
+  handoff = if span == stages.all_stages { 0 } else { costs.handoff else 0 }
   raw_handoff = if span.end == Int(Stage.calibrate) { costs.raw_handoff } else { 0 }
   costs.stages[span.start..span.end].sum() + handoff + raw_handoff
 }
