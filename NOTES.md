@@ -1,5 +1,13 @@
 # Notes
 
+## Open questions
+- **Should the 4,096 frames start again if no new cost was measured?** Today every change that joins
+  all five stages starts them again, as asked, so rule 6 is read as frames in a row. With a short
+  window, one dear frame can separate the stages too briefly to measure 32 handoffs, and the same old
+  cost then joins them again. With `--threads 2 --window 1 --width 64 --height 48 dark:60000`, one
+  cost keeps them joined for about 59,000 frames in all. Starting again only when a new cost is
+  measured would end that.
+
 ## Rules that must always hold
 1. I get the same detections however the threads are arranged, and however often that changes.
 2. Every frame goes through every stage exactly once. None is lost or left waiting by a change.
@@ -13,7 +21,8 @@
 ## Other rules
 - Without `--plan`, the night starts with every stage joined on one thread.
 - Costs are processor time, averaged over `--window` frames. Handoffs are averaged over as many
-  windows as it takes to have 32 of them. They count as free until the first 32.
+  windows as it takes to have 32 of them. They count as free until the first 32. Those that are
+  saved up are dropped when all five stages are joined.
 - A handoff's cost is forgotten at the end of a window, before its decision, if all five stages are
   joined and at least 4,096 frames have been measured since the latest change that joined them.
   Handoffs then count as free until 32 new ones have been measured. Nothing is forgotten under a plan

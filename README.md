@@ -52,6 +52,10 @@ window. Handoffs then count as free, as at the start of the night, until 32 new 
 measured. Where handoffs really are too dear, the crew will separate and join again about every
 4,096 frames.
 
+Each change that joins all five stages starts the count again, even if they were apart too briefly
+to measure a new cost. With a very short window, such as `--window 1`, that can keep one cost all
+night. NOTES.md asks whether it should.
+
 Predictions are estimates. The time to fetch a frame from another core's cache counts toward the
 stage that reads it, not the handoff, so separating cheap stages can gain less than predicted, or
 even lose. A change that turns out slower isn't undone for that reason, since old timings can't tell
@@ -98,6 +102,8 @@ has the longer arguments.
 - A prediction is exactly the shortest time per frame at which each step, and the machine, keep up.
 - At the end of each window, the plan changes if and only if some plan would gain more than the margin.
   Every cost behind that is worked out from the frames' timings, by the rules in NOTES.md.
+- A handoff's old cost keeps all the stages joined for no more than 4,096 frames in a row, rounded up
+  to a whole window. It's forgotten just then, and no earlier handoff counts toward the next cost.
 - Each change is printed and then carried out, and the threads move to no other plan.
 - A handoff is counted just when a frame of the pool moves to another thread. Only a job's own stages
   are charged, and for no more time than its thread used. How that time is shared among them, and
