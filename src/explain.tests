@@ -1,4 +1,3 @@
-import arrays
 import ./controller { Controller, Policy, Timings }
 import ./plan { Threads }
 import ./planner { Capacity }
@@ -105,7 +104,8 @@ test "any prediction can be worked out from its reason, which tells measured fro
 ) {
   var supervisor = controller_for(Plan.fused(), threads), is_measured = false
   for number, sample in samples {
-    var timings = Timings { stages: arrays.map(sample.stages, cost => 1000 * Int(cost)) }
+    var timings = Timings {}
+    for stage, cost in sample.stages { timings.stages[stage] = 1000 * Int(cost) }
     if sample.handoff is some(cost) and supervisor.current.steps.size > 1 {
       (timings.handoffs, timings.handoff_time) = (32, 32_000 * Int(cost))
       is_measured = true
