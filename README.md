@@ -60,7 +60,7 @@ Predictions are estimates. The time to fetch a frame from another core's cache c
 stage that reads it, not the handoff, so separating cheap stages can gain less than predicted, or
 even lose. A change that turns out slower isn't undone for that reason, since old timings can't tell
 a worse plan from worse weather. For example, `--threads 2 dark:4000` can separate capture from
-calibration and keep that plan, though it takes about 30% longer than one thread. To hold a plan
+calibration and keep that plan, though it takes up to 30% longer than one thread. To hold a plan
 instead, give it as `--plan`, with `--margin 100`. Without `--plan`, that holds one thread.
 
 ## Speed
