@@ -1,13 +1,5 @@
 # Notes
 
-## Open questions
-- **Should the 4,096 frames start again if no new cost was measured?** Today every change that joins
-  all five stages starts them again, as asked, so rule 6 is read as frames in a row. With a short
-  window, one dear frame can separate the stages too briefly to measure 32 handoffs, and the same old
-  cost then joins them again. With `--threads 2 --window 1 --width 64 --height 48 dark:60000`, one
-  cost keeps them joined for about 59,000 frames in all. Starting again only when a new cost is
-  measured would end that.
-
 ## Rules that must always hold
 1. I get the same detections however the threads are arranged, and however often that changes.
 2. Every frame goes through every stage exactly once. None is lost or left waiting by a change.
@@ -15,8 +7,13 @@
 4. The plan changes only for a predicted gain above my margin, and the reason names every cost that
    was measured or assumed for that prediction.
 5. It never uses more threads than my crew, or more frames than my pool.
-6. A handoff's old cost keeps all the stages joined for no more than 4,096 frames, rounded up to a
-   whole window.
+6. A handoff's old cost keeps all the stages joined for no more than 4,096 frames in a row, rounded
+   up to a whole window. Each change that joins all five starts them again.
+7. Every good picture before the input's end or its first damage is recorded exactly once, in order,
+   and none after it. A damaged night's detections are just those of an input that ended there.
+8. The same pictures give the same detections under every arrangement, from a file or a pipe, however
+   the bytes are split or delayed.
+9. No plan, given or chosen, has two threads reading the input.
 
 ## Other rules
 - Without `--plan`, the night starts with every stage joined on one thread.
@@ -34,15 +31,28 @@
 - A prediction assumes that no more frames are worked on at once than there are cores or pool frames.
 - Among equally quick plans, the one with the fewest handoffs wins. Threads with no step sleep.
 - "On one thread" means that a plan gives a stage that remembers exactly one thread. Only a
-  rearrangement can pass it to another, between two frames.
+  rearrangement can pass it to another, between two frames. With `--input`, capture is such a stage,
+  and a frame only begins once its whole picture has come.
 - Background estimation stays on the first thread all night. Recording is on the first or the second.
 - The runtime keeps one idle thread of its own, besides the crew.
 - A rearrangement is labeled with the last frame that was measured, even if that ends the night. Jobs
-  under way finish as they were.
-- A meteor is listed once it has ended, or at the last frame. Frames are numbered from 0.
+  under way finish as they were. A thread that's waiting for the camera goes to its new post at once,
+  so no frame that has come waits for the next one.
+- A meteor is listed once it has ended, or when the night does. Frames are numbered from 0.
 - A streak has to be at least 20 pixels long in its frame.
 - Among stars, a meteor's ends may be a few pixels off, and its light includes the stars it touched.
 - The ends of a meteor that's seen in just one frame are in no special order.
 - Any sky has a stray meteor about every 150 frames. A shower starts one in every frame.
 - The checksum covers each frame's number, star count, sky level and streaks, in order.
 - A frame's sides are multiples of 8, up to 8,192. The crew and the pool are each at most 256.
+- In a picture, whitespace is a space, tab, line feed, vertical tab, form feed or carriage return. A
+  comment runs to the next line feed or carriage return. It can't come before `P5`, or after the
+  maximum. Comments and numbers may be any length.
+- Anything but whitespace after a picture begins another, so it's damage unless it's a good one.
+- A file is read as far as it reached when it was opened. To follow one that's growing, pipe it in.
+- A folder can be opened but not read, so as `--input` it's damage at frame 0.
+- If the first frame is damaged or missing, the dark picture's size isn't compared with anything.
+- `--dark` can't be `-`. Its maximum may differ from the frames', and theirs from each other's.
+- Reading a picture counts toward capture's cost, unless the thread was asleep for most of that time.
+  The first picture is read before anything is measured.
+- Lost output still exits with 3 or 141, even if the input is damaged too.

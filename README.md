@@ -54,7 +54,7 @@ measured. Where handoffs really are too dear, the crew will separate and join ag
 
 Each change that joins all five stages starts the count again, even if they were apart too briefly
 to measure a new cost. With a very short window, such as `--window 1`, that can keep one cost all
-night. NOTES.md asks whether it should.
+night.
 
 Predictions are estimates. The time to fetch a frame from another core's cache counts toward the
 stage that reads it, not the handoff, so separating cheap stages can gain less than predicted, or
