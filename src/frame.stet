@@ -1,5 +1,6 @@
 // A picture on its way through the pipeline, with what the stages have found in it so far.
 import ./camera { Exposure }
+import ./pgm { Maximum }
 import ./tiles { Tiles }
 
 // The background is estimated in square tiles of this many pixels a side.
@@ -34,6 +35,7 @@ pub unique type Frame {
   pub readonly width: Side,
   pub readonly height: Side,
   pub exposure: Exposure? = none,
+  pub maximum: Maximum = 1,     // Of its samples, if it was read from the input.
   pub strip: Strip = Strip {},  // The one that's being worked on, if any.
   pub calibrated: Tiles,
   pub number: Size = 0,

@@ -79,6 +79,10 @@ fn HeaderParser.header(self) -> Header {
   Header { width, height, maximum }
 }
 
+pub fn Header.has_size_of(self, other: Header) -> Bool {
+  @width == other.width and @height == other.height
+}
+
 // In bytes.
 pub fn Header.sample_size(self) -> Size {
   if @maximum > 255 { 2 } else { 1 }
