@@ -1,5 +1,5 @@
 // Averages the stages' costs over a window of frames, and decides whether to change the plan.
-import ./plan { Plan, Step }
+import ./plan { Plan, Step, has_one_reader }
 import ./planner { Capacity, Costs, Nanos, is_possible, keeps_up, predict }
 import ./stages { Stage, stage_count }
 
@@ -42,12 +42,14 @@ pub type Controller {
 }
   claim @frames < @policy.window
   claim @current.posts.size <= @policy.capacity.threads
+  claim has_one_reader(@current.steps, @policy.capacity.source)
 
   // An old cost keeps the stages all joined for at most 4,096 frames, rounded up to a whole window.
   claim if @current.steps.size == 1 and @handoff is not none { @plan_age - @frames < 4096 }
 
 pub fn Controller.new(policy: Policy, take first: Plan) -> Controller {
   proved require first.posts.size <= policy.capacity.threads
+  proved require has_one_reader(first.steps, policy.capacity.source)
   claim result.policy == policy and result.current == old first
   claim result.frames == 0 and result.totals == Timings {} and result.handoff is none
   claim result.plan_age == 0

@@ -1,5 +1,5 @@
 // A plan says which stages are joined, and which threads run them.
-import ./stages { Span, Stage, all_stages, stage_count }
+import ./stages { Source, Span, Stage, all_stages, stage_count }
 
 // The runtime can't start more threads than this.
 pub type Threads = Int where 1 <= it <= 256
@@ -29,6 +29,10 @@ pub spec fn is_in_order(steps: [Step]) -> Bool {
 
 pub spec fn is_legal(steps: [Step]) -> Bool {
   is_in_order(steps) and every step in steps { step.threads == 1 or not step.span.remembers() }
+}
+
+pub spec fn has_one_reader(steps: [Step], source: Source) -> Bool {
+  source is :generated or every step in steps { step.threads == 1 or not step.span.has(:capture) }
 }
 
 pub spec fn crew_size(steps: [Step]) -> Int { steps.sum(step => step.threads) }
@@ -116,6 +120,16 @@ proof fn each_stage_has_one_step(steps: [Step]) {
 // The plan in which one thread does everything.
 pub fn Plan.fused() -> Plan {
   Plan.new([Step { span: all_stages }]) catch _ { panic("one thread can run every stage") }
+}
+
+// Whether the plan may be used on frames from this source.
+pub fn Plan.suits(self, source: Source) -> Bool {
+  claim result == has_one_reader(@steps, source)
+
+  // It never lets two threads read the input.
+  claim if result and source is :input { @posts.count(post => post.has(:capture)) == 1 }
+
+  @steps.all(step => step.threads == 1 or not step.span.is_serial(source))
 }
 
 // Whether capture is separated from calibration.

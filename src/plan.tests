@@ -39,3 +39,14 @@ test "a step's thread count has to be in range" {
   count = each("", "0", "-1", "257", "99999999999999999999")
   expect Plan.parse("capture:{count},calibrate+background+streaks+record") fails :bad_threads
 }
+
+test "only a plan that gives capture one thread suits an input" {
+  (front, has_one) = each(
+    ("capture+calibrate", true),
+    ("capture,calibrate:3", true),
+    ("capture+calibrate:2", false),
+    ("capture:2,calibrate", false),
+  )
+  plan = Plan.parse("{front},background,streaks:2,record")
+  expect plan.suits(:generated) and plan.suits(:input) == has_one
+}

@@ -1,8 +1,8 @@
 // Predicts how quick a plan would be, and finds the quickest.
 part proofs/planner
 
-import ./plan { Plan, Step, Threads, crew_size, is_in_order, is_legal }
-import ./stages { Span, Stage, stage_count }
+import ./plan { Plan, Step, Threads, crew_size, has_one_reader, is_in_order, is_legal }
+import ./stages { Source, Span, Stage, stage_count }
 
 pub type Nanos = Size
 
@@ -12,7 +12,7 @@ pub type Nanos = Size
 pub data Costs { stages: [Nanos; stage_count], handoff: Nanos?, raw_handoff: Nanos = 0 }
 
 // `at_once` is how many frames can be worked on together, given the cores and the pool.
-pub data Capacity { threads: Threads, at_once: Threads }
+pub data Capacity { threads: Threads, at_once: Threads, source: Source = :generated }
 
 // What a step's threads spend on each frame, all told.
 spec fn work_in(span: Span, costs: Costs) -> Int {
@@ -79,7 +79,9 @@ pub fn slowest_step(steps: [Step], costs: Costs) -> Step {
 
 // Whether the crew could run these steps.
 pub spec fn is_possible(steps: [Step], capacity: Capacity) -> Bool {
-  is_legal(steps) and crew_size(steps) <= capacity.threads
+  is_legal(steps)
+    and has_one_reader(steps, capacity.source)
+    and crew_size(steps) <= capacity.threads
 }
 
 // Tries all 16 ways to join the stages. Among equally quick plans, the fewest handoffs win.
@@ -156,7 +158,10 @@ fn with_spare_threads(take steps: List<Step>, costs: Costs, capacity: Capacity) 
 
   for posted in steps.size..capacity.threads {
     invariant has_same_spans(steps, old steps) and crew_size(steps) == posted
-    invariant every step in steps { step.threads == 1 or not step.span.remembers() }
+    invariant every step in steps {
+      step.threads == 1 or not step.span.is_serial(capacity.source)
+    }
+
     invariant is_balanced(steps, costs, capacity)
 
     neediest = steps.find_max_by(step => (can_grow(step, capacity), pace(step, costs))) else break
@@ -168,5 +173,5 @@ fn with_spare_threads(take steps: List<Step>, costs: Costs, capacity: Capacity) 
 }
 
 fn can_grow(step: Step, capacity: Capacity) -> Bool {
-  not step.span.remembers() and step.threads < capacity.at_once
+  not step.span.is_serial(capacity.source) and step.threads < capacity.at_once
 }

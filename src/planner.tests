@@ -13,6 +13,14 @@ test "the threads go to the expensive stage" {
   expect best_for([30, 20, 30, 450, 1], 5, 4, 4) == "capture+calibrate+background,streaks:2,record"
 }
 
+test "capture keeps to one thread if it reads the input, but calibration needn't" {
+  capacity = Capacity { threads: 4, at_once: 4, source: :input }
+  expect "{best_plan(Costs { stages: [90, 400, 30, 10, 1], handoff: 5 }, capacity)}"
+    == "capture,calibrate:2,background+streaks+record"
+  expect "{best_plan(Costs { stages: [400, 90, 30, 10, 1], handoff: 5 }, capacity)}"
+    == "capture,calibrate+background+streaks+record"
+}
+
 test "stages stay joined if a handoff would gain nothing" {
   fused = "capture+calibrate+background+streaks+record"
   expect best_for([2, 2, 2, 2, 2], 8, 4, 4) == fused
@@ -29,14 +37,14 @@ test "a prediction counts the handoffs, the threads and the pool" {
 }
 
 // Every legal way to run the stages from `start` on, with at most this many threads.
-fn every_plan(start: Int, threads: Int) -> List<List<Step>> {
+fn every_plan(start: Int, threads: Int, source: Source) -> List<List<Step>> {
   if start == 5 { return [[]] }
   var plans = List<List<Step>>()
   for end in start + 1..=5 {
-    remembers = start <= 2 < end or end == 5
+    remembers = start <= 2 < end or end == 5 or (start == 0 and source is :input)
     for count in 1..=if remembers { min(1, threads) } else { threads } {
       first: List<Step> = [Step { span: Span { start, end }, threads: count }]
-      for rest in every_plan(end, threads - count) { plans.push(first + rest) }
+      for rest in every_plan(end, threads - count, source) { plans.push(first + rest) }
     }
   }
 
@@ -51,10 +59,11 @@ test "no plan is quicker than the best, or as quick with fewer handoffs" (
   raw_handoff: u16,
   threads: Few,
   at_once: Few,
+  source: Source,
 ) {
   costs = Costs { stages: [times[0], times[1], times[2], times[3], times[4]], handoff, raw_handoff }
-  best = best_plan(costs, Capacity { threads, at_once }).steps
-  plans = every_plan(0, threads)
+  best = best_plan(costs, Capacity { threads, at_once, source }).steps
+  plans = every_plan(0, threads, source)
   expect plans.has(best)
   for other in plans {
     expect (predict(best, costs, at_once), best.size)

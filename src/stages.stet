@@ -11,6 +11,9 @@ pub table Stage | remembers: Bool {
 
 pub const stage_count = Stage.all.size
 
+// Where the frames come from. Capture remembers its place in an input, but can generate any frame.
+pub type Source = generated | input
+
 // A place between two stages, given as the number of stages that come before it.
 pub type Boundary = Int where 0 <= it <= stage_count
 
@@ -25,6 +28,13 @@ pub fn Span.remembers(self) -> Bool {
   claim result == (@has(:background) or @has(:record))
 
   Stage.all.any(stage => stage.remembers and @has(stage))
+}
+
+// Whether it has to get frames in order, on one thread.
+pub fn Span.is_serial(self, source: Source) -> Bool {
+  claim result == (@has(:background) or @has(:record) or (source is :input and @has(:capture)))
+
+  @remembers() or (source is :input and @has(:capture))
 }
 
 pub Span is Shown {
