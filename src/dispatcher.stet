@@ -6,10 +6,17 @@ import ./controller { Timings }
 import ./frame { Frame, Side }
 import ./plan { Plan, Threads }
 import ./schedule { PoolSize, Schedule, Ticket }
-import ./stages { Span, Stage }
+import ./stages { Source, Span, Stage }
 
-// The sizes that are fixed for the whole night.
-pub data Shift { frames: Size, width: Side, height: Side, threads: Threads, pool: PoolSize }
+// What's fixed for the whole night. An input may end before it has had all of `frames`.
+pub data Shift {
+  frames: Size,
+  width: Side,
+  height: Side,
+  threads: Threads,
+  pool: PoolSize,
+  source: Source = :generated,
+}
 
 // A frame of the pool, with the time spent on it so far, and the thread that had it last.
 pub type Load {
@@ -34,8 +41,8 @@ spec fn Seat.ticket(self) -> Ticket? {
 
 // Frame n always uses place n % pool.size, which is empty while a thread has the frame.
 pub type Dispatcher { schedule: Schedule, arrangement: Plan, pool: List<Load?>, seats: List<Seat> }
-  claim @pool.size == min(@schedule.pool, @schedule.total)
-  claim @arrangement.posts.size <= @seats.size
+  claim min(@schedule.pool, @schedule.total) <= @pool.size <= @schedule.pool
+  claim @arrangement.posts.size <= @seats.size and @arrangement.suits(@schedule.source)
 
   // Each frame that the schedule has given out is with a thread, and with only one.
   claim every seat in @seats {
@@ -67,12 +74,13 @@ pub type Dispatcher { schedule: Schedule, arrangement: Plan, pool: List<Load?>, 
     if (old self).is_settled() { @is_settled() }
   }
 
-  // The crew, the pool and the night keep their sizes.
+  // The crew and the pool keep their sizes, and so does the night until its input ends.
   claim every method {
     @seats.size == old @seats.size
       and @pool.size == old @pool.size
-      and @schedule.total == old @schedule.total
+      and @schedule.source == old @schedule.source
   }
+  claim every method except [hand_back] { @schedule.total == old @schedule.total }
 
   // A stage only counts as done once a thread has handed it in, so none can be skipped.
   claim every method except [hand_in] {
@@ -111,14 +119,15 @@ pub fn bell(thread: Int) -> tasks.Notify { bells.derive(thread) }
 fn wake(thread: Int) { bell(thread).wake_all() }
 
 pub fn Dispatcher.new(shift: Shift, take arrangement: Plan) -> Dispatcher {
-  require arrangement.posts.size <= shift.threads
+  require arrangement.posts.size <= shift.threads, arrangement.suits(shift.source)
   claim result.seats.size == shift.threads and result.pool.size <= shift.pool
   claim result.schedule.total == shift.frames and result.schedule.finished == 0
+  claim result.schedule.source == shift.source
   claim every number in 0..shift.frames { result.stages_done(number) == 0 }
   claim result.arrangement == old arrangement and result.is_settled()
 
   var dispatcher = Dispatcher {
-    schedule: Schedule.new(shift.frames, shift.pool),
+    schedule: Schedule.new(shift.frames, shift.pool, shift.source),
     arrangement,
     pool: List.filled_by(min(shift.pool, shift.frames), _ => some(Load {
       picture: Frame.new(shift.width, shift.height),
@@ -199,16 +208,50 @@ pub fn Dispatcher.hand_in(edit self, thread: Int, take job: Job) {
   @call_idle_threads()
 }
 
-// Jobs that have been given out go on as they are. Each thread's next one is at its new post.
+// Whether the thread should stop waiting for its job's picture. Frames that have come may need it
+// at its new post, and the camera could keep them waiting for any time.
+pub fn Dispatcher.is_recalled(self, thread: Int) -> Bool {
+  @schedule.source is :input
+    and @seats[thread] is :working(ticket)
+    and ticket.span.has(:capture)
+    and @arrangement.posts.get(thread) != ticket.span
+}
+
+// Takes back a job whose picture hasn't come. If none will, the night ends just before its frame.
+pub fn Dispatcher.hand_back(edit self, thread: Int, take job: Job, is_end: Bool) {
+  require @seats[thread] == :working(job.ticket)
+  require @schedule.source is :input, job.ticket.span.has(:capture)
+  claim @schedule.total == if is_end { (old job).ticket.number } else { old @schedule.total }
+  claim @seats[thread] is not :working(_)
+
+  spec place = (old job).ticket.number % (old @pool).size
+  claim identical(@pool, (old @pool).with_item_at(place, some((old job).load)))
+  claim every other in 0..@seats.size {
+    if other != thread and has_news(old self, self, other) { wake(other) called }
+  }
+
+  Job { ticket, load, .. } = take job
+  proof places_differ(ticket.number, @schedule.finished, @pool.size)
+  @pool[ticket.number % @pool.size] = load
+  @schedule.withdraw(ticket, is_end)
+  @seats[thread] = :idle
+  @call_idle_threads()
+}
+
+// Jobs that have been given out go on as they are, unless they're still waiting for the camera.
+// Each thread's next one is at its new post.
 pub fn Dispatcher.adopt(edit self, take arrangement: Plan) {
-  require arrangement.posts.size <= @seats.size
+  require arrangement.posts.size <= @seats.size, arrangement.suits(@schedule.source)
   claim @arrangement == old arrangement and identical(@pool, old @pool)
   claim every thread in 0..@seats.size {
-    if has_news(old self, self, thread) { wake(thread) called }
+    if has_news(old self, self, thread) or @is_recalled(thread) { wake(thread) called }
   }
 
   @arrangement = arrangement
   @call_idle_threads()
+  for thread in 0..@seats.size {
+    if @is_recalled(thread) { wake(thread) }
+  }
 }
 
 // Whether a thread that was waiting for its bell would get another answer from `has_job`.

@@ -3,7 +3,7 @@
 // The schedule knows how far each frame has come, and nothing about plans. So there are no queues
 // to drain when the plan changes: a frame goes on from where it is, on whichever thread now runs
 // its next stage. The claims here hold whatever posts the threads ask with.
-import ./stages { Boundary, Span, Stage, stage_count }
+import ./stages { Boundary, Source, Span, Stage, stage_count }
 
 // The pool is meant to be small, and is searched at each handoff.
 pub type PoolSize = Int where 1 <= it <= 256
@@ -14,8 +14,10 @@ pub data Ticket { number: Size, span: Span }
 // A frame's way through the stages. A thread is running those between `done` and `begun`, if any.
 pub data Progress { done: Boundary = 0, begun: Boundary = 0 } where done <= begun
 
-// Frames finish in order, so `flights[i]` is the progress of frame `finished + i`.
+// Frames finish in order, so `flights[i]` is the progress of frame `finished + i`. An input's
+// `total` is only an upper limit, until its end is found.
 pub type Schedule {
+  pub readonly source: Source,
   pub readonly total: Size,
   pub readonly pool: PoolSize,
   pub readonly finished: Size,
@@ -25,21 +27,24 @@ pub type Schedule {
   claim @flights.size == min(@pool, @total - @finished)
   claim every flight in @flights { flight.done < stage_count }
 
-  // No frame overtakes another in a stage that remembers.
+  // No frame overtakes another in a stage that remembers, or in reading the input.
   claim every later in 0..@flights.size {
-    every earlier in 0..later { may_follow(@flights[earlier], @flights[later].begun) }
+    every earlier in 0..later {
+      may_follow(@flights[earlier], @flights[later].begun, @source)
+    }
   }
 
 // Whether a frame may go as far as `end`, given the progress of an earlier one.
-fn may_follow(earlier: Progress, end: Boundary) -> Bool {
-  end <= earlier.done or not Span { start: earlier.done, end }.remembers()
+fn may_follow(earlier: Progress, end: Boundary, source: Source) -> Bool {
+  end <= earlier.done or not Span { start: earlier.done, end }.is_serial(source)
 }
 
-pub fn Schedule.new(total: Size, pool: PoolSize) -> Schedule {
+pub fn Schedule.new(total: Size, pool: PoolSize, source: Source = :generated) -> Schedule {
+  claim result.source == source
   claim result.total == total and result.pool == pool and result.finished == 0
   claim every number in 0..total { result.progress(number) == Progress {} }
 
-  Schedule { total, pool, finished: 0, flights: List.filled(min(pool, total), Progress {}) }
+  Schedule { source, total, pool, finished: 0, flights: List.filled(min(pool, total), Progress {}) }
 }
 
 pub fn Schedule.progress(self, number: Int) -> Progress {
@@ -60,7 +65,7 @@ pub spec fn Schedule.is_ready(self, number: Int, post: Span) -> Bool {
   @finished <= number < @admitted()
     and @progress(number).begun == @progress(number).done
     and post.start <= @progress(number).done < post.end
-    and every earlier in @finished..number { may_follow(@progress(earlier), post.end) }
+    and every earlier in @finished..number { may_follow(@progress(earlier), post.end, @source) }
 }
 
 pub spec fn Schedule.has_work_for(self, post: Span) -> Bool {
@@ -115,9 +120,10 @@ pub fn Schedule.begin(edit self, post: Span) -> Ticket? {
     post.start <= ticket.span.start and ticket.span.end == post.end
   }
 
-  // A stage that remembers has finished every earlier frame, and hasn't begun a later one.
+  // A stage that remembers or reads has finished every earlier frame, and hasn't begun a later one.
   claim every stage: Stage {
-    if result is some(ticket) and stage.remembers and ticket.span.has(stage) {
+    reads = stage is :capture and @source is :input
+    if result is some(ticket) and (stage.remembers or reads) and ticket.span.has(stage) {
       (every earlier in 0..ticket.number { @progress(earlier).done > Int(stage) })
         and (every later in ticket.number + 1..@total { @progress(later).begun <= Int(stage) })
     }
@@ -134,7 +140,7 @@ pub fn Schedule.begin(edit self, post: Span) -> Ticket? {
   for i in 0..@flights.size {
     flight = @flights[i]
     if flight.begun > flight.done or not (post.start <= flight.done < post.end) { continue }
-    if i > 0 and not may_follow(@flights[i - 1], post.end) { continue }
+    if i > 0 and not may_follow(@flights[i - 1], post.end, @source) { continue }
     @flights[i] = Progress { done: flight.done, begun: post.end }
     return Ticket { number: @finished + i, span: Span { start: flight.done, end: post.end } }
   }
@@ -161,4 +167,25 @@ pub fn Schedule.finish(edit self, ticket: Ticket) {
   _ = @flights.remove(0)
   @finished += 1
   if @finished + @flights.size < @total { @flights.push(Progress {}) }
+}
+
+// Takes back a ticket whose picture hasn't come. If none will, the night ends just before its
+// frame.
+pub fn Schedule.withdraw(edit self, ticket: Ticket, is_end: Bool) {
+  require @source is :input, ticket.span.start == 0, @is_running(ticket)
+  claim @pool == old @pool and @finished == old @finished
+  claim @total == if is_end { ticket.number } else { old @total }
+  claim every number in 0..@total {
+    @progress(number)
+      == if number == ticket.number { Progress {} } else { (old self).progress(number) }
+  }
+
+  // No stage has begun on any frame that's dropped.
+  claim every later in ticket.number + 1..old @total { (old self).progress(later).begun == 0 }
+
+  @flights[ticket.number - @finished] = Progress {}
+  if is_end {
+    @flights.truncate(ticket.number - @finished)
+    @total = ticket.number
+  }
 }

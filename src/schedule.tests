@@ -64,3 +64,38 @@ test "every stage gets every frame once, however the posts change" (
     expect seen.is_sorted() or not stage.remembers
   }
 }
+
+type InputAction = begin(Span) | finish(u8) | withdraw(u8)
+
+test "an input's frames are read in order, and every one before its end is finished" (
+  actions: List<InputAction>,
+  pictures: Few,
+  pool: Few,
+) {
+  var schedule = Schedule.new(Size.largest(), pool, :input)
+  var running = List<Ticket>(), done = List<Ticket>()
+  ending: List<InputAction> = [:finish(0), :begin(stages.all_stages)]
+  for action in actions + List.filled(20, ending).flatten() {
+    match action {
+      :begin(post) => if schedule.begin(post) is some(ticket) { running.push(ticket) }
+      :finish(which) | :withdraw(which) => if not running.is_empty() {
+        ticket = running.remove(Int(which) % running.size)
+        if ticket.span.has(:capture) and (action is :withdraw(_) or ticket.number == pictures) {
+          schedule.withdraw(ticket, action is :finish(_))
+        } else {
+          schedule.finish(ticket)
+          done.push(ticket)
+        }
+      }
+    }
+
+    expect running.count(ticket => ticket.span.has(:capture)) <= 1
+  }
+
+  expect schedule.is_over() and schedule.finished == pictures
+  for stage in Stage.all {
+    seen = done.filter(ticket => ticket.span.has(stage)).map(ticket => Int(ticket.number))
+    expect seen.sorted() == List.filled_by(pictures, number => number)
+    expect seen.is_sorted() or stage is :calibrate | :streaks
+  }
+}
