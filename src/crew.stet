@@ -1,11 +1,13 @@
 // The crew's threads. They start once, and do the jobs that they're given until the night is over.
 import cores
+import tasks
 import unix
 import ./controller { Change, Controller, Timings }
 import ./dispatcher { Dispatcher, Job, Load, Shift }
+import ./feed { Arrival }
 import ./frame { Frame }
 import ./planner { Nanos }
-import ./stages { Stage }
+import ./stages { Source, Stage }
 
 // The processor time that the calling thread has used. Unlike the wall clock, it leaves out sleep
 // and other programs, so a busy machine doesn't make a stage look expensive.
@@ -19,42 +21,73 @@ pub ThreadClock is Stopwatch {
   fn read(self) -> Nanos { unix.Process.read_clock(:thread) }
 }
 
-locked port Desk = Dispatcher { has_job, collect, hand_in, adopt }
+locked port Desk = Dispatcher { has_job, collect, is_recalled, hand_in, hand_back, adopt }
 locked port Supervisor = Controller { observe }
 
 // Calls `work` for every stage of every frame, and for each strip in the first two. It calls
 // `announce` before each change of plan, with the last frame that was measured. If either fails,
-// the whole crew stops.
+// the whole crew stops. If the frames come from an input, it first calls `receive` for each, which
+// has to give up its wait when it's canceled.
 pub fn run<E: Copy>(
   shift: Shift,
   take supervisor: Controller,
+  receive: concurrent fn() -> Arrival,
   work: concurrent fn(Stage, edit Frame) fails E,
   announce: concurrent fn(Size, Change) fails E,
 ) {
   // The threads start on the controller's own plan, and there are no more than the crew.
   claim before Dispatcher.new(given, first) { given == shift and first == (old supervisor).current }
-  claim before serve(thread, _, _) { 0 <= thread < shift.threads }
+  claim before serve(thread, source, _, _, _) {
+    0 <= thread < shift.threads and source == shift.source
+  }
 
   desk = Dispatcher.new(shift, supervisor.current)
   with Desk = desk, Supervisor = supervisor {
-    cores.each(shift.threads, thread => serve(thread, work, announce))
+    cores.each(shift.threads, thread => serve(thread, shift.source, receive, work, announce))
   }
 }
 
-fn serve<E>(thread: Int, work: fn(Stage, edit Frame) fails E, announce: fn(Size, Change) fails E) {
+fn serve<E>(
+  thread: Int,
+  source: Source,
+  receive: fn() -> Arrival,
+  work: fn(Stage, edit Frame) fails E,
+  announce: fn(Size, Change) fails E,
+) {
   // The threads only ever move to a plan that the controller has just chosen.
   claim before Desk.adopt(adopted) {
     last Supervisor.observe returned some(change) and change.to == adopted
   }
 
-  // A thread that stops without failing was told to, and has run and handed in every job it took.
+  // A thread that stops without failing was told to, and has run and handed in every job it took,
+  // except for those whose pictures didn't come.
   claim if succeeds { last wait_for_job(thread) returned false }
-  claim if succeeds { Desk.hand_in.calls.size == Desk.collect.calls.size }
-  claim if succeeds { run_timed.calls.size == Desk.collect.calls.size }
+  claim if succeeds {
+    Desk.hand_in.calls.size + Desk.hand_back.calls.size == Desk.collect.calls.size
+  }
+
+  claim if succeeds { run_timed.calls.size == Desk.hand_in.calls.size }
+
+  // Only the input can end the night early.
+  claim before Desk.hand_back(_, _, is_end) {
+    source is :input
+      and last receive_timed returned arrival
+      and arrival is not :picture
+      and is_end == (arrival is :end)
+  }
 
   var mark = Stopwatch.read(), buffer = List<u16>()
   while wait_for_job(thread) {
     var job = Desk.collect(thread)
+    if source is :input and job.ticket.span.has(:capture) {
+      arrival = receive_timed(thread, edit job.load.timings, edit mark, receive)
+      if arrival is not :picture {
+        Desk.hand_back(thread, job, arrival is :end)
+        mark = Stopwatch.read()
+        continue
+      }
+    }
+
     run_timed(edit job, edit buffer, edit mark, work)
 
     // No other thread can record until this job is handed in, so announcements stay in order.
@@ -70,6 +103,30 @@ fn serve<E>(thread: Int, work: fn(Stage, edit Frame) fails E, announce: fn(Size,
 // Returns false once the night is over, or another thread has failed.
 fn wait_for_job(thread: Int) -> Bool {
   dispatcher.bell(thread).wait_for_item(() => Desk.has_job(thread)) is :ok(true)
+}
+
+// Waits for the next picture, unless the thread is needed elsewhere first. None of that time counts
+// toward a handoff.
+fn receive_timed(
+  thread: Int,
+  edit timings: Timings,
+  edit mark: Nanos,
+  receive: fn() -> Arrival,
+) -> Arrival {
+  began = Clock.monotonic()
+  var start = Stopwatch.read()
+  arrival = tasks.cancel_when(receive, () => {
+    _ = dispatcher.bell(thread).wait_until(() => Desk.is_recalled(thread))
+  })
+
+  spent = lap(edit start)
+  mark += spent
+
+  // Reading is capture's work, but waiting for the camera isn't. Even sleeping and waking take
+  // processor time, which can be far more than a picture does.
+  was_waiting = (Clock.monotonic() - began).micros() > 2 * spent.ceil_div(1000)
+  if not was_waiting { timings.stages[Int(Stage.capture)] += spent }
+  arrival
 }
 
 // `mark` is when the thread's last job ended. What it has spent since then, on the lock and on

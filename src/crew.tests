@@ -44,14 +44,22 @@ FakeStopwatch is Stopwatch {
 with Witness = Diary {}, Stopwatch = FakeStopwatch {}
 
 fn supervisor_for(shift: Shift, margin: Percent, window: Int, first: Plan) -> Controller {
-  capacity = Capacity { threads: shift.threads, at_once: shift.pool }
+  capacity = Capacity { threads: shift.threads, at_once: shift.pool, source: shift.source }
   Controller.new(Policy { margin, window, capacity }, first)
 }
+
+fn no_input() -> Arrival { panic("a generated night reads nothing") }
 
 fn watched_run(shift: Shift, supervisor: Controller) {
   simulate(
     only: [],
-    () => run(shift, supervisor, watched_work, (_, change) => Witness.note_change(change)),
+    () => run(
+      shift,
+      supervisor,
+      no_input,
+      watched_work,
+      (_, change) => Witness.note_change(change),
+    ),
   )
 }
 
@@ -153,7 +161,7 @@ fn work_together(stage: Stage, edit picture: Frame) {
 test "every thread that a new plan gives work is woken, however late threads wake" {
   shift = Shift { frames: 5, width: 8, height: 8, threads: 4, pool: 3 }
   supervisor = supervisor_for(shift, 10, 1, Plan.fused())
-  simulate(only: [], () => run(shift, supervisor, work_together, (_, _) => {}))
+  simulate(only: [], () => run(shift, supervisor, no_input, work_together, (_, _) => {}))
   for stage in Stage.all { expect kept_the_rules(stage, 5) }
   expect threads_in(:calibrate).size == 4
 }
@@ -170,6 +178,7 @@ test "a stage that fails stops the crew" {
   expect run(
     shift,
     supervisor_for(shift, 100, 1, first),
+    no_input,
     failing_work,
     (_, _) => {},
   ) fails Broken {}
@@ -222,7 +231,9 @@ fn metered_work(stage: Stage, edit picture: Frame) {
 fn metered_run(shift: Shift, margin: Percent, first: Plan) -> List<Timings> {
   with Desk = Dispatcher.new(shift, first), Supervisor = supervisor_for(shift, margin, 1, first) {
     simulate(only: [], () => cores.each(shift.threads, thread => {
-      serve(thread, metered_work, (_, _) => { _ = Meter.spend(thread, 1_000_000_000) })
+      serve(thread, :generated, no_input, metered_work, (_, _) => {
+        _ = Meter.spend(thread, 1_000_000_000)
+      })
     }))
 
     Supervisor.observe.calls.map(call => call.args.timings)
@@ -260,5 +271,88 @@ test "frames that cost the same are charged the same, though the last strip is s
   shift = Shift { frames: 2, width: 8, height: 48, threads: 1, pool: 1 }
   for timings in metered_run(shift, 100, Plan.fused()) {
     expect timings.stages[..2].map(time => time / 1000) == [396, 144]
+  }
+}
+
+fn input_shift(threads: Int, pool: Int) -> Shift {
+  Shift { frames: Size.largest(), width: 8, height: 8, threads, pool, source: :input }
+}
+
+fn frames_through(stage: Stage) -> Int { Witness.events_in(stage).count(event => event.is_end) }
+
+// A camera that sends its pictures in bursts. After each, it sends nothing more, and doesn't end,
+// until the crew has recorded them all.
+fn receive_in_bursts(burst: Int, total: Int) -> Arrival {
+  next = frames_through(:capture)
+  for _ in 0..1000 {
+    if (next % burst != 0 and next < total) or frames_through(:record) == next {
+      return if next < total { :picture } else { :end }
+    }
+
+    if tasks.sleep(100ms) is not :woke { return :interrupted }
+  }
+
+  panic("a frame was left waiting for the camera's next one")
+}
+
+test "no frame waits for a camera that has paused, while the plan changes" (
+  threads: Few,
+  pool: Few,
+  burst: Few,
+) {
+  shift = input_shift(threads, pool)
+  supervisor = supervisor_for(shift, 0, 1, Plan.fused())
+  simulate(
+    only: [],
+    () => run(
+      shift,
+      supervisor,
+      () => receive_in_bursts(burst, 20),
+      watched_work,
+      (_, change) => Witness.note_change(change),
+    ),
+  )
+  for stage in Stage.all { expect kept_the_rules(stage, 20) }
+  expect Witness.events_in(:capture).map(event => 2 * event.number + Int(event.is_end)).is_sorted()
+  expect Witness.all_changes().all(change => change.to.steps[0].threads == 1)
+  expect Witness.all_changes().is_empty() == (threads == 1 or pool == 1)
+}
+
+test "a stage that fails stops a crew that's waiting for the camera" {
+  shift = input_shift(2, 4)
+  supervisor =
+    supervisor_for(shift, 100, 1, Plan.parse("capture,calibrate+background+streaks+record"))
+  expect run(
+    shift,
+    supervisor,
+    () => receive_in_bursts(4, 8),
+    (stage, edit picture) => {
+      failing_work(stage, edit picture)
+      watched_work(stage, edit picture)
+    },
+    (_, _) => {},
+  ) fails Broken {}
+}
+
+// Each picture takes 40 us of processor time to read, and the odd ones come after a wait.
+fn receive_metered(thread: Int) -> Arrival {
+  next = [0, 1, 2, 3].count(number => Meter.thread_of(number, :capture) is not none)
+  _ = Meter.spend(thread, 40_000)
+  if next % 2 == 1 { _ = tasks.sleep(40ms) }
+  if next < 4 { :picture } else { :end }
+}
+
+test "reading is charged to capture, and waiting for the camera to nothing"
+    with Meter = Clocks {}, Stopwatch = TickingStopwatch {} {
+  sim.set_max_delay(0s)
+  (shift, first) = (input_shift(2, 3), Plan.parse("capture,calibrate+background+streaks+record"))
+  with Desk = Dispatcher.new(shift, first), Supervisor = supervisor_for(shift, 100, 1, first) {
+    cores.each(
+      2,
+      thread => serve(thread, :input, () => receive_metered(thread), metered_work, (_, _) => {}),
+    )
+    measured = Supervisor.observe.calls.map(call => call.args.timings)
+    expect measured.map(timings => timings.stages[0] / 1000) == [356, 316, 356, 316]
+    expect measured.all(timings => timings.handoff_time < 1000)
   }
 }

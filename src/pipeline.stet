@@ -23,7 +23,7 @@ locked port Sky = Background { subtract }
 locked port Logbook = Recorder { record, summary }
 
 pub fn observe(weather: Night, seed: Int, shift: Shift, take supervisor: Controller) {
-  claim before crew.run(given_shift, given_supervisor, _, _) {
+  claim before crew.run(given_shift, given_supervisor, _, _, _) {
     given_shift == shift and given_supervisor == old supervisor
   }
 
@@ -44,6 +44,7 @@ pub fn observe(weather: Night, seed: Int, shift: Shift, take supervisor: Control
     crew.run(
       shift,
       supervisor,
+      () => :picture,
       (stage, edit picture) => rig.run_stage(stage, edit picture),
       (number, change) => print(explain.rearrangement(number, change)),
     )

@@ -120,6 +120,7 @@ test "nothing that a frame or a buffer held before shows in the detections" (cho
     crew.run(
       shift,
       supervisor,
+      () => :picture,
       (stage, edit picture) => {
         scribble(stage, edit picture, rig)
         rig.run_stage(stage, edit picture)
