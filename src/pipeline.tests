@@ -1,10 +1,11 @@
 // These tests run the real stages on simulated threads, and compare a whole night's detections with
 // those of the plain versions, which use no threads, pool or strips.
 import random
-import system { FakeStdout }
+import system { FakeDisk, FakeStdin, FakeStdout }
 import ./controller { Policy }
 import ./crew { Stopwatch }
 import ./frame { Glint, Point, Side, Streak }
+import ./pictures { Picture }
 import ./plain
 import ./plain_streaks
 import ./plan { Plan }
@@ -32,6 +33,7 @@ fn plain_detections(weather: Night, seed: Int, width: Side, height: Side) -> Lis
 }
 
 with Stdout, Console = FakeStdout.new()
+with Stdin = FakeStdin.new([]), Fs, Disk, FileInfo, FileControl = FakeDisk.new()
 
 fn printed_lines() -> List<Text> { Stdout.out.utf8_lossy().lines().map(line => "{line}") }
 
@@ -97,7 +99,8 @@ fn scribble(stage: Stage, edit picture: Frame, rig: Rig) {
   }
 
   if stage is not :capture or picture.strip.top > 0 { return }
-  rig.camera.capture(rig.lens, edit picture)
+  :generated(source, lens) = rig.equipment else panic("the night is generated")
+  source.capture(lens, edit picture)
   picture.calibrated.store(
     0,
     List.filled_by(picture.width * picture.height, _ => u16(rng.below(300) << rng.below(2))),
@@ -112,9 +115,10 @@ fn scribble(stage: Stage, edit picture: Frame, rig: Rig) {
 test "nothing that a frame or a buffer held before shows in the detections" (choice: Int) {
   var rng = random.new(choice)
   Scene { seed, weather, shift, supervisor } = any_scene(edit rng)
-  Shift { frames, width, height, .. } = shift
-  rig = Rig { camera: Camera.new(seed, weather, width), lens: Optics.new(width, height), frames }
+  Shift { width, height, .. } = shift
+  rig = Rig.generated(weather, seed, shift)
   with Stopwatch = ErraticStopwatch { rng },
+      Input = Socket { feed: none },
       Sky = Background.new(width, height),
       Logbook = Recorder.new() {
     crew.run(
@@ -129,5 +133,70 @@ test "nothing that a frame or a buffer held before shows in the detections" (cho
     )
     expect printed_detections() + [Logbook.summary()]
       == plain_detections(weather, seed, width, height)
+  }
+}
+
+fn plain_input_detections(good: [Picture], covered: Picture?) -> List<Text> {
+  (width, height) = (good[0].width, good[0].height)
+  var levels = List.filled(width * height / 64, 0), logbook = Recorder.new(), lines = List<Text>()
+  for number, given in good {
+    var picture = Frame.new(width, height)
+    pixels = List.filled_by(width * height, at => {
+      u16(max(given.plain_light(at) - (covered?.plain_light(at) else 0), 0))
+    })
+
+    picture.number = number
+    picture.glints = plain.glints(plain.subtract(edit levels, pixels, width), width)
+    picture.sky_level = u16(levels.sum() / levels.size)
+    picture.streaks = plain_streaks.find(picture)
+    for meteor in logbook.record(picture, number == good.size - 1) { lines.push("{meteor}") }
+  }
+
+  lines + [logbook.summary()]
+}
+
+fn Picture.plain_light(self, at: Int) -> Int { Int(@samples[at]) * 4096 / (@maximum + 1) }
+
+test "an input's detections are the plain ones of its good pictures, however they arrive" (
+  choice: Int,
+  is_damaged: Bool,
+  has_dark: Bool,
+) {
+  var rng = random.new(choice)
+  (width, height) = (24 + 8 * rng.below(8), 8 + 40 * rng.below(2))
+  good = List.filled_by(
+    1 + rng.below(9),
+    number => pictures.any_picture(width, height, number, edit rng),
+  )
+  covered = if has_dark { some(pictures.any_picture(width, height, 7, edit rng)) } else { none }
+  var dark: Dark? = none
+  if covered is some(picture) {
+    Fs.write_file("dark.pgm", picture.bytes())
+    dark = Dark.read(io.reader("dark.pgm"))
+  }
+
+  (tail, damage) = pictures.any_damage(good[0], true, edit rng)
+  var bytes = pictures.any_recording(good, edit rng), time = 0ms
+  if is_damaged { bytes.extend(tail) }
+  for piece in bytes.chunks(300 + rng.below(9000)) {
+    time += 1ms * (rng.below(2) * rng.below(50))
+    Stdin.after(time, piece)
+  }
+
+  (threads, pool) = (4 + rng.below(3), 1 + rng.below(4))
+  shift = Shift { frames: Size.largest(), width, height, threads, pool, source: :input }
+  supervisor = Controller.new(
+    Policy { margin: 0, window: 1, capacity: Capacity { threads, at_once: 8, source: :input } },
+    Plan.parse("capture,calibrate:2,background+streaks+record"),
+  )
+
+  with Stopwatch = ErraticStopwatch { rng } {
+    simulate(only: [], () => {
+      left = observe_input(Feed.new(io.stdin()), dark, shift, supervisor)
+      expect left.number == good.size
+      expect left.damage() == if is_damaged { some(damage) } else { none }
+    })
+
+    expect printed_detections() == plain_input_detections(good, covered)
   }
 }

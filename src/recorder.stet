@@ -26,7 +26,8 @@ pub fn Recorder.record(edit self, picture: Frame, is_last: Bool) -> List<Meteor>
 
   var ended = replace(edit @tracks, [])
   for streak in picture.streaks { @tracks.push(follow(edit ended, streak, picture.number)) }
-  if is_last { ended.append(replace(edit @tracks, [])) }
+  @meteors += ended.size
+  if is_last { ended.append(@finish()) }
 
   @add_to_checksum([picture.number, picture.stars, picture.sky_level])
   for streak in picture.streaks {
@@ -35,8 +36,13 @@ pub fn Recorder.record(edit self, picture: Frame, is_last: Bool) -> List<Meteor>
   }
 
   @frames += 1
-  @meteors += ended.size
   ended
+}
+
+// Returns the meteors that are still under way, for a night whose last frame wasn't known to be.
+pub fn Recorder.finish(edit self) -> List<Meteor> {
+  @meteors += @tracks.size
+  replace(edit @tracks, [])
 }
 
 // This is FNV-1a, a number at a time. It lets two runs be compared on frames with no meteor too.
