@@ -318,6 +318,24 @@ test "no frame waits for a camera that has paused, while the plan changes" (
   expect Witness.all_changes().is_empty() == (threads == 1 or pool == 1)
 }
 
+// The first thread takes frame 1 as far as it can, and then waits, before frame 0 is recorded.
+fn slow_recording(stage: Stage, edit picture: Frame) {
+  if stage is :record { _ = tasks.sleep(5s) }
+  watched_work(stage, edit picture)
+}
+
+test "a thread that's waiting for the camera leaves it to record a frame that has come" {
+  shift = input_shift(4, 4)
+  supervisor =
+    supervisor_for(shift, 10, 1, Plan.parse("capture+calibrate+background+streaks,record"))
+  simulate(
+    only: [],
+    () => run(shift, supervisor, () => receive_in_bursts(2, 3), slow_recording, (_, _) => {}),
+  )
+  for stage in Stage.all { expect kept_the_rules(stage, 3) }
+  expect Witness.events_in(:record).map(event => event.thread) == [1, 1, 0, 0, 0, 0]
+}
+
 test "a stage that fails stops a crew that's waiting for the camera" {
   shift = input_shift(2, 4)
   supervisor =
