@@ -1,5 +1,6 @@
 // These tests run the real main on a simulated machine.
-import server/scenarios { CommandResult, run_command, start_command }
+import server/scenarios { CommandResult, run_command, becomes_true, start_command, write_file }
+import ./pictures { Picture }
 
 const small = "--width 64 --height 48"
 
@@ -75,5 +76,149 @@ test "a reader that goes away ends the run" with scenarios {
     process = start_command("{small} meteors:1000000")
     process.close_output()
     expect process.wait_for_exit(1m) == 141
+  })
+}
+
+// A picture of 96 by 8 pixels. Each run is its first pixel's index, its length and its sample.
+fn strip_of_sky(maximum: Int, sky: u16, runs: [(Int, Int, u16)]) -> Picture {
+  var picture = Picture.flat(96, 8, maximum, sky)
+  for (start, length, sample) in runs { picture.samples[start..][..length].fill(sample) }
+  picture
+}
+
+// Five pictures, with a meteor in the middle three.
+fn crossing(maximum: Int = 255, sky: u16 = 48, meteor: u16 = 122) -> List<List<u8>> {
+  [(0, 0), (292, 30), (322, 30), (352, 30), (0, 0)].map(
+    ((start, length)) => strip_of_sky(maximum, sky, [(start, length, meteor)]).bytes()
+  )
+}
+
+const crossing_meteor = "frames 1-3: meteor from (4, 3) to (93, 3), light 106560\n"
+
+const crossing_found =
+  crossing_meteor + "recorded 5 frames and 1 meteor, checksum d1e4900ab9a1edfc\n"
+
+const nothing_found = "recorded 0 frames and 0 meteors, checksum cbf29ce484222325\n"
+
+test "a recording is searched, from a file or a pipe, at 8 or 16 bits" with scenarios {
+  with_tool(() => {
+    write_file("night.pgm", concat(["P5\n# roof camera", crossing().flatten()[2..], "\n"]))
+    expect run_command("--input night.pgm") == CommandResult { stdout: crossing_found }
+    expect run_command(
+      "--input - --margin 100 --plan capture,calibrate:2,background+streaks+record",
+      input: crossing(65_535, 0x300a, 0x7a0a).flatten(),
+    ) == CommandResult { stdout: crossing_found }
+  })
+}
+
+test "a dark picture hides the camera's own streak, and the last meteor is listed" with scenarios {
+  night = [(0, 0), (156, 30), (126, 30)].flat_map(
+    ((start, length)) => strip_of_sky(255, 80, [(start, length, 122), (586, 40, 126)]).bytes()
+  )
+  with_tool(() => {
+    write_file("night.pgm", night)
+    write_file("dark.pgm", strip_of_sky(255, 32, [(0, 1, 120), (586, 40, 100)]).bytes())
+    expect run_command("--input night.pgm --dark dark.pgm --threads 1") == CommandResult {
+      stdout: "frames 1-2: meteor from (89, 1) to (30, 1), light 40320\n"
+        + "recorded 3 frames and 1 meteor, checksum 17a16e915b9264ec\n",
+    }
+  })
+}
+
+test "a picture that's cut short ends the night just before it" with scenarios {
+  with_tool(() => {
+    expect run_command(
+      "--input - --threads 5 --margin 100 --plan capture,calibrate,background,streaks,record",
+      input: concat([crossing()[..3].flatten(), crossing()[3][..779]]),
+    )
+      == CommandResult {
+        exit_code: 4,
+        stdout: "frames 1-2: meteor from (4, 3) to (63, 3), light 71040\n"
+          + "recorded 3 frames and 1 meteor, checksum 1744d7438ec6a504\n",
+        stderr: "skywatch: frame 3 is cut short\n",
+      }
+  })
+}
+
+test "nothing is recorded after a picture of another size" with scenarios {
+  night = [
+    strip_of_sky(127, 32, [(202, 20, 40)]),
+    strip_of_sky(127, 32, [(222, 30, 39)]),
+    Picture.flat(8, 8, 127, 32),
+    strip_of_sky(127, 32, []),
+  ]
+  with_tool(() => {
+    write_file("night.pgm", night.flat_map(picture => picture.bytes()))
+    expect run_command("--input night.pgm --pool 1") == CommandResult {
+      exit_code: 4,
+      stdout: "frames 0-0: meteor from (10, 2) to (29, 2), light 5120\n"
+        + "recorded 2 frames and 1 meteor, checksum 00c2c89bd0782517\n",
+      stderr: "skywatch: frame 2 isn't the size of the first picture\n",
+    }
+  })
+}
+
+test "an input with no good picture is a night of no frames, whatever the dark's size"
+    with scenarios {
+  arguments = each("--input -", "--input - --dark dark.pgm")
+  (input, complaint) = each(
+    ("", ""),
+    (" \n", ""),
+    ("P5 8 8 255\n0", "skywatch: frame 0 is cut short\n"),
+    ("P6 8 8 255\n", "skywatch: frame 0 has a bad header\n"),
+    ("P5 8 7 255\n", "skywatch: frame 0 has a side that isn't a multiple of 8, from 8 to 8192\n"),
+  )
+  with_tool(() => {
+    write_file("dark.pgm", crossing()[0])
+    expect run_command(arguments, input: input) == CommandResult {
+      exit_code: if complaint == "" { 0 } else { 4 },
+      stdout: nothing_found,
+      stderr: complaint,
+    }
+  })
+}
+
+test "a meteor is printed while the camera is still running" with scenarios {
+  with_tool(() => {
+    process = start_command("--input -")
+    process.type_bytes(crossing().flatten())
+    expect becomes_true(1s, () => process.stdout() == crossing_meteor)
+    expect process.wait_for_exit(1h) is none
+
+    process.close_input()
+    expect process.wait_for_exit(1s) == 0 and process.stdout() == crossing_found
+  })
+}
+
+test "a reader that goes away ends the run, though the camera has paused" with scenarios {
+  with_tool(() => {
+    process = start_command("--input - --plan capture,calibrate+background+streaks+record")
+    process.close_output()
+    process.type_bytes(crossing().flatten())
+    expect process.wait_for_exit(1m) == 141
+  })
+}
+
+test "options and files that don't suit an input are refused by name" with scenarios {
+  (arguments, reason) = each(
+    ("--input night.pgm dark:0", "SKY:FRAMES"),
+    ("--input night.pgm --seed 1", "--seed"),
+    ("--input night.pgm --width 640", "--width"),
+    ("--input night.pgm --height 480", "--height"),
+    ("--input night.pgm --plan capture+calibrate:3,background+streaks+record", "--plan"),
+    ("--input night.pgm --plan capture:2,calibrate+background+streaks+record", "--plan"),
+    ("--dark small.pgm", "--dark"),
+    ("--input missing.pgm", "--input"),
+    ("--input night.pgm --dark missing.pgm", "--dark"),
+    ("--input night.pgm --dark night.pgm", "--dark"),
+    ("--input - --dark empty.pgm", "--dark"),
+    ("--input night.pgm --dark small.pgm", "--dark is 8x8, but the frames are 96x8"),
+  )
+  with_tool(() => {
+    write_file("night.pgm", crossing().flatten())
+    write_file("small.pgm", Picture.flat(8, 8, 255, 0).bytes())
+    write_file("empty.pgm", "")
+    result = run_command(arguments)
+    expect result.exit_code == 2 and result.stdout == "" and result.stderr.contains(reason)
   })
 }
