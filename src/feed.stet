@@ -17,6 +17,13 @@ pub unique type Feed {
   pub readonly first: Header? = none,  // That of the first picture, once it's known to be good.
   pub readonly number: Size = 0,       // Of the picture that's next to be captured.
 }
+  // A picture that can be captured is all there, has the night's size, and keeps to its maximum.
+  claim if @state is :whole(header) {
+    @first is some(first)
+      and (header.width, header.height) == (first.width, first.height)
+      and @reader.buffered().size >= header.body_size()
+      and header.allows(@reader.buffered()[..header.body_size()])
+  }
 
 pub fn Feed.new(take reader: io.Reader) -> Feed { Feed { reader } }
 

@@ -15,6 +15,7 @@ pub type Plan { pub readonly steps: List<Step>, pub readonly posts: List<Span> }
   // The threads are posted just as the steps say.
   claim @posts.size == crew_size(@steps)
   claim every step in @steps { @posts.count_of(step.span) == step.threads }
+  claim @posts.count(post => post.has(:capture)) == @steps[0].threads
 
   // Whatever the plan, background estimation is on the first thread.
   claim @posts.size > 0 and @posts[0].has(:background)

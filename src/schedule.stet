@@ -34,6 +34,15 @@ pub type Schedule {
     }
   }
 
+  // A frame that's being read is behind all the earlier ones, as far as its job goes.
+  claim every later in 0..@flights.size {
+    every earlier in 0..later {
+      if @source is :input and @flights[later].done == 0 {
+        @flights[later].begun <= @flights[earlier].begun
+      }
+    }
+  }
+
 // Whether a frame may go as far as `end`, given the progress of an earlier one.
 fn may_follow(earlier: Progress, end: Boundary, source: Source) -> Bool {
   end <= earlier.done or not Span { start: earlier.done, end }.is_serial(source)
@@ -179,9 +188,6 @@ pub fn Schedule.withdraw(edit self, ticket: Ticket, is_end: Bool) {
     @progress(number)
       == if number == ticket.number { Progress {} } else { (old self).progress(number) }
   }
-
-  // No stage has begun on any frame that's dropped.
-  claim every later in ticket.number + 1..old @total { (old self).progress(later).begun == 0 }
 
   @flights[ticket.number - @finished] = Progress {}
   if is_end {

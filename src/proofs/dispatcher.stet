@@ -14,6 +14,13 @@ pub proof fn never_stalls(desk: Dispatcher) {
   prove not desk.is_overlooked(thread)
 }
 
+// A thread that goes on waiting for the camera isn't needed by any frame that has come.
+pub proof fn waiting_holds_nothing_up(desk: Dispatcher, thread: Int) {
+  require desk.schedule.source is :input, not desk.is_recalled(thread)
+  require desk.seats.get(thread) is some(:working(ticket)) and ticket.span.has(:capture)
+  claim desk.arrangement.posts.get(thread) is some(post) and not desk.schedule.has_work_for(post)
+}
+
 // No two frames in flight share a place, since they're less than the pool's size apart.
 proof fn places_differ(number: Int, first: Int, size: Int) {
   require 0 <= first <= number < first + size
