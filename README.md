@@ -1,17 +1,17 @@
 # skywatch
 
-A night-sky frame pipeline whose threads follow the bottleneck. It generates frames and passes them
-through five stages. A controller measures each stage, then joins or separates neighbors and moves
-a fixed crew of threads between them, while frames are in flight.
+A night-sky frame pipeline whose threads follow the bottleneck. It reads or generates frames, and
+passes them through five stages. A controller measures each stage, then joins or separates neighbors
+and moves a fixed crew of threads between them, while frames are in flight.
 
     stet build -o tmp/skywatch
     tmp/skywatch                                  # a sample night
     tmp/skywatch stars:48 clouds:48 meteors:24 --width 256 --height 192 --window 8
     tmp/skywatch stars+meteors:100 --margin 100 --plan capture+calibrate:3,background+streaks+record
 
-A night is a list of `SKY:FRAMES`, where a sky is `dark`, or any of `stars`, `clouds` and `meteors`
-joined by `+`. In a plan, `+` joins stages into a step, `,` is a handoff and `:3` gives a step three
-threads. `--margin 100` keeps the first plan all night. `--help` lists the other options.
+A generated night is a list of `SKY:FRAMES`, where a sky is `dark`, or any of `stars`, `clouds` and
+`meteors` joined by `+`. In a plan, `+` joins stages into a step, `,` is a handoff and `:3` gives a
+step three threads. `--margin 100` keeps the first plan all night. `--help` lists the other options.
 
 Here is part of the second run. The rearrangements vary with the machine; the detections don't.
 
@@ -30,14 +30,44 @@ A reason also names what its prediction assumed, after the measured costs:
 - `assumed: handoffs are free until measured`, in place of a handoff's cost.
 - `assumed: separating capture doubles its cost`, if the change separates capture from calibration.
 
-It exits with 2 for a bad command line, 3 if output was lost, and 141 if its reader went away.
+It exits with 2 for a bad command line, 3 if output was lost, 4 if the input was damaged, and 141 if
+its reader went away.
+
+## A real camera
+
+    tmp/skywatch --input night.pgm --dark covered.pgm
+    ffmpeg -v error -i night.mp4 -vf 'crop=trunc(iw/8)*8:trunc(ih/8)*8' \
+      -pix_fmt gray -c:v pgm -f image2pipe - | tmp/skywatch --input -
+
+`--input` takes binary PGM pictures (`P5`) of 8 or 16 bits, one after another, from a file or from
+standard input for `-`. They all have the first one's size, whose sides are multiples of 8, up to
+8,192. That's why the video is cropped. For a camera as it runs, give ffmpeg that instead, as in
+`-f v4l2 -i /dev/video0`. Meteors are printed as the frames come, and any that are still under way
+when the input ends.
+
+A pixel's light is its sample × 4,096 ÷ (its picture's maximum + 1), rounded down. `--dark` takes one
+picture of the same size, taken with the lens covered. Its light is subtracted from every frame's,
+stopping at zero. No stars are removed.
+
+- **A streak has to be 250 above its sky,** about 6% of full scale, and 20 pixels long in one frame.
+- **Any such streak counts,** even an aircraft's.
+- A frame that's full of bright noise is slow, and gives false meteors. Pure static takes 0.2 s at
+  640x480, 3 s at 1920x1080 and 50 s at 4096x4096.
+
+A picture is damaged if it's cut short, can't be read, has a bad header, has a sample above its
+maximum, or has the wrong size. The night ends just before it, with its meteors and summary as usual.
+Standard error then says why, as in `skywatch: frame 3 is cut short`, and the exit code is 4.
+
+Capture remembers its place in the input, so a plan can only give it one thread. `SKY:FRAMES`,
+`--seed`, `--width` and `--height` are refused with `--input`, and `--dark` is refused without it. So
+is a file that can't be opened, or a dark file that isn't one good picture of the frames' size.
 
 ## How it works
 
 | Stage | Its job | Expensive under | Remembers |
 |-|-|-|-|
-| capture | Generates the frame | | |
-| calibrate | Undoes the camera's flaws, then fits and removes each star | stars | |
+| capture | Generates the frame, or reads it | | its place in an input |
+| calibrate | Undoes the camera's flaws, then fits and removes each star. For an input, works out the light and subtracts the dark | stars | |
 | background | Subtracts each tile's sky level, and estimates it again if it has changed | clouds | the levels |
 | streaks | Finds lines among the bright pixels | meteors | |
 | record | Joins the streaks of successive frames into meteors | | the tracks |
@@ -45,6 +75,11 @@ It exits with 2 for a bad command line, 3 if output was lost, and 141 if its rea
 There are no queues to drain when the plan changes. src/schedule.stet knows how far each frame has
 come, and a frame goes on from there on whichever thread now runs its next stage. src/planner.stet
 proposes the quickest plan, and src/controller.stet decides whether it's worth a change.
+
+An input's picture is read whole and checked before any stage begins on it (src/feed.stet). If it's
+damaged or the input has ended, its thread hands the job back, and the night ends there. A thread also
+hands it back if the plan moves it while it waits for the camera, so that the frames that have come
+can finish. The next thread reads on from the same byte.
 
 No handoff is measured while all five stages are joined, and the cost that joined them may have come
 from a busy moment. So it's forgotten 4,096 frames after they were joined, rounded up to a whole
@@ -68,6 +103,9 @@ instead, give it as `--plan`, with `--margin 100`. Without `--plan`, that holds 
 On four cores with AVX-512, the 12,000 frames at 1280x720 of test/long-night.sh take 2.5 to 3 s and
 14 MB. They take about 8 s on one thread, and 4.6 s with only AVX2.
 
+A file of 1,000 8-bit pictures of that size takes about 0.5 s, and 1 s through a pipe. An input's whole
+pool is set aside at the start, at about a byte a pixel for each frame, however short the night is.
+
 - While capture and calibration are joined, they share one strip of 40 rows, which stays in the
   cache. A frame then only carries its calibrated picture, at a byte a pixel (src/tiles.stet). A plan
   that separates them triples the pool's memory.
@@ -84,18 +122,25 @@ has the longer arguments.
 **No frame is lost or out of order.**
 - Each frame goes on just where it stopped, with one thread at a time, and the night isn't over until
   every frame has been handed in from every stage, however the plan changes.
-- A frame gets into a stage that remembers only once all earlier frames have left that stage.
+- A frame gets into a stage that remembers only once all earlier frames have left that stage. That
+  includes capture, with an input.
 - Each frame in flight has its own place in the pool, and its next job gets what its last one left there.
 - No thread is left idle while a frame is ready for its post, so some thread has a job until the night
   ends. A thread that's given a job by another is rung, and all are at the end.
 - A stage only counts as done when its job is handed in. A thread runs all of a job's stages and no
   others, and doesn't stop until its wait for a job tells it to.
+- A job is only handed back if its picture didn't come. The night only ends early if the input has
+  ended or is damaged, and then just before that frame.
+- A thread that's waiting for the camera is rung if the plan moves it. Otherwise no frame is ready for
+  its post. That it then leaves the wait is only tested.
 - That it runs a stage just once on each strip or frame, that ringing wakes it, and that its wait
   only ends it when the night is over or another thread has failed, are only tested.
 
 **The plan changes just when that's predicted to pay.**
 - The options reach the crew and the controller unchanged, and no more threads start than the crew.
-  Reading the words of a night or a plan is only tested, as is passing the seed and night to the camera.
+  Reading the words of a night or a plan is only tested, as is passing the seed and night to the camera,
+  and an input's size and dark picture to the stages.
+- No plan, given or chosen, has two threads reading the input.
 - A plan is accepted just if it has each stage once, in order, with one thread for a stage that
   remembers. The planner's plan is such a plan, and fits the crew. No other that does is predicted to
   be quicker, or as quick with fewer handoffs.
@@ -107,7 +152,16 @@ has the longer arguments.
 - Each change is printed and then carried out, and the threads move to no other plan.
 - A handoff is counted just when a frame of the pool moves to another thread. Only a job's own stages
   are charged, and for no more time than its thread used. How that time is shared among them, and
-  that each frame's timings reach the controller, are only tested.
+  that each frame's timings reach the controller, are only tested. So is the time spent reading an
+  input, or waiting for it. A job that's handed back counts no handoff.
+
+**A real camera's pictures.**
+- A picture is only captured if it's all there, has the first one's size, and has no sample above its
+  maximum. Nothing is read after the end or any damage.
+- Samples are unpacked as the format says. Each pixel's light is exactly the formula's, less the dark
+  picture's at the same place, stopping at zero, and no stars are counted.
+- Reading headers, that each good picture is accepted and reaches its own frame, and loading the dark
+  picture, are only tested.
 
 **The tuned image processing, in parts.**
 - Capture draws each band of rows the same whatever its buffer held. A new picture is begun from its
@@ -125,10 +179,11 @@ These parts aren't joined into one proof that the detections are identical under
 
 ## What's checked as it runs
 
-- Background estimation and recording each check that they've been given the next frame.
+- Capture from an input, background estimation and recording each check that they've been given the next frame.
 - A picture's strips are stored from the top down, and all before the background reads them.
 - A thread only collects a job that it was called to, and only hands in the job and frame that it has.
-- A new plan fits the crew. That's proved of the controller, and checked again by the dispatcher.
+- A new plan fits the crew, and has one reader. That's proved of the controller, and checked again by
+  the dispatcher. A thread also checks that no other has the input before it reads.
 
 ## What's only tested
 
@@ -136,6 +191,10 @@ These parts aren't joined into one proof that the detections are identical under
   On simulated threads, generated nights are compared with the plain versions in src/plain.tests and
   src/plain_streaks.tests, also with rubbish in every reused frame and buffer. On real threads, eight
   nights have the checksums that the untuned program gave.
+- An input's detections are the plain ones of its good pictures, however its bytes are split, delayed
+  or damaged, while the plan keeps changing. On real threads, a file and a pipe agree under all 16 ways
+  to join the stages.
+- Meteors are printed while the camera pauses, and waiting for it keeps no core busy.
 - The threads follow the schedule and wake when they have work, however late they wake.
 - Each stage is charged its own time, on frames of full, short and uneven strips.
 - The wording of a change's reason, and that it names every cost that was measured or assumed. On
