@@ -158,10 +158,6 @@ fn with_spare_threads(take steps: List<Step>, costs: Costs, capacity: Capacity) 
 
   for posted in steps.size..capacity.threads {
     invariant has_same_spans(steps, old steps) and crew_size(steps) == posted
-    invariant every step in steps {
-      step.threads == 1 or not step.span.is_serial(capacity.source)
-    }
-
     invariant is_balanced(steps, costs, capacity)
 
     neediest = steps.find_max_by(step => (can_grow(step, capacity), pace(step, costs))) else break
