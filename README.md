@@ -129,8 +129,9 @@ has the longer arguments.
   ends. A thread that's given a job by another is rung, and all are at the end.
 - A stage only counts as done when its job is handed in. A thread runs all of a job's stages and no
   others, and doesn't stop until its wait for a job tells it to.
-- A job is only handed back if its picture didn't come. The night only ends early if the input has
-  ended or is damaged, and then just before that frame.
+- A job is only handed back if its thread's wait for the camera gave no picture. The night only ends
+  early if that wait said that there are no more, and then just before that frame. That the wait gives
+  the right answer is only tested.
 - A thread that's waiting for the camera is rung if the plan moves it. Otherwise no frame is ready for
   its post. That it then leaves the wait is only tested.
 - That it runs a stage just once on each strip or frame, that ringing wakes it, and that its wait
