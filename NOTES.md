@@ -14,6 +14,8 @@
 8. The same pictures give the same detections under every arrangement, from a file or a pipe, however
    the bytes are split or delayed.
 9. No plan, given or chosen, has two threads reading the input.
+10. With `--ignore-still`, a pixel that's bright in two frames in a row is never part of a streak in
+    the second.
 
 ## Other rules
 - Without `--plan`, the night starts with every stage joined on one thread.
@@ -40,6 +42,10 @@
   so no frame that has come waits for the next one.
 - A meteor is listed once it has ended, or when the night does. Frames are numbered from 0.
 - A streak has to be at least 20 pixels long in its frame.
+- With `--ignore-still`, a bright pixel is ignored if it's in frame 0, or was bright in the frame just
+  before, even if it was ignored there. Each frame is judged against its own sky.
+- An ignored pixel is like any that isn't bright. It adds no light, and a streak carries on across a
+  gap of up to two of them. Ignoring pixels counts toward background estimation's cost.
 - Among stars, a meteor's ends may be a few pixels off, and its light includes the stars it touched.
 - The ends of a meteor that's seen in just one frame are in no special order.
 - Any sky has a stray meteor about every 150 frames. A shower starts one in every frame.
