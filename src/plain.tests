@@ -61,6 +61,20 @@ pub fn subtract(edit levels: [Int], pixels: [u16], width: Side) -> List<u16> {
   List.filled_by(pixels.size, at => u16(max(pixels[at] - levels[tile_of[at]], 0)))
 }
 
+// Blacks out each pixel that was bright in the picture before, and all of the first picture. Their
+// backgrounds have been subtracted.
+pub fn moving(edit before: List<u16>?, pixels: [u16]) -> List<u16> {
+  var left = List.filled(pixels.size, u16(0))
+  if before is some(earlier) {
+    for at, light in pixels {
+      if earlier[at] < 250 { left[at] = light }
+    }
+  }
+
+  before = copy pixels
+  left
+}
+
 // The bright pixels of a picture whose background has been subtracted.
 pub fn glints(pixels: [u16], width: Side) -> List<Glint> {
   var found = List<Glint>()
