@@ -4,6 +4,7 @@ part proofs/background
 
 import masks { bitmask_x64 }
 import ./frame { Frame, Glint, Point, Side, bright, tile_side }
+import ./scenery { Scenery }
 import ./tiles { Group, Tile, Tiles, first_lane, floor_depth, group_size, no_floor, tile_size }
 import ./vectors { bytes }
 
@@ -17,15 +18,25 @@ const lowest_median: u8 = floor_depth - 6
 const median_steps: [u8; 4] = [8, 4, 2, 1]
 const highest_median: u8 = lowest_median + 15
 
-pub type Background { levels: List<u16>, frames_seen: Size = 0 }
+// It only remembers the scenery if that's to be ignored.
+pub type Background { levels: List<u16>, scenery: Scenery?, frames_seen: Size = 0 }
 
-pub fn Background.new(width: Side, height: Side) -> Background {
-  Background { levels: List.filled(tiles.count(width, height), u16(0)) }
+pub fn Background.new(width: Side, height: Side, ignores_still: Bool = false) -> Background {
+  Background {
+    levels: List.filled(tiles.count(width, height), u16(0)),
+    scenery: if ignores_still { some(Scenery.new()) } else { none },
+  }
+}
+
+// Leaves the picture with just the glints that streaks may be made of.
+pub fn Background.pick_glints(edit self, edit picture: Frame) {
+  @subtract(edit picture)
+  if edit @scenery is some(still) { still.ignore(edit picture.glints) }
 }
 
 // Lists the pixels that are still bright once the sky's light is subtracted. No later stage needs
 // any others, so the picture is only read.
-pub fn Background.subtract(edit self, edit picture: Frame) {
+fn Background.subtract(edit self, edit picture: Frame) {
   require picture.number == @frames_seen
   require picture.calibrated.is_complete(), picture.calibrated.floors.size == @levels.size
   claim @frames_seen == old @frames_seen + 1 and picture.calibrated == old picture.calibrated

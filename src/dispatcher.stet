@@ -16,6 +16,7 @@ pub data Shift {
   threads: Threads,
   pool: PoolSize,
   source: Source = :generated,
+  ignores_still: Bool = false,
 }
 
 // A frame of the pool, with the time spent on it so far, and the thread that had it last.

@@ -23,7 +23,7 @@ type Equipment = generated(camera: Camera, lens: Optics) | real(dark: Dark?)
 // What they remember from frame to frame. Nobody waits for these locks, since each of the three
 // stages is on one thread.
 locked port Input = Socket { unplug, plug, capture }
-locked port Sky = Background { subtract }
+locked port Sky = Background { pick_glints }
 locked port Logbook = Recorder { record, finish, summary }
 
 // A thread can't wait while it holds a lock, so it takes the feed out to receive a picture.
@@ -83,7 +83,8 @@ fn run_night(rig: Rig, shift: Shift, take supervisor: Controller) {
     }
   }
 
-  with Sky = Background.new(shift.width, shift.height), Logbook = Recorder.new() {
+  with Sky = Background.new(shift.width, shift.height, shift.ignores_still),
+      Logbook = Recorder.new() {
     crew.run(
       shift,
       supervisor,
@@ -107,7 +108,7 @@ fn receive() -> Arrival {
 fn Rig.run_stage(self, stage: Stage, edit picture: Frame) {
   // A stage that may run on several threads has no memory, and prints nothing.
   claim if not stage.remembers {
-    Sky.subtract never called and Logbook.record never called and print never called
+    Sky.pick_glints never called and Logbook.record never called and print never called
   }
 
   claim if stage is not :capture or @equipment is :generated(_, _) { Input.capture never called }
@@ -121,7 +122,7 @@ fn Rig.run_stage(self, stage: Stage, edit picture: Frame) {
       :generated(_, lens) => calibrate.calibrate(lens, edit picture)
       :real(dark) => light.calibrate(dark, edit picture)
     }
-    :background => Sky.subtract(edit picture)
+    :background => Sky.pick_glints(edit picture)
     :streaks => picture.streaks = streaks.find(picture)
     :record => for meteor in Logbook.record(picture, picture.number == @frames - 1) {
       print("{meteor}")

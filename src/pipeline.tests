@@ -4,16 +4,18 @@ import random
 import system { FakeDisk, FakeStdin, FakeStdout }
 import ./controller { Policy }
 import ./crew { Stopwatch }
-import ./frame { Glint, Point, Side, Streak }
+import ./frame { Glint, Point, Streak }
 import ./pictures { Picture }
 import ./plain
 import ./plain_streaks
 import ./plan { Plan }
 import ./planner { Capacity, Nanos }
 
-fn plain_detections(weather: Night, seed: Int, width: Side, height: Side) -> List<Text> {
+fn plain_detections(weather: Night, seed: Int, shift: Shift) -> List<Text> {
+  Shift { width, height, ignores_still, .. } = shift
   lens = plain.optics_for(width, height)
   var levels = List.filled(width * height / 64, 0), logbook = Recorder.new(), lines = List<Text>()
+  var before: List<u16>? = none
   for number in 0..weather.frames {
     var picture = Frame.new(width, height)
     var pixels = plain.capture(seed, weather, number, lens, width)
@@ -23,7 +25,9 @@ fn plain_detections(weather: Night, seed: Int, width: Side, height: Side) -> Lis
       picture.stars += Int(plain.remove_star(edit pixels, width, star.corner))
     }
 
-    picture.glints = plain.glints(plain.subtract(edit levels, pixels, width), width)
+    pixels = plain.subtract(edit levels, pixels, width)
+    if ignores_still { pixels = plain.moving(edit before, pixels) }
+    picture.glints = plain.glints(pixels, width)
     picture.sky_level = u16(levels.sum() / levels.size)
     picture.streaks = plain_streaks.find(picture)
     for meteor in logbook.record(picture, number == weather.frames - 1) { lines.push("{meteor}") }
@@ -54,7 +58,7 @@ ErraticStopwatch is Stopwatch {
 // A night, and a crew whose pool is small enough that each of its frames is used again.
 data Scene { seed: Int, weather: Night, shift: Shift, supervisor: Controller }
 
-fn any_scene(edit rng: random.Rng) -> Scene {
+fn any_scene(ignores_still: Bool, edit rng: random.Rng) -> Scene {
   skies = ["dark", "stars", "clouds", "meteors", "stars+meteors", "stars+clouds+meteors"]
   spells = List.filled_by(4, _ => "{skies[rng.below(skies.size)]}:{1 + rng.below(3)}")
   weather = Night.parse(spells)
@@ -65,6 +69,7 @@ fn any_scene(edit rng: random.Rng) -> Scene {
     height,
     threads: 3 + rng.below(5),
     pool: 2 + rng.below(2),
+    ignores_still,
   }
 
   first = Plan.parse(
@@ -84,10 +89,10 @@ fn any_scene(edit rng: random.Rng) -> Scene {
 
 test "any night's detections are the plain ones, while the plan keeps changing" (choice: Int) {
   var rng = random.new(choice)
-  Scene { seed, weather, shift, supervisor } = any_scene(edit rng)
+  Scene { seed, weather, shift, supervisor } = any_scene(each(false, true), edit rng)
   with Stopwatch = ErraticStopwatch { rng } {
     simulate(only: [], () => observe(weather, seed, shift, supervisor))
-    expect printed_detections() == plain_detections(weather, seed, shift.width, shift.height)
+    expect printed_detections() == plain_detections(weather, seed, shift)
   }
 }
 
@@ -114,12 +119,12 @@ fn scribble(stage: Stage, edit picture: Frame, rig: Rig) {
 
 test "nothing that a frame or a buffer held before shows in the detections" (choice: Int) {
   var rng = random.new(choice)
-  Scene { seed, weather, shift, supervisor } = any_scene(edit rng)
+  Scene { seed, weather, shift, supervisor } = any_scene(each(false, true), edit rng)
   Shift { width, height, .. } = shift
   rig = Rig.generated(weather, seed, shift)
   with Stopwatch = ErraticStopwatch { rng },
       Input = Socket { feed: none },
-      Sky = Background.new(width, height),
+      Sky = Background.new(width, height, shift.ignores_still),
       Logbook = Recorder.new() {
     crew.run(
       shift,
@@ -131,22 +136,24 @@ test "nothing that a frame or a buffer held before shows in the detections" (cho
       },
       (_, _) => {},
     )
-    expect printed_detections() + [Logbook.summary()]
-      == plain_detections(weather, seed, width, height)
+    expect printed_detections() + [Logbook.summary()] == plain_detections(weather, seed, shift)
   }
 }
 
-fn plain_input_detections(good: [Picture], covered: Picture?) -> List<Text> {
+fn plain_input_detections(good: [Picture], covered: Picture?, ignores_still: Bool) -> List<Text> {
   (width, height) = (good[0].width, good[0].height)
   var levels = List.filled(width * height / 64, 0), logbook = Recorder.new(), lines = List<Text>()
+  var before: List<u16>? = none
   for number, given in good {
     var picture = Frame.new(width, height)
-    pixels = List.filled_by(width * height, at => {
+    var pixels = List.filled_by(width * height, at => {
       u16(max(given.plain_light(at) - (covered?.plain_light(at) else 0), 0))
     })
 
     picture.number = number
-    picture.glints = plain.glints(plain.subtract(edit levels, pixels, width), width)
+    pixels = plain.subtract(edit levels, pixels, width)
+    if ignores_still { pixels = plain.moving(edit before, pixels) }
+    picture.glints = plain.glints(pixels, width)
     picture.sky_level = u16(levels.sum() / levels.size)
     picture.streaks = plain_streaks.find(picture)
     for meteor in logbook.record(picture, number == good.size - 1) { lines.push("{meteor}") }
@@ -164,10 +171,22 @@ test "an input's detections are the plain ones of its good pictures, however the
 ) {
   var rng = random.new(choice)
   (width, height) = (24 + 8 * rng.below(8), 8 + 40 * rng.below(2))
-  good = List.filled_by(
+  var good = List.filled_by(
     1 + rng.below(9),
     number => pictures.any_picture(width, height, number, edit rng),
   )
+
+  // A lamp stands in the meteors' way, and is sometimes off.
+  ignores_still = each(false, true)
+  if ignores_still {
+    (start, length) = ((height - 3) * width + rng.below(width), 1 + rng.below(2 * width))
+    for edit picture in good {
+      if rng.below(4) > 0 {
+        picture.samples[start..][..length].fill(u16(picture.maximum))
+      }
+    }
+  }
+
   covered = if has_dark { some(pictures.any_picture(width, height, 7, edit rng)) } else { none }
   var dark: Dark? = none
   if covered is some(picture) {
@@ -184,7 +203,16 @@ test "an input's detections are the plain ones of its good pictures, however the
   }
 
   (threads, pool) = (4 + rng.below(3), 1 + rng.below(4))
-  shift = Shift { frames: Size.largest(), width, height, threads, pool, source: :input }
+  shift = Shift {
+    frames: Size.largest(),
+    width,
+    height,
+    threads,
+    pool,
+    source: :input,
+    ignores_still,
+  }
+
   supervisor = Controller.new(
     Policy { margin: 0, window: 1, capacity: Capacity { threads, at_once: 8, source: :input } },
     Plan.parse("capture,calibrate:2,background+streaks+record"),
@@ -197,6 +225,6 @@ test "an input's detections are the plain ones of its good pictures, however the
       expect left.damage() == if is_damaged { some(damage) } else { none }
     })
 
-    expect printed_detections() == plain_input_detections(good, covered)
+    expect printed_detections() == plain_input_detections(good, covered, ignores_still)
   }
 }
