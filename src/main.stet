@@ -25,10 +25,12 @@ data Options {
   spells: List<Text>,  // the night's weather, such as stars:300 clouds+meteors:50
   // the night's frames, as binary PGM pictures
   input: cli.FileOrDash?,
-  dark: cli.File?,       // a picture taken with the lens covered, to subtract from the input's
-  seed: Int?,            // which night to generate (1 by default)
-  width: Side?,          // in pixels (640 by default)
-  height: Side?,         // in pixels (480 by default)
+  dark: cli.File?,  // a picture taken with the lens covered, to subtract from the input's
+  seed: Int?,       // which night to generate (1 by default)
+  width: Side?,     // in pixels (640 by default)
+  height: Side?,    // in pixels (480 by default)
+  // leave out what stands still: all of frame 0, and pixels that were bright in the frame before
+  ignore_still: Bool,
   threads: Threads = 4,  // the size of the crew
   pool: PoolSize = 8,    // how many frames may be in flight
   margin: Percent = 10,  // the gain in percent that a new plan must beat; 100 keeps the first
@@ -104,14 +106,21 @@ fn main() -> u8 {
   // A generated night is run with just the options that were given.
   claim before pipeline.observe(weather, seed, shift, _) {
     any cli.read<Options>(_, _, _, _, _) returned options {
-      Options { threads, pool, .. } = options
+      Options { threads, pool, ignore_still: ignores_still, .. } = options
       (width, height) = (options.width else 640, options.height else 480)
       options.input is none
         and seed == (options.seed else 1)
         and options.weather() returns asked
         and weather == asked
-        and shift
-          == Shift { frames: asked.frames, width, height, threads, pool, source: :generated }
+        and shift == Shift {
+          frames: asked.frames,
+          width,
+          height,
+          threads,
+          pool,
+          source: :generated,
+          ignores_still,
+        }
     }
   }
 
@@ -131,6 +140,7 @@ fn main() -> u8 {
           threads: options.threads,
           pool: options.pool,
           source: :input,
+          ignores_still: options.ignore_still,
         }
         and any core_count returned count { options.asks_for(supervisor, count) }
     }
@@ -168,7 +178,15 @@ fn Options.search(self) -> u8 {
   if @input is some(file) { return @search_input(file.path(), supervisor) }
 
   (width, height) = (@width else 640, @height else 480)
-  shift = Shift { frames: weather.frames, width, height, threads, pool }
+  shift = Shift {
+    frames: weather.frames,
+    width,
+    height,
+    threads,
+    pool,
+    ignores_still: @ignore_still,
+  }
+
   pipeline.observe(weather, @seed else 1, shift, supervisor)
   0
 }
@@ -197,6 +215,7 @@ fn Options.search_input(self, path: Path?, take supervisor: Controller) -> u8 {
     threads: @threads,
     pool: @pool,
     source: :input,
+    ignores_still: @ignore_still,
   }
 
   left = pipeline.observe_input(pictures, dark, shift, supervisor)

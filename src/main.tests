@@ -1,5 +1,6 @@
 // These tests run the real main on a simulated machine.
 import server/scenarios { CommandResult, run_command, becomes_true, start_command, write_file }
+import ./frame { Side }
 import ./pictures { Picture }
 
 const small = "--width 64 --height 48"
@@ -62,6 +63,7 @@ test "a bad command line is refused, with the reason" with scenarios {
     ("--height 0", "multiple of 8"),
     ("--threads 0", "--threads"),
     ("--pool 0", "--pool"),
+    ("--ignore-still=yes", "--ignore-still"),
     ("--plan capture,calibrate,background,streaks,record", "needs 5 threads"),
     ("--plan capture+calibrate+background:2,streaks+record", "each takes one thread"),
   )
@@ -79,11 +81,8 @@ test "a reader that goes away ends the run" with scenarios {
   })
 }
 
-// A picture of 96 by 8 pixels. Each run is its first pixel's index, its length and its sample.
 fn strip_of_sky(maximum: Int, sky: u16, runs: [(Int, Int, u16)]) -> Picture {
-  var picture = Picture.flat(96, 8, maximum, sky)
-  for (start, length, sample) in runs { picture.samples[start..][..length].fill(sample) }
-  picture
+  Picture.flat(96, 8, maximum, sky).with_runs(runs)
 }
 
 // Five pictures, with a meteor in the middle three.
@@ -220,5 +219,106 @@ test "options and files that don't suit an input are refused by name" with scena
     write_file("empty.pgm", "")
     result = run_command(arguments)
     expect result.exit_code == 2 and result.stdout == "" and result.stderr.contains(reason)
+  })
+}
+
+// A picture for each list of runs, on a sky of 46.
+fn recording(width: Side, height: Side, frames: [List<(Int, Int, u16)>]) -> List<u8> {
+  frames.flat_map(runs => Picture.flat(width, height, 255, 46).with_runs(runs).bytes())
+}
+
+test "a time stamp is listed in every frame, unless what stands still is ignored" with scenarios {
+  stamp = (14 * 64 + 2, 60, u16(120))
+  night = recording(64, 16, [[stamp], [stamp, (131, 25, 110)], [stamp, (156, 25, 110)], [stamp]])
+  meteor = "frames 1-2: meteor from (3, 2) to (52, 2), light 51200\n"
+  with_tool(() => {
+    write_file("night.pgm", night)
+    expect run_command("--input night.pgm --ignore-still") == CommandResult {
+      stdout: meteor + "recorded 4 frames and 1 meteor, checksum a501ce8f5ddcb129\n",
+    }
+
+    expect run_command("--input night.pgm") == CommandResult {
+      stdout: "frames 0-0: meteor from (2, 14) to (61, 14), light 71040\n"
+        + "frames 1-1: meteor from (2, 14) to (61, 14), light 71040\n"
+        + "frames 2-2: meteor from (2, 14) to (61, 14), light 71040\n"
+        + meteor
+        + "frames 3-3: meteor from (2, 14) to (61, 14), light 71040\n"
+        + "recorded 4 frames and 5 meteors, checksum 0398ca02a82ecf03\n",
+    }
+  })
+}
+
+test "a mast adds no light to a meteor that crosses it, and nor does an overlap" with scenarios {
+  mast = List.filled_by(8, y => (64 * y + 15, 2, u16(120)))
+  night = recording(64, 8, [mast, [(195, 28, u16(110))] + mast, [(219, 32, u16(110))] + mast, mast])
+  with_tool(() => {
+    expect run_command("--input - --ignore-still", input: night) == CommandResult {
+      stdout: "frames 1-2: meteor from (3, 3) to (58, 3), light 55296\n"
+        + "recorded 4 frames and 1 meteor, checksum 4fe3326721cb1931\n",
+    }
+  })
+}
+
+test "a light that stands still is listed each time that it comes on" with scenarios {
+  lamp = (266, 30, u16(120))
+  with_tool(() => {
+    write_file("night.pgm", recording(64, 8, [[], [lamp], [lamp], [lamp], [], [lamp]]))
+    expect run_command("--input night.pgm --ignore-still") == CommandResult {
+      stdout: "frames 1-1: meteor from (10, 4) to (39, 4), light 35520\n"
+        + "frames 5-5: meteor from (10, 4) to (39, 4), light 35520\n"
+        + "recorded 6 frames and 2 meteors, checksum 1e74d5effb980330\n",
+    }
+  })
+}
+
+test "a pixel stands still once it has been 250 above its sky, however it grows" with scenarios {
+  night = [u16(272), 521, 522, 2320].flat_map(
+    sample => Picture.flat(32, 8, 4095, 272).with_runs([(132, 24, sample)]).bytes()
+  )
+  with_tool(() => {
+    write_file("night.pgm", night)
+    expect run_command("--input night.pgm --ignore-still") == CommandResult {
+      stdout: "frames 2-2: meteor from (4, 4) to (27, 4), light 6000\n"
+        + "recorded 4 frames and 1 meteor, checksum 398c9ad06f0925a2\n",
+    }
+  })
+}
+
+test "frame 0 has no streak, and what's left of an overlap has to be 20 long" with scenarios {
+  first = (192, 30, u16(110))
+  night = recording(64, 8, [[first], [(212, 30, 110)], [], [first], [(212, 29, 110)]])
+  with_tool(() => {
+    write_file("night.pgm", night)
+    expect run_command("--input night.pgm --ignore-still") == CommandResult {
+      stdout: "frames 1-1: meteor from (30, 3) to (49, 3), light 20480\n"
+        + "frames 3-3: meteor from (0, 3) to (29, 3), light 30720\n"
+        + "recorded 5 frames and 2 meteors, checksum 3b549643691224cd\n",
+    }
+  })
+}
+
+test "what stands still is judged after the dark picture, and up to any damage" with scenarios {
+  night = recording(64, 8, [[(133, 40, 80)], [(133, 40, 120)], [(133, 40, 120)], []])
+  with_tool(() => {
+    write_file("night.pgm", night[..night.size - 424])
+    write_file("dark.pgm", Picture.flat(64, 8, 255, 10).with_runs([(133, 40, 44)]).bytes())
+    expect run_command("--input night.pgm --dark dark.pgm --ignore-still") == CommandResult {
+      exit_code: 4,
+      stdout: "frames 1-1: meteor from (5, 2) to (44, 2), light 25600\n"
+        + "recorded 3 frames and 1 meteor, checksum 8d42ce97f530a381\n",
+      stderr: "skywatch: frame 3 is cut short\n",
+    }
+  })
+}
+
+test "what stands still can be ignored on a generated night" with scenarios {
+  with_tool(() => {
+    expect run_command("--ignore-still stars+clouds:10 --width 16 --height 8")
+      == CommandResult { stdout: "recorded 10 frames and 0 meteors, checksum ab5b773d7496799f\n" }
+
+    // This seed's meteor is in view in frame 0.
+    night = "--seed 3 meteors:1"
+    expect run_command(night).stdout.contains("recorded 1 frame and 1 meteor,")
+    expect run_command("{night} --ignore-still").stdout.contains("recorded 1 frame and 0 meteors,")
   })
 }

@@ -9,6 +9,13 @@ pub fn Picture.flat(width: Side, height: Side, maximum: Maximum, sample: u16) ->
   Picture { width, height, maximum, samples: List.filled(width * height, sample) }
 }
 
+// Each run is its first pixel's index, its length and its sample.
+pub fn Picture.with_runs(self, runs: [(Int, Int, u16)]) -> Picture {
+  var picture = copy self
+  for (start, length, sample) in runs { picture.samples[start..][..length].fill(sample) }
+  picture
+}
+
 pub fn Picture.bytes(self, gap: Str = "\n") -> List<u8> {
   var bytes = concat(["P5{gap}{@width}{gap}{@height}{gap}{@maximum}\n"])
   for sample in @samples {

@@ -3,6 +3,7 @@
 set -e
 
 "$PROGRAM" --help | grep -q usage
+"$PROGRAM" --help | grep -q -e '--ignore-still .*stands still'
 
 # A shower starts one meteor in each frame. Where two overlap, a few are split or merged.
 for sky in meteors stars+meteors clouds+meteors stars+clouds+meteors; do
