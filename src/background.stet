@@ -22,6 +22,9 @@ const highest_median: u8 = lowest_median + 15
 pub type Background { levels: List<u16>, scenery: Scenery?, frames_seen: Size = 0 }
 
 pub fn Background.new(width: Side, height: Side, ignores_still: Bool = false) -> Background {
+  claim (result.scenery is not none) == ignores_still
+  claim every point: Point { result.hides(point) == ignores_still }
+
   Background {
     levels: List.filled(tiles.count(width, height), u16(0)),
     scenery: if ignores_still { some(Scenery.new()) } else { none },
@@ -30,6 +33,29 @@ pub fn Background.new(width: Side, height: Side, ignores_still: Bool = false) ->
 
 // Leaves the picture with just the glints that streaks may be made of.
 pub fn Background.pick_glints(edit self, edit picture: Frame) {
+  claim (@scenery is none) == (old @scenery is none)
+
+  // Each bright pixel is listed once unless it was to be ignored, and nothing else is.
+  claim every glint: Glint {
+    is_in_padding(glint.point, picture.calibrated)
+      or picture.glints.count_of(glint)
+        == Int(is_glint(glint, picture.calibrated, @levels) and not (old self).hides(glint.point))
+  }
+
+  // A pixel that's to be ignored never reaches streak finding, however bright it is.
+  claim every glint in picture.glints { not (old self).hides(glint.point) }
+
+  // The next frame will ignore just the pixels that are bright in this one.
+  claim every glint: Glint {
+    if @scenery is not none and is_glint(glint, picture.calibrated, @levels) {
+      @hides(glint.point) or is_in_padding(glint.point, picture.calibrated)
+    }
+  }
+
+  claim every point: Point {
+    if @hides(point) { is_bright(point, picture.calibrated, @levels) }
+  }
+
   @subtract(edit picture)
   if edit @scenery is some(still) { still.ignore(edit picture.glints) }
 }

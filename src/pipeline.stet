@@ -76,6 +76,8 @@ fn run_night(rig: Rig, shift: Shift, take supervisor: Controller) {
     given_shift == shift and given_supervisor == old supervisor
   }
 
+  claim before Background.new(_, _, ignores_still) { ignores_still == shift.ignores_still }
+
   // The threads move to no plan until its reason has been printed.
   claim before Dispatcher.adopt(_, adopted) {
     any explain.rearrangement(_, change) returned reason {

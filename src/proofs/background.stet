@@ -118,6 +118,21 @@ spec fn is_glint(glint: Glint, sky: Tiles, levels: [u16]) -> Bool {
     and glint.light == sky.pixel(index, glint.point.y % 8, glint.point.x % 8) - level
 }
 
+spec fn is_bright(point: Point, sky: Tiles, levels: [u16]) -> Bool {
+  index = index_of(point, sky)
+  level = levels.get(index) else return false
+  sky.pixel(index, point.y % 8, point.x % 8) - level >= 250
+}
+
+spec fn is_in_padding(point: Point, sky: Tiles) -> Bool {
+  index_of(point, sky) >= 0 and sky.is_padding(index_of(point, sky))
+}
+
+// Whether the point would be ignored in the next frame.
+spec fn Background.hides(self, point: Point) -> Bool {
+  @scenery is some(still) and still.hides(point)
+}
+
 // Whether the tiles that are done have their next levels and their glints, and the rest have
 // neither.
 spec fn is_subtracted(
