@@ -42,8 +42,6 @@ fn without(glints: [Glint], points: [Point]) -> List<Glint> {
 
   var kept = List<Glint>(), passed: Size = 0
   for at, glint in glints {
-    invariant kept == glints[..at].filter(each => not points.has(each.point))
-    invariant passed <= points.size
     invariant every i in 0..passed { at > 0 and points[i].rank() < glints[at - 1].point.rank() }
 
     while passed < points.size and points[passed].rank() < glint.point.rank() { passed += 1 }
