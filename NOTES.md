@@ -42,10 +42,10 @@
   so no frame that has come waits for the next one.
 - A meteor is listed once it has ended, or when the night does. Frames are numbered from 0.
 - A streak has to be at least 20 pixels long in its frame.
-- With `--ignore-still`, a bright pixel is ignored if it's in frame 0, or was bright in the frame just
-  before, even if it was ignored there. Each frame is judged against its own sky.
-- An ignored pixel is like any that isn't bright. It adds no light, and a streak carries on across a
-  gap of up to two of them. Ignoring pixels counts toward background estimation's cost.
+- With `--ignore-still`, a pixel counts as bright in the frame before even if it was ignored there.
+  Each frame is judged against its own sky.
+- An ignored pixel adds no light to a streak that carries on across it, as across any short gap.
+- Ignoring pixels counts toward background estimation's cost.
 - Among stars, a meteor's ends may be a few pixels off, and its light includes the stars it touched.
 - The ends of a meteor that's seen in just one frame are in no special order.
 - Any sky has a stray meteor about every 150 frames. A shower starts one in every frame.

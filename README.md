@@ -62,13 +62,30 @@ Capture remembers its place in the input, so a plan can only give it one thread.
 `--seed`, `--width` and `--height` are refused with `--input`, and `--dark` is refused without it. So
 is a file that can't be opened, or a dark file that isn't one good picture of the frames' size.
 
+## Ignoring what stands still
+
+    tmp/skywatch --input night.pgm --ignore-still
+
+A lit mast, a time stamp or a treeline is listed as a meteor in every frame. `--ignore-still` leaves
+such things out, with an input or on a generated night. It ignores each bright pixel, which is one
+that's at least 250 above its sky, if the same pixel was also bright in the frame just before. Frame 0
+only shows what's there, so all of its bright pixels are ignored. Streaks are found among the rest.
+Sky levels and star counts stay the same.
+
+- **A meteor that's only in frame 0 is missed.**
+- **A slow one may be missed.** Where it overlaps its own last streak, that part is left out, and what
+  remains still has to be 20 pixels long.
+- **A light that blinks, or hovers around 250, can still be listed,** each time that it becomes bright.
+- A fixed light that's more than two pixels wide cuts a streak that crosses it, and each part has to
+  be 20 pixels long.
+
 ## How it works
 
 | Stage | Its job | Expensive under | Remembers |
 |-|-|-|-|
 | capture | Generates the frame, or reads it | | its place in an input |
 | calibrate | Undoes the camera's flaws, then fits and removes each star. For an input, works out the light and subtracts the dark | stars | |
-| background | Subtracts each tile's sky level, and estimates it again if it has changed | clouds | the levels |
+| background | Subtracts each tile's sky level, and estimates it again if it has changed. With `--ignore-still`, leaves out what stands still | clouds | the levels, and for `--ignore-still` the last frame's bright pixels |
 | streaks | Finds lines among the bright pixels | meteors | |
 | record | Joins the streaks of successive frames into meteors | | the tracks |
 
@@ -164,6 +181,12 @@ has the longer arguments.
 - Reading headers, that each good picture is accepted and reaches its own frame, and loading the dark
   picture, are only tested.
 
+**What stands still.**
+- With `--ignore-still`, the background stage passes on no pixel in frame 0, and after that just those
+  that are bright and weren't in the frame before. Without it, it passes on every bright pixel. The
+  tiles that pad a row are left out of that.
+- That streaks take their pixels and light only from what's passed on is only tested.
+
 **The tuned image processing, in parts.**
 - Capture draws each band of rows the same whatever its buffer held. A new picture is begun from its
   own number, and its stars are counted from zero. That the bands and strips cover the picture is
@@ -195,6 +218,8 @@ These parts aren't joined into one proof that the detections are identical under
 - An input's detections are the plain ones of its good pictures, however its bytes are split, delayed
   or damaged, while the plan keeps changing. On real threads, a file and a pipe agree under all 16 ways
   to join the stages.
+- Both of those comparisons with the plain versions are also made with `--ignore-still`. On real
+  threads, a mast and a treeline then change no detection, under all 16 ways to join the stages.
 - Meteors are printed while the camera pauses, and waiting for it keeps no core busy.
 - The threads follow the schedule and wake when they have work, however late they wake.
 - Each stage is charged its own time, on frames of full, short and uneven strips.
