@@ -133,73 +133,81 @@ pool is set aside at the start, at about a byte a pixel for each frame, however 
 
 ## What's proved
 
-These hold for calls that return. `stet prove --list-claims` has their exact words, and src/proofs
-has the longer arguments.
+The proofs cover how frames move between threads, how plans are chosen, and parts of the image
+processing. These are only tested:
 
-**No frame is lost or out of order.**
-- Each frame goes on just where it stopped, with one thread at a time, and the night isn't over until
-  every frame has been handed in from every stage, however the plan changes.
+- **That meteors are found.** Finding streaks and joining them into meteors aren't proved, and
+  REVIEWS.md lists some that are missed.
+- **That the detections are identical under every arrangement.**
+- **That the proved parts are connected properly,** so that each stage runs its own code on every
+  frame, with the right seed, night, size and dark picture.
+
+The rules below hold unless the program panics or hangs. `stet prove --list-claims` has their exact
+words, and src/proofs has the longer arguments.
+
+**No frame is lost or out of order.** A job is one thread's turn with one frame.
+- Each frame goes on just where it stopped, with one thread at a time. The night isn't over until
+  every frame has been through every stage, however the plan changes.
 - A frame gets into a stage that remembers only once all earlier frames have left that stage. That
   includes capture, with an input.
 - Each frame in flight has its own place in the pool, and its next job gets what its last one left there.
-- No thread is left idle while a frame is ready for its post, so some thread has a job until the night
-  ends. A thread that's given a job by another is rung, and all are at the end.
-- A stage only counts as done when its job is handed in. A thread runs all of a job's stages and no
-  others, and doesn't stop until its wait for a job tells it to.
-- A job is only handed back if its thread's wait for the camera gave no picture. The night only ends
-  early if that wait said that there are no more, and then just before that frame. That the wait gives
-  the right answer is only tested.
-- A thread that's waiting for the camera is rung if the plan moves it. Otherwise no frame is ready for
-  its post. That it then leaves the wait is only tested.
-- That it runs a stage just once on each strip or frame, that ringing wakes it, and that its wait
-  only ends it when the night is over or another thread has failed, are only tested.
+- No thread is left idle while a frame is ready for it, so some thread has a job until the night ends.
+  A thread is signaled when another gives it a job, and all are at the end.
+- A thread runs all of a job's stages and no others, and they only count as done when the job ends.
+  That it runs each just once is only tested.
+- A thread only gives up a job if its wait for the camera gave no picture. The night only ends early
+  if that wait said that there are no more, and then just before that frame.
+- A thread that's waiting for the camera is signaled if the plan moves it. Until then, no frame is
+  ready for it.
+- A thread keeps taking jobs until its wait for one tells it to stop.
+- The waits themselves are only tested: that a signal ends them, and that they give the right answer.
 
-**The plan changes just when that's predicted to pay.**
+**The plan changes just when that's predicted to pay.** Nothing proves that it really does pay.
 - The options reach the crew and the controller unchanged, and no more threads start than the crew.
-  Reading the words of a night or a plan is only tested, as is passing the seed and night to the camera,
-  and an input's size and dark picture to the stages.
+  Reading the words of a night or a plan is only tested.
 - No plan, given or chosen, has two threads reading the input.
-- A plan is accepted just if it has each stage once, in order, with one thread for a stage that
-  remembers. The planner's plan is such a plan, and fits the crew. No other that does is predicted to
-  be quicker, or as quick with fewer handoffs.
-- A prediction is exactly the shortest time per frame at which each step, and the machine, keep up.
-- At the end of each window, the plan changes if and only if some plan would gain more than the margin.
-  Every cost behind that is worked out from the frames' timings, by the rules in NOTES.md.
+- Any other plan is accepted just if it fits the crew and has each stage once, in order, with one
+  thread for a stage that remembers.
+- The planner picks the plan that's predicted to be quickest among those, and breaks a tie by the
+  fewest handoffs.
+- A prediction is the shortest time per frame at which each step, and the machine, would keep up with
+  the costs that were measured or assumed.
+- At the end of each window, the plan changes if and only if some plan is predicted to gain more than
+  the margin. The costs are worked out from the frames' timings, by the rules in NOTES.md.
 - A handoff's old cost keeps all the stages joined for no more than 4,096 frames in a row, rounded up
   to a whole window. It's forgotten just then, and no earlier handoff counts toward the next cost.
 - Each change is printed and then carried out, and the threads move to no other plan.
-- A handoff is counted just when a frame of the pool moves to another thread. Only a job's own stages
-  are charged, and for no more time than its thread used. How that time is shared among them, and
-  that each frame's timings reach the controller, are only tested. So is the time spent reading an
-  input, or waiting for it. A job that's handed back counts no handoff.
+- A handoff is counted just when a frame of the pool moves to another thread, unless that thread
+  gives the job up.
+- Only a job's own stages are charged, and for no more time than its thread used. The rest of the
+  timing is only tested: each stage's share, the time spent reading or waiting for an input, and that
+  each frame's timings reach the controller.
 
 **A real camera's pictures.**
-- A picture is only captured if it's all there, has the first one's size, and has no sample above its
-  maximum. Nothing is read after the end or any damage.
+- A picture is only captured if it's all there and has no sample above its maximum. Nothing is read
+  once the end or any damage has been found.
 - Samples are unpacked as the format says. Each pixel's light is exactly the formula's, less the dark
   picture's at the same place, stopping at zero, and no stars are counted.
-- Reading headers, that each good picture is accepted and reaches its own frame, and loading the dark
-  picture, are only tested.
+- The rest is only tested: reading headers and the dark picture, holding each picture to the first
+  one's size, reporting damage, and that each good picture reaches its own frame, with its own maximum.
 
-**What stands still.**
-- With `--ignore-still`, the background stage passes on no pixel in frame 0, and after that just those
-  that are bright and weren't in the frame before. Without it, it passes on every bright pixel. The
-  tiles that pad a row are left out of that.
-- That streaks take their pixels and light only from what's passed on is only tested.
+**Bright pixels, and what stands still.**
+- A pixel's sky is the median of its 8x8 tile, or the tile's last sky if that's within 16 of the
+  median. So anything that fills half of a tile, even a meteor, counts as sky there and isn't bright.
+- Without `--ignore-still`, the background stage passes on just the bright pixels.
+- With it, that stage passes on no pixel in frame 0, and after that just those that are bright and
+  weren't in the frame before.
+- It's only tested that "bright" starts at exactly 250 above the sky, that nothing is passed on from
+  beyond the picture's right edge, and that streaks use only what's passed on.
 
-**The tuned image processing, in parts.**
-- Capture draws each band of rows the same whatever its buffer held. A new picture is begun from its
-  own number, and its stars are counted from zero. That the bands and strips cover the picture is
-  only tested.
-- The compact tables give each pixel the lens's plain transmission, and the gain that undoes it. That
-  they keep the right dark levels is only tested.
-- Each row that's stored in the tiles reads back exactly, whatever they held before.
-- The background's levels and bright pixels are just those that the rule about medians gives for
-  those tiles. The tiles that pad a row are left out of that.
-- Whole numbers add or take away a star's exact fixed-point light, and are only trusted where that's
-  a set distance from a half. That the distance is enough for floating point is tested, as below.
-
-These parts aren't joined into one proof that the detections are identical under every arrangement.
+**The speed-ups, in parts.**
+- A calibrated picture reads back exactly from its compact form, whatever the frame held before.
+- A generated picture is begun from its own number, and its stars are counted from zero. Each band of
+  rows is drawn the same whatever its buffer held. That the bands cover the picture is only tested.
+- The generated camera's compact tables dim each pixel, and brighten it again, as the plain formulas
+  do. That they keep the right dark levels is only tested.
+- A generated star's light is added or taken away in whole numbers only where it's a set distance
+  from a rounding tie. That floating point would then round the same way is only tested.
 
 ## What's checked as it runs
 
