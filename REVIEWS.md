@@ -95,3 +95,85 @@ those parts are only tested.
 - A pixel has to be 300 above its sky, and not 250.
 - A picture of another size is accepted, and its size replaces the first one's.
 - A frame isn't given its picture's maximum.
+
+## 2027-01-08, second review, at 7a6dade
+
+The code hasn't changed, so the three bugs above are still open. This review looked at things that
+meet in one picture, at real cameras' quirks, and at long runs. It found two more bugs, both with
+`--input`.
+
+The pictures are like those above, at 256x64. This runs a night, given its number of frames, which
+pixels are lit in frame `f`, and any switch:
+
+    film() { python3 -c "import sys
+    for f in range($1): sys.stdout.buffer.write(b'P5 256 64 255\n' +
+      bytes(200 if $2 else 20 for y in range(64) for x in range(256)))" | tmp/main --input - $3; }
+
+### Bugs, worst first
+
+**4. A thin wire or mast can hide a meteor, and is then listed in its place, even with `--ignore-still`.**
+
+    film 4 'y in (16, 17) or f == 1 and 24 <= x < 224 and y in (21, 22)' --ignore-still
+    film 3 'x in (123, 124) or f == 1 and 104 <= x < 144 and 18 <= y < 21' --ignore-still
+
+- Right answer: one meteor in frame 1, each time. The first runs from (24, 21) to (223, 22), and
+  doesn't touch the wire. The second is 40 long, and crosses a mast two pixels wide at a right angle.
+  README.md says that any such streak counts, and only warns that a light cuts one if it's more than
+  two wide. Neither light blinks or hovers, so the switch should leave it out.
+- What it did: the first gave `frames 2-2: meteor from (24, 16) to (223, 17)`, which is the wire, one
+  frame late, and nothing for the meteor. The second gave no meteor, and misses it without the switch
+  too. Both had exit code 0.
+- A meteor 3 wide crossed a mast 2 wide at random places, 50 times for each column:
+
+  | Angle to the mast | 10° | 20° | 45° | 90° |
+  |-|-|-|-|-|
+  | 36 long: missed | 24 | 15 | 7 | 31 |
+  | 100 long: listed twice | 35 | 49 | 11 | 31 |
+  | 100 long: the mast is listed afterward | 30 | 0 | 0 | 0 |
+
+- README.md does say, under "What's proved", that anything filling half of a tile counts as sky. So
+  try these along with bug 1, though nothing here is more than three pixels wide.
+
+**5. Two meteors that fly side by side exchange their paths.**
+
+    film 4 'y == 20 and 0 <= x - 50 * f < 50 or y == 28 and f > 0 and 0 <= x - 55 * f < 55'
+
+- Right answer: frames 0-3 from (0, 20) to (199, 20) with light 576,000, and frames 1-3 from (55, 28)
+  to (219, 28) with 475,200. Each goes straight on from the pixel where it stopped, and they never
+  touch, as when a meteor breaks in two. With `y == 30`, both are listed rightly.
+- What it did: listed frames 0-3 from (0, 20) to (219, 28) with 619,200, a path that nothing took, and
+  frames 1-3 from (50, 20) to (199, 20) with 432,000. README.md only warns of meteors that overlap.
+- Of 100 pairs, 2 wide, that crossed five frames at random angles, 70 had a wrong count, frames or path
+  at 8 pixels apart, 75 at 9, 31 at 10 and none at 12.
+
+### For the owner to decide
+
+- **A time stamp that ticks can still be listed with `--ignore-still`.** An hour of a clock with digits
+  28 pixels tall gave 427 to 1,507 meteors, depending on its place. At 21 tall it gave up to 121, and
+  at 14 none. That follows the ticket's rule, but README.md names a time stamp as a thing that's left out.
+- **A meteor with a wake is listed once per frame** if its streaks overlap by more than 35 pixels.
+  `film 5 'y in (20, 21) and 0 <= x - 40 * f < 80'` gives five, or one with `--ignore-still`.
+- **A dark thing that moves, such as a bird at dusk, is listed as a meteor,** with or without the switch:
+  `film 5 'not (16 <= y < 22 and 0 <= x - 40 * f < 40)'`.
+- **A short streak that crosses a long one at 20° or less is usually lost,** if they're 2 wide. With
+  lengths of 50 and 200 at 20°, 84 of 100 tries listed just one.
+- **A curved path is split,** as a fisheye lens would draw it. A meteor that went 600 pixels in 20
+  frames, on a radius of 500, was listed two or three times in all 20 tries.
+- **Grain is slow well before it's static, and `--ignore-still` doesn't help.** One second of video at
+  1280x720 took 0.15 s with noise of 6 samples (sigma), 5 s with 7, and 30 s with 8, which also gave 271
+  false meteors. Under 3% of those pixels are bright. Try this along with bug 3.
+- **Mild grain nearly triples the memory.** At 3840x2160 with `--margin 100`, noise of 4 samples took
+  207 MB, and a smooth sky 77 MB. README.md only gives "about a byte a pixel".
+
+### Tried, with nothing wrong
+
+- Lone streaks 2 or 3 wide and 20 to 60 long: all 4,800 were listed once, with exactly their light.
+  Streaks 1 to 3 wide and 300 to 3,800 long were each listed once.
+- Streaks among up to 3,000 hot pixels, or 1,000 small stars. Of 3,000, one was missed and two were split.
+- A camera that paused for 400 s, a reader that did, and stopping and resuming the program as it read.
+- A closed pipe and a full disk while the camera waits, under all 16 ways to join the stages.
+- Memory over 1.2 million frames, and the number of threads. A crew of 256 on one core.
+- Generated nights at six sizes, from 136x88 to 3840x2160 and 8192x64. Stars, clouds and
+  `--ignore-still` didn't change the number of meteors. A run under valgrind had the same checksum.
+- Odd and repeated options, spells of no frames, devices and pipes as `--input` or `--dark`, standard
+  input that was partly read, and output appended to the input file.
