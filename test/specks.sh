@@ -36,3 +36,15 @@ keeps_up() {
 
 keeps_up 1920 1080 3000 3 0
 keeps_up 1280 720 0 0 8
+
+# Specks of any size are no harder, however many there are, so long as most of them stand apart.
+for side in 1 2 3 5 8; do
+  for percent in 1 2; do
+    keeps_up 1280 720 $((9216 * percent / side / side)) "$side" 0
+  done
+done
+
+keeps_up 1280 720 0 0 7
+keeps_up 1280 720 0 0 9
+keeps_up 1280 720 1000 3 7
+keeps_up 8192 112 1000 3 7
