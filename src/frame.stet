@@ -20,6 +20,23 @@ pub data Glint { point: Point, light: u16 }
 // Glints are listed row by row, like pixels.
 pub fn Point.rank(self) -> Int { (Int(@y) << 16) + @x }
 
+pub fn Point.squared_distance(self, other: Point) -> Int {
+  (Int(@x) - other.x).pow(2) + (Int(@y) - other.y).pow(2)
+}
+
+// A rectangle of pixels.
+pub data Bounds { corner: Point, width: Size, height: Size }
+
+// The smallest that has all of the points, which go row by row.
+pub fn Bounds.of(points: [Point]) -> Bounds {
+  require not points.is_empty()
+
+  var left = points[0].x, right = left
+  for point in points { (left, right) = (min(left, point.x), max(right, point.x)) }
+  (top, bottom) = (points[0].y, points[points.size - 1].y)
+  Bounds { corner: Point { x: left, y: top }, width: right - left + 1, height: bottom - top + 1 }
+}
+
 // One frame doesn't show which way a streak was drawn, so its ends are in no special order.
 pub data Streak { ends: (Point, Point), light: Int }
 

@@ -1,6 +1,6 @@
 // The plain version of streak finding, which the fast one has to match exactly.
 import math { pi }
-import ./frame { Frame, Point, Streak }
+import ./frame { Frame, Glint, Point, Streak }
 
 const least_length = 20
 const longest_gap = 2
@@ -40,9 +40,35 @@ fn Line.is_near(self, point: Point) -> Bool {
 
 fn is_stronger(a: Line, b: Line) -> Bool { a.votes > b.votes }
 
-// Takes the strongest line again and again, each time among the points that no earlier one used.
+// Floods each cluster from its first glint, across gaps of up to two pixels.
+pub fn clusters(glints: [Glint]) -> List<List<Glint>> {
+  var left = Map.of(glints, glint => ((Int(glint.point.x), Int(glint.point.y)), glint))
+  var found = List<List<Glint>>()
+  for glint in glints {
+    var cluster = List<Glint>(), ahead: List<(Int, Int)> = [(glint.point.x, glint.point.y)]
+    while ahead.pop() is some((x, y)) {
+      cluster.push(left.swap_remove((x, y)) else continue)
+      for k in 0..49 { ahead.push((x + k % 7 - 3, y + k / 7 - 3)) }
+    }
+
+    if not cluster.is_empty() {
+      found.push(cluster.sorted_by(each => (each.point.y, each.point.x)))
+    }
+  }
+
+  found
+}
+
 pub fn find(picture: Frame) -> List<Streak> {
-  points = picture.glints.map(glint => glint.point)
+  clusters(picture.glints).flat_map(cluster => find_in(picture, cluster)).sorted_by(streak => {
+    (a, b) = streak.ends
+    -(Int(a.x) - b.x).pow(2) - (Int(a.y) - b.y).pow(2)
+  })
+}
+
+// Takes the strongest line again and again, each time among the points that no earlier one used.
+fn find_in(picture: Frame, cluster: [Glint]) -> List<Streak> {
+  points = cluster.map(glint => glint.point)
   if points.size < least_length { return [] }
   var unused = copy points, found = List<Streak>()
   var tally = List.filled(2 * (picture.width + picture.height), u16(0))
@@ -56,7 +82,7 @@ pub fn find(picture: Frame) -> List<Streak> {
     line = best_line(stale.direction, unused, edit tally)
     lines.push(line, is_stronger)
     if line.votes < stale.votes { continue }
-    if take_streak(picture, line, points, edit unused) is some(streak) { found.push(streak) }
+    if take_streak(cluster, line, points, edit unused) is some(streak) { found.push(streak) }
   }
 
   found
@@ -78,7 +104,7 @@ fn best_line(direction: Direction, points: [Point], edit tally: [u16]) -> Line {
 }
 
 // Uses up the line's best run, and returns it if it's long enough.
-fn take_streak(picture: Frame, line: Line, points: [Point], edit unused: List<Point>) -> Streak? {
+fn take_streak(cluster: [Glint], line: Line, points: [Point], edit unused: List<Point>) -> Streak? {
   // Votes from other streaks may have tilted the line, so it's fitted again to this run alone.
   rough = best_run(line, points, unused) else panic("unused points voted for the line")
   run = best_run(fit_line(unused.filter(point => rough.has(point))), points, unused) else rough
@@ -88,7 +114,7 @@ fn take_streak(picture: Frame, line: Line, points: [Point], edit unused: List<Po
   // A run of mostly used points is only the edge of a streak that's been found.
   is_new = 2 * (unused_before - unused.size) > run.points.size
   if not is_new or run.last - run.first + 1 < least_length { return none }
-  light = picture.glints.filter(glint => run.has(glint.point)).sum(glint => Int(glint.light))
+  light = cluster.filter(glint => run.has(glint.point)).sum(glint => Int(glint.light))
   Streak { ends: (run.points[0], run.points[run.points.size - 1]), light }
 }
 

@@ -1,13 +1,13 @@
-// The streak-finding stage, a Hough transform. Each bright pixel votes for a line in every
-// direction, so meteors make this stage expensive.
+// The streak-finding stage, a Hough transform of each cluster of bright pixels. Each of them votes
+// for a line in every direction, so meteors make this stage expensive.
 import masks
 import math { pi }
-import ./frame { Frame, Glint, Point, Side, Streak }
+import ./clusters { longest_gap }
+import ./frame { Bounds, Frame, Glint, Point, Streak }
 import ./votes { Ballot, Fan, most_votes, unit_bits }
 
 // These are in pixels.
 const least_length = 20
-const longest_gap = 2
 const half_width = 3
 
 // A unit vector, in fixed point.
@@ -60,20 +60,25 @@ inline fn Line.is_near(self, point: Point) -> Bool {
 
 fn is_stronger(a: Candidate, b: Candidate) -> Bool { a.votes > b.votes }
 
-// A frame's bright points, row by row, and those that no streak has used yet.
+// A cluster's points, row by row, and those that no streak has used yet.
 type Search { points: List<Point>, is_used: List<Bool>, unused: List<Point> }
 
 fn Search.new(points: [Point]) -> Search {
   Search { points, is_used: List.filled(points.size, false), unused: points }
 }
 
-// Takes the strongest line again and again, each time among the points that no earlier one used.
+// Returns the frame's streaks, longest first.
 pub fn find(picture: Frame) -> List<Streak> {
-  points = picture.glints.map(glint => glint.point)
-  if points.size < least_length { return [] }
-  var search = Search.new(points), found = List<Streak>()
-  var tally = List.filled(2 * (picture.width + picture.height), u16(0))
-  var lines = Heap.of(candidates(points, picture.width, picture.height, edit tally), is_stronger)
+  var found = clusters.split(picture.glints, least_length).flat_map(cluster => find_in(cluster))
+  found.sort_by_int(streak => -streak.ends.0.squared_distance(streak.ends.1))
+  found
+}
+
+// Takes the strongest line again and again, each time among the points that no earlier one used.
+fn find_in(cluster: [Glint]) -> List<Streak> {
+  points = cluster.map(glint => glint.point)
+  var search = Search.new(points), found = List<Streak>(), tally = Tally.new(Bounds.of(points))
+  var lines = Heap.of(candidates(points, edit tally), is_stronger)
 
   // Votes only fall as points are used, so a direction is counted again only when it reaches the
   // top. That needs one row of the usual table of votes, which stays in the fastest cache.
@@ -83,14 +88,21 @@ pub fn find(picture: Frame) -> List<Streak> {
     line = best_line(stale.direction, search.unused, edit tally)
     lines.push(Candidate { direction: line.direction, votes: u32(line.votes) }, is_stronger)
     if line.votes < stale.votes { continue }
-    if search.take_streak(line, picture.glints) is some(streak) { found.push(streak) }
+    if search.take_streak(line, cluster) is some(streak) { found.push(streak) }
   }
 
   found
 }
 
-fn candidates(points: [Point], width: Side, height: Side, edit tally: [u16]) -> List<Candidate> {
-  var ballot = Ballot.new(points, width, height)
+// Scratch space for one direction's votes. The line through `corner` has those in the middle.
+type Tally { corner: Point, votes: List<u16> }
+
+fn Tally.new(bounds: Bounds) -> Tally {
+  Tally { corner: bounds.corner, votes: List.filled(2 * (bounds.width + bounds.height), u16(0)) }
+}
+
+fn candidates(points: [Point], edit tally: Tally) -> List<Candidate> {
+  var ballot = Ballot.new(points, Bounds.of(points))
   counts = fans.map(fan => ballot.count(fan))
   List.filled_by(direction_count, i => {
     (direction, count) = (directions[i], counts[i / 16][i % 16])
@@ -104,15 +116,14 @@ fn candidates(points: [Point], width: Side, height: Side, edit tally: [u16]) -> 
   })
 }
 
-// Of the lines with the most votes, it returns the one that got them first. `tally` is scratch
-// space, with offset 0 in its middle.
-simd fn best_line(direction: Direction, points: [Point], edit tally: [u16]) -> Line {
-  middle = tally.size / 2
-  tally.fill(0)
+// Of the lines with the most votes, it returns the one that got them first.
+simd fn best_line(direction: Direction, points: [Point], edit tally: Tally) -> Line {
+  origin = tally.votes.size / 2 - direction.across(tally.corner)
+  tally.votes.fill(0)
   var offset: i32 = 0, most: u16 = 0
   for across in points.map(point => direction.across(point)) {
-    votes = tally[middle + across] + 1
-    tally[middle + across] = votes
+    votes = tally.votes[origin + across] + 1
+    tally.votes[origin + across] = votes
     if votes > most { (offset, most) = (across, votes) }
   }
 

@@ -2,7 +2,7 @@
 //
 // The points of a small cell vote for at most eight neighboring lines in any direction. So a cell's
 // votes are added up in the nibbles of a lane, and reach the tally in one addition.
-import ./frame { Point, Side }
+import ./frame { Bounds, Point }
 import ./vectors { Integers, Weights, add_products, bytes, integers, split }
 
 pub const unit_bits = 14
@@ -21,16 +21,17 @@ pub type Fan = Weights
 data Cell { corner: i32, end: u32 }
 
 pub type Ballot {
-  width: Side,
-  height: Side,
+  bounds: Bounds,
   cells: List<Cell>,
   places: List<i32>,  // From their cells' corners.
   tally: List<u8>,    // A row for each direction, which is zero between counts.
 }
 
-pub fn Ballot.new(points: [Point], width: Side, height: Side) -> Ballot {
+// The points have to be within the bounds.
+pub fn Ballot.new(points: [Point], bounds: Bounds) -> Ballot {
+  Bounds { width, height, .. } = bounds
   var cells = List<Cell>(), places = List<i32>()
-  for (corner, mask) in occupied_cells(points, width) {
+  for (corner, mask) in occupied_cells(points, bounds) {
     var left = mask
     while left != 0 {
       bit = left.trailing_zeros()
@@ -42,18 +43,18 @@ pub fn Ballot.new(points: [Point], width: Side, height: Side) -> Ballot {
   }
 
   row_size = ((width * width + height * height).isqrt() + 24).round_up(64)
-  Ballot { width, height, cells, places, tally: List.filled(16 * row_size, u8(0)) }
+  Ballot { bounds, cells, places, tally: List.filled(16 * row_size, u8(0)) }
 }
 
 fn place(x: Int, y: Int) -> i32 { i32((y << 16) + x) }
 
 // Returns each cell's corner, and a byte of bits for each of its rows. The points come row by row.
-fn occupied_cells(points: [Point], width: Side) -> List<(i32, u64)> {
-  var cells = List<(i32, u64)>(), latest = List.filled(width.ceil_div(cell_width), u32(0))
+fn occupied_cells(points: [Point], bounds: Bounds) -> List<(i32, u64)> {
+  var cells = List<(i32, u64)>(), latest = List.filled(bounds.width.ceil_div(cell_width), u32(0))
   for point in points {
-    (x, y) = (point.x % cell_width, point.y % cell_height)
+    (x, y) = ((point.x - bounds.corner.x) % cell_width, (point.y - bounds.corner.y) % cell_height)
     corner = place(point.x - x, point.y - y)
-    edit index = latest[point.x / cell_width]
+    edit index = latest[(point.x - bounds.corner.x) / cell_width]
     if index >= cells.size or cells[index].0 != corner {
       index = u32(cells.size)
       cells.push((corner, 0))
@@ -69,8 +70,12 @@ fn occupied_cells(points: [Point], width: Side) -> List<(i32, u64)> {
 pub simd fn Ballot.count(edit self, fan: Fan) -> [u8; 16] {
   row_size = @tally.size / 16
   cell_least = least_across(fan, cell_width - 1, cell_height - 1)
-  picture_least = least_across(fan, @width + cell_width, @height + cell_height)
-  rows = integers(k => i32(k * row_size) - (picture_least[k] >> unit_bits))
+  least = add_products(
+    least_across(fan, @bounds.width + cell_width, @bounds.height + cell_height),
+    fan,
+    split([place(@bounds.corner.x, @bounds.corner.y); 16]),
+  )
+  rows = integers(k => i32(k * row_size) - (least[k] >> unit_bits))
 
   var first: Size = 0
   for cell in @cells {

@@ -29,7 +29,8 @@ test "it counts as a plain tally does, even in a picture's corners" (seed: Int) 
 
   points.sort_by_int(point => point.rank())
   points.dedup()
-  var ballot = Ballot.new(points, width, height)
+  whole = Bounds { corner: Point { x: 0, y: 0 }, width, height }
+  var ballot = Ballot.new(points, if points.is_empty() { whole } else { Bounds.of(points) })
   for _ in 0..2 {
     fan = fan_at(List.filled_by(16, _ => rng.below(360)))
 
@@ -42,8 +43,12 @@ test "it counts as a plain tally does, even in a picture's corners" (seed: Int) 
 // A full cell has the most votes for a nibble, and spans the most lines.
 test "it counts a frame that's all bright, in every direction, and stops at a byte's limit" {
   (width, height) = each((32, 24), (264, 8))
-  points = List.filled_by(width * height, at => Point { x: u16(at % width), y: u16(at / width) })
-  var ballot = Ballot.new(points, width, height)
+  corner = each(0, 7927)
+  points = List.filled_by(width * height, at => {
+    Point { x: u16(corner + at % width), y: u16(corner + at / width) }
+  })
+
+  var ballot = Ballot.new(points, Bounds.of(points))
   for first in 0..360 by 16 {
     fan = fan_at(List.filled_by(16, k => (first + k) % 360))
     for k, count in ballot.count(fan) {

@@ -17,11 +17,11 @@ while read -r seed width height checksum; do
     grep -E '^(frames|recorded) ' out | diff expected -
   done
 done <<END
-2 200 104 3ed5885201b5e5bb
--3 8 328 f3c8c4e82b236bde
-4 1288 48 be67832d30760a8a
-5 72 8 9f8770fe0b69098a
-6 64 40 8d5b66c5f288ee5c
-7 8192 16 33178cb71dc71454
-9223372036854775807 504 376 e90a07c94cc9a15e
+2 200 104 38d755262a6d040f
+-3 8 328 720e8bd1cf77204c
+4 1288 48 c26257b455197065
+5 72 8 035eb7748ed378df
+6 64 40 13e9a38c39e53937
+7 8192 16 7a1629858d2483b0
+9223372036854775807 504 376 fb44064a5cc9df55
 END
