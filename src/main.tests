@@ -322,3 +322,33 @@ test "what stands still can be ignored on a generated night" with scenarios {
     expect run_command("{night} --ignore-still").stdout.contains("recorded 1 frame and 0 meteors,")
   })
 }
+
+// Pictures with a sky of 46, whose lit pixels are 120. `is_lit` takes a frame's number, x and y.
+fn film(width: Side, height: Side, frames: Int, is_lit: fn(Int, Int, Int) -> Bool) -> List<u8> {
+  var bytes = List<u8>()
+  for number in 0..frames {
+    samples = List.filled_by(width * height, at => {
+      u16(if is_lit(number, at % width, at / width) { 120 } else { 46 })
+    })
+
+    bytes.extend(Picture { width, height, maximum: 255, samples }.bytes())
+  }
+
+  bytes
+}
+
+test "a thin line of 20 or more pixels is a meteor, and one of 19 isn't" with scenarios {
+  night = film(112, 96, 3, (number, x, y) => match number {
+    0 => 75 <= x <= 109 and y == 77 + ((x - 75) * 26 + 34) / 68
+    1 => 10 <= x <= 29 and y == 10 + ((x - 10) * 14 + 19) / 38
+    else => 60 <= x <= 78 and y == 50
+  })
+
+  with_tool(() => {
+    expect run_command("--input -", input: night) == CommandResult {
+      stdout: "frames 0-0: meteor from (75, 77) to (109, 90), light 41440\n"
+        + "frames 1-1: meteor from (10, 10) to (29, 17), light 23680\n"
+        + "recorded 3 frames and 2 meteors, checksum e55d2b80f39b1f2b\n",
+    }
+  })
+}
