@@ -1,10 +1,12 @@
-// The plain version of streak finding, which the fast one has to match exactly.
+// The plain version of the search for streaks, which the fast one has to match exactly. Both leave
+// it to an Outline to judge what they find, and src/detection.tests checks that.
 import math { pi }
 import ./frame { Frame, Glint, Point, Streak }
+import ./outline { Outline }
 
 const least_length = 20
+const least_votes = 10
 const longest_gap = 2
-const half_width = 3
 
 // A unit vector, in fixed point.
 data Direction { cos: i16, sin: i16 }
@@ -34,7 +36,7 @@ inline fn Direction.across(self, point: Point) -> Int {
   (Int(point.y) * @cos - Int(point.x) * @sin) >> unit_bits
 }
 
-fn Line.is_near(self, point: Point) -> Bool {
+fn Line.is_near(self, point: Point, half_width: Int) -> Bool {
   (@direction.across(point) - @offset).abs() <= half_width
 }
 
@@ -76,9 +78,9 @@ fn find_in(picture: Frame, cluster: [Glint]) -> List<Streak> {
 
   // Votes only fall as points are used, so a direction is counted again only when it reaches the
   // top. That needs one row of the usual table of votes, which stays in the fastest cache.
-  while unused.size >= least_length {
+  while unused.size >= least_votes {
     stale = lines.pop(is_stronger) else break
-    if stale.votes < least_length { break }
+    if stale.votes < least_votes { break }
     line = best_line(stale.direction, unused, edit tally)
     lines.push(line, is_stronger)
     if line.votes < stale.votes { continue }
@@ -103,19 +105,30 @@ fn best_line(direction: Direction, points: [Point], edit tally: [u16]) -> Line {
   Line { direction, offset, votes: most }
 }
 
-// Uses up the line's best run, and returns it if it's long enough.
+// Uses up the line's best run, and returns it if it's a streak.
 fn take_streak(cluster: [Glint], line: Line, points: [Point], edit unused: List<Point>) -> Streak? {
-  // Votes from other streaks may have tilted the line, so it's fitted again to this run alone.
-  rough = best_run(line, points, unused) else panic("unused points voted for the line")
-  run = best_run(fit_line(unused.filter(point => rough.has(point))), points, unused) else rough
-  unused_before = unused.size
-  unused.retain(point => not run.has(point))
+  var run = fitted_run(line, 3, points, unused)
+  if judge(run, cluster, unused) is none and run.points.size < 60 {
+    thin = fitted_run(line, 1, points, unused)
+    if judge(thin, cluster, unused) is not none { run = thin }
+  }
 
+  streak = judge(run, cluster, unused)
+  unused.retain(point => not run.has(point))
+  streak
+}
+
+// Votes from other streaks may have tilted the line, so it's fitted again to its run alone.
+fn fitted_run(line: Line, half_width: Int, points: [Point], unused: [Point]) -> Run {
+  rough = best_run(line, half_width, points, unused) else panic("unused points voted for the line")
+  best_run(fit_line(unused.filter(point => rough.has(point))), half_width, points, unused)
+    else rough
+}
+
+fn judge(run: Run, cluster: [Glint], unused: [Point]) -> Streak? {
   // A run of mostly used points is only the edge of a streak that's been found.
-  is_new = 2 * (unused_before - unused.size) > run.points.size
-  if not is_new or run.last - run.first + 1 < least_length { return none }
-  light = cluster.filter(glint => run.has(glint.point)).sum(glint => Int(glint.light))
-  Streak { ends: (run.points[0], run.points[run.points.size - 1]), light }
+  if 2 * unused.count(point => run.has(point)) <= run.points.size { return none }
+  Outline.new(cluster.filter(glint => run.has(glint.point))).streak()
 }
 
 // The line with the least sum of squared distances from the points.
@@ -135,23 +148,23 @@ fn fit_line(points: [Point]) -> Line {
 }
 
 // Points near a line with no gap between them, which lie from `first` to `last` along it.
-data Run { line: Line, first: Int, last: Int, points: List<Point> }
+data Run { line: Line, half_width: Int, first: Int, last: Int, points: List<Point> }
 
 fn Run.has(self, point: Point) -> Bool {
-  @line.is_near(point) and @first <= @line.direction.along(point) <= @last
+  @line.is_near(point, @half_width) and @first <= @line.direction.along(point) <= @last
 }
 
 // Returns the run that has the most unused points, if any has one. Used points still fill gaps, so
 // that a streak isn't cut where another crosses it.
-fn best_run(line: Line, points: [Point], unused: [Point]) -> Run? {
-  fresh = unused.filter(point => line.is_near(point))
+fn best_run(line: Line, half_width: Int, points: [Point], unused: [Point]) -> Run? {
+  fresh = unused.filter(point => line.is_near(point, half_width))
   if fresh.is_empty() { return none }
-  runs = runs_along(line, points)
+  runs = runs_along(line, half_width, points)
   runs.max_by(run => fresh.count(point => run.has(point)))
 }
 
-fn runs_along(line: Line, points: [Point]) -> List<Run> {
-  var runs = List<Run>(), near = points.filter(point => line.is_near(point))
+fn runs_along(line: Line, half_width: Int, points: [Point]) -> List<Run> {
+  var runs = List<Run>(), near = points.filter(point => line.is_near(point, half_width))
   near.sort_by_int(point => line.direction.along(point))
   for point in near {
     along = line.direction.along(point)
@@ -159,7 +172,7 @@ fn runs_along(line: Line, points: [Point]) -> List<Run> {
       run.last = along
       run.points.push(point)
     } else {
-      runs.push(Run { line, first: along, last: along, points: [point] })
+      runs.push(Run { line, half_width, first: along, last: along, points: [point] })
     }
   }
 

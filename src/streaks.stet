@@ -2,13 +2,18 @@
 // for a line in every direction, so meteors make this stage expensive.
 import masks
 import math { pi }
+import ./axis { Axis }
 import ./clusters { longest_gap }
 import ./frame { Bounds, Frame, Glint, Point, Streak }
+import ./outline { Outline, least_length }
 import ./votes { Ballot, Fan, most_votes, unit_bits }
 
-// These are in pixels.
-const least_length = 20
-const half_width = 3
+// A thin streak's pixels may share their votes between two neighboring lines.
+const least_votes = least_length / 2
+
+// A line takes the points that are up to this many pixels to either side.
+const usual_half_width: i32 = 3
+const thin_half_width: i32 = 1
 
 // A unit vector, in fixed point.
 data Direction { cos: Unit, sin: Unit }
@@ -53,7 +58,7 @@ inline fn project(point: Point, x: Unit, y: Unit) -> i32 {
   (i32(point.x) * i32(x) + i32(point.y) * i32(y)) >> unit_bits
 }
 
-inline fn Line.is_near(self, point: Point) -> Bool {
+inline fn Line.is_near(self, point: Point, half_width: i32) -> Bool {
   across = @direction.across(point)
   (across >= @offset - half_width) & (across <= @offset + half_width)
 }
@@ -82,9 +87,9 @@ fn find_in(cluster: [Glint]) -> List<Streak> {
 
   // Votes only fall as points are used, so a direction is counted again only when it reaches the
   // top. That needs one row of the usual table of votes, which stays in the fastest cache.
-  while search.unused.size >= least_length {
+  while search.unused.size >= least_votes {
     stale = lines.pop(is_stronger) else break
-    if stale.votes < least_length { break }
+    if stale.votes < least_votes { break }
     line = best_line(stale.direction, search.unused, edit tally)
     lines.push(Candidate { direction: line.direction, votes: u32(line.votes) }, is_stronger)
     if line.votes < stale.votes { continue }
@@ -130,49 +135,60 @@ simd fn best_line(direction: Direction, points: [Point], edit tally: Tally) -> L
   Line { direction, offset, votes: most }
 }
 
-// Uses up the line's best run, and returns it if it's long enough.
+// Uses up the line's best run, and returns it if it's a streak.
 fn Search.take_streak(edit self, voted: Line, glints: [Glint]) -> Streak? {
-  // Votes from other streaks may have tilted the line, so it's fitted again to this run alone.
-  rough = @best_run(voted) else panic("unused points voted for the line")
-  run = @best_run(fit_line(rough.members.filter(i => not @is_used[i]).map(i => @points[i])))
-    else rough
+  var run = @fitted_run(voted, usual_half_width), streak = @judge(run, glints)
 
-  unused_before = @unused.size
-  for i in run.members { @is_used[i] = true }
+  // A star beside a short, thin streak pulls the fit away from it.
+  if streak is none and run.size < 3 * least_length {
+    thin = @fitted_run(voted, thin_half_width)
+    streak = @judge(thin, glints)
+    if streak is not none { run = thin }
+  }
+
+  for i in run { @is_used[i] = true }
   @unused.clear()
   for i, point in @points {
     if not @is_used[i] { @unused.push(point) }
   }
 
+  streak
+}
+
+// Votes from other streaks may have tilted the line, so it's fitted again to its run alone.
+fn Search.fitted_run(self, voted: Line, half_width: i32) -> Run {
+  rough = @best_run(voted, half_width) else panic("unused points voted for the line")
+  @best_run(fit_line(@unused_in(rough)), half_width) else rough
+}
+
+fn Search.unused_in(self, run: Run) -> List<Point> {
+  run.filter(i => not @is_used[i]).map(i => @points[i])
+}
+
+fn Search.judge(self, run: Run, glints: [Glint]) -> Streak? {
   // A run of mostly used points is only the edge of a streak that's been found.
-  is_new = 2 * (unused_before - @unused.size) > run.members.size
-  if not is_new or run.length < least_length { return none }
-  Streak { ends: run.ends, light: run.members.sum(i => Int(glints[i].light)) }
+  if 2 * run.count(i => not @is_used[i]) <= run.size { return none }
+  Outline.new(run.map(i => glints[i])).streak()
 }
 
-// The line with the least sum of squared distances from the points.
 fn fit_line(points: [Point]) -> Line {
-  mean_x = F64(points.sum(point => Int(point.x))) / F64(points.size)
-  mean_y = F64(points.sum(point => Int(point.y))) / F64(points.size)
-  var skew = 0.0, stretch = 0.0
-  for point in points {
-    (dx, dy) = (F64(point.x) - mean_x, F64(point.y) - mean_y)
-    skew += 2.0 * dx * dy
-    stretch += dx * dx - dy * dy
+  Axis { middle, direction } = Axis.through(points)
+  offset =
+    (middle.y * direction.x - middle.x * direction.y).floor().to_int() else panic("no points")
+  Line {
+    direction: Direction { cos: fixed_point(direction.x), sin: fixed_point(direction.y) },
+    offset: i32(offset),
+    votes: points.size,
   }
-
-  angle = skew.atan2(stretch) / 2.0
-  offset = (mean_y * angle.cos() - mean_x * angle.sin()).floor().to_int() else panic("no points")
-  Line { direction: Direction.at(angle), offset: i32(offset), votes: points.size }
 }
 
-// Points near a line with no gap between them. `members` has their indexes.
-data Run { members: List<Size>, ends: (Point, Point), length: Size }
+// The indexes of points that are near a line, with no gap between them.
+type Run = List<Size>
 
 // Returns the run that has the most unused points, if any has one. Used points still fill gaps, so
 // that a streak isn't cut where another crosses it.
-fn Search.best_run(self, line: Line) -> Run? {
-  near = indexes_near(line, @points)
+fn Search.best_run(self, line: Line, half_width: i32) -> Run? {
+  near = indexes_near(line, half_width, @points)
   places = near.map(i => line.direction.along(@points[i]))
   (start, end) = (try places.min(), try places.max())
   var stations = List.filled(end - start + 1, Station {})
@@ -187,9 +203,7 @@ fn Search.best_run(self, line: Line) -> Run? {
     if first <= place - start <= last { members.push(near[k]) }
   }
 
-  head = places.find_where(place => place - start == first) else panic("a run begins at a point")
-  tail = places.find_last_where(place => place - start == last) else panic("a run ends at a point")
-  Run { members, ends: (@points[near[head]], @points[near[tail]]), length: last - first + 1 }
+  members
 }
 
 // The points that are beside one pixel of a line.
@@ -213,11 +227,11 @@ fn fullest_stretch(stations: [Station]) -> (Int, Int)? {
 }
 
 // Most points are far from any one line, so it tests sixteen at a time.
-simd fn indexes_near(line: Line, points: [Point]) -> List<Size> {
+simd fn indexes_near(line: Line, half_width: i32, points: [Point]) -> List<Size> {
   var near = List<Size>(), at: Size = 0
   near.reserve(points.size)
   while at + 16 <= points.size {
-    var hits = u64(masks.bitmask_x16(k => line.is_near(points[at + k])))
+    var hits = u64(masks.bitmask_x16(k => line.is_near(points[at + k], half_width)))
     while hits != 0 {
       near.push(at + masks.first_set_bit(hits))
       hits = masks.clear_first_set_bit(hits)
@@ -227,7 +241,7 @@ simd fn indexes_near(line: Line, points: [Point]) -> List<Size> {
   }
 
   for i in at..points.size {
-    if line.is_near(points[i]) { near.push(i) }
+    if line.is_near(points[i], half_width) { near.push(i) }
   }
 
   near

@@ -17,11 +17,11 @@ while read -r seed width height checksum; do
     grep -E '^(frames|recorded) ' out | diff expected -
   done
 done <<END
-2 200 104 38d755262a6d040f
+2 200 104 d1a6c16285e0ff2c
 -3 8 328 720e8bd1cf77204c
-4 1288 48 c26257b455197065
-5 72 8 035eb7748ed378df
-6 64 40 13e9a38c39e53937
-7 8192 16 7a1629858d2483b0
-9223372036854775807 504 376 fb44064a5cc9df55
+4 1288 48 2fc3b530c45de955
+5 72 8 77db9fce24bc7688
+6 64 40 a957fc3e2ab02295
+7 8192 16 74ba99de0abc2d2c
+9223372036854775807 504 376 010c62c9fcc31b41
 END

@@ -1,0 +1,40 @@
+// Straight lines that needn't run through the middles of pixels.
+import ./frame { Point }
+
+pub data Vector { x: F64, y: F64 }
+
+pub fn Vector.to(point: Point) -> Vector { Vector { x: F64(point.x), y: F64(point.y) } }
+
+// `direction` is a unit vector, which never points left.
+pub data Axis { middle: Vector, direction: Vector }
+
+// The line with the least sum of squared distances from the points.
+pub fn Axis.through(points: [Point]) -> Axis {
+  middle = Vector {
+    x: F64(points.sum(point => Int(point.x))) / F64(points.size),
+    y: F64(points.sum(point => Int(point.y))) / F64(points.size),
+  }
+
+  var skew = 0.0, stretch = 0.0
+  for point in points {
+    (dx, dy) = (F64(point.x) - middle.x, F64(point.y) - middle.y)
+    skew += 2.0 * dx * dy
+    stretch += dx * dx - dy * dy
+  }
+
+  angle = skew.atan2(stretch) / 2.0
+  Axis { middle, direction: Vector { x: angle.cos(), y: angle.sin() } }
+}
+
+pub fn Axis.along(self, place: Vector) -> F64 {
+  (place.x - @middle.x) * @direction.x + (place.y - @middle.y) * @direction.y
+}
+
+pub fn Axis.beside(self, place: Vector) -> F64 {
+  (place.y - @middle.y) * @direction.x - (place.x - @middle.x) * @direction.y
+}
+
+pub fn Axis.is_steep(self) -> Bool { @direction.y.abs() > @direction.x }
+
+// How far it goes from one column of pixels to the next, or from one row if it's steep.
+pub fn Axis.step(self) -> F64 { 1.0 / max(@direction.x, @direction.y.abs()) }
