@@ -352,3 +352,40 @@ test "a thin line of 20 or more pixels is a meteor, and one of 19 isn't" with sc
     }
   })
 }
+
+test "a fireball is listed once, with all of its light, and leaves the sky level alone"
+    with scenarios {
+  level = film(96, 48, 1, (_, x, y) => (y - 19).abs() <= min(2, min(x - 8, 87 - x)))
+  moving = film(144, 64, 3, (number, x, y) => {
+    (y - 29).abs() <= min(5, min(x - 96 + 44 * number, 139 - 44 * number - x))
+  })
+
+  slanted = film(80, 80, 1, (_, x, y) => 14 <= min(x, y) and max(x, y) <= 65 and (x - y).abs() <= 5)
+  with_tool(() => {
+    expect run_command("--input -", input: level) == CommandResult {
+      stdout: "frames 0-0: meteor from (8, 19) to (87, 19), light 459392\n"
+        + "recorded 1 frame and 1 meteor, checksum e14c5aa6395ff8a4\n",
+    }
+
+    expect run_command("--input -", input: moving) == CommandResult {
+      stdout: "frames 0-2: meteor from (139, 29) to (8, 29), light 1506048\n"
+        + "recorded 3 frames and 1 meteor, checksum 320aa6be8b3f4efb\n",
+    }
+
+    expect run_command("--input -", input: slanted) == CommandResult {
+      stdout: "frames 0-0: meteor from (14, 14) to (65, 65), light 641728\n"
+        + "recorded 1 frame and 1 meteor, checksum a64d0ee7d4cdb403\n",
+    }
+  })
+}
+
+test "a streak that's 4 or 12 pixels wide is one meteor" with scenarios {
+  (top, bottom) = each((16, 19), (22, 33))
+  night = film(256, 64, 1, (_, x, y) => 24 <= x <= 223 and top <= y <= bottom)
+  light = 200 * (bottom - top + 1) * 1184
+  with_tool(() => {
+    expect run_command("--input -", input: night).stdout.starts_with(
+      "frames 0-0: meteor from (24, {top}) to (223, {bottom}), light {light}\nrecorded 1 frame and"
+    )
+  })
+}
