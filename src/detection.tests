@@ -1,7 +1,8 @@
 // These tests draw a night, and compare what's listed with what was drawn. Unlike the plain
 // versions, they know nothing of how meteors are found.
+import math { pi, tau }
 import random
-import ./drawn { Canvas, search }
+import ./drawn { Bar, Canvas, search, sky }
 import ./frame { Point }
 
 // One pixel for each step along its longer side, anywhere in a picture of 64x64.
@@ -43,4 +44,98 @@ test "a short, thin line is listed once, though a star or some grain touches it"
 
     expect search([canvas]).meteors.size == 1
   }
+}
+
+// It's often level, upright or diagonal, or nearly so.
+fn any_heading(edit rng: random.Rng) -> F64 {
+  square = pi / 4.0 * F64(rng.below(8))
+  [square, square + rng.float() / 8.0 - 0.0625, tau * rng.float(), tau * rng.float()][rng.below(4)]
+}
+
+// A streak within the limits, and often at one. Its path over that many frames has sky all around
+// it, though that's often just one pixel at the picture's edge.
+fn any_streak(canvas: Canvas, frames: Int, edit rng: random.Rng, widest: F64 = 12.0) -> Bar {
+  loop {
+    width = [
+      2.0,
+      widest,
+      2.0 + (widest - 2.0) * rng.float(),
+      2.0 + (widest - 2.0) * rng.float(),
+    ][rng.below(4)]
+    length = max(20.0, 3.0 * width) + F64(rng.below(2)) * 50.0 * rng.float()
+    path = Bar {
+      x: 0.0,
+      y: 0.0,
+      heading: any_heading(edit rng),
+      length: length * F64(frames),
+      width,
+    }
+
+    x = any_place(canvas.width, path.reach().0, edit rng) else continue
+    y = any_place(canvas.height, path.reach().1, edit rng) else continue
+    return Bar { ..path, x, y, length }.moved((length - path.length) / 2.0)
+  }
+}
+
+fn any_place(side: Int, reach: F64, edit rng: random.Rng) -> F64? {
+  room = F64(side) - 1.02 - 2.0 * reach
+  if room < 0.0 { return none }
+  0.01 + reach + room * [0.0, 1.0, rng.float(), rng.float()][rng.below(4)]
+}
+
+test "a lone streak with hard edges is listed once, whole, on the sky that it hid" (seed: Int) {
+  var rng = random.new(seed)
+  (width, height, frames) =
+    [(96, 64, 1), (72, 8, 1), (16, 64, 1), (64, 24, 1), (128, 120, 3)][rng.below(5)]
+  var night = List.filled(frames + 1, Canvas.new(width, height)), path = List<Point>()
+  (first, light) = (any_streak(night[0], frames, edit rng), [250, 640, 2880][rng.below(3)])
+  for number in 0..frames {
+    points = first.moved(first.length * F64(number)).points(night[0])
+    night[number].fill(points, light)
+    path.extend(points)
+  }
+
+  found = search(night)
+  expect found.meteors is [meteor]
+    and (meteor.first_frame, meteor.last_frame, meteor.light) == (0, frames - 1, path.size * light)
+    and first.has_ends(meteor, path)
+    and (frames == 1 or first.points(night[0]).has(meteor.from))
+  expect found.sky_levels.all(level => level == sky)
+}
+
+test "a lone streak with soft edges is listed once, from end to end" (seed: Int) {
+  var rng = random.new(seed), canvas = Canvas.new(96, 64)
+  (bar, peak) = (any_streak(canvas, 1, edit rng), [480.0, 1000.0, 3000.0, 16_000.0][rng.below(4)])
+
+  // Its light is 250 at the bar's edge, and the camera clips it.
+  canvas.glow((x, y) => {
+    share = (250.0 / peak).pow((2.0 * bar.beside(x, y) / bar.width).powi(2))
+    if bar.along(x, y).abs() < bar.length / 2.0 { min(peak * share, 3760.0) } else { 0.0 }
+  })
+
+  expect search([canvas]).meteors is [meteor] and bar.has_ends(meteor, canvas.bright_points(), 3.0)
+}
+
+test "a streak that runs off the picture is listed up to its edge or corner" (seed: Int) {
+  var rng = random.new(seed), canvas = Canvas.new(80, 80)
+  heading = pi / 2.0 * F64(rng.below(4)) + [pi / 4.0, 0.3 + 0.97 * rng.float()][rng.below(2)]
+  bar = Bar { x: 39.6, y: 39.3, heading, length: 200.0, width: 2.0 + 10.0 * rng.float() }.moved(
+    0.0,
+    F64(rng.below(2)) * 18.0 * rng.float(),
+  )
+  points = bar.points(canvas)
+  canvas.fill(points, 2880)
+  found = search([canvas])
+  expect found.meteors is [meteor]
+    and bar.has_ends(meteor, points, 2.0)
+    and meteor.light == points.size * 2880
+  expect found.sky_levels == [sky]
+}
+
+test "a fireball is listed once, though stars and grain touch it" (seed: Int) {
+  var rng = random.new(seed), canvas = Canvas.new(96, 64)
+  canvas.fill(any_streak(canvas, 1, edit rng).points(canvas), 2880)
+  for _ in 0..10 { canvas.fill_box(rng.below(96), rng.below(64), 3, 3, 2880) }
+  for _ in 0..150 { canvas.fill_box(rng.below(96), rng.below(64), 1, 1, 300) }
+  expect search([canvas]).meteors.size == 1
 }
