@@ -389,3 +389,29 @@ test "a streak that's 4 or 12 pixels wide is one meteor" with scenarios {
     )
   })
 }
+
+test "a wire or a mast doesn't hide a meteor, and isn't listed after it" with scenarios {
+  wire = film(
+    96,
+    40,
+    4,
+    (number, x, y) => y is 16 | 17 or (number == 1 and x is 8..=87 and y is 21 | 22),
+  )
+  mast = film(
+    96,
+    40,
+    3,
+    (number, x, y) => x is 43 | 44 or (number == 1 and x is 24..=63 and y is 18..=20),
+  )
+  with_tool(() => {
+    expect run_command("--input - --ignore-still", input: wire) == CommandResult {
+      stdout: "frames 1-1: meteor from (8, 21) to (87, 22), light 189440\n"
+        + "recorded 4 frames and 1 meteor, checksum 7532ceab565c5c3b\n",
+    }
+
+    expect run_command("--input - --ignore-still", input: mast) == CommandResult {
+      stdout: "frames 1-1: meteor from (24, 18) to (63, 20), light 134976\n"
+        + "recorded 3 frames and 1 meteor, checksum 30cfd35d2531b715\n",
+    }
+  })
+}
