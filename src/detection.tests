@@ -139,3 +139,51 @@ test "a fireball is listed once, though stars and grain touch it" (seed: Int) {
   for _ in 0..150 { canvas.fill_box(rng.below(96), rng.below(64), 1, 1, 300) }
   expect search([canvas]).meteors.size == 1
 }
+
+// Whether the points lie along the bar with no gap of more than two pixels, and are still long
+// enough for its width.
+fn is_whole(bar: Bar, points: [Point]) -> Bool {
+  places = points.map(point => bar.along(F64(point.x), F64(point.y))).sorted_by(place => place)
+  places.size >= 20
+    and places[places.size - 1] - places[0] >= max(20.0, 3.0 * bar.width) - 1.01
+    and List.filled_by(places.size - 1, i => places[i + 1] - places[i]).all(step => step < 3.01)
+}
+
+test "a steady wire is never listed, and hides no meteor that crosses it or passes by" (seed: Int) {
+  var rng = random.new(seed), still = Canvas.new(80, 64)
+  bar = any_streak(still, 1, edit rng, widest: [3.0, 12.0][rng.below(2)])
+  wire = Bar {
+    ..bar.moved(bar.length * (rng.float() - 0.5), 20.0 * (rng.float() - 0.5)),
+    heading: [bar.heading, any_heading(edit rng)][rng.below(2)],
+    length: 300.0,
+    width: F64(1 + rng.below(2)),
+  }.points(still)
+
+  var passing = copy still
+  passing.fill(bar.points(still), 2880)
+  light = [1000, 2880, 3700][rng.below(3)]
+  still.fill(wire, light)
+  passing.fill(wire, light)
+  found = search([still, passing, still, still], ignores_still: true).meteors
+  expect found.all(meteor => (meteor.first_frame, meteor.last_frame) == (1, 1))
+
+  seen = bar.points(still).filter(point => not wire.has(point))
+  if is_whole(bar, seen) {
+    expect found is [meteor]
+      and bar.has_ends(meteor, seen, 2.0)
+      and meteor.light == seen.size * 2880
+  }
+}
+
+test "a thin line of 20 pixels is listed, though a mast hides two of them" (seed: Int) {
+  var rng = random.new(seed), still = Canvas.new(64, 64), passing = Canvas.new(64, 64)
+  line = any_thin_line(20, edit rng)
+  at = line[1 + rng.below(17)]
+  is_level = Int(line[19].x) - line[0].x == 19
+  (left, top, width, height) = if is_level { (at.x, 0, 2, 64) } else { (0, at.y, 64, 2) }
+  passing.fill(line, 1000)
+  still.fill_box(left, top, width, height, 2880)
+  passing.fill_box(left, top, width, height, 2880)
+  expect search([still, passing, still], ignores_still: true).meteors is [meteor]
+    and meteor.light == 18 * 1000
+}
