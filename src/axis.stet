@@ -34,6 +34,8 @@ pub fn Axis.beside(self, place: Vector) -> F64 {
   (place.y - @middle.y) * @direction.x - (place.x - @middle.x) * @direction.y
 }
 
+pub fn Axis.distance(self, point: Point) -> F64 { @beside(Vector.to(point)).abs() }
+
 pub fn Axis.is_steep(self) -> Bool { @direction.y.abs() > @direction.x }
 
 // How far it goes from one column of pixels to the next, or from one row if it's steep.

@@ -187,3 +187,27 @@ test "a thin line of 20 pixels is listed, though a mast hides two of them" (seed
   expect search([still, passing, still], ignores_still: true).meteors is [meteor]
     and meteor.light == 18 * 1000
 }
+
+test "clouds, moonlight, dawn and stars aren't meteors, however sharp their edges" (seed: Int) {
+  var rng = random.new(seed), canvas = Canvas.new(96, 80)
+  (light, size) = (250.0 + 3000.0 * rng.float().powi(2), 1.0 + 2.0 * rng.float())
+
+  // A cloud that only just came into the picture would be a thin line along its edge.
+  (x0, y0) = (6.0 + 83.0 * rng.float(), 6.0 + 67.0 * rng.float())
+  bar = Bar { x: x0, y: y0, heading: any_heading(edit rng), length: 300.0, width: 1.0 }
+  kind = rng.below(7)
+  canvas.glow((x, y) => {
+    (distance, beside) = ((x - x0).hypot(y - y0), bar.beside(x, y))
+    light * match kind {
+      0 => F64(Int(distance < 10.0 * size - 8.0))              // A star or the moon.
+      1 => (-(distance / (12.0 * size - 10.0)).powi(2)).exp()  // The same, in haze.
+      2 => F64(Int(beside > 0.0))                              // The edge of a cloud.
+      3 => (beside / (20.0 * size - 18.0)).clamp(0.0, 1.0)     // A softer one.
+      4 => (-(beside / (16.0 * size)).powi(2)).exp()           // A band of cloud.
+      5 => (1.0 + (beside / (10.0 * size)).sin()) / 2.0        // Rows of them.
+      else => ((y - 80.0) / (12.0 * size - 8.0)).exp()         // Dawn.
+    }
+  })
+
+  expect search([canvas]).meteors == []
+}

@@ -34,7 +34,9 @@ pub fn Canvas.glow(edit self, light: fn(F64, F64) -> F64) {
 pub fn Canvas.bright_points(self) -> List<Point> {
   var points = List<Point>()
   for at, light in @pixels {
-    if light >= sky + 250 { points.push(Point { x: u16(at % @width), y: u16(at / @width) }) }
+    if light >= sky + 250 {
+      points.push(Point { x: u16(at % @width), y: u16(at / @width) })
+    }
   }
 
   points
@@ -67,8 +69,12 @@ pub fn Bar.points(self, canvas: Canvas) -> List<Point> {
   var points = List<Point>()
   (across, down) = @reach()
   for y in (@y - down).to_int_clamped(0, 8192)..(@y + down + 1.0).to_int_clamped(0, canvas.height) {
-    for x in (@x - across).to_int_clamped(0, 8192)..(@x + across + 1.0).to_int_clamped(0, canvas.width) {
-      if @along(F64(x), F64(y)).abs() < @length / 2.0 and @beside(F64(x), F64(y)).abs() < @width / 2.0 {
+    for x in (@x - across).to_int_clamped(0, 8192)..(@x + across + 1.0).to_int_clamped(
+      0,
+      canvas.width,
+    ) {
+      if @along(F64(x), F64(y)).abs() < @length / 2.0
+          and @beside(F64(x), F64(y)).abs() < @width / 2.0 {
         points.push(Point { x: u16(x), y: u16(y) })
       }
     }

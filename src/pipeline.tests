@@ -25,6 +25,7 @@ fn plain_detections(weather: Night, seed: Int, shift: Shift) -> List<Text> {
       picture.stars += Int(plain.remove_star(edit pixels, width, star.corner))
     }
 
+    picture.calibrated.store(0, pixels)
     pixels = plain.subtract(edit levels, pixels, width)
     if ignores_still { pixels = plain.moving(edit before, pixels) }
     picture.glints = plain.glints(pixels, width)
@@ -151,6 +152,7 @@ fn plain_input_detections(good: [Picture], covered: Picture?, ignores_still: Boo
     })
 
     picture.number = number
+    picture.calibrated.store(0, pixels)
     pixels = plain.subtract(edit levels, pixels, width)
     if ignores_still { pixels = plain.moving(edit before, pixels) }
     picture.glints = plain.glints(pixels, width)

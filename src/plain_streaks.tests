@@ -84,7 +84,9 @@ fn find_in(picture: Frame, cluster: [Glint]) -> List<Streak> {
     line = best_line(stale.direction, unused, edit tally)
     lines.push(line, is_stronger)
     if line.votes < stale.votes { continue }
-    if take_streak(cluster, line, points, edit unused) is some(streak) { found.push(streak) }
+    if take_streak(picture, cluster, line, points, edit unused) is some(streak) {
+      found.push(streak)
+    }
   }
 
   found
@@ -106,14 +108,20 @@ fn best_line(direction: Direction, points: [Point], edit tally: [u16]) -> Line {
 }
 
 // Uses up the line's best run, and returns it if it's a streak.
-fn take_streak(cluster: [Glint], line: Line, points: [Point], edit unused: List<Point>) -> Streak? {
+fn take_streak(
+  picture: Frame,
+  cluster: [Glint],
+  line: Line,
+  points: [Point],
+  edit unused: List<Point>,
+) -> Streak? {
   var run = fitted_run(line, 3, points, unused)
-  if judge(run, cluster, unused) is none and run.points.size < 60 {
+  if judge(run, picture, cluster, unused) is none and run.points.size < 60 {
     thin = fitted_run(line, 1, points, unused)
-    if judge(thin, cluster, unused) is not none { run = thin }
+    if judge(thin, picture, cluster, unused) is not none { run = thin }
   }
 
-  streak = judge(run, cluster, unused)
+  streak = judge(run, picture, cluster, unused)
   unused.retain(point => not run.has(point))
   streak
 }
@@ -125,10 +133,10 @@ fn fitted_run(line: Line, half_width: Int, points: [Point], unused: [Point]) -> 
     else rough
 }
 
-fn judge(run: Run, cluster: [Glint], unused: [Point]) -> Streak? {
+fn judge(run: Run, picture: Frame, cluster: [Glint], unused: [Point]) -> Streak? {
   // A run of mostly used points is only the edge of a streak that's been found.
   if 2 * unused.count(point => run.has(point)) <= run.points.size { return none }
-  Outline.new(cluster.filter(glint => run.has(glint.point))).streak()
+  Outline.new(cluster.filter(glint => run.has(glint.point))).streak(picture.calibrated)
 }
 
 // The line with the least sum of squared distances from the points.

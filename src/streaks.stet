@@ -6,6 +6,7 @@ import ./axis { Axis }
 import ./clusters { longest_gap }
 import ./frame { Bounds, Frame, Glint, Point, Streak }
 import ./outline { Outline, least_length }
+import ./tiles { Tiles }
 import ./votes { Ballot, Fan, most_votes, unit_bits }
 
 // A thin streak's pixels may share their votes between two neighboring lines.
@@ -74,13 +75,14 @@ fn Search.new(points: [Point]) -> Search {
 
 // Returns the frame's streaks, longest first.
 pub fn find(picture: Frame) -> List<Streak> {
-  var found = clusters.split(picture.glints, least_length).flat_map(cluster => find_in(cluster))
+  var found = clusters.split(picture.glints, least_length)
+    .flat_map(cluster => find_in(cluster, picture.calibrated))
   found.sort_by_int(streak => -streak.ends.0.squared_distance(streak.ends.1))
   found
 }
 
 // Takes the strongest line again and again, each time among the points that no earlier one used.
-fn find_in(cluster: [Glint]) -> List<Streak> {
+fn find_in(cluster: [Glint], picture: Tiles) -> List<Streak> {
   points = cluster.map(glint => glint.point)
   var search = Search.new(points), found = List<Streak>(), tally = Tally.new(Bounds.of(points))
   var lines = Heap.of(candidates(points, edit tally), is_stronger)
@@ -93,7 +95,7 @@ fn find_in(cluster: [Glint]) -> List<Streak> {
     line = best_line(stale.direction, search.unused, edit tally)
     lines.push(Candidate { direction: line.direction, votes: u32(line.votes) }, is_stronger)
     if line.votes < stale.votes { continue }
-    if search.take_streak(line, cluster) is some(streak) { found.push(streak) }
+    if search.take_streak(line, cluster, picture) is some(streak) { found.push(streak) }
   }
 
   found
@@ -136,13 +138,13 @@ simd fn best_line(direction: Direction, points: [Point], edit tally: Tally) -> L
 }
 
 // Uses up the line's best run, and returns it if it's a streak.
-fn Search.take_streak(edit self, voted: Line, glints: [Glint]) -> Streak? {
-  var run = @fitted_run(voted, usual_half_width), streak = @judge(run, glints)
+fn Search.take_streak(edit self, voted: Line, glints: [Glint], picture: Tiles) -> Streak? {
+  var run = @fitted_run(voted, usual_half_width), streak = @judge(run, glints, picture)
 
   // A star beside a short, thin streak pulls the fit away from it.
   if streak is none and run.size < 3 * least_length {
     thin = @fitted_run(voted, thin_half_width)
-    streak = @judge(thin, glints)
+    streak = @judge(thin, glints, picture)
     if streak is not none { run = thin }
   }
 
@@ -165,10 +167,10 @@ fn Search.unused_in(self, run: Run) -> List<Point> {
   run.filter(i => not @is_used[i]).map(i => @points[i])
 }
 
-fn Search.judge(self, run: Run, glints: [Glint]) -> Streak? {
+fn Search.judge(self, run: Run, glints: [Glint], picture: Tiles) -> Streak? {
   // A run of mostly used points is only the edge of a streak that's been found.
   if 2 * run.count(i => not @is_used[i]) <= run.size { return none }
-  Outline.new(run.map(i => glints[i])).streak()
+  Outline.new(run.map(i => glints[i])).streak(picture)
 }
 
 fn fit_line(points: [Point]) -> Line {

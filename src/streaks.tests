@@ -1,6 +1,6 @@
 import random
 import ./camera { Meteor }
-import ./frame { bright }
+import ./frame { Side, bright }
 import ./plain
 import ./plain_streaks
 
@@ -18,9 +18,10 @@ fn pixels_of(meteors: [Meteor]) -> List<u16> {
   pixels
 }
 
-fn picture_with(pixels: [u16]) -> Frame {
-  var picture = Frame.new(80, 72)
-  picture.glints = plain.glints(pixels, 80)
+fn picture_with(pixels: [u16], width: Side = 80) -> Frame {
+  var picture = Frame.new(width, pixels.size / width)
+  picture.calibrated.store(0, pixels)
+  picture.glints = plain.glints(pixels, width)
   picture
 }
 
@@ -56,7 +57,8 @@ test "a streak is taken whole, even if the votes gave a tilted line" {
   direction = Direction.at(0.2)
   tilted = Line { direction, offset: direction.across(Point { x: 40, y: 36 }), votes: 20 }
   var search = Search.new(points)
-  expect search.take_streak(tilted, picture.glints) is some(streak) and shows(streak, meteor)
+  expect search.take_streak(tilted, picture.glints, picture.calibrated) is some(streak)
+    and shows(streak, meteor)
   expect search.unused.is_empty()
 }
 
@@ -97,16 +99,15 @@ test "it finds what the plain version does, among meteors and specks" (seed: Int
 }
 
 test "a line may have more votes than a byte holds" {
-  var picture = Frame.new(400, 8)
-  picture.glints = plain.glints(List.filled(300, bright), 400)
+  picture = picture_with(List.filled_by(400 * 8, at => if at < 300 { bright } else { 0 }), 400)
   expect find(picture).size == 1 and find(picture) == plain_streaks.find(picture)
 }
 
 test "of two lines with more votes than a byte holds, the stronger comes first" {
   (across, down) = each((300, 390), (390, 300))
-  var picture = Frame.new(400, 400), pixels = List.filled(400 * 400, u16(0))
+  var pixels = List.filled(400 * 400, u16(0))
   pixels[200 * 400..][..across].fill(bright)
   for y in 0..down { pixels[y * 400 + 150] = bright }
-  picture.glints = plain.glints(pixels, 400)
+  picture = picture_with(pixels, 400)
   expect find(picture).size == 2 and find(picture) == plain_streaks.find(picture)
 }

@@ -318,3 +318,19 @@ pub inline fn Tiles.unpack(self, index: Size) -> Tile {
 
   tile
 }
+
+// One pixel, or none if that's outside the picture.
+pub fn Tiles.light_at(self, x: Int, y: Int) -> Int? {
+  index = y / tile_side * @columns + x / tile_side
+  if not 0 <= x < @width or y < 0 or index >= @floors.size { return none }
+  (row, column) = (y % tile_side, x % tile_side)
+  if @floors[index] == no_floor {
+    return Int(@whole[@whole_place(index)].pixels[row * tile_side + column])
+  }
+
+  Int(@floors[index]) + @groups[index / group_size][row][first_lane(index % group_size) + column]
+}
+
+fn Tiles.whole_place(self, index: Size) -> Size {
+  @whole.partition_point(tile => tile.index < index)
+}

@@ -29,3 +29,11 @@ test "only a tile that a meteor crosses is kept whole" {
   stored.store(0, pixels)
   expect stored.whole.map(whole => whole.index) == [2]
 }
+
+test "any pixel can be read by itself, and there are none outside the picture" (seed: Int) {
+  var rng = random.new(seed), picture = Tiles.new(72, 16)
+  pixels = List.filled_by(72 * 16, _ => u16(rng.below(100) + 900 * Int(rng.below(90) == 0)))
+  picture.store(0, pixels)
+  for at, light in pixels { expect picture.light_at(at % 72, at / 72) == Int(light) }
+  for (x, y) in [(-1, 0), (72, 0), (0, -1), (0, 16)] { expect picture.light_at(x, y) is none }
+}
