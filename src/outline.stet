@@ -10,18 +10,30 @@ pub const least_length = 20
 // On a slant, the middles of the end pixels may be this close in a streak of the least length.
 const least_reach = 18.25
 
+// Any streak that's up to 12 wide, and three times as long, has to be found. These leave room for
+// measuring that in whole pixels.
+const greatest_width = 14.0
+const least_slenderness = 2.5
+
 // A pixel this near the axis is part of the streak's core.
 const core_radius = 1.5
 
 // Pixels that are this nearly level with each other are both at an end.
 const end_depth = 0.25
 
-// The glints in one column of the picture, or in one row if the axis is steep. `core` is the
-// nearest of them to the axis, if that's part of the core.
-data Section { core: Point? = none }
+// The glints in one column of the picture, from `low` to `high`, or in one row if the axis is
+// steep. `core` is the nearest of them to the axis, if that's part of the core.
+data Section { low: Int = 8192, high: Int = -1, size: Size = 0, core: Point? = none }
 
 // The glints go row by row. They reach from `start` to `end` along the axis.
-pub type Outline { glints: [Glint], axis: Axis, start: F64, end: F64, sections: List<Section> }
+pub type Outline {
+  glints: [Glint],
+  axis: Axis,
+  start: F64,
+  end: F64,
+  first: Int,  // The column or row of the first section.
+  sections: List<Section>,
+}
 
 pub fn Outline.new(glints: [Glint]) -> Outline {
   require not glints.is_empty()
@@ -30,27 +42,77 @@ pub fn Outline.new(glints: [Glint]) -> Outline {
   axis = Axis.through(points)
   var start = 0.0, end = 0.0, first = 8192, last = 0
   for point in points {
-    (along, place) = (axis.along(Vector.to(point)), place_of(point, axis))
+    (along, place) = (axis.along(Vector.to(point)), turned(point, axis).0)
     (start, end) = (min(start, along), max(end, along))
     (first, last) = (min(first, place), max(last, place))
   }
 
   var sections = List.filled(last - first + 1, Section {})
   for point in points {
-    edit section = sections[place_of(point, axis) - first]
+    (place, height) = turned(point, axis)
+    edit section = sections[place - first]
+    (section.low, section.high) = (min(section.low, height), max(section.high, height))
+    section.size += 1
     nearest = if section.core is some(core) { axis.distance(core) } else { core_radius }
     if axis.distance(point) <= nearest { section.core = point }
   }
 
-  Outline { glints, axis, start, end, sections }
+  Outline { glints, axis, start, end, first, sections }
 }
 
-fn place_of(point: Point, axis: Axis) -> Int {
-  if axis.is_steep() { point.y } else { point.x }
+// The point's section, and where it is in that.
+fn turned(point: Point, axis: Axis) -> (Int, Int) {
+  if axis.is_steep() { (point.y, point.x) } else { (point.x, point.y) }
 }
+
+// How far to the side of the axis a pixel of a section is.
+fn Outline.beside(self, index: Size, height: Int) -> F64 {
+  (a, b) = (F64(@first + index), F64(height))
+  @axis.beside(if @axis.is_steep() { Vector { x: b, y: a } } else { Vector { x: a, y: b } })
+}
+
+// A quarter of the sections are at least this wide, so its ends may be of any shape.
+fn Outline.width(self) -> F64 {
+  var sizes = @sections.map(section => section.size)
+  sizes.retain(size => size > 0)
+  sizes.sort()
+  F64(sizes[sizes.size * 3 / 4]) / @axis.step()
+}
+
+// Whether it's one straight, solid piece that's narrow enough, with nothing that branches off. It
+// may swell and taper about its axis, as a fireball does.
+pub fn Outline.is_one_piece(self) -> Bool {
+  radius = @width() / 2.0 + core_radius
+  for index, section in @sections {
+    if section.size == 0 { continue }
+    (a, b) = (@beside(index, section.low), @beside(index, section.high))
+    is_solid = section.size == section.high - section.low + 1
+    is_straight = (a + b).abs() / 2.0 <= core_radius or max(a.abs(), b.abs()) <= radius
+    if not is_solid or not is_straight or (a - b).abs() >= greatest_width { return false }
+  }
+
+  not @has_gap()
+}
+
+// A cluster has no gap of three sections, but one across a slanted streak may leave none empty.
+fn Outline.has_gap(self) -> Bool {
+  if @sections.all(section => section.size <= 1) { return false }
+  var is_lit = List.filled(quarters(@end - @start) + 1, false), dark = 0
+  for glint in @glints { is_lit[quarters(@along(glint) - @start)] = true }
+  for lit in is_lit {
+    dark = if lit { 0 } else { dark + 1 }
+    if dark >= 15 { return true }
+  }
+
+  false
+}
+
+fn quarters(pixels: F64) -> Int { (4.0 * pixels).to_int() else panic("a length is finite") }
 
 pub fn Outline.streak(self, picture: Tiles) -> Streak? {
   if @glints.size < least_length or @end - @start < least_reach or not @has_core() { return none }
+  width = @width()
+  if width > greatest_width or @end - @start + 1.0 < least_slenderness * width { return none }
   if not flanks.are_sky(@sections.filter_map(section => section.core), @axis, picture) {
     return none
   }

@@ -72,6 +72,9 @@ pub fn find(picture: Frame) -> List<Streak> {
 fn find_in(picture: Frame, cluster: [Glint]) -> List<Streak> {
   points = cluster.map(glint => glint.point)
   if points.size < least_length { return [] }
+  whole = Outline.new(cluster)
+  if whole.is_one_piece() and whole.streak(picture.calibrated) is some(streak) { return [streak] }
+
   var unused = copy points, found = List<Streak>()
   var tally = List.filled(2 * (picture.width + picture.height), u16(0))
   var lines = Heap.of(directions.map(each => best_line(each, unused, edit tally)), is_stronger)
@@ -116,6 +119,14 @@ fn take_streak(
   edit unused: List<Point>,
 ) -> Streak? {
   var run = fitted_run(line, 3, points, unused)
+  for round in 0..6 {
+    fresh = unused.filter(point => run.has(point))
+    width = F64(fresh.size) / F64(run.last - run.first + 1)
+    if round == 0 and width < 4.5 { break }
+    half_width = (width / 2.0 + 1.75).to_int_clamped(0, 9)
+    run = best_run(fit_line(fresh), half_width, points, unused) else break
+  }
+
   if judge(run, picture, cluster, unused) is none and run.points.size < 60 {
     thin = fitted_run(line, 1, points, unused)
     if judge(thin, picture, cluster, unused) is not none { run = thin }

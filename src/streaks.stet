@@ -15,6 +15,9 @@ const least_votes = least_length / 2
 // A line takes the points that are up to this many pixels to either side.
 const usual_half_width: i32 = 3
 const thin_half_width: i32 = 1
+const greatest_half_width = 9
+
+const most_widenings = 6
 
 // A unit vector, in fixed point.
 data Direction { cos: Unit, sin: Unit }
@@ -81,8 +84,14 @@ pub fn find(picture: Frame) -> List<Streak> {
   found
 }
 
-// Takes the strongest line again and again, each time among the points that no earlier one used.
 fn find_in(cluster: [Glint], picture: Tiles) -> List<Streak> {
+  whole = Outline.new(cluster)
+  if whole.is_one_piece() and whole.streak(picture) is some(streak) { return [streak] }
+  untangle(cluster, picture)
+}
+
+// Takes the strongest line again and again, each time among the points that no earlier one used.
+fn untangle(cluster: [Glint], picture: Tiles) -> List<Streak> {
   points = cluster.map(glint => glint.point)
   var search = Search.new(points), found = List<Streak>(), tally = Tally.new(Bounds.of(points))
   var lines = Heap.of(candidates(points, edit tally), is_stronger)
@@ -139,16 +148,16 @@ simd fn best_line(direction: Direction, points: [Point], edit tally: Tally) -> L
 
 // Uses up the line's best run, and returns it if it's a streak.
 fn Search.take_streak(edit self, voted: Line, glints: [Glint], picture: Tiles) -> Streak? {
-  var run = @fitted_run(voted, usual_half_width), streak = @judge(run, glints, picture)
+  var run = @widened(@fitted_run(voted, usual_half_width)), streak = @judge(run, glints, picture)
 
   // A star beside a short, thin streak pulls the fit away from it.
-  if streak is none and run.size < 3 * least_length {
+  if streak is none and run.members.size < 3 * least_length {
     thin = @fitted_run(voted, thin_half_width)
     streak = @judge(thin, glints, picture)
     if streak is not none { run = thin }
   }
 
-  for i in run { @is_used[i] = true }
+  for i in run.members { @is_used[i] = true }
   @unused.clear()
   for i, point in @points {
     if not @is_used[i] { @unused.push(point) }
@@ -163,14 +172,30 @@ fn Search.fitted_run(self, voted: Line, half_width: i32) -> Run {
   @best_run(fit_line(@unused_in(rough)), half_width) else rough
 }
 
+// A run that fills its line is part of a wider streak. Each fit to more of that is nearer its axis.
+fn Search.widened(self, take narrow: Run) -> Run {
+  var run = narrow
+  for round in 0..most_widenings {
+    half_width = min((2 * @unused_count(run) / run.length + 7) / 4, greatest_half_width)
+    if round == 0 and half_width <= usual_half_width { break }
+    wider = @best_run(fit_line(@unused_in(run)), i32(half_width)) else break
+    if wider == run { break }
+    run = wider
+  }
+
+  run
+}
+
+fn Search.unused_count(self, run: Run) -> Size { run.members.count(i => not @is_used[i]) }
+
 fn Search.unused_in(self, run: Run) -> List<Point> {
-  run.filter(i => not @is_used[i]).map(i => @points[i])
+  run.members.filter(i => not @is_used[i]).map(i => @points[i])
 }
 
 fn Search.judge(self, run: Run, glints: [Glint], picture: Tiles) -> Streak? {
   // A run of mostly used points is only the edge of a streak that's been found.
-  if 2 * run.count(i => not @is_used[i]) <= run.size { return none }
-  Outline.new(run.map(i => glints[i])).streak(picture)
+  if 2 * @unused_count(run) <= run.members.size { return none }
+  Outline.new(run.members.map(i => glints[i])).streak(picture)
 }
 
 fn fit_line(points: [Point]) -> Line {
@@ -184,8 +209,8 @@ fn fit_line(points: [Point]) -> Line {
   }
 }
 
-// The indexes of points that are near a line, with no gap between them.
-type Run = List<Size>
+// Points near a line with no gap between them. `members` has their indexes.
+data Run { members: List<Size>, length: Size }
 
 // Returns the run that has the most unused points, if any has one. Used points still fill gaps, so
 // that a streak isn't cut where another crosses it.
@@ -205,7 +230,7 @@ fn Search.best_run(self, line: Line, half_width: i32) -> Run? {
     if first <= place - start <= last { members.push(near[k]) }
   }
 
-  members
+  Run { members, length: last - first + 1 }
 }
 
 // The points that are beside one pixel of a line.

@@ -77,6 +77,28 @@ test "a streak has to be long enough and bright enough" {
   expect find(picture_with(pixels)).size == count
 }
 
+test "a streak may be 12 wide and three times as long, but a blob or a broad band isn't one" {
+  (length, width, count) = each((36, 12, 1), (21, 7, 1), (24, 12, 0), (20, 20, 0), (70, 16, 0))
+  var pixels = pixels_of([])
+  for y in 20..20 + width { pixels[80 * y + 5..][..length].fill(bright) }
+
+  // A speck that's near it makes it a tangle.
+  pixels[80 * 18 + 9] = each(0, bright)
+  expect find(picture_with(pixels)).size == count
+}
+
+test "a gap of three pixels across a slanted streak separates it too" {
+  (diagonals, count) = each((2, 1), (5, 2))
+  half_width = each(1, 4, 7)
+  pixels = List.filled_by(80 * 72, at => {
+    (x, y) = (at % 80, at / 80)
+    is_lit = (x - y).abs() <= half_width and 14 <= x + y < 130 and not 0 <= x + y - 70 < diagonals
+    if is_lit { bright } else { 0 }
+  })
+
+  expect find(picture_with(pixels)).size == count
+}
+
 test "a dotted line isn't a streak" {
   var pixels = pixels_of([])
   for x in 0..80 by 4 { pixels[x] = 5000 }
@@ -93,6 +115,12 @@ test "it finds what the plain version does, among meteors and specks" (seed: Int
       y: meteor.y + F64(rng.between(-5, 5)),
     }
   }))
+
+  // Copies of a meteor, side by side, make a wide one.
+  fireball = through_middle(rng.below(360), 50.0)
+  for k in 0..rng.below(2) * rng.below(16) {
+    plain.draw_meteor(Meteor { ..fireball, y: fireball.y + F64(k) }, 0, edit pixels, 80)
+  }
 
   for _ in 0..rng.below(3) * 150 { pixels[rng.below(pixels.size)] = u16(rng.below(700)) }
   expect find(picture_with(pixels)) == plain_streaks.find(picture_with(pixels))
