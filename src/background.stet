@@ -3,6 +3,7 @@
 part proofs/background
 
 import masks { bitmask_x64 }
+import ./cover { Relief }
 import ./frame { Frame, Glint, Point, Side, bright, tile_side }
 import ./scenery { Scenery }
 import ./tiles { Group, Tile, Tiles, first_lane, floor_depth, group_size, no_floor, tile_size }
@@ -116,9 +117,23 @@ fn Background.subtract(edit self, edit picture: Frame) {
     subtract_at(sky, tile.index, tile.pixels, edit @levels, edit picture.glints)
   }
 
+  uncover(sky, edit @levels, edit picture.glints)
   picture.glints.sort_by_int(glint => glint.point.rank())
   picture.sky_level = u16(total(@levels) / (picture.width * picture.height / tile_size))
   @frames_seen += 1
+}
+
+// Gives each covered tile the sky that's under it, and lists its bright pixels again.
+fn uncover(sky: Tiles, edit levels: [u16], edit glints: List<Glint>) {
+  covers = Relief.new(sky, levels).covers()
+  if covers.is_empty() { return }
+  var is_covered = List.filled(levels.size, false)
+  for each in covers { is_covered[each.index] = true }
+  glints.retain(glint => not is_covered[glint.point.y / 8 * sky.columns + glint.point.x / 8])
+  for each in covers {
+    levels[each.index] = each.sky
+    list_glints(sky.tile(each.index), corner_of(each.index, sky), each.sky, edit glints)
+  }
 }
 
 inline fn subtract_at(
@@ -359,6 +374,15 @@ simd fn subtract_tile(tile: Tile, corner: Point, edit level: u16, edit glints: L
   }
 
   if not is_near_median(tile, level) { level = median(tile) }
+  list_glints(tile, corner, level, edit glints)
+}
+
+inline fn list_glints(tile: Tile, corner: Point, level: u16, edit glints: List<Glint>) {
+  claim every glint: Glint {
+    glints.count_of(glint)
+      == (old glints).count_of(glint) + Int(is_glint_in(glint, pixels_of(tile), corner, level))
+  }
+
   var lit = bitmask_x64(at => tile[at].saturating_sub(level) >= bright)
   spec var from = 0
   while lit != 0 {

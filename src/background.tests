@@ -1,4 +1,5 @@
 import random
+import ./drawn { Canvas }
 import ./plain
 
 test "the median is the middle of the sorted tile" (tile: Tile, level: u16) {
@@ -54,5 +55,44 @@ test "full groups agree with the plain version, under steady, lopsided and dazzl
     sky.subtract(edit picture)
     expect picture.glints == plain.glints(plain.subtract(edit levels, pixels, 72), 72)
     expect sky.levels[..9].map(level => Int(level)) == levels
+  }
+}
+
+test "it agrees with the plain version where things of any size cover a sloping sky" (seed: Int) {
+  var rng = random.new(seed)
+  (width, height) = ([8, 16, 24, 32, 88][rng.below(5)], [8, 16, 24, 40][rng.below(4)])
+  var sky = Background.new(width, height), levels = List.filled(width * height / 64, 0)
+  (slope, noise) = (F64(rng.below(2) * rng.below(20)), [1, 30, 300][rng.below(3)])
+  for number in 0..2 {
+    var canvas = Canvas.new(width, height)
+    for _ in 0..rng.below(4) {
+      (left, top) = (rng.between(-8, width), rng.between(-8, height))
+      light = [47, 48, 167, 168, 249, 250, 3000][rng.below(7)]
+      canvas.fill_box(left, top, 4 + rng.below(80), 4 + rng.below(20), light)
+    }
+
+    canvas.glow((x, y) => slope * (x + y) + F64(rng.below(noise)))
+    var picture = canvas.frame(number)
+    sky.subtract(edit picture)
+    expect picture.glints == plain.glints(plain.subtract(edit levels, canvas.pixels, width), width)
+    expect picture.sky_level == levels.sum() / levels.size
+  }
+}
+
+test "a cloud, a slope and a glow along the horizon keep their tiles' own levels" {
+  var canvas = Canvas.new(96, 48)
+  match each(0..5) {
+    0 => canvas.fill_box(32, 8, 24, 24, 1000)
+    1 => canvas.fill_box(0, 40, 96, 8, 1000)
+    2 => canvas.fill_box(0, 0, 16, 48, 1000)
+    3 => canvas.glow((x, y) => 20.0 * x + 30.0 * y)
+    else => canvas.fill_box(8, 16, 80, 8, 249)
+  }
+
+  var sky = Background.new(96, 48), picture = canvas.frame(0)
+  sky.subtract(edit picture)
+  for index in 0..72 {
+    at = index / 12 * picture.calibrated.columns + index % 12
+    expect sky.levels[at] == picture.calibrated.tile(at).sorted()[32]
   }
 }

@@ -415,3 +415,27 @@ test "a wire or a mast doesn't hide a meteor, and isn't listed after it" with sc
     }
   })
 }
+
+test "stars and a moonlit half of the sky aren't meteors, and hide none" with scenarios {
+  stars: List<(Int, Int)> = [
+    (30, 2),
+    (3, 3),
+    (52, 5),
+    (75, 8),
+    (15, 9),
+    (41, 13),
+    (25, 19),
+    (7, 22),
+    (48, 27),
+  ] + [(99, 30), (50, 50), (12, 52), (117, 55), (33, 57)]
+  moonlight = List.filled_by(64, y => (128 * y + 64, 64, u16(90)))
+  still =
+    moonlight + stars.flat_map(((x, y)) => [0, 1, 2].map(k => (128 * (y + k) + x, 3, u16(120))))
+  night = recording(128, 64, [still, still + [(128 * 40 + 10, 40, u16(120))]])
+  with_tool(() => {
+    expect run_command("--input -", input: night) == CommandResult {
+      stdout: "frames 1-1: meteor from (10, 40) to (49, 40), light 47360\n"
+        + "recorded 2 frames and 1 meteor, checksum 6f190e6edc5b7e83\n",
+    }
+  })
+}

@@ -8,7 +8,7 @@ import ./tiles { Tiles }
 pub const least_length = 20
 
 // On a slant, the middles of the end pixels may be this close in a streak of the least length.
-const least_reach = 18.25
+const least_reach = 18.01
 
 // Any streak that's up to 12 wide, and three times as long, has to be found. These leave room for
 // measuring that in whole pixels.
@@ -80,15 +80,16 @@ fn Outline.width(self) -> F64 {
 }
 
 // Whether it's one straight, solid piece that's narrow enough, with nothing that branches off. It
-// may swell and taper about its axis, as a fireball does.
+// may swell and taper, as a fireball does.
 pub fn Outline.is_one_piece(self) -> Bool {
-  radius = @width() / 2.0 + core_radius
+  widest = F64(@sections.map(section => section.size).max() else never) / @axis.step()
+  if widest > greatest_width { return false }
   for index, section in @sections {
     if section.size == 0 { continue }
-    (a, b) = (@beside(index, section.low), @beside(index, section.high))
-    is_solid = section.size == section.high - section.low + 1
-    is_straight = (a + b).abs() / 2.0 <= core_radius or max(a.abs(), b.abs()) <= radius
-    if not is_solid or not is_straight or (a - b).abs() >= greatest_width { return false }
+    furthest = max(@beside(index, section.low).abs(), @beside(index, section.high).abs())
+    if section.size <= section.high - section.low or furthest > widest / 2.0 + core_radius {
+      return false
+    }
   }
 
   not @has_gap()
@@ -113,7 +114,7 @@ pub fn Outline.streak(self, picture: Tiles) -> Streak? {
   if @glints.size < least_length or @end - @start < least_reach or not @has_core() { return none }
   width = @width()
   if width > greatest_width or @end - @start + 1.0 < least_slenderness * width { return none }
-  if not flanks.are_sky(@sections.filter_map(section => section.core), @axis, picture) {
+  if not flanks.are_sky(@sections.filter_map(section => section.core), @axis, width, picture) {
     return none
   }
 

@@ -58,7 +58,75 @@ pub fn subtract(edit levels: [Int], pixels: [u16], width: Side) -> List<u16> {
     if (middle - levels[index]).abs() > 16 { levels[index] = middle }
   }
 
+  own = Grid { columns: width / 8, rows: tiles.size / (width / 8), tiles, levels: copy levels }
+  for index in 0..tiles.size {
+    levels[index] = own.sky(index % own.columns, index / own.columns)
+  }
+
   List.filled_by(pixels.size, at => u16(max(pixels[at] - levels[tile_of[at]], 0)))
+}
+
+// Each tile's pixels, and the level that it has from its own median.
+data Grid { columns: Int, rows: Int, tiles: List<List<Int>>, levels: List<Int> }
+
+fn Grid.nearest(self, x: Int, y: Int) -> Int {
+  y.clamp(0, @rows - 1) * @columns + x.clamp(0, @columns - 1)
+}
+
+// It's the tile's own level, unless something narrow covers it.
+fn Grid.sky(self, x: Int, y: Int) -> Int {
+  (level, tile) = (@levels[@nearest(x, y)], @tiles[@nearest(x, y)])
+  stands_out = [(2, 0), (0, 2)].any(((dx, dy)) => {
+    drops = [-1, 1].map(way => level - @levels[@nearest(x + way * dx, y + way * dy)])
+    drops.all(drop => drop >= 48) or drops.any(drop => drop >= 250)
+  })
+
+  is_at_edge = not (0 < x < @columns - 1 and 0 < y < @rows - 1)
+  if not stands_out and not (is_at_edge and tile.any(light => light <= level - 168)) {
+    return level
+  }
+
+  sky = @filled(x, y, 5, 5, 1)
+  broad = max(@filled(x, y, 3, 3, 1), max(@filled(x, y, 8, 3, 2), @filled(x, y, 3, 8, 2)))
+  is_covered =
+    level >= sky + 48 and tile.any(light => light >= sky + 250) and level - broad >= broad - sky
+  if is_covered { sky } else { level }
+}
+
+// Tries every block of that size that has the tile, and keeps within the margin.
+fn Grid.filled(self, x: Int, y: Int, across: Int, down: Int, margin: Int) -> Int {
+  var highest = 0
+  for rows in spans(y, down, -margin, @rows + margin) {
+    for columns in spans(x, across, -margin, @columns + margin) {
+      levels = rows.flat_map(row => columns.map(column => @level(column, row)))
+      highest = max(highest, levels.min() else never)
+    }
+  }
+
+  highest
+}
+
+fn spans(middle: Int, longest: Int, start: Int, end: Int) -> List<List<Int>> {
+  size = min(longest, end - start)
+  List
+    .filled_by(size, back => List.filled_by(size, i => middle - back + i))
+    .filter(span => span.all(at => start <= at < end))
+}
+
+// Beyond an edge, eight dark pixels in the outer half of the nearest tile count as sky.
+fn Grid.level(self, x: Int, y: Int) -> Int {
+  level = @levels[@nearest(x, y)]
+  if 0 <= x < @columns and 0 <= y < @rows { return level }
+  var outer = List<Int>()
+  for at, light in @tiles[@nearest(x, y)] {
+    (is_left, is_top) = (at % 8 < 4, at < 32)
+    is_outer_across = if is_left { x < 0 } else { x >= @columns }
+    is_outer_down = if is_top { y < 0 } else { y >= @rows }
+    if is_outer_across or is_outer_down { outer.push(light) }
+  }
+
+  eighth = outer.sorted()[7]
+  if eighth <= level - 168 { eighth } else { level }
 }
 
 // Blacks out each pixel that was bright in the picture before, and all of the first picture. Their

@@ -28,7 +28,7 @@ pub data WholeTile { index: Size, pixels: Tile }
 
 // Tiles are numbered row by row. Each row is padded with black tiles to a whole number of groups.
 pub type Tiles {
-  width: Side,
+  pub readonly width: Side,
   pub readonly columns: Size,
   pub readonly groups: List<Group>,
   pub readonly floors: List<u16>,
@@ -317,6 +317,11 @@ pub inline fn Tiles.unpack(self, index: Size) -> Tile {
   }
 
   tile
+}
+
+// The tile's pixels, however they're kept.
+pub fn Tiles.tile(self, index: Size) -> Tile {
+  if @floors[index] == no_floor { @whole[@whole_place(index)].pixels } else { @unpack(index) }
 }
 
 // One pixel, or none if that's outside the picture.
