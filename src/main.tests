@@ -439,3 +439,17 @@ test "stars and a moonlit half of the sky aren't meteors, and hide none" with sc
     }
   })
 }
+
+test "two meteors that fly side by side keep their own paths" with scenarios {
+  night = film(224, 40, 4, (number, x, y) => {
+    (y == 20 and x / 50 == number) or (y == 28 and number > 0 and x / 55 == number)
+  })
+
+  with_tool(() => {
+    expect run_command("--input -", input: night) == CommandResult {
+      stdout: "frames 1-3: meteor from (55, 28) to (219, 28), light 195360\n"
+        + "frames 0-3: meteor from (0, 20) to (199, 20), light 236800\n"
+        + "recorded 4 frames and 2 meteors, checksum e35617f0f2198075\n",
+    }
+  })
+}
