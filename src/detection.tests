@@ -211,3 +211,39 @@ test "clouds, moonlight, dawn and stars aren't meteors, however sharp their edge
 
   expect search([canvas]).meteors == []
 }
+
+// One of several meteors, with all the pixels that it lit.
+data Flight { first_frame: Int, last_frame: Int, first: Bar, path: List<Point> }
+
+test "meteors with five pixels of sky between them keep their frames, ends and light" (seed: Int) {
+  var rng = random.new(seed), night = List.filled(4, Canvas.new(168, 168)), flights = List<Flight>()
+  var lane = Bar { x: 83.6, y: 83.3, heading: any_heading(edit rng), length: 0.0, width: 0.0 }
+  for _ in 0..2 + rng.below(2) {
+    width = [1.0, 2.0, 3.0, 2.0 + rng.float()][rng.below(4)]
+    length = if width < 2.0 { 30.0 } else { 20.0 + F64(rng.below(2)) * 15.0 * rng.float() }
+    lane = Bar { ..lane, length, width }.moved(0.0, (lane.width + width) / 2.0 + 5.0)
+
+    // They're all in frame 1. Each has its own speed, either way, and its shutter may leave gaps.
+    (first_frame, last_frame) = (rng.below(2), 1 + rng.below(3))
+    stride = [1.0, 1.0, 1.0, -1.0][rng.below(4)] * (length + (36.0 - length) * F64(rng.below(2)))
+    first = lane.moved(stride * (F64(first_frame) - 1.5) + 10.0 * rng.float() - 5.0)
+    var path = List<Point>()
+    for number in first_frame..=last_frame {
+      points = first.moved(stride * F64(number - first_frame)).points(night[0])
+      night[number].fill(points, 2880)
+      path.extend(points)
+    }
+
+    flights.push(Flight { first_frame, last_frame, first, path })
+  }
+
+  found = search(night).meteors
+  expect found.size == flights.size
+  for flight in flights {
+    expect found.any(meteor => {
+      (meteor.first_frame, meteor.last_frame) == (flight.first_frame, flight.last_frame)
+        and flight.first.has_ends(meteor, flight.path)
+        and meteor.light == flight.path.size * 2880
+    })
+  }
+}
