@@ -5,6 +5,16 @@ pub data Vector { x: F64, y: F64 }
 
 pub fn Vector.to(point: Point) -> Vector { Vector { x: F64(point.x), y: F64(point.y) } }
 
+pub fn Vector.between(from: Vector, to: Vector) -> Vector {
+  Vector { x: to.x - from.x, y: to.y - from.y }
+}
+
+pub fn Vector.length(self) -> F64 { (@x * @x + @y * @y).sqrt() }
+
+pub fn Vector.along(self, axis: Vector) -> F64 { (@x * axis.x + @y * axis.y) / axis.length() }
+
+pub fn Vector.beside(self, axis: Vector) -> F64 { (@y * axis.x - @x * axis.y) / axis.length() }
+
 // `direction` is a unit vector, which never points left.
 pub data Axis { middle: Vector, direction: Vector }
 
@@ -24,6 +34,10 @@ pub fn Axis.through(points: [Point]) -> Axis {
 
   angle = skew.atan2(stretch) / 2.0
   Axis { middle, direction: Vector { x: angle.cos(), y: angle.sin() } }
+}
+
+pub fn Axis.at(self, along: F64) -> Vector {
+  Vector { x: @middle.x + along * @direction.x, y: @middle.y + along * @direction.y }
 }
 
 pub fn Axis.along(self, place: Vector) -> F64 {

@@ -1,4 +1,5 @@
 // A picture on its way through the pipeline, with what the stages have found in it so far.
+import ./axis { Vector }
 import ./camera { Exposure }
 import ./pgm { Maximum }
 import ./tiles { Tiles }
@@ -37,8 +38,9 @@ pub fn Bounds.of(points: [Point]) -> Bounds {
   Bounds { corner: Point { x: left, y: top }, width: right - left + 1, height: bottom - top + 1 }
 }
 
-// One frame doesn't show which way a streak was drawn, so its ends are in no special order.
-pub data Streak { ends: (Point, Point), light: Int }
+// One frame doesn't show which way a streak was drawn, so its ends are in no special order. They
+// may be at its corners, so `path` has where its axis begins and ends, in the same order.
+pub data Streak { ends: (Point, Point), path: (Vector, Vector), light: Int }
 
 // Capture and calibration work on this many rows at a time. It's a whole number of tiles, and of
 // rows of stars.

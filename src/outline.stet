@@ -120,7 +120,11 @@ pub fn Outline.streak(self, picture: Tiles) -> Streak? {
 
   head = @glints.first_where(glint => @along(glint) <= @start + end_depth) else never
   tail = @glints.last_where(glint => @along(glint) >= @end - end_depth) else never
-  Streak { ends: (head.point, tail.point), light: @glints.sum(glint => Int(glint.light)) }
+  Streak {
+    ends: (head.point, tail.point),
+    path: (@axis.at(@start), @axis.at(@end)),
+    light: @glints.sum(glint => Int(glint.light)),
+  }
 }
 
 fn Outline.along(self, glint: Glint) -> F64 { @axis.along(Vector.to(glint.point)) }

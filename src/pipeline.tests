@@ -2,6 +2,7 @@
 // those of the plain versions, which use no threads, pool or strips.
 import random
 import system { FakeDisk, FakeStdin, FakeStdout }
+import ./axis { Vector }
 import ./controller { Policy }
 import ./crew { Stopwatch }
 import ./frame { Glint, Point, Streak }
@@ -114,7 +115,8 @@ fn scribble(stage: Stage, edit picture: Frame, rig: Rig) {
   (picture.stars, picture.sky_level) = (99, 99)
   picture.glints =
     List.filled_by(picture.width, x => Glint { point: Point { x: u16(x), y: 0 }, light: 999 })
-  picture.streaks = [Streak { ends: (Point { x: 0, y: 0 }, Point { x: 7, y: 7 }), light: 999 }]
+  (a, b) = (Point { x: 0, y: 0 }, Point { x: 7, y: 7 })
+  picture.streaks = [Streak { ends: (a, b), path: (Vector.to(a), Vector.to(b)), light: 999 }]
   for edit pixel in picture.strip.pixels { pixel = u16(rng.below(65_536)) }
 }
 

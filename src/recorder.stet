@@ -1,5 +1,6 @@
 // The recording stage. It joins the streaks of successive frames into meteors, and keeps the
 // night's totals.
+import ./axis { Vector }
 import ./frame { Frame, Point, Streak }
 
 // A streak continues a track if it starts this near the track's end, in pixels. Crossing streaks
@@ -11,8 +12,11 @@ const slack_beside = 9.0
 // If it was seen in just one frame, it may have gone either way between its two points.
 pub data Meteor { first_frame: Size, last_frame: Size, from: Point, to: Point, light: Int }
 
+// A meteor, and where the axis of its path begins and ends.
+data Track { meteor: Meteor, path: (Vector, Vector) }
+
 pub type Recorder {
-  tracks: List<Meteor> = [],  // The meteors that were in the latest frame.
+  tracks: List<Track> = [],  // The meteors that were in the latest frame.
   frames: Size = 0,
   meteors: Size = 0,
   checksum: u64 = 0xcbf2_9ce4_8422_2325,
@@ -24,8 +28,7 @@ pub fn Recorder.new() -> Recorder { Recorder {} }
 pub fn Recorder.record(edit self, picture: Frame, is_last: Bool) -> List<Meteor> {
   require picture.number == @frames
 
-  var ended = replace(edit @tracks, [])
-  for streak in picture.streaks { @tracks.push(follow(edit ended, streak, picture.number)) }
+  var ended = follow(edit @tracks, picture.streaks, picture.number)
   @meteors += ended.size
   if is_last { ended.append(@finish()) }
 
@@ -42,7 +45,7 @@ pub fn Recorder.record(edit self, picture: Frame, is_last: Bool) -> List<Meteor>
 // Returns the meteors that are still under way, for a night whose last frame wasn't known to be.
 pub fn Recorder.finish(edit self) -> List<Meteor> {
   @meteors += @tracks.size
-  replace(edit @tracks, [])
+  replace(edit @tracks, []).map(track => track.meteor)
 }
 
 // This is FNV-1a, a number at a time. It lets two runs be compared on frames with no meteor too.
@@ -52,61 +55,80 @@ fn Recorder.add_to_checksum(edit self, numbers: [Int]) {
   }
 }
 
-// Takes the track that the streak continues and returns it extended, or else starts a new one.
-fn follow(edit tracks: List<Meteor>, streak: Streak, number: Size) -> Meteor {
-  for i in 0..tracks.size {
-    longer = tracks[i].extended_by(streak) else continue
-    _ = tracks.remove(i)
-    return longer
+// A way that a streak could continue a track, given their indexes.
+data Join { track: Size, streak: Size, longer: Track, misfit: F64 }
+
+// Leaves a track for each streak, and returns the meteors that none continues. A streak may be near
+// enough to several tracks, so the pairs that fit best are joined first.
+fn follow(edit tracks: List<Track>, streaks: [Streak], number: Size) -> List<Meteor> {
+  var joins = List<Join>()
+  for i, track in tracks {
+    for k, streak in streaks {
+      (longer, misfit) = track.extended_by(streak) else continue
+      joins.push(Join { track: i, streak: k, longer, misfit })
+    }
   }
 
-  (from, to) = streak.ends
-  Meteor { first_frame: number, last_frame: number, from, to, light: streak.light }
+  joins.sort_by(join => join.misfit)
+  var left = tracks.map(track => some(track.meteor))
+  tracks = streaks.map(streak => Track.new(streak, number))
+  for join in joins {
+    is_new = tracks[join.streak].meteor.first_frame == number
+    if is_new and left[join.track].take() is not none { tracks[join.streak] = join.longer }
+  }
+
+  left.filter_map(meteor => meteor)
 }
 
-fn Meteor.extended_by(self, streak: Streak) -> Meteor? {
-  ways = [(@from, @to), (@to, @from)]
-  for (from, head) in ways[..if @first_frame == @last_frame { 2 } else { 1 }] {
-    for (tail, to) in [streak.ends, (streak.ends.1, streak.ends.0)] {
-      if continues(from, head, tail, to) {
-        return Meteor {
-          ..self,
-          last_frame: @last_frame + 1,
-          from,
-          to,
-          light: @light + streak.light,
-        }
+fn Track.new(streak: Streak, number: Size) -> Track {
+  (from, to) = streak.ends
+  meteor = Meteor { first_frame: number, last_frame: number, from, to, light: streak.light }
+  Track { meteor, path: streak.path }
+}
+
+// Returns the longer track, and how badly the streak fits.
+fn Track.extended_by(self, streak: Streak) -> (Track, F64)? {
+  ways = [(@meteor.from, @path), (@meteor.to, (@path.1, @path.0))]
+  for (from, (start, head)) in ways[
+    ..if @meteor.first_frame == @meteor.last_frame { 2 } else { 1 }
+  ] {
+    for (to, (tail, end)) in [
+      (streak.ends.1, streak.path),
+      (streak.ends.0, (streak.path.1, streak.path.0)),
+    ] {
+      misfit = misfit_of(start, head, tail, end) else continue
+      meteor = Meteor {
+        ..@meteor,
+        last_frame: @meteor.last_frame + 1,
+        from,
+        to,
+        light: @meteor.light + streak.light,
       }
+
+      return (Track { meteor, path: (start, end) }, misfit)
     }
   }
 
   none
 }
 
-// Whether the path from c to d goes on from where the one from a to b ends.
-fn continues(a: Point, b: Point, c: Point, d: Point) -> Bool {
+// How far the path from c to d is from going straight on where the one from a to b ends. It's none
+// if that's too far for one meteor.
+fn misfit_of(a: Vector, b: Vector, c: Vector, d: Vector) -> F64? {
   (track, jump, streak) = (Vector.between(a, b), Vector.between(b, c), Vector.between(c, d))
 
   // Stray ends tilt both the streak and the track, and tilt a short one more.
-  most_drift = slack_beside * (1.0 + streak.length() / track.length())
-  jump.along(track).abs() <= slack_along
+  drift = streak.beside(track).abs() / (1.0 + streak.length() / track.length())
+  continues = jump.along(track).abs() <= slack_along
     and jump.beside(track).abs() <= slack_beside
-    and streak.beside(track).abs() <= most_drift
+    and drift <= slack_beside
     and streak.along(track) > 0.0
     and jump.along(track) + streak.along(track) > 0.0
+  if not continues { return none }
+
+  // A shutter leaves gaps along a path, so only a step aside tells it from a neighbor's.
+  jump.beside(track).abs() + drift + jump.along(track).abs() / 10.0
 }
-
-data Vector { x: F64, y: F64 }
-
-fn Vector.between(from: Point, to: Point) -> Vector {
-  Vector { x: F64(to.x) - F64(from.x), y: F64(to.y) - F64(from.y) }
-}
-
-fn Vector.length(self) -> F64 { (@x * @x + @y * @y).sqrt() }
-
-fn Vector.along(self, axis: Vector) -> F64 { (@x * axis.x + @y * axis.y) / axis.length() }
-
-fn Vector.beside(self, axis: Vector) -> F64 { (@y * axis.x - @x * axis.y) / axis.length() }
 
 pub Meteor is Shown {
   fn text(self) -> Text {

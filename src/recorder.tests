@@ -1,7 +1,11 @@
 import random
 
 fn streak(x1: u16, y1: u16, x2: u16, y2: u16) -> Streak {
-  Streak { ends: (Point { x: x1, y: y1 }, Point { x: x2, y: y2 }), light: 100 }
+  streak_between(Point { x: x1, y: y1 }, Point { x: x2, y: y2 })
+}
+
+fn streak_between(a: Point, b: Point) -> Streak {
+  Streak { ends: (a, b), path: (Vector.to(a), Vector.to(b)), light: 100 }
 }
 
 // Records a night that has these streaks in its frames.
@@ -41,6 +45,19 @@ test "a streak that a crossing has lengthened still continues its meteor" {
     == ["frames 0-1: meteor from (417, 7) to (320, 322), light 200"]
 }
 
+test "a streak continues the track that's in line with it, in whatever order they come" {
+  (upper, lower) = (streak(0, 0, 39, 0), streak(30, 6, 69, 6))
+  (next_upper, next_lower) = (streak(70, 0, 109, 0), streak(100, 6, 139, 6))
+  night: List<List<Streak>> = [
+    each([upper, lower], [lower, upper]),
+    each([next_upper, next_lower], [next_lower, next_upper]),
+  ]
+  expect lines_for(night).sorted() == [
+    "frames 0-1: meteor from (0, 0) to (109, 0), light 200",
+    "frames 0-1: meteor from (30, 6) to (139, 6), light 200",
+  ]
+}
+
 test "a meteor can't skip a frame, or grow at its start" {
   (first, second, third) = (streak(0, 0, 39, 0), streak(40, 0, 79, 0), streak(80, 0, 119, 0))
   expect lines_for([[first], [], [second]]).size == 2
@@ -63,7 +80,7 @@ test "streaks along one path are one meteor, though their ends stray from it" (s
     })
 
     first = rng.below(2)
-    streaks.push([Streak { ends: (ends[first], ends[1 - first]), light: 100 }])
+    streaks.push([streak_between(ends[first], ends[1 - first])])
     start = end + 1.0
   }
 
