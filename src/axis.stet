@@ -54,3 +54,14 @@ pub fn Axis.is_steep(self) -> Bool { @direction.y.abs() > @direction.x }
 
 // How far it goes from one column of pixels to the next, or from one row if it's steep.
 pub fn Axis.step(self) -> F64 { 1.0 / max(@direction.x, @direction.y.abs()) }
+
+// The row that's nearest to it in this column, or the column in this row if it's steep.
+pub fn Axis.height_at(self, place: Int) -> Int {
+  height = if @is_steep() {
+    @middle.x + (F64(place) - @middle.y) * @direction.x / @direction.y
+  } else {
+    @middle.y + (F64(place) - @middle.x) * @direction.y / @direction.x
+  }
+
+  height.round().to_int() else panic("it's nearer to level or to upright")
+}

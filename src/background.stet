@@ -58,7 +58,8 @@ pub fn Background.pick_glints(edit self, edit picture: Frame) {
   }
 
   @subtract(edit picture)
-  if edit @scenery is some(still) { still.ignore(edit picture.glints) }
+  picture.ignored.clear()
+  if edit @scenery is some(still) { still.ignore(edit picture.glints, edit picture.ignored) }
 }
 
 // Lists the pixels that are still bright once the sky's light is subtracted. No later stage needs

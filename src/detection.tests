@@ -151,7 +151,10 @@ fn is_whole(bar: Bar, points: [Point]) -> Bool {
 
 test "a steady wire is never listed, and hides no meteor that crosses it or passes by" (seed: Int) {
   var rng = random.new(seed), still = Canvas.new(80, 64)
-  bar = any_streak(still, 1, edit rng, widest: [3.0, 12.0][rng.below(2)])
+
+  // The meteor keeps four pixels from the edges, so that it has sky on both sides, wire or no wire.
+  inner = any_streak(Canvas.new(72, 56), 1, edit rng, widest: [3.0, 12.0][rng.below(2)])
+  bar = Bar { ..inner, x: inner.x + 4.0, y: inner.y + 4.0 }
   wire = Bar {
     ..bar.moved(bar.length * (rng.float() - 0.5), 20.0 * (rng.float() - 0.5)),
     heading: [bar.heading, any_heading(edit rng)][rng.below(2)],

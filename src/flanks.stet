@@ -39,8 +39,8 @@ pub fn are_sky(core: [Point], axis: Axis, width: F64, picture: Tiles) -> Bool {
 }
 
 fn View.flank(self) -> Flank {
-  for distance in 1..=widest_radius {
-    if (@fall(distance) else return :outside) >= least_fall { return :sky }
+  for steps in 1..=@steps_to(widest_radius) {
+    if (@fall(steps) else return :outside) >= least_fall { return :sky }
   }
 
   :lit
@@ -48,8 +48,8 @@ fn View.flank(self) -> Flank {
 
 // A thin streak along the picture's edge ends at once, unlike a glow that rises toward that edge.
 fn View.is_sharp(self) -> Bool {
-  close = @fall(thin_radius) else return true
-  close >= least_fall and 4 * close >= 3 * (@fall(widest_radius) else close)
+  close = @fall(@steps_to(thin_radius)) else return true
+  close >= least_fall and 4 * close >= 3 * (@fall(@steps_to(widest_radius)) else close)
 }
 
 // A band of cloud goes on fading on both sides, as far as the picture shows.
@@ -59,15 +59,25 @@ fn is_crest(left: View, right: View) -> Bool {
 }
 
 fn View.fades_on(self) -> Bool? {
-  near = try @fall(widest_radius)
-  (try @fall(cloud_radius)) - near >= max(least_fall, near / 2)
+  far = try @fall(@steps_to(cloud_radius))
+
+  // The deepest fall counts, since a wire may run beside the streak.
+  near = try List.filled_by(@steps_to(widest_radius), i => @fall(i + 1) else 0).max()
+  far - near >= max(least_fall, near / 2)
 }
 
-// How much darker the picture usually is, this far to the side of the samples. It's none if that's
-// nearly all outside the picture.
-fn View.fall(self, distance: Int) -> Int? {
-  dx = (F64(distance) * @outward.x).round().to_int() else never
-  dy = (F64(distance) * @outward.y).round().to_int() else never
+// A step goes one pixel across or down, and never both, so that it misses no thin line of sky.
+fn View.steps_to(self, radius: Int) -> Int { nearest(F64(radius) * @steps_a_pixel()) }
+
+fn View.steps_a_pixel(self) -> F64 { @outward.x.abs() + @outward.y.abs() }
+
+fn nearest(x: F64) -> Int { x.round().to_int() else panic("a direction is finite") }
+
+// How much darker the picture usually is, this many steps to the side of the samples. It's none if
+// that's nearly all outside the picture.
+fn View.fall(self, steps: Int) -> Int? {
+  dx = nearest(F64(steps) * @outward.x / @steps_a_pixel())
+  dy = (steps - dx.abs()) * if @outward.y < 0.0 { -1 } else { 1 }
   var falls = @samples.filter_map(point => {
     (try @picture.light_at(point.x, point.y)) - (try @picture.light_at(point.x + dx, point.y + dy))
   })

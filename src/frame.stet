@@ -61,6 +61,7 @@ pub unique type Frame {
   pub stars: Size = 0,
   pub sky_level: u16 = 0,
   pub glints: List<Glint> = [],
+  pub ignored: List<Point> = [],  // Bright pixels that stand still, row by row.
   pub streaks: List<Streak> = [],
 }
 
@@ -69,6 +70,11 @@ pub fn Frame.new(width: Side, height: Side) -> Frame {
 }
 
 pub fn Frame.strip_count(self) -> Size { @height.ceil_div(strip_height) }
+
+// Whether the pixel was left out for standing still, so that a streak may be behind it.
+pub fn Frame.has_ignored(self, point: Point) -> Bool {
+  @ignored.get(@ignored.partition_point(each => each.rank() < point.rank())) == point
+}
 
 // Lends the frame a buffer, to hold one of its strips while `work` runs.
 pub fn Frame.with_strip<E>(

@@ -1,8 +1,7 @@
 // Decides whether some glints have the shape of a streak, and measures it.
 import ./axis { Axis, Vector }
 import ./flanks
-import ./frame { Glint, Point, Streak }
-import ./tiles { Tiles }
+import ./frame { Frame, Glint, Point, Streak }
 
 // These are in pixels.
 pub const least_length = 20
@@ -35,7 +34,7 @@ pub type Outline {
   sections: List<Section>,
 }
 
-pub fn Outline.new(glints: [Glint]) -> Outline {
+pub fn Outline.new(glints: [Glint], picture: Frame) -> Outline {
   require not glints.is_empty()
 
   points = glints.map(glint => glint.point)
@@ -47,17 +46,47 @@ pub fn Outline.new(glints: [Glint]) -> Outline {
     (first, last) = (min(first, place), max(last, place))
   }
 
-  var sections = List.filled(last - first + 1, Section {})
-  for point in points {
-    (place, height) = turned(point, axis)
-    edit section = sections[place - first]
-    (section.low, section.high) = (min(section.low, height), max(section.high, height))
-    section.size += 1
-    nearest = if section.core is some(core) { axis.distance(core) } else { core_radius }
-    if axis.distance(point) <= nearest { section.core = point }
-  }
+  sections = List.filled(last - first + 1, Section {})
+  var outline = Outline { glints, axis, start, end, first, sections }
+  for point in points { outline.add(point) }
+  if not picture.ignored.is_empty() { outline.fill_in(picture) }
+  outline
+}
 
-  Outline { glints, axis, start, end, first, sections }
+fn Outline.add(edit self, point: Point) {
+  (place, height) = turned(point, @axis)
+  edit section = @sections[place - @first]
+  (section.low, section.high) = (min(section.low, height), max(section.high, height))
+  section.size += 1
+  nearest = if section.core is some(core) { @axis.distance(core) } else { core_radius }
+  if @axis.distance(point) <= nearest { section.core = point }
+}
+
+// A streak may pass behind a wire or a mast. So an ignored pixel that's between its own, or between
+// them and its axis, counts toward its shape. It's never an end, and adds no light.
+fn Outline.fill_in(edit self, picture: Frame) {
+  for index in 0..@sections.size {
+    middle = @axis.height_at(@first + index)
+    Section { low, high, size, .. } = copy @sections[index]
+    if size == 0 {
+      _ = @add_if_ignored(index, middle, picture)
+      continue
+    }
+
+    if size <= high - low {
+      for height in low..high { _ = @add_if_ignored(index, height, picture) }
+    }
+
+    var below = high + 1, above = low - 1
+    while below <= middle and @add_if_ignored(index, below, picture) { below += 1 }
+    while above >= middle and @add_if_ignored(index, above, picture) { above -= 1 }
+  }
+}
+
+fn Outline.add_if_ignored(edit self, index: Size, height: Int, picture: Frame) -> Bool {
+  if height < 0 or not picture.has_ignored(@point_at(index, height)) { return false }
+  @add(@point_at(index, height))
+  true
 }
 
 // The point's section, and where it is in that.
@@ -65,10 +94,9 @@ fn turned(point: Point, axis: Axis) -> (Int, Int) {
   if axis.is_steep() { (point.y, point.x) } else { (point.x, point.y) }
 }
 
-// How far to the side of the axis a pixel of a section is.
-fn Outline.beside(self, index: Size, height: Int) -> F64 {
-  (a, b) = (F64(@first + index), F64(height))
-  @axis.beside(if @axis.is_steep() { Vector { x: b, y: a } } else { Vector { x: a, y: b } })
+fn Outline.point_at(self, index: Size, height: Int) -> Point {
+  (a, b) = (u16(@first + index), u16(height))
+  if @axis.is_steep() { Point { x: b, y: a } } else { Point { x: a, y: b } }
 }
 
 // A quarter of the sections are at least this wide, so its ends may be of any shape.
@@ -86,10 +114,12 @@ pub fn Outline.is_one_piece(self) -> Bool {
   if widest > greatest_width { return false }
   for index, section in @sections {
     if section.size == 0 { continue }
-    furthest = max(@beside(index, section.low).abs(), @beside(index, section.high).abs())
-    if section.size <= section.high - section.low or furthest > widest / 2.0 + core_radius {
-      return false
-    }
+    is_solid = section.size > section.high - section.low
+    is_straight = [section.low, section.high].all(height => {
+      @axis.distance(@point_at(index, height)) <= widest / 2.0 + core_radius
+    })
+
+    if not is_solid or not is_straight { return false }
   }
 
   not @has_gap()
@@ -97,7 +127,7 @@ pub fn Outline.is_one_piece(self) -> Bool {
 
 // A cluster has no gap of three sections, but one across a slanted streak may leave none empty.
 fn Outline.has_gap(self) -> Bool {
-  if @sections.all(section => section.size <= 1) { return false }
+  if @glints.size <= @sections.size { return false }
   var is_lit = List.filled(quarters(@end - @start) + 1, false), dark = 0
   for glint in @glints { is_lit[quarters(@along(glint) - @start)] = true }
   for lit in is_lit {
@@ -110,11 +140,17 @@ fn Outline.has_gap(self) -> Bool {
 
 fn quarters(pixels: F64) -> Int { (4.0 * pixels).to_int() else panic("a length is finite") }
 
-pub fn Outline.streak(self, picture: Tiles) -> Streak? {
-  if @glints.size < least_length or @end - @start < least_reach or not @has_core() { return none }
+pub fn Outline.streak(self, picture: Frame) -> Streak? {
+  size = @sections.sum(section => section.size)
+  if size < least_length or @end - @start < least_reach or not @has_core() { return none }
   width = @width()
   if width > greatest_width or @end - @start + 1.0 < least_slenderness * width { return none }
-  if not flanks.are_sky(@sections.filter_map(section => section.core), @axis, width, picture) {
+  if not flanks.are_sky(
+    @sections.filter_map(section => section.core),
+    @axis,
+    width,
+    picture.calibrated,
+  ) {
     return none
   }
 

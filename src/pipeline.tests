@@ -28,6 +28,7 @@ fn plain_detections(weather: Night, seed: Int, shift: Shift) -> List<Text> {
 
     picture.calibrated.store(0, pixels)
     pixels = plain.subtract(edit levels, pixels, width)
+    picture.ignored = plain.still(before, pixels, width)
     if ignores_still { pixels = plain.moving(edit before, pixels) }
     picture.glints = plain.glints(pixels, width)
     picture.sky_level = u16(levels.sum() / levels.size)
@@ -115,6 +116,7 @@ fn scribble(stage: Stage, edit picture: Frame, rig: Rig) {
   (picture.stars, picture.sky_level) = (99, 99)
   picture.glints =
     List.filled_by(picture.width, x => Glint { point: Point { x: u16(x), y: 0 }, light: 999 })
+  picture.ignored = List.filled_by(picture.width, x => Point { x: u16(x), y: 3 })
   (a, b) = (Point { x: 0, y: 0 }, Point { x: 7, y: 7 })
   picture.streaks = [Streak { ends: (a, b), path: (Vector.to(a), Vector.to(b)), light: 999 }]
   for edit pixel in picture.strip.pixels { pixel = u16(rng.below(65_536)) }
@@ -156,6 +158,7 @@ fn plain_input_detections(good: [Picture], covered: Picture?, ignores_still: Boo
     picture.number = number
     picture.calibrated.store(0, pixels)
     pixels = plain.subtract(edit levels, pixels, width)
+    picture.ignored = plain.still(before, pixels, width)
     if ignores_still { pixels = plain.moving(edit before, pixels) }
     picture.glints = plain.glints(pixels, width)
     picture.sky_level = u16(levels.sum() / levels.size)

@@ -143,6 +143,14 @@ pub fn moving(edit before: List<u16>?, pixels: [u16]) -> List<u16> {
   left
 }
 
+// The points that are bright in both pictures, row by row.
+pub fn still(before: List<u16>?, pixels: [u16], width: Side) -> List<Point> {
+  earlier = before else return []
+  glints(pixels, width)
+    .map(glint => glint.point)
+    .filter(point => earlier[point.y * width + point.x] >= 250)
+}
+
 // The bright pixels of a picture whose background has been subtracted.
 pub fn glints(pixels: [u16], width: Side) -> List<Glint> {
   var found = List<Glint>()

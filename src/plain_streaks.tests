@@ -4,7 +4,7 @@ import math { pi }
 import ./frame { Frame, Glint, Point, Streak }
 import ./outline { Outline }
 
-const least_length = 20
+const least_glints = 18
 const least_votes = 10
 const longest_gap = 2
 
@@ -71,9 +71,9 @@ pub fn find(picture: Frame) -> List<Streak> {
 // Takes the strongest line again and again, each time among the points that no earlier one used.
 fn find_in(picture: Frame, cluster: [Glint]) -> List<Streak> {
   points = cluster.map(glint => glint.point)
-  if points.size < least_length { return [] }
-  whole = Outline.new(cluster)
-  if whole.is_one_piece() and whole.streak(picture.calibrated) is some(streak) { return [streak] }
+  if points.size < least_glints { return [] }
+  whole = Outline.new(cluster, picture)
+  if whole.is_one_piece() and whole.streak(picture) is some(streak) { return [streak] }
 
   var unused = copy points, found = List<Streak>()
   var tally = List.filled(2 * (picture.width + picture.height), u16(0))
@@ -147,7 +147,7 @@ fn fitted_run(line: Line, half_width: Int, points: [Point], unused: [Point]) -> 
 fn judge(run: Run, picture: Frame, cluster: [Glint], unused: [Point]) -> Streak? {
   // A run of mostly used points is only the edge of a streak that's been found.
   if 2 * unused.count(point => run.has(point)) <= run.points.size { return none }
-  Outline.new(cluster.filter(glint => run.has(glint.point))).streak(picture.calibrated)
+  Outline.new(cluster.filter(glint => run.has(glint.point)), picture).streak(picture)
 }
 
 // The line with the least sum of squared distances from the points.

@@ -21,8 +21,9 @@ pub fn Scenery.new() -> Scenery {
 }
 
 // Takes all of the next frame's glints, and keeps those that weren't bright in the frame before.
-// The first frame only shows what's there, so it keeps none.
-pub fn Scenery.ignore(edit self, edit glints: List<Glint>) {
+// The first frame only shows what's there, so it keeps none. After that, it adds the points of the
+// others to `ignored`.
+pub fn Scenery.ignore(edit self, edit glints: List<Glint>, edit ignored: List<Point>) {
   proved require go_by_rows(glints.map(glint => glint.point))
   claim glints == (old glints).filter(glint => not (old self).hides(glint.point))
 
@@ -32,11 +33,11 @@ pub fn Scenery.ignore(edit self, edit glints: List<Glint>) {
   }
 
   earlier = replace(edit @lit, some(glints.map(glint => glint.point)))
-  glints = if earlier is some(points) { without(glints, points) } else { [] }
+  glints = if earlier is some(points) { without(glints, points, edit ignored) } else { [] }
 }
 
 // Both lists go row by row, so one pass over each is enough.
-fn without(glints: [Glint], points: [Point]) -> List<Glint> {
+fn without(glints: [Glint], points: [Point], edit ignored: List<Point>) -> List<Glint> {
   proved require go_by_rows(glints.map(glint => glint.point)), go_by_rows(points)
   claim result == glints.filter(glint => not points.has(glint.point))
 
@@ -45,7 +46,11 @@ fn without(glints: [Glint], points: [Point]) -> List<Glint> {
     invariant every i in 0..passed { at > 0 and points[i].rank() < glints[at - 1].point.rank() }
 
     while passed < points.size and points[passed].rank() < glint.point.rank() { passed += 1 }
-    if passed == points.size or points[passed] != glint.point { kept.push(glint) }
+    if passed == points.size or points[passed] != glint.point {
+      kept.push(glint)
+    } else {
+      ignored.push(glint.point)
+    }
   }
 
   kept

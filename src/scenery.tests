@@ -13,8 +13,8 @@ test "a pixel is only kept in the first frame of each time that it's bright, and
     (0, false),
     (900, true),
   ] {
-    var glints = plain.glints([0, u16(light), 0, 0, 0, 0, 0, 0], 8)
-    scenery.ignore(edit glints)
+    var glints = plain.glints([0, u16(light), 0, 0, 0, 0, 0, 0], 8), ignored = List<Point>()
+    scenery.ignore(edit glints, edit ignored)
     expect glints.size == Int(is_kept)
   }
 }
@@ -27,8 +27,9 @@ test "it agrees with the plain version, on empty, sparse and full frames" (seed:
       u16(if rng.below(100) < percent { 250 + rng.below(3) } else { 249 })
     })
 
-    var glints = plain.glints(pixels, 16)
-    scenery.ignore(edit glints)
+    var glints = plain.glints(pixels, 16), ignored = List<Point>()
+    scenery.ignore(edit glints, edit ignored)
+    expect ignored == plain.still(before, pixels, 16)
     expect glints == plain.glints(plain.moving(edit before, pixels), 16)
   }
 }

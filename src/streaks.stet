@@ -6,8 +6,10 @@ import ./axis { Axis }
 import ./clusters { longest_gap }
 import ./frame { Bounds, Frame, Glint, Point, Streak }
 import ./outline { Outline, least_length }
-import ./tiles { Tiles }
 import ./votes { Ballot, Fan, most_votes, unit_bits }
+
+// A mast may hide some pixels of the shortest streak.
+const least_glints = least_length - longest_gap
 
 // A thin streak's pixels may share their votes between two neighboring lines.
 const least_votes = least_length / 2
@@ -78,20 +80,20 @@ fn Search.new(points: [Point]) -> Search {
 
 // Returns the frame's streaks, longest first.
 pub fn find(picture: Frame) -> List<Streak> {
-  var found = clusters.split(picture.glints, least_length)
-    .flat_map(cluster => find_in(cluster, picture.calibrated))
+  var found =
+    clusters.split(picture.glints, least_glints).flat_map(cluster => find_in(cluster, picture))
   found.sort_by_int(streak => -streak.ends.0.squared_distance(streak.ends.1))
   found
 }
 
-fn find_in(cluster: [Glint], picture: Tiles) -> List<Streak> {
-  whole = Outline.new(cluster)
+fn find_in(cluster: [Glint], picture: Frame) -> List<Streak> {
+  whole = Outline.new(cluster, picture)
   if whole.is_one_piece() and whole.streak(picture) is some(streak) { return [streak] }
   untangle(cluster, picture)
 }
 
 // Takes the strongest line again and again, each time among the points that no earlier one used.
-fn untangle(cluster: [Glint], picture: Tiles) -> List<Streak> {
+fn untangle(cluster: [Glint], picture: Frame) -> List<Streak> {
   points = cluster.map(glint => glint.point)
   var search = Search.new(points), found = List<Streak>(), tally = Tally.new(Bounds.of(points))
   var lines = Heap.of(candidates(points, edit tally), is_stronger)
@@ -147,7 +149,7 @@ simd fn best_line(direction: Direction, points: [Point], edit tally: Tally) -> L
 }
 
 // Uses up the line's best run, and returns it if it's a streak.
-fn Search.take_streak(edit self, voted: Line, glints: [Glint], picture: Tiles) -> Streak? {
+fn Search.take_streak(edit self, voted: Line, glints: [Glint], picture: Frame) -> Streak? {
   var run = @widened(@fitted_run(voted, usual_half_width)), streak = @judge(run, glints, picture)
 
   // A star beside a short, thin streak pulls the fit away from it.
@@ -192,10 +194,10 @@ fn Search.unused_in(self, run: Run) -> List<Point> {
   run.members.filter(i => not @is_used[i]).map(i => @points[i])
 }
 
-fn Search.judge(self, run: Run, glints: [Glint], picture: Tiles) -> Streak? {
+fn Search.judge(self, run: Run, glints: [Glint], picture: Frame) -> Streak? {
   // A run of mostly used points is only the edge of a streak that's been found.
   if 2 * @unused_count(run) <= run.members.size { return none }
-  Outline.new(run.members.map(i => glints[i])).streak(picture)
+  Outline.new(run.members.map(i => glints[i]), picture).streak(picture)
 }
 
 fn fit_line(points: [Point]) -> Line {

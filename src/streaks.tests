@@ -57,7 +57,7 @@ test "a streak is taken whole, even if the votes gave a tilted line" {
   direction = Direction.at(0.2)
   tilted = Line { direction, offset: direction.across(Point { x: 40, y: 36 }), votes: 20 }
   var search = Search.new(points)
-  expect search.take_streak(tilted, picture.glints, picture.calibrated) is some(streak)
+  expect search.take_streak(tilted, picture.glints, picture) is some(streak)
     and shows(streak, meteor)
   expect search.unused.is_empty()
 }
