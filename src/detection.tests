@@ -132,12 +132,20 @@ test "a streak that runs off the picture is listed up to its edge or corner" (se
   expect found.sky_levels == [sky]
 }
 
-test "a fireball is listed once, though stars and grain touch it" (seed: Int) {
+fn fireball_among_specks(seed: Int) -> Canvas {
   var rng = random.new(seed), canvas = Canvas.new(96, 64)
   canvas.fill(any_streak(canvas, 1, edit rng).points(canvas), 2880)
   for _ in 0..10 { canvas.fill_box(rng.below(96), rng.below(64), 3, 3, 2880) }
   for _ in 0..150 { canvas.fill_box(rng.below(96), rng.below(64), 1, 1, 300) }
-  expect search([canvas]).meteors.size == 1
+  canvas
+}
+
+test "a fireball is listed once, though stars and grain touch it" (seed: Int) {
+  expect search([fireball_among_specks(seed)]).meteors.size == 1
+}
+
+test "a fireball is listed once, though specks lengthen the line that's tried first" {
+  expect search([fireball_among_specks(2_317_883_043_577)]).meteors.size == 1
 }
 
 // Whether the points lie along the bar with no gap of more than two pixels, and are still long

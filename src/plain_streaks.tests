@@ -121,7 +121,8 @@ fn take_streak(
   var run = fitted_run(line, 3, points, unused)
   for round in 0..6 {
     fresh = unused.filter(point => run.has(point))
-    width = F64(fresh.size) / F64(run.last - run.first + 1)
+    places = fresh.map(point => run.line.direction.along(point))
+    width = F64(places.sum(place => places.count(other => other == place))) / F64(fresh.size)
     if round == 0 and width < 4.5 { break }
     half_width = (width / 2.0 + 1.75).to_int_clamped(0, 9)
     run = best_run(fit_line(fresh), half_width, points, unused) else break

@@ -178,7 +178,7 @@ fn Search.fitted_run(self, voted: Line, half_width: i32) -> Run {
 fn Search.widened(self, take narrow: Run) -> Run {
   var run = narrow
   for round in 0..most_widenings {
-    half_width = min((2 * @unused_count(run) / run.length + 7) / 4, greatest_half_width)
+    half_width = min((run.double_width + 7) / 4, greatest_half_width)
     if round == 0 and half_width <= usual_half_width { break }
     wider = @best_run(fit_line(@unused_in(run)), i32(half_width)) else break
     if wider == run { break }
@@ -188,15 +188,13 @@ fn Search.widened(self, take narrow: Run) -> Run {
   run
 }
 
-fn Search.unused_count(self, run: Run) -> Size { run.members.count(i => not @is_used[i]) }
-
 fn Search.unused_in(self, run: Run) -> List<Point> {
   run.members.filter(i => not @is_used[i]).map(i => @points[i])
 }
 
 fn Search.judge(self, run: Run, glints: [Glint], picture: Frame) -> Streak? {
   // A run of mostly used points is only the edge of a streak that's been found.
-  if 2 * @unused_count(run) <= run.members.size { return none }
+  if 2 * run.members.count(i => not @is_used[i]) <= run.members.size { return none }
   Outline.new(run.members.map(i => glints[i]), picture).streak(picture)
 }
 
@@ -211,8 +209,9 @@ fn fit_line(points: [Point]) -> Line {
   }
 }
 
-// Points near a line with no gap between them. `members` has their indexes.
-data Run { members: List<Size>, length: Size }
+// Points near a line with no gap between them. `members` has their indexes. The width is in half
+// pixels. It's that at an average unused point, so a tail of specks hardly lessens it.
+data Run { members: List<Size>, double_width: Size }
 
 // Returns the run that has the most unused points, if any has one. Used points still fill gaps, so
 // that a streak isn't cut where another crosses it.
@@ -232,7 +231,9 @@ fn Search.best_run(self, line: Line, half_width: i32) -> Run? {
     if first <= place - start <= last { members.push(near[k]) }
   }
 
-  Run { members, length: last - first + 1 }
+  stretch = stations[first..=last]
+  squares = stretch.sum(station => Int(station.unused).pow(2))
+  Run { members, double_width: 2 * squares / stretch.sum(station => Int(station.unused)) }
 }
 
 // The points that are beside one pixel of a line.
