@@ -166,7 +166,7 @@ pub fn Outline.streak(self, picture: Frame) -> Streak? {
 fn Outline.along(self, glint: Glint) -> F64 { @axis.along(Vector.to(glint.point)) }
 
 // Stars and grain can line up by chance, but seldom straight and without a gap. So the core has to
-// be unbroken for the least length, or else have that many pixels.
+// be unbroken for the least length, or else add up to nearly that without its gaps.
 fn Outline.has_core(self) -> Bool {
   var unbroken = 0
   for section in @sections {
@@ -174,5 +174,5 @@ fn Outline.has_core(self) -> Bool {
     if F64(unbroken) * @axis.step() >= least_reach { return true }
   }
 
-  @sections.count(section => section.core is not none) >= least_length
+  F64(@sections.count(section => section.core is not none)) * @axis.step() >= F64(least_length - 1)
 }

@@ -99,6 +99,15 @@ test "a gap of three pixels across a slanted streak separates it too" {
   expect find(picture_with(pixels)).size == count
 }
 
+test "a slanted streak of the least length may have a gap" {
+  pixels = List.filled_by(80 * 72, at => {
+    (x, y) = (at % 80, at / 80)
+    if 10 <= x < 26 and x != 17 and (x - y).abs() <= 1 { bright } else { 0 }
+  })
+
+  expect find(picture_with(pixels)).size == 1
+}
+
 test "a dotted line isn't a streak" {
   var pixels = pixels_of([])
   for x in 0..80 by 4 { pixels[x] = 5000 }
