@@ -258,3 +258,12 @@ test "meteors with five pixels of sky between them keep their frames, ends and l
     })
   }
 }
+
+test "a light that's three pixels wide cuts a streak just if it leaves a gap along it" {
+  (heading, width, count) = each((0.3, 4.0, 1), (pi / 2.0, 3.0, 2), (pi / 2.0, 1.0, 2))
+  var still = Canvas.new(96, 64), passing = Canvas.new(96, 64)
+  passing.fill(Bar { x: 48.2, y: 32.1, heading, length: 60.0, width }.points(still), 1000)
+  still.fill_box(0, 31, 96, 3, 2880)
+  passing.fill_box(0, 31, 96, 3, 2880)
+  expect search([still, passing], ignores_still: true).meteors.size == count
+}

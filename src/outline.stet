@@ -125,14 +125,15 @@ pub fn Outline.is_one_piece(self) -> Bool {
   not @has_gap()
 }
 
-// A cluster has no gap of three sections, but one across a slanted streak may leave none empty.
+// Whether two neighbors are further apart along the axis than a gap of two pixels leaves them. On a
+// slant, that's further in a line that's only one pixel thick.
 fn Outline.has_gap(self) -> Bool {
-  if @glints.size <= @sections.size { return false }
+  too_far = quarters(if @glints.size <= @sections.size { 3.5 * @axis.step() } else { 3.75 })
   var is_lit = List.filled(quarters(@end - @start) + 1, false), dark = 0
   for glint in @glints { is_lit[quarters(@along(glint) - @start)] = true }
   for lit in is_lit {
     dark = if lit { 0 } else { dark + 1 }
-    if dark >= 15 { return true }
+    if dark >= too_far { return true }
   }
 
   false

@@ -62,7 +62,19 @@ pub fn clusters(glints: [Glint]) -> List<List<Glint>> {
 }
 
 pub fn find(picture: Frame) -> List<Streak> {
-  clusters(picture.glints).flat_map(cluster => find_in(picture, cluster)).sorted_by(streak => {
+  var groups = clusters(picture.glints)
+  if not picture.ignored.is_empty() {
+    large = groups.filter(group => group.size >= 9).flatten()
+    bridges = picture.ignored
+      .filter(point => large.any(glint => {
+        (Int(point.x) - glint.point.x, Int(point.y) - glint.point.y) is (1, 0) | (0, 1)
+      }))
+      .map(point => Glint { point, light: 0 })
+    groups = clusters((large + bridges).sorted_by(glint => (glint.point.y, glint.point.x)))
+      .map(group => group.filter(glint => not bridges.has(glint)))
+  }
+
+  groups.flat_map(cluster => find_in(picture, cluster)).sorted_by(streak => {
     (a, b) = streak.ends
     -(Int(a.x) - b.x).pow(2) - (Int(a.y) - b.y).pow(2)
   })

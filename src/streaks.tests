@@ -132,7 +132,14 @@ test "it finds what the plain version does, among meteors and specks" (seed: Int
   }
 
   for _ in 0..rng.below(3) * 150 { pixels[rng.below(pixels.size)] = u16(rng.below(700)) }
-  expect find(picture_with(pixels)) == plain_streaks.find(picture_with(pixels))
+
+  // Some rows may stand still.
+  var picture = picture_with(pixels)
+  (top, rows) = (rng.between(25, 45), rng.below(5))
+  picture.glints.retain(glint => not top <= glint.point.y < top + rows)
+  picture.ignored =
+    List.filled_by(80 * rows, at => Point { x: u16(at % 80), y: u16(top + at / 80) })
+  expect find(picture) == plain_streaks.find(picture)
 }
 
 test "a line may have more votes than a byte holds" {

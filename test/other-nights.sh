@@ -17,11 +17,11 @@ while read -r seed width height checksum; do
     grep -E '^(frames|recorded) ' out | diff expected -
   done
 done <<END
-2 200 104 d1a6c16285e0ff2c
--3 8 328 720e8bd1cf77204c
-4 1288 48 2fc3b530c45de955
-5 72 8 77db9fce24bc7688
-6 64 40 a957fc3e2ab02295
-7 8192 16 74ba99de0abc2d2c
-9223372036854775807 504 376 010c62c9fcc31b41
+2 200 104 661a3205b3addf30
+-3 8 328 b25ff0e2fa78ffe4
+4 1288 48 8b5f15f0e18778a9
+5 72 8 d9344d095b829739
+6 64 40 b4d1a730f024e7fd
+7 8192 16 d4bd097fc4e62e48
+9223372036854775807 504 376 c446c6c2f3a21ffd
 END
