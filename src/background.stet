@@ -70,70 +70,91 @@ fn Background.subtract(edit self, edit picture: Frame) {
   claim @frames_seen == old @frames_seen + 1 and picture.calibrated == old picture.calibrated
   claim picture.sky_level == @levels.sum() / (picture.width * picture.height / tile_size)
 
-  // A level is kept if it's near its tile's median, and otherwise becomes that median. The black
-  // tiles that pad a row may be skipped.
-  claim every index in 0..@levels.size {
-    is_next_level(pixels_at(picture.calibrated, index), (old @levels)[index], @levels[index])
-      or (picture.calibrated.is_padding(index) and @levels[index] == (old @levels)[index])
+  // Each tile has its own level, unless something narrow covers it.
+  claim any own: List<u16> {
+    are_next_levels(picture.calibrated, old @levels, own)
+      and Relief.new(picture.calibrated, own).are_skies(@levels)
   }
 
   // Each bright pixel is listed once, row by row, and nothing else is.
-  claim every glint: Glint {
-    picture.glints.count_of(glint) == Int(is_glint(glint, picture.calibrated, @levels))
-      or (not picture.glints.has(glint)
-        and index_of(glint.point, picture.calibrated) >= 0
-        and picture.calibrated.is_padding(index_of(glint.point, picture.calibrated)))
-  }
-
+  claim are_listed(picture.glints, picture.calibrated, @levels)
   claim every i in 1..picture.glints.size {
     picture.glints[i - 1].point.rank() <= picture.glints[i].point.rank()
   }
 
   picture.glints.clear()
   sky = picture.calibrated
-  unsettled = settle_groups(sky, edit @levels)
-  for i, index in unsettled {
-    invariant is_subtracted(
-      sky,
-      old @levels,
-      @levels,
-      picture.glints,
-      each => is_done(sky, unsettled, i, 0, each),
-    )
-
-    if sky.floors[index] == no_floor or sky.is_padding(index) { continue }
-    subtract_at(sky, index, sky.unpack(index), edit @levels, edit picture.glints)
-  }
-
-  for i, tile in sky.whole {
-    invariant is_subtracted(
-      sky,
-      old @levels,
-      @levels,
-      picture.glints,
-      each => is_done(sky, unsettled, unsettled.size, i, each),
-    )
-
-    prove every at in 0..64 { sky.pixel(tile.index, at / 8, at % 8) == tile.pixels[at] }
-    subtract_at(sky, tile.index, tile.pixels, edit @levels, edit picture.glints)
-  }
-
+  follow_medians(sky, edit @levels, edit picture.glints)
+  spec own = @levels
   uncover(sky, edit @levels, edit picture.glints)
   picture.glints.sort_by_int(glint => glint.point.rank())
   picture.sky_level = u16(total(@levels) / (picture.width * picture.height / tile_size))
   @frames_seen += 1
 }
 
+// Gives each tile its own level, and lists the pixels that are bright above that.
+fn follow_medians(sky: Tiles, edit levels: [u16], edit glints: List<Glint>) {
+  require sky.is_complete(), sky.floors.size == levels.size, glints.is_empty()
+  claim are_next_levels(sky, old levels, levels)
+  claim are_listed(glints, sky, levels)
+
+  unsettled = settle_groups(sky, edit levels)
+  for i, index in unsettled {
+    invariant is_subtracted(
+      sky,
+      old levels,
+      levels,
+      glints,
+      each => is_done(sky, unsettled, i, 0, each),
+    )
+
+    if sky.floors[index] == no_floor or sky.is_padding(index) { continue }
+    subtract_at(sky, index, sky.unpack(index), edit levels, edit glints)
+  }
+
+  for i, tile in sky.whole {
+    invariant is_subtracted(
+      sky,
+      old levels,
+      levels,
+      glints,
+      each => is_done(sky, unsettled, unsettled.size, i, each),
+    )
+
+    prove every at in 0..64 { sky.pixel(tile.index, at / 8, at % 8) == tile.pixels[at] }
+    subtract_at(sky, tile.index, tile.pixels, edit levels, edit glints)
+  }
+}
+
 // Gives each covered tile the sky that's under it, and lists its bright pixels again.
 fn uncover(sky: Tiles, edit levels: [u16], edit glints: List<Glint>) {
-  covers = Relief.new(sky, levels).covers()
-  if covers.is_empty() { return }
-  var is_covered = List.filled(levels.size, false)
-  for each in covers { is_covered[each.index] = true }
-  glints.retain(glint => not is_covered[glint.point.y / 8 * sky.columns + glint.point.x / 8])
-  for each in covers {
-    levels[each.index] = each.sky
-    list_glints(sky.tile(each.index), corner_of(each.index, sky), each.sky, edit glints)
+  proved require are_listed(glints, sky, levels)
+  claim Relief.new(sky, old levels).are_skies(levels)
+  claim are_listed(glints, sky, levels)
+
+  skies = Relief.new(sky, levels).skies() else return
+  glints.retain(glint => {
+    index = glint.point.y / tile_side * sky.columns + glint.point.x / tile_side
+    skies[index] == levels[index]
+  })
+
+  for index, level in skies {
+    invariant every other in 0..levels.size {
+      levels[other] == if other < index { skies[other] } else { (old levels)[other] }
+    }
+
+    invariant every glint: Glint {
+      at = index_of(glint.point, sky)
+      if index <= at < levels.size and skies[at] != (old levels)[at] {
+        not glints.has(glint)
+      } else {
+        is_listed(glint, glints, sky, skies)
+      }
+    }
+
+    if level == levels[index] { continue }
+    levels[index] = level
+    list_glints(sky.tile(index), corner_of(index, sky), level, edit glints)
   }
 }
 

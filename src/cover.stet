@@ -1,7 +1,9 @@
 // Finds the tiles that are covered by something narrow, such as a fireball, or a meteor and a wire
 // together. Such a tile's median isn't its sky, so that's taken from the tiles around it.
+part proofs/cover
+
 import ./frame { bright, tile_side }
-import ./tiles { Tile, Tiles, no_floor }
+import ./tiles { Tile, Tiles, no_floor, tile_size }
 
 // A level has to be this far above the sky to count as raised.
 const least_rise = 48
@@ -23,8 +25,14 @@ const along_side = Block { across: 3, down: 8, margin: 2 }
 
 // A picture, and the level that each tile has from its own median.
 pub type Relief { picture: read Tiles, levels: [u16], columns: Size, rows: Size }
+  claim @columns == @picture.width / tile_side and 1 <= @columns <= @picture.columns
+  claim @rows >= 1 and @levels.size == @rows * @picture.columns
+  claim @picture.filled == @levels.size and @picture.floors.size == @levels.size
 
 pub fn Relief.new(picture: Tiles, levels: [u16]) -> Relief {
+  require picture.is_complete(), levels.size == picture.floors.size
+  require levels.size > 0, levels.size % picture.columns == 0
+
   Relief {
     picture,
     levels,
@@ -33,48 +41,88 @@ pub fn Relief.new(picture: Tiles, levels: [u16]) -> Relief {
   }
 }
 
-pub data Cover { index: Size, sky: u16 }
+// Returns the sky of every tile, or none if it's plain that each has its own level.
+pub fn Relief.skies(self) -> List<u16>? {
+  claim if result is some(skies) { @are_skies(skies) } else { @are_skies(@levels) }
 
-// Lists the covered tiles in order.
-pub fn Relief.covers(self) -> List<Cover> {
-  var found = List<Cover>()
-  for row in 0..@rows {
+  var first: Size = 0
+  while first < @rows and @is_even(first) {
+    invariant @are_skies_before(@levels, 0, first)
+
+    first += 1
+  }
+
+  if first == @rows { return none }
+  var skies = copy @levels
+  for row in first..@rows {
+    invariant @are_skies_before(skies, 0, row)
+
     if @is_even(row) { continue }
     for column in 0..@columns {
-      sky = @sky_under(column, row) else continue
-      found.push(Cover { index: @index(column, row), sky })
+      invariant @are_skies_before(skies, column, row)
+
+      skies[@index(column, row)] = @sky(column, row)
     }
   }
 
-  found
+  skies
 }
 
-// The tile's sky, if it's covered.
-fn Relief.sky_under(self, column: Int, row: Int) -> u16? {
-  if not @stands_out(column, row) { return none }
+fn Relief.sky(self, column: Int, row: Int) -> u16 {
+  require 0 <= column < @columns, 0 <= row < @rows
+  claim @is_sky(column, row, result)
+
+  // The sky is never raised, so a pixel that's bright above its tile's median is never lost.
+  claim result <= @level(column, row)
+
   level = @level(column, row)
-  sky = @filled_level(vast, column, row)
-  if level - sky < least_rise or @tile(column, row).all(light => light - Int(sky) < bright) {
-    return none
+  if not @stands_out(column, row) { return level }
+  around = @filled_level(vast, column, row)
+  if level - around < least_rise or @tile(column, row).all(light => light - Int(around) < bright) {
+    return level
   }
 
   // A cloud is still broad at half of its height.
-  is_narrow = [broad, along_top, along_side].all(block => {
-    2 * Int(@filled_level(block, column, row)) <= Int(level) + sky
-  })
-
-  if is_narrow { sky } else { none }
+  halfway = (Int(level) + around) / 2
+  is_narrow = @filled_level(broad, column, row) <= halfway
+    and @filled_level(along_top, column, row) <= halfway
+    and @filled_level(along_side, column, row) <= halfway
+  if is_narrow { around } else { level }
 }
 
 // The highest level that some block around the tile has all through.
 fn Relief.filled_level(self, block: Block, column: Int, row: Int) -> u16 {
+  require 0 <= column < @columns, 0 <= row < @rows
+  require block.across >= 1, block.down >= 1, block.margin >= 0
+  claim every level: Int { @fills(block, column, row, level) == (level <= result) }
+
   Block { margin, .. } = block
   (across, down) = (min(block.across, @columns + 2 * margin), min(block.down, @rows + 2 * margin))
   var highest: u16 = 0
-  for top in max(row - down + 1, -margin)..=min(row, @rows + margin - down) {
-    for left in max(column - across + 1, -margin)..=min(column, @columns + margin - across) {
+  (first_top, first_left) = (max(row - down + 1, -margin), max(column - across + 1, -margin))
+  lefts_end = min(column, @columns + margin - across) + 1
+  for top in first_top..min(row, @rows + margin - down) + 1 {
+    invariant highest == 0 or @fills(block, column, row, highest)
+    invariant every y in first_top..top {
+      every x in first_left..lefts_end { not @is_filled(x, y, across, down, highest + 1) }
+    }
+
+    for left in first_left..lefts_end {
+      invariant highest == 0 or @fills(block, column, row, highest)
+      invariant every y in first_top..top {
+        every x in first_left..lefts_end { not @is_filled(x, y, across, down, highest + 1) }
+      }
+
+      invariant every x in first_left..left { not @is_filled(x, top, across, down, highest + 1) }
+
       highest = max(highest, @lowest(left, top, across, down, highest))
     }
+  }
+
+  prove @is_filled(first_left, first_top, across, down, 0)
+  prove @fills(block, column, row, highest)
+  prove every level: Int { level > highest or @fills(block, column, row, level) } by {
+    fills_lower(self, block, column, row, highest, level)
   }
 
   highest
@@ -82,9 +130,20 @@ fn Relief.filled_level(self, block: Block, column: Int, row: Int) -> u16 {
 
 // The lowest level in a block. It stops at any that's no more than `enough`.
 fn Relief.lowest(self, left: Int, top: Int, across: Int, down: Int, enough: u16) -> u16 {
+  require across >= 1, down >= 1
+  claim not @is_filled(left, top, across, down, result + 1)
+  claim result <= enough or @is_filled(left, top, across, down, result)
+
   var least: u16 = 65_535
   for row in top..top + down {
+    invariant @is_filled(left, top, across, row - top, least)
+    invariant not @is_filled(left, top, across, down, least + 1)
+
     for column in left..left + across {
+      invariant @is_filled(left, top, across, row - top, least)
+      invariant every x in left..column { @reaches(x, row, least) }
+      invariant not @is_filled(left, top, across, down, least + 1)
+
       least = min(least, @level_or_rim(column, row))
       if least <= enough { return least }
     }
@@ -95,25 +154,49 @@ fn Relief.lowest(self, left: Int, top: Int, across: Int, down: Int, enough: u16)
 
 // Beyond an edge, it's the level of the nearest tile, or of any sky between that and the edge.
 fn Relief.level_or_rim(self, column: Int, row: Int) -> u16 {
+  claim every level: Int { @reaches(column, row, level) == (level <= result) }
+
   level = @level(column, row)
   if 0 <= column < @columns and 0 <= row < @rows { return level }
   tile = @tile(column, row)
-  var outer = List<u16>()
-  for at, light in tile {
-    (x, y) = (at % tile_side, at / tile_side)
-    is_outer = (column < 0 and x < 4)
-      or (column >= @columns and x >= 4)
-      or (row < 0 and y < 4)
-      or (row >= @rows and y >= 4)
-    if is_outer and Int(level) - light >= darkness { outer.push(light) }
+  outer =
+    List.filled_by(tile_size, at => if @is_outer(column, row, at) { Int(tile[at]) } else { 65_536 })
+  prove outer == @facing(column, row)
+  if darker(outer, Int(level) - darkness + 1) < tile_side { return level }
+
+  // It finds the eighth darkest by halves.
+  var low = 0, high = Int(level) - darkness + 1
+  while high - low > 1 {
+    invariant below(outer, low) < tile_side <= below(outer, high)
+    invariant 0 <= low < high <= level - darkness + 1
+
+    middle = (low + high) / 2
+    if darker(outer, middle) < tile_side { low = middle } else { high = middle }
   }
 
-  if outer.size < tile_side { level } else { outer.sorted()[tile_side - 1] }
+  u16(low)
+}
+
+fn darker(pixels: [Int], level: Int) -> Size {
+  claim result == below(pixels, level)
+
+  pixels.count(light => light < level)
+}
+
+// Whether a pixel of the nearest tile is in the half that faces a place beyond the edge.
+fn Relief.is_outer(self, column: Int, row: Int, at: Int) -> Bool {
+  (x, y) = (at % tile_side, at / tile_side)
+  (column < 0 and x < 4)
+    or (column >= @columns and x >= 4)
+    or (row < 0 and y < 4)
+    or (row >= @rows and y >= 4)
 }
 
 // Whether it's well above the tiles two away on both sides, or bright against either. At the
 // picture's edge, the sky on one side can only be in the tile itself.
 fn Relief.stands_out(self, column: Int, row: Int) -> Bool {
+  claim result == @is_prominent(column, row)
+
   level = @level(column, row)
   is_bump(@level(column - 2, row), level, @level(column + 2, row))
     or is_bump(@level(column, row - 2), level, @level(column, row + 2))
@@ -130,6 +213,8 @@ fn Relief.is_at_edge(self, column: Int, row: Int) -> Bool {
 }
 
 fn Relief.has_dark_pixel(self, column: Int, row: Int) -> Bool {
+  claim result == any at in 0..64 { @pixel(column, row, at) <= @own(column, row) - 168 }
+
   (level, floor) = (@level(column, row), @picture.floors[@index(column, row)])
   may_be_dark(floor, level) and @tile(column, row).any(light => Int(level) - light >= darkness)
 }
@@ -140,32 +225,41 @@ inline fn may_be_dark(floor: u16, level: u16) -> Bool {
 
 // Nearly every row has no tile that stands out, and this shows it quickly.
 simd fn Relief.is_even(self, row: Int) -> Bool {
+  require 0 <= row < @rows
+  claim every column in 0..@columns { not result or not @is_prominent(column, row) }
+
   size = @columns
   if size < 4 { return false }
   levels = @levels[@index(0, row)..][..size]
   above = @levels[@index(0, row - 2)..][..size]
   below = @levels[@index(0, row + 2)..][..size]
-  var bumps: u16 = 0
-  for i in 0..size { bumps |= u16(Int(is_bump(above[i], levels[i], below[i]))) }
-  for i in 0..size - 4 {
-    bumps |= u16(Int(is_bump(levels[i], levels[i + 2], levels[i + 4])))
-  }
-
-  for i in [0, 1, size - 2, size - 1] {
-    bumps |= u16(Int(is_bump(levels[max(i - 2, 0)], levels[i], levels[min(i + 2, size - 1)])))
-  }
-
   floors = @picture.floors[@index(0, row)..][..size]
-  if row == 0 or row == @rows - 1 {
-    for i in 0..size { bumps |= u16(Int(may_be_dark(floors[i], levels[i]))) }
-  }
+  not has_any(size, i => is_bump(above[i], levels[i], below[i]))
+    and not has_any(size - 4, i => is_bump(levels[i], levels[i + 2], levels[i + 4]))
+    and not is_bump(levels[0], levels[0], levels[2])
+    and not is_bump(levels[0], levels[1], levels[3])
+    and not is_bump(levels[size - 4], levels[size - 2], levels[size - 1])
+    and not is_bump(levels[size - 3], levels[size - 1], levels[size - 1])
+    and if 0 < row < @rows - 1 {
+      not may_be_dark(floors[0], levels[0]) and not may_be_dark(floors[size - 1], levels[size - 1])
+    } else {
+      not has_any(size, i => may_be_dark(floors[i], levels[i]))
+    }
+}
 
-  for i in [0, size - 1] { bumps |= u16(Int(may_be_dark(floors[i], levels[i]))) }
-  bumps == 0
+// It never stops early, so that it runs on vectors.
+inline fn has_any(size: Size, holds: fn(Int) -> Bool) -> Bool {
+  claim result == any i in 0..size { holds(i) }
+
+  var found: u16 = 0
+  for i in 0..size { found = max(found, u16(Int(holds(i)))) }
+  found != 0
 }
 
 // These three take the nearest tile that's in the picture.
 fn Relief.index(self, column: Int, row: Int) -> Size {
+  claim result == @nearest(column, row) and result < @levels.size
+
   row.clamp(0, @rows - 1) * @picture.columns + column.clamp(0, @columns - 1)
 }
 

@@ -321,6 +321,9 @@ pub inline fn Tiles.unpack(self, index: Size) -> Tile {
 
 // The tile's pixels, however they're kept.
 pub fn Tiles.tile(self, index: Size) -> Tile {
+  require index < @filled
+  claim every at in 0..tile_size { result[at] == @pixel(index, at / tile_side, at % tile_side) }
+
   if @floors[index] == no_floor { @whole[@whole_place(index)].pixels } else { @unpack(index) }
 }
 
@@ -337,5 +340,9 @@ pub fn Tiles.light_at(self, x: Int, y: Int) -> Int? {
 }
 
 fn Tiles.whole_place(self, index: Size) -> Size {
+  claim if index < @filled and @floors.get(index) == no_floor {
+    result < @whole.size and @whole[result].index == index
+  }
+
   @whole.partition_point(tile => tile.index < index)
 }

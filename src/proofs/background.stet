@@ -190,3 +190,22 @@ spec fn are_settled_but(left: [Size], sky: Tiles, before: [u16], levels: [u16], 
 pub proof fn ranks_go_by_rows(a: Point, b: Point) {
   claim (a.rank() < b.rank()) == (a.y < b.y or (a.y == b.y and a.x < b.x))
 }
+
+// A level is kept if it's near its tile's median, and otherwise becomes that median. The black
+// tiles that pad a row may be skipped.
+spec fn are_next_levels(sky: Tiles, before: [u16], after: [u16]) -> Bool {
+  after.size == before.size and every index in 0..after.size {
+    is_next_level(pixels_at(sky, index), before[index], after[index])
+      or (sky.is_padding(index) and after[index] == before[index])
+  }
+}
+
+// Whether each bright pixel is listed once, and nothing else is. The padding's may be left out.
+spec fn are_listed(glints: [Glint], sky: Tiles, levels: [u16]) -> Bool {
+  every glint: Glint { is_listed(glint, glints, sky, levels) }
+}
+
+spec fn is_listed(glint: Glint, glints: [Glint], sky: Tiles, levels: [u16]) -> Bool {
+  glints.count_of(glint) == Int(is_glint(glint, sky, levels))
+    or (not glints.has(glint) and is_in_padding(glint.point, sky))
+}
