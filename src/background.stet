@@ -133,6 +133,7 @@ fn uncover(sky: Tiles, edit levels: [u16], edit glints: List<Glint>) {
   claim are_listed(glints, sky, levels)
 
   skies = Relief.new(sky, levels).skies() else return
+  if skies == levels { return }
   glints.retain(glint => {
     index = glint.point.y / tile_side * sky.columns + glint.point.x / tile_side
     skies[index] == levels[index]

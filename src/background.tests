@@ -67,7 +67,7 @@ test "it agrees with the plain version where things of any size cover a sloping 
     var canvas = Canvas.new(width, height)
     for _ in 0..rng.below(4) {
       (left, top) = (rng.between(-8, width), rng.between(-8, height))
-      light = [47, 48, 167, 168, 249, 250, 3000][rng.below(7)]
+      light = [79, 80, 167, 168, 249, 250, 3000][rng.below(7)]
       canvas.fill_box(left, top, 4 + rng.below(80), 4 + rng.below(20), light)
     }
 

@@ -14,6 +14,7 @@ data Span { y: Int, left: Int, right: Int, start: Size, end: Size }
 
 // Returns the clusters that have at least `least_size` glints. Like the glints, they go row by row.
 pub fn split(glints: [Glint], least_size: Size) -> List<List<Glint>> {
+  if glints.size < least_size { return [] }
   spans = spans_of(glints)
   var sets = linked(spans), sizes = List.filled(spans.size, 0)
   roots = List.filled_by(spans.size, i => sets.find(i))

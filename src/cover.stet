@@ -6,7 +6,7 @@ import ./frame { bright, tile_side }
 import ./tiles { Tile, Tiles, no_floor, tile_size }
 
 // A level has to be this far above the sky to count as raised.
-const least_rise = 48
+const least_rise = 80
 
 // A pixel this far below its tile's level is dark. No pixel of a smooth sky is.
 const darkness = 168
@@ -45,6 +45,7 @@ pub fn Relief.new(picture: Tiles, levels: [u16]) -> Relief {
 pub fn Relief.skies(self) -> List<u16>? {
   claim if result is some(skies) { @are_skies(skies) } else { @are_skies(@levels) }
 
+  if @is_flat() { return none }
   var first: Size = 0
   while first < @rows and @is_even(first) {
     invariant @are_skies_before(@levels, 0, first)
@@ -77,24 +78,29 @@ fn Relief.sky(self, column: Int, row: Int) -> u16 {
 
   level = @level(column, row)
   if not @stands_out(column, row) { return level }
-  around = @filled_level(vast, column, row)
-  if level - around < least_rise or @tile(column, row).all(light => light - Int(around) < bright) {
+  highest_sky = Int(level) - least_rise
+  around = @filled_level(vast, column, row, highest_sky)
+  if around > highest_sky or @tile(column, row).all(light => light - Int(around) < bright) {
     return level
   }
 
   // A cloud is still broad at half of its height.
   halfway = (Int(level) + around) / 2
-  is_narrow = @filled_level(broad, column, row) <= halfway
-    and @filled_level(along_top, column, row) <= halfway
-    and @filled_level(along_side, column, row) <= halfway
+  is_narrow = @filled_level(broad, column, row, halfway) <= halfway
+    and @filled_level(along_top, column, row, halfway) <= halfway
+    and @filled_level(along_side, column, row, halfway) <= halfway
   if is_narrow { around } else { level }
 }
 
-// The highest level that some block around the tile has all through.
-fn Relief.filled_level(self, block: Block, column: Int, row: Int) -> u16 {
+// The highest level that some block around the tile has all through. It stops at any that's over
+// `limit`.
+fn Relief.filled_level(self, block: Block, column: Int, row: Int, limit: Int) -> u16 {
   require 0 <= column < @columns, 0 <= row < @rows
   require block.across >= 1, block.down >= 1, block.margin >= 0
-  claim every level: Int { @fills(block, column, row, level) == (level <= result) }
+  claim every level: Int { level > result or @fills(block, column, row, level) }
+  claim every level: Int {
+    level <= result or result > limit or not @fills(block, column, row, level)
+  }
 
   Block { margin, .. } = block
   (across, down) = (min(block.across, @columns + 2 * margin), min(block.down, @rows + 2 * margin))
@@ -116,6 +122,15 @@ fn Relief.filled_level(self, block: Block, column: Int, row: Int) -> u16 {
       invariant every x in first_left..left { not @is_filled(x, top, across, down, highest + 1) }
 
       highest = max(highest, @lowest(left, top, across, down, highest))
+      if highest > limit {
+        prove @is_filled(first_left, first_top, across, down, 0)
+        prove @fills(block, column, row, highest)
+        prove every level: Int { level > highest or @fills(block, column, row, level) } by {
+          fills_lower(self, block, column, row, highest, level)
+        }
+
+        return highest
+      }
     }
   }
 
@@ -153,12 +168,17 @@ fn Relief.lowest(self, left: Int, top: Int, across: Int, down: Int, enough: u16)
 }
 
 // Beyond an edge, it's the level of the nearest tile, or of any sky between that and the edge.
-fn Relief.level_or_rim(self, column: Int, row: Int) -> u16 {
+inline fn Relief.level_or_rim(self, column: Int, row: Int) -> u16 {
   claim every level: Int { @reaches(column, row, level) == (level <= result) }
 
-  level = @level(column, row)
-  if 0 <= column < @columns and 0 <= row < @rows { return level }
-  tile = @tile(column, row)
+  if 0 <= column < @columns and 0 <= row < @rows { return @levels[row * @picture.columns + column] }
+  if not @has_dark_pixel(column, row) { @level(column, row) } else { @rim(column, row) }
+}
+
+fn Relief.rim(self, column: Int, row: Int) -> u16 {
+  claim every level: Int { @reaches(column, row, level) == (level <= result) }
+
+  (level, tile) = (@level(column, row), @tile(column, row))
   outer =
     List.filled_by(tile_size, at => if @is_outer(column, row, at) { Int(tile[at]) } else { 65_536 })
   prove outer == @facing(column, row)
@@ -194,7 +214,7 @@ fn Relief.is_outer(self, column: Int, row: Int, at: Int) -> Bool {
 
 // Whether it's well above the tiles two away on both sides, or bright against either. At the
 // picture's edge, the sky on one side can only be in the tile itself.
-fn Relief.stands_out(self, column: Int, row: Int) -> Bool {
+inline fn Relief.stands_out(self, column: Int, row: Int) -> Bool {
   claim result == @is_prominent(column, row)
 
   level = @level(column, row)
@@ -212,7 +232,7 @@ fn Relief.is_at_edge(self, column: Int, row: Int) -> Bool {
   column == 0 or column == @columns - 1 or row == 0 or row == @rows - 1
 }
 
-fn Relief.has_dark_pixel(self, column: Int, row: Int) -> Bool {
+inline fn Relief.has_dark_pixel(self, column: Int, row: Int) -> Bool {
   claim result == any at in 0..64 { @pixel(column, row, at) <= @own(column, row) - 168 }
 
   (level, floor) = (@level(column, row), @picture.floors[@index(column, row)])
@@ -230,10 +250,10 @@ simd fn Relief.is_even(self, row: Int) -> Bool {
 
   size = @columns
   if size < 4 { return false }
-  levels = @levels[@index(0, row)..][..size]
-  above = @levels[@index(0, row - 2)..][..size]
-  below = @levels[@index(0, row + 2)..][..size]
-  floors = @picture.floors[@index(0, row)..][..size]
+  start = row * @picture.columns
+  (levels, floors) = (@levels[start..][..size], @picture.floors[start..][..size])
+  above = @levels[max(row - 2, 0) * @picture.columns..][..size]
+  below = @levels[min(row + 2, @rows - 1) * @picture.columns..][..size]
   not has_any(size, i => is_bump(above[i], levels[i], below[i]))
     and not has_any(size - 4, i => is_bump(levels[i], levels[i + 2], levels[i + 4]))
     and not is_bump(levels[0], levels[0], levels[2])
@@ -241,7 +261,7 @@ simd fn Relief.is_even(self, row: Int) -> Bool {
     and not is_bump(levels[size - 4], levels[size - 2], levels[size - 1])
     and not is_bump(levels[size - 3], levels[size - 1], levels[size - 1])
     and if 0 < row < @rows - 1 {
-      not may_be_dark(floors[0], levels[0]) and not may_be_dark(floors[size - 1], levels[size - 1])
+      not @has_dark_pixel(0, row) and not @has_dark_pixel(size - 1, row)
     } else {
       not has_any(size, i => may_be_dark(floors[i], levels[i]))
     }
@@ -256,13 +276,26 @@ inline fn has_any(size: Size, holds: fn(Int) -> Bool) -> Bool {
   found != 0
 }
 
+// Under a flat sky, one pass shows that no tile stands out.
+simd fn Relief.is_flat(self) -> Bool {
+  claim every row in 0..@rows {
+    every column in 0..@columns { not result or not @is_prominent(column, row) }
+  }
+
+  (first, floors) = (@levels[0], @picture.floors[..@levels.size])
+  not has_any(@levels.size, i => {
+    level = @levels[i]
+    (max(level, first) - min(level, first) >= least_rise / 2) | may_be_dark(floors[i], level)
+  })
+}
+
 // These three take the nearest tile that's in the picture.
-fn Relief.index(self, column: Int, row: Int) -> Size {
+inline fn Relief.index(self, column: Int, row: Int) -> Size {
   claim result == @nearest(column, row) and result < @levels.size
 
   row.clamp(0, @rows - 1) * @picture.columns + column.clamp(0, @columns - 1)
 }
 
-fn Relief.level(self, column: Int, row: Int) -> u16 { @levels[@index(column, row)] }
+inline fn Relief.level(self, column: Int, row: Int) -> u16 { @levels[@index(column, row)] }
 
 fn Relief.tile(self, column: Int, row: Int) -> Tile { @picture.tile(@index(column, row)) }

@@ -29,9 +29,10 @@ pub fn are_sky(core: [Point], axis: Axis, width: F64, picture: Tiles) -> Bool {
   Vector { x, y } = axis.direction
   left = View { samples, outward: Vector { x: y, y: -x }, picture }
   right = View { samples, outward: Vector { x: -y, y: x }, picture }
+  if left.is_sharp() and right.is_sharp() { return true }
   is_thin = width < 4.0
   match (left.flank(), right.flank()) {
-    (:sky, :sky) => (left.is_sharp() and right.is_sharp()) or not is_crest(left, right)
+    (:sky, :sky) => not is_crest(left, right)
     (:sky, :outside) => is_thin and left.is_sharp()
     (:outside, :sky) => is_thin and right.is_sharp()
     else => false
@@ -48,7 +49,7 @@ fn View.flank(self) -> Flank {
 
 // A thin streak along the picture's edge ends at once, unlike a glow that rises toward that edge.
 fn View.is_sharp(self) -> Bool {
-  close = @fall(@steps_to(thin_radius)) else return true
+  close = @fall(@steps_to(thin_radius)) else return false
   close >= least_fall and 4 * close >= 3 * (@fall(@steps_to(widest_radius)) else close)
 }
 

@@ -1,5 +1,6 @@
 // Decides whether some glints have the shape of a streak, and measures it.
 import ./axis { Axis, Vector }
+import ./clusters { longest_gap }
 import ./flanks
 import ./frame { Frame, Glint, Point, Streak }
 
@@ -7,7 +8,7 @@ import ./frame { Frame, Glint, Point, Streak }
 pub const least_length = 20
 
 // On a slant, the middles of the end pixels may be this close in a streak of the least length.
-const least_reach = 18.01
+pub const least_reach = 18.01
 
 // Any streak that's up to 12 wide, and three times as long, has to be found. These leave room for
 // measuring that in whole pixels.
@@ -22,12 +23,18 @@ const end_depth = 0.25
 
 // The glints in one column of the picture, from `low` to `high`, or in one row if the axis is
 // steep. `core` is the nearest of them to the axis, if that's part of the core.
-data Section { low: Int = 8192, high: Int = -1, size: Size = 0, core: Point? = none }
+data Section {
+  low: Int = 8192,
+  high: Int = -1,
+  size: Size = 0,
+  core: Point? = none,
+  nearest: F64 = core_radius,
+}
 
 // The glints go row by row. They reach from `start` to `end` along the axis.
 pub type Outline {
   glints: [Glint],
-  axis: Axis,
+  pub readonly axis: Axis,
   start: F64,
   end: F64,
   first: Int,  // The column or row of the first section.
@@ -42,7 +49,8 @@ pub fn Outline.new(glints: [Glint], picture: Frame) -> Outline {
   var start = 0.0, end = 0.0, first = 8192, last = 0
   for point in points {
     (along, place) = (axis.along(Vector.to(point)), turned(point, axis).0)
-    (start, end) = (min(start, along), max(end, along))
+    if along < start { start = along }
+    if along > end { end = along }
     (first, last) = (min(first, place), max(last, place))
   }
 
@@ -53,13 +61,13 @@ pub fn Outline.new(glints: [Glint], picture: Frame) -> Outline {
   outline
 }
 
-fn Outline.add(edit self, point: Point) {
+inline fn Outline.add(edit self, point: Point) {
   (place, height) = turned(point, @axis)
   edit section = @sections[place - @first]
   (section.low, section.high) = (min(section.low, height), max(section.high, height))
   section.size += 1
-  nearest = if section.core is some(core) { @axis.distance(core) } else { core_radius }
-  if @axis.distance(point) <= nearest { section.core = point }
+  distance = @axis.distance(point)
+  if distance <= section.nearest { (section.core, section.nearest) = (point, distance) }
 }
 
 // A streak may pass behind a wire or a mast. So an ignored pixel that's between its own, or between
@@ -166,8 +174,9 @@ pub fn Outline.streak(self, picture: Frame) -> Streak? {
 
 fn Outline.along(self, glint: Glint) -> F64 { @axis.along(Vector.to(glint.point)) }
 
-// Stars and grain can line up by chance, but seldom straight and without a gap. So the core has to
-// be unbroken for the least length, or else add up to nearly that without its gaps.
+// Stars and grain can line up by chance, but seldom straight and without gaps. A core that has
+// fewer pixels than the least length can only reach it on a slant, and then has to be nearly
+// unbroken.
 fn Outline.has_core(self) -> Bool {
   var unbroken = 0
   for section in @sections {
@@ -175,5 +184,7 @@ fn Outline.has_core(self) -> Bool {
     if F64(unbroken) * @axis.step() >= least_reach { return true }
   }
 
-  F64(@sections.count(section => section.core is not none)) * @axis.step() >= F64(least_length - 1)
+  size = @sections.count(section => section.core is not none)
+  size >= least_length
+    or (@sections.size - size <= longest_gap and F64(size) * @axis.step() >= F64(least_length - 1))
 }

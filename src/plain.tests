@@ -78,7 +78,7 @@ fn Grid.sky(self, x: Int, y: Int) -> Int {
   (level, tile) = (@levels[@nearest(x, y)], @tiles[@nearest(x, y)])
   stands_out = [(2, 0), (0, 2)].any(((dx, dy)) => {
     drops = [-1, 1].map(way => level - @levels[@nearest(x + way * dx, y + way * dy)])
-    drops.all(drop => drop >= 48) or drops.any(drop => drop >= 250)
+    drops.all(drop => drop >= 80) or drops.any(drop => drop >= 250)
   })
 
   is_at_edge = not (0 < x < @columns - 1 and 0 < y < @rows - 1)
@@ -89,7 +89,7 @@ fn Grid.sky(self, x: Int, y: Int) -> Int {
   sky = @filled(x, y, 5, 5, 1)
   broad = max(@filled(x, y, 3, 3, 1), max(@filled(x, y, 8, 3, 2), @filled(x, y, 3, 8, 2)))
   is_covered =
-    level >= sky + 48 and tile.any(light => light >= sky + 250) and level - broad >= broad - sky
+    level >= sky + 80 and tile.any(light => light >= sky + 250) and level - broad >= broad - sky
   if is_covered { sky } else { level }
 }
 

@@ -88,6 +88,14 @@ fn find_in(picture: Frame, cluster: [Glint]) -> List<Streak> {
   if whole.is_one_piece() and whole.streak(picture) is some(streak) { return [streak] }
 
   var unused = copy points, found = List<Streak>()
+  likely = fit_line(points)
+  near = points.count(point => likely.is_near(point, 1))
+  if near >= 60 and 3 * near >= 2 * points.size {
+    if take_streak(picture, cluster, likely, points, edit unused) is some(streak) {
+      found.push(streak)
+    }
+  }
+
   var tally = List.filled(2 * (picture.width + picture.height), u16(0))
   var lines = Heap.of(directions.map(each => best_line(each, unused, edit tally)), is_stronger)
 
@@ -130,7 +138,7 @@ fn take_streak(
   points: [Point],
   edit unused: List<Point>,
 ) -> Streak? {
-  var run = fitted_run(line, 3, points, unused)
+  var run = fitted_run(line, 3, points, unused) else panic("unused points are on the line")
   for round in 0..6 {
     fresh = unused.filter(point => run.has(point))
     places = fresh.map(point => run.line.direction.along(point))
@@ -141,8 +149,10 @@ fn take_streak(
   }
 
   if judge(run, picture, cluster, unused) is none and run.points.size < 60 {
-    thin = fitted_run(line, 1, points, unused)
-    if judge(thin, picture, cluster, unused) is not none { run = thin }
+    if fitted_run(line, 1, points, unused) is some(thin)
+        and judge(thin, picture, cluster, unused) is not none {
+      run = thin
+    }
   }
 
   streak = judge(run, picture, cluster, unused)
@@ -151,8 +161,8 @@ fn take_streak(
 }
 
 // Votes from other streaks may have tilted the line, so it's fitted again to its run alone.
-fn fitted_run(line: Line, half_width: Int, points: [Point], unused: [Point]) -> Run {
-  rough = best_run(line, half_width, points, unused) else panic("unused points voted for the line")
+fn fitted_run(line: Line, half_width: Int, points: [Point], unused: [Point]) -> Run? {
+  rough = try best_run(line, half_width, points, unused)
   best_run(fit_line(unused.filter(point => rough.has(point))), half_width, points, unused)
     else rough
 }

@@ -5,7 +5,7 @@ import math { pi }
 import ./axis { Axis }
 import ./clusters { longest_gap }
 import ./frame { Bounds, Frame, Glint, Point, Streak }
-import ./outline { Outline, least_length }
+import ./outline { Outline, least_length, least_reach }
 import ./votes { Ballot, Fan, most_votes, unit_bits }
 
 // A mast may hide some pixels of the shortest streak.
@@ -18,6 +18,9 @@ const least_votes = least_length / 2
 const usual_half_width: i32 = 3
 const thin_half_width: i32 = 1
 const greatest_half_width = 9
+
+// A star can outweigh a run of fewer points than this.
+const short_run = 3 * least_length
 
 const most_widenings = 6
 
@@ -107,16 +110,28 @@ fn clusters_in(picture: Frame) -> List<List<Glint>> {
 }
 
 fn find_in(cluster: [Glint], picture: Frame) -> List<Streak> {
+  bounds = Bounds.of(cluster.map(glint => glint.point))
+  if F64(bounds.width - 1).hypot(F64(bounds.height - 1)) < least_reach { return [] }
   whole = Outline.new(cluster, picture)
   if whole.is_one_piece() and whole.streak(picture) is some(streak) { return [streak] }
-  untangle(cluster, picture)
+  untangle(cluster, whole.axis, picture)
 }
 
 // Takes the strongest line again and again, each time among the points that no earlier one used.
-fn untangle(cluster: [Glint], picture: Frame) -> List<Streak> {
+fn untangle(cluster: [Glint], axis: Axis, picture: Frame) -> List<Streak> {
   points = cluster.map(glint => glint.point)
-  var search = Search.new(points), found = List<Streak>(), tally = Tally.new(Bounds.of(points))
-  var lines = Heap.of(candidates(points, edit tally), is_stronger)
+  var search = Search.new(points), found = List<Streak>()
+
+  // Most tangles are one streak and a few stars, and need no votes to find it.
+  likely = Line.on(axis, points.size)
+  near = indexes_near(likely, thin_half_width, points).size
+  if near >= short_run and 3 * near >= 2 * points.size {
+    if search.take_streak(likely, cluster, picture) is some(streak) { found.push(streak) }
+    if search.unused.size < least_votes { return found }
+  }
+
+  var tally = Tally.new(Bounds.of(search.unused))
+  var lines = Heap.of(candidates(search.unused, edit tally), is_stronger)
 
   // Votes only fall as points are used, so a direction is counted again only when it reaches the
   // top. That needs one row of the usual table of votes, which stays in the fastest cache.
@@ -170,11 +185,14 @@ simd fn best_line(direction: Direction, points: [Point], edit tally: Tally) -> L
 
 // Uses up the line's best run, and returns it if it's a streak.
 fn Search.take_streak(edit self, voted: Line, glints: [Glint], picture: Frame) -> Streak? {
-  var run = @widened(@fitted_run(voted, usual_half_width)), streak = @judge(run, glints, picture)
+  var run =
+    @widened(@fitted_run(voted, usual_half_width) else panic("unused points are on the line"))
+  var streak = @judge(run, glints, picture)
 
   // A star beside a short, thin streak pulls the fit away from it.
-  if streak is none and run.members.size < 3 * least_length {
-    thin = @fitted_run(voted, thin_half_width)
+  if streak is none
+      and run.members.size < short_run
+      and @fitted_run(voted, thin_half_width) is some(thin) {
     streak = @judge(thin, glints, picture)
     if streak is not none { run = thin }
   }
@@ -189,8 +207,8 @@ fn Search.take_streak(edit self, voted: Line, glints: [Glint], picture: Frame) -
 }
 
 // Votes from other streaks may have tilted the line, so it's fitted again to its run alone.
-fn Search.fitted_run(self, voted: Line, half_width: i32) -> Run {
-  rough = @best_run(voted, half_width) else panic("unused points voted for the line")
+fn Search.fitted_run(self, voted: Line, half_width: i32) -> Run? {
+  rough = try @best_run(voted, half_width)
   @best_run(fit_line(@unused_in(rough)), half_width) else rough
 }
 
@@ -218,14 +236,16 @@ fn Search.judge(self, run: Run, glints: [Glint], picture: Frame) -> Streak? {
   Outline.new(run.members.map(i => glints[i]), picture).streak(picture)
 }
 
-fn fit_line(points: [Point]) -> Line {
-  Axis { middle, direction } = Axis.through(points)
+fn fit_line(points: [Point]) -> Line { Line.on(Axis.through(points), points.size) }
+
+fn Line.on(axis: Axis, votes: Size) -> Line {
+  Axis { middle, direction } = axis
   offset =
     (middle.y * direction.x - middle.x * direction.y).floor().to_int() else panic("no points")
   Line {
     direction: Direction { cos: fixed_point(direction.x), sin: fixed_point(direction.y) },
     offset: i32(offset),
-    votes: points.size,
+    votes,
   }
 }
 

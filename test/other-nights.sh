@@ -17,11 +17,11 @@ while read -r seed width height checksum; do
     grep -E '^(frames|recorded) ' out | diff expected -
   done
 done <<END
-2 200 104 661a3205b3addf30
--3 8 328 b25ff0e2fa78ffe4
-4 1288 48 8b5f15f0e18778a9
+2 200 104 3b16f6f299a60eb7
+-3 8 328 38275566f90f4aff
+4 1288 48 9f8e4f49f46aecaa
 5 72 8 d9344d095b829739
-6 64 40 b4d1a730f024e7fd
-7 8192 16 d4bd097fc4e62e48
-9223372036854775807 504 376 c446c6c2f3a21ffd
+6 64 40 925eb79701adde93
+7 8192 16 5b696ef73f084254
+9223372036854775807 504 376 a7e97ec6a77f53ca
 END

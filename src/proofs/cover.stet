@@ -14,7 +14,7 @@ spec fn Relief.pixel(self, column: Int, row: Int, at: Int) -> Int {
 }
 
 spec fn rises(before: Int, level: Int, after: Int) -> Bool {
-  (level - before >= 48 and level - after >= 48) or level - before >= 250 or level - after >= 250
+  (level - before >= 80 and level - after >= 80) or level - before >= 250 or level - after >= 250
 }
 
 spec fn Relief.is_prominent(self, column: Int, row: Int) -> Bool {
@@ -70,7 +70,7 @@ spec fn Relief.is_covered(self, column: Int, row: Int, sky: Int) -> Bool {
   @is_prominent(column, row)
     and @fills(Block { across: 5, down: 5, margin: 1 }, column, row, sky)
     and not @fills(Block { across: 5, down: 5, margin: 1 }, column, row, sky + 1)
-    and @own(column, row) - sky >= 48
+    and @own(column, row) - sky >= 80
     and (any at in 0..64 { @pixel(column, row, at) - sky >= 250 })
     and not @fills(Block { across: 3, down: 3, margin: 1 }, column, row, over_half)
     and not @fills(Block { across: 8, down: 3, margin: 2 }, column, row, over_half)
