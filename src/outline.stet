@@ -15,6 +15,9 @@ pub const least_reach = 18.01
 const greatest_width = 14.0
 const least_slenderness = 2.5
 
+// A pair of stars that's longer than this is too wide to pass for a streak.
+const longest_pair = 30.0
+
 // A pixel this near the axis is part of the streak's core.
 const core_radius = 1.5
 
@@ -30,6 +33,8 @@ data Section {
   core: Point? = none,
   nearest: F64 = core_radius,
 }
+
+fn Section.is_solid(self) -> Bool { @size > @high - @low }
 
 // The glints go row by row. They reach from `start` to `end` along the axis.
 pub type Outline {
@@ -107,6 +112,10 @@ fn Outline.point_at(self, index: Size, height: Int) -> Point {
   if @axis.is_steep() { Point { x: b, y: a } } else { Point { x: a, y: b } }
 }
 
+fn Outline.beside(self, index: Size, height: Int) -> F64 {
+  @axis.beside(Vector.to(@point_at(index, height)))
+}
+
 // A quarter of the sections are at least this wide, so its ends may be of any shape.
 fn Outline.width(self) -> F64 {
   var sizes = @sections.map(section => section.size)
@@ -122,12 +131,8 @@ pub fn Outline.is_one_piece(self) -> Bool {
   if widest > greatest_width { return false }
   for index, section in @sections {
     if section.size == 0 { continue }
-    is_solid = section.size > section.high - section.low
-    is_straight = [section.low, section.high].all(height => {
-      @axis.distance(@point_at(index, height)) <= widest / 2.0 + core_radius
-    })
-
-    if not is_solid or not is_straight { return false }
+    furthest = max(@beside(index, section.low).abs(), @beside(index, section.high).abs())
+    if not section.is_solid() or furthest > widest / 2.0 + core_radius { return false }
   }
 
   not @has_gap()
@@ -154,6 +159,7 @@ pub fn Outline.streak(self, picture: Frame) -> Streak? {
   if size < least_length or @end - @start < least_reach or not @has_core() { return none }
   width = @width()
   if width > greatest_width or @end - @start + 1.0 < least_slenderness * width { return none }
+  if size == @glints.size and @is_pair_of_stars() { return none }
   if not flanks.are_sky(
     @sections.filter_map(section => section.core),
     @axis,
@@ -187,4 +193,24 @@ fn Outline.has_core(self) -> Bool {
   size = @sections.count(section => section.core is not none)
   size >= least_length
     or (@sections.size - size <= longest_gap and F64(size) * @axis.step() >= F64(least_length - 1))
+}
+
+// Two large stars that are corner to corner look slender a section at a time. But both edges step
+// aside where they meet, which a streak's only do behind something that's ignored.
+fn Outline.is_pair_of_stars(self) -> Bool {
+  if @end - @start >= longest_pair { return false }
+  var before: (F64, F64)? = none, has_step = false
+  for index, section in @sections {
+    if section.size == 0 { continue }
+    if section.size < 4 or not section.is_solid() { return false }
+    (low, high) = (@beside(index, section.low), @beside(index, section.high))
+    if before is some((a, b))
+        and (min(low - a, high - b) >= 2.0 or max(low - a, high - b) <= -2.0) {
+      has_step = true
+    }
+
+    before = (low, high)
+  }
+
+  has_step
 }

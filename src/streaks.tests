@@ -108,6 +108,16 @@ test "a slanted streak of the least length may have a gap" {
   expect find(picture_with(pixels)).size == 1
 }
 
+test "two large stars that are corner to corner aren't a streak" {
+  (dx, dy) = each((9, -9), (8, 8), (10, 7), (6, 10))
+  var pixels = pixels_of([])
+  for (left, top) in [(20, 30), (20 + dx, 30 + dy)] {
+    for y in top..top + 8 { pixels[80 * y + left..][..8].fill(bright) }
+  }
+
+  expect find(picture_with(pixels)).is_empty()
+}
+
 test "a dotted line isn't a streak" {
   var pixels = pixels_of([])
   for x in 0..80 by 4 { pixels[x] = 5000 }
