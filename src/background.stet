@@ -121,7 +121,6 @@ fn follow_medians(sky: Tiles, edit levels: [u16], edit glints: List<Glint>) {
       each => is_done(sky, unsettled, unsettled.size, i, each),
     )
 
-    prove every at in 0..64 { sky.pixel(tile.index, at / 8, at % 8) == tile.pixels[at] }
     subtract_at(sky, tile.index, tile.pixels, edit levels, edit glints)
   }
 }

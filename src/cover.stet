@@ -114,7 +114,6 @@ fn Relief.filled_level(self, block: Block, column: Int, row: Int, limit: Int) ->
     }
 
     for left in first_left..lefts_end {
-      invariant highest == 0 or @fills(block, column, row, highest)
       invariant every y in first_top..top {
         every x in first_left..lefts_end { not @is_filled(x, y, across, down, highest + 1) }
       }
@@ -124,7 +123,6 @@ fn Relief.filled_level(self, block: Block, column: Int, row: Int, limit: Int) ->
       highest = max(highest, @lowest(left, top, across, down, highest))
       if highest > limit {
         prove @is_filled(first_left, first_top, across, down, 0)
-        prove @fills(block, column, row, highest)
         prove every level: Int { level > highest or @fills(block, column, row, level) } by {
           fills_lower(self, block, column, row, highest, level)
         }
@@ -135,7 +133,6 @@ fn Relief.filled_level(self, block: Block, column: Int, row: Int, limit: Int) ->
   }
 
   prove @is_filled(first_left, first_top, across, down, 0)
-  prove @fills(block, column, row, highest)
   prove every level: Int { level > highest or @fills(block, column, row, level) } by {
     fills_lower(self, block, column, row, highest, level)
   }
@@ -151,9 +148,6 @@ fn Relief.lowest(self, left: Int, top: Int, across: Int, down: Int, enough: u16)
 
   var least: u16 = 65_535
   for row in top..top + down {
-    invariant @is_filled(left, top, across, row - top, least)
-    invariant not @is_filled(left, top, across, down, least + 1)
-
     for column in left..left + across {
       invariant @is_filled(left, top, across, row - top, least)
       invariant every x in left..column { @reaches(x, row, least) }

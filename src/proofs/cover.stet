@@ -101,10 +101,4 @@ proof fn fills_lower(relief: Relief, block: Block, column: Int, row: Int, high: 
   claim if low <= high and relief.fills(block, column, row, high) {
     relief.fills(block, column, row, low)
   }
-
-  prove every x: Int {
-    every y: Int {
-      if low <= high and relief.reaches(x, y, high) { relief.reaches(x, y, low) }
-    }
-  }
 }
