@@ -46,6 +46,9 @@ test "a short, thin line is listed once, though a star or some grain touches it"
   }
 }
 
+// A bar of exactly 20 that's slightly tilted can cover just 19 columns, and that's too short.
+const shortest = 20.2
+
 // It's often level, upright or diagonal, or nearly so.
 fn any_heading(edit rng: random.Rng) -> F64 {
   square = pi / 4.0 * F64(rng.below(8))
@@ -62,7 +65,7 @@ fn any_streak(canvas: Canvas, frames: Int, edit rng: random.Rng, widest: F64 = 1
       2.0 + (widest - 2.0) * rng.float(),
       2.0 + (widest - 2.0) * rng.float(),
     ][rng.below(4)]
-    length = max(20.0, 3.0 * width) + F64(rng.below(2)) * 50.0 * rng.float()
+    length = max(shortest, 3.0 * width) + F64(rng.below(2)) * 50.0 * rng.float()
     path = Bar {
       x: 0.0,
       y: 0.0,
@@ -75,6 +78,16 @@ fn any_streak(canvas: Canvas, frames: Int, edit rng: random.Rng, widest: F64 = 1
     y = any_place(canvas.height, path.reach().1, edit rng) else continue
     return Bar { ..path, x, y, length }.moved((length - path.length) / 2.0)
   }
+}
+
+fn any_streak_within(canvas: Canvas, margin: Int, edit rng: random.Rng, widest: F64 = 12.0) -> Bar {
+  bar = any_streak(
+    Canvas.new(canvas.width - 2 * margin, canvas.height - 2 * margin),
+    1,
+    edit rng,
+    widest,
+  )
+  Bar { ..bar, x: bar.x + F64(margin), y: bar.y + F64(margin) }
 }
 
 fn any_place(side: Int, reach: F64, edit rng: random.Rng) -> F64? {
@@ -105,7 +118,10 @@ test "a lone streak with hard edges is listed once, whole, on the sky that it hi
 
 test "a lone streak with soft edges is listed once, from end to end" (seed: Int) {
   var rng = random.new(seed), canvas = Canvas.new(96, 64)
-  (bar, peak) = (any_streak(canvas, 1, edit rng), [480.0, 1000.0, 3000.0, 16_000.0][rng.below(4)])
+  peak = [480.0, 1000.0, 3000.0, 16_000.0][rng.below(4)]
+
+  // The faintest fades so slowly that it needs more room to have sky on both sides.
+  bar = any_streak_within(canvas, if peak < 500.0 { 8 } else { 0 }, edit rng)
 
   // Its light is 250 at the bar's edge, and the camera clips it.
   canvas.glow((x, y) => {
@@ -161,8 +177,7 @@ test "a steady wire is never listed, and hides no meteor that crosses it or pass
   var rng = random.new(seed), still = Canvas.new(80, 64)
 
   // The meteor keeps four pixels from the edges, so that it has sky on both sides, wire or no wire.
-  inner = any_streak(Canvas.new(72, 56), 1, edit rng, widest: [3.0, 12.0][rng.below(2)])
-  bar = Bar { ..inner, x: inner.x + 4.0, y: inner.y + 4.0 }
+  bar = any_streak_within(still, 4, edit rng, widest: [3.0, 12.0][rng.below(2)])
   wire = Bar {
     ..bar.moved(bar.length * (rng.float() - 0.5), 20.0 * (rng.float() - 0.5)),
     heading: [bar.heading, any_heading(edit rng)][rng.below(2)],
@@ -231,7 +246,7 @@ test "meteors with five pixels of sky between them keep their frames, ends and l
   var lane = Bar { x: 83.6, y: 83.3, heading: any_heading(edit rng), length: 0.0, width: 0.0 }
   for _ in 0..2 + rng.below(2) {
     width = [1.0, 2.0, 3.0, 2.0 + rng.float()][rng.below(4)]
-    length = if width < 2.0 { 30.0 } else { 20.0 + F64(rng.below(2)) * 15.0 * rng.float() }
+    length = if width < 2.0 { 30.0 } else { shortest + F64(rng.below(2)) * 15.0 * rng.float() }
     lane = Bar { ..lane, length, width }.moved(0.0, (lane.width + width) / 2.0 + 5.0)
 
     // They're all in frame 1. Each has its own speed, either way, and its shutter may leave gaps.
