@@ -1,5 +1,10 @@
 # Notes
 
+## Open questions
+- Is it all right that the edge of a cloud, a treeline or a dark moving thing is no longer listed? The
+  owner left the dark moving thing as it was, but a streak now needs sky on both sides, which keeps
+  clouds out of the list.
+
 ## Rules that must always hold
 1. I get the same detections however the threads are arranged, and however often that changes.
 2. Every frame goes through every stage exactly once. None is lost or left waiting by a change.
@@ -16,6 +21,9 @@
 9. No plan, given or chosen, has two threads reading the input.
 10. With `--ignore-still`, a pixel that's bright in two frames in a row is never part of a streak in
     the second.
+11. A lone straight streak with sky on both sides is listed exactly once, if it's an unbroken line of 20
+    or more pixels, or is 2 to 12 wide, at least 20 long and three times as long as it's wide.
+12. Clouds, moonlight, dawn and lone stars aren't meteors.
 
 ## Other rules
 - Without `--plan`, the night starts with every stage joined on one thread.
@@ -41,10 +49,24 @@
   under way finish as they were. A thread that's waiting for the camera goes to its new post at once,
   so no frame that has come waits for the next one.
 - A meteor is listed once it has ended, or when the night does. Frames are numbered from 0.
-- A streak has to be at least 20 pixels long in its frame.
+- A streak has to be at least 20 pixels long in its frame. One that's a pixel thick needs 20 pixels,
+  even on a slant. A frame's streaks go longest first.
+- A tile stands out if its own level is 80 above those two tiles away on both sides, across or down, or
+  250 above any of them. The nearest tile stands in for one beyond the picture. At the picture's edge, a
+  tile also stands out if it has a pixel 168 below its level.
+- The level around a tile is the highest that some block of 5x5 tiles that has it reaches all through.
+  A block may go one tile beyond the picture. The level there is the nearest tile's, or the eighth
+  darkest pixel of its outer half if that's 168 lower.
+- A tile that stands out is covered if it's 80 above the level around it, has a pixel 250 above that, and
+  is in no block of 3x3 that's all over halfway up to it. Nor may it be in such a block of 8x3 or 3x8,
+  which may go two tiles beyond the picture. Any block is cut down to fit a small picture.
+- A streak's ends are its furthest pixels along it. Of several, the first end is the first row by row,
+  and the other is the last.
+- A meteor that begins just where another ended in the frame before, up to 9 pixels aside, continues it.
 - With `--ignore-still`, a pixel counts as bright in the frame before even if it was ignored there.
   Each frame is judged against its own sky.
-- An ignored pixel adds no light to a streak that carries on across it, as across any short gap.
+- An ignored pixel adds no light to a streak that carries on across it, as across any short gap. But it
+  counts toward that streak's 20 pixels, and doesn't split a wide one along its length.
 - Ignoring pixels counts toward background estimation's cost.
 - Among stars, a meteor's ends may be a few pixels off, and its light includes the stars it touched.
 - The ends of a meteor that's seen in just one frame are in no special order.
@@ -55,7 +77,6 @@
   comment runs to the next line feed or carriage return. It can't come before `P5`, or after the
   maximum. Comments and numbers may be any length.
 - Anything but whitespace after a picture begins another, so it's damage unless it's a good one.
-- A file is read as far as it reached when it was opened. To follow one that's growing, pipe it in.
 - A folder can be opened but not read, so as `--input` it's damage at frame 0.
 - If the first frame is damaged or missing, the dark picture's size isn't compared with anything.
 - `--dark` can't be `-`. Its maximum may differ from the frames', and theirs from each other's.

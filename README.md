@@ -23,7 +23,7 @@ Here is part of the second run. The rearrangements vary with the machine; the de
       predicted: 109.9 -> 90.0 us a frame, a gain of 18.1% (margin 10%)
       changes: joined capture to calibrate, streaks threads 1 -> 2
     ...
-    recorded 120 frames and 24 meteors, checksum 71464746d4dd3b0d
+    recorded 120 frames and 24 meteors, checksum 5875525e7015ce1d
 
 A reason also names what its prediction assumed, after the measured costs:
 
@@ -50,9 +50,9 @@ picture of the same size, taken with the lens covered. Its light is subtracted f
 stopping at zero. No stars are removed.
 
 - **A streak has to be 250 above its sky,** about 6% of full scale, and 20 pixels long in one frame.
-- **Any such streak counts,** even an aircraft's.
-- A frame that's full of bright noise is slow, and gives false meteors. Pure static takes 0.2 s at
-  640x480, 3 s at 1920x1080 and 50 s at 4096x4096.
+  It may be up to 12 pixels wide, if it's three times as long as it's wide and has sky on both sides.
+- **Any such streak counts,** even an aircraft's. A gap of more than two pixels along it cuts it.
+- Stars and grain don't slow it below a camera's rate. See "Speed", and "Limits" for what does.
 
 A picture is damaged if it's cut short, can't be read, has a bad header, has a sample above its
 maximum, or has the wrong size. The night ends just before it, with its meteors and summary as usual.
@@ -66,7 +66,7 @@ is a file that can't be opened, or a dark file that isn't one good picture of th
 
     tmp/skywatch --input night.pgm --ignore-still
 
-A lit mast, a time stamp or a treeline is listed as a meteor in every frame. `--ignore-still` leaves
+A lit mast, a wire or a time stamp is listed as a meteor in every frame. `--ignore-still` leaves
 such things out, with an input or on a generated night. It ignores each bright pixel, which is one
 that's at least 250 above its sky, if the same pixel was also bright in the frame just before. Frame 0
 only shows what's there, so all of its bright pixels are ignored. Streaks are found among the rest.
@@ -76,8 +76,39 @@ Sky levels and star counts stay the same.
 - **A slow one may be missed.** Where it overlaps its own last streak, that part is left out, and what
   remains still has to be 20 pixels long.
 - **A light that blinks, or hovers around 250, can still be listed,** each time that it becomes bright.
-- A fixed light that's more than two pixels wide cuts a streak that crosses it, and each part has to
-  be 20 pixels long.
+- A steady light that's up to two pixels wide hides no meteor, and isn't listed after one. A wider one
+  cuts a streak that crosses it, and so does any that leaves a gap of more than two pixels along it.
+  Each part then counts if it's 20 pixels long, so a meteor that crosses a star can be listed twice.
+
+## Limits
+
+Meteors that may be missed, or listed wrongly:
+
+- **A streak that's wider than 12 pixels.** Up to about 14, it's listed. Beyond that it's taken for a
+  cloud. So is a soft one that's both wide and faint, with a peak under about 400 above its sky.
+- **One with no sky on one side.** That's one over three pixels wide that runs along the picture's
+  edge, or that a wire or its own glow joins to that edge. A wide one that crosses the edge at under
+  10° can lose the part that touches it, and its tip can be listed again.
+- **Meteors with less than five pixels of sky between them,** or wider than three, can exchange paths.
+  With a gap of two pixels or less, they can share light or be listed as one.
+- A short streak that crosses a long one at 20° or less is usually lost.
+- A meteor is listed once per frame if it jumps more than 35 pixels between streaks, as with a short
+  shutter, or if a wake makes them overlap by more than that. A video that repeats each frame splits
+  one too, and so does a curved path, as a fisheye lens draws.
+
+Things that may be listed, though they aren't meteors:
+
+- A large time stamp that ticks, even with `--ignore-still`.
+- Large stars that touch in a row, or the narrow tip of a cloud with sharp edges.
+- Grain of 10 samples (sigma) or more. From about 12 it's also slow, at 3 s for a frame of 1280x720.
+  Pure static takes 0.35 s at 640x480 and 10 s at 2048x2048.
+
+And in running it:
+
+- Ctrl-C or SIGTERM loses the summary, and any meteor that's under way.
+- What's added to a file after it's opened is left out. To follow one that's growing, pipe it in.
+- Even mild grain nearly triples the memory.
+- A plan that turns out slower is kept, as the next section explains.
 
 ## How it works
 
@@ -85,9 +116,14 @@ Sky levels and star counts stay the same.
 |-|-|-|-|
 | capture | Generates the frame, or reads it | | its place in an input |
 | calibrate | Undoes the camera's flaws, then fits and removes each star. For an input, works out the light and subtracts the dark | stars | |
-| background | Subtracts each tile's sky level, and estimates it again if it has changed. With `--ignore-still`, leaves out what stands still | clouds | the levels, and for `--ignore-still` the last frame's bright pixels |
-| streaks | Finds lines among the bright pixels | meteors | |
+| background | Subtracts each tile's sky level, and estimates it again if it has changed or something covers it. With `--ignore-still`, leaves out what stands still | clouds | the levels, and for `--ignore-still` the last frame's bright pixels |
+| streaks | Splits the bright pixels into clusters, and finds the lines in each | meteors | |
 | record | Joins the streaks of successive frames into meteors | | the tracks |
+
+A tile's sky is its median, unless something narrow covers it, such as a fireball (src/cover.stet).
+A cluster that's one straight piece is judged as it stands, and any other is searched by votes
+(src/streaks.stet). A streak then has to have the right shape (src/outline.stet), and sky on both
+sides (src/flanks.stet). The streaks and tracks that fit each other best are joined first.
 
 There are no queues to drain when the plan changes. src/schedule.stet knows how far each frame has
 come, and a frame goes on from there on whichever thread now runs its next stage. src/planner.stet
@@ -112,7 +148,7 @@ Predictions are estimates. The time to fetch a frame from another core's cache c
 stage that reads it, not the handoff, so separating cheap stages can gain less than predicted, or
 even lose. A change that turns out slower isn't undone for that reason, since old timings can't tell
 a worse plan from worse weather. For example, `--threads 2 dark:4000` can separate capture from
-calibration and keep that plan, though it takes up to 30% longer than one thread. To hold a plan
+calibration and keep that plan, though it takes up to 50% longer than one thread. To hold a plan
 instead, give it as `--plan`, with `--margin 100`. Without `--plan`, that holds one thread.
 
 ## Speed
@@ -122,6 +158,9 @@ On four cores with AVX-512, the 12,000 frames at 1280x720 of test/long-night.sh 
 
 A file of 1,000 8-bit pictures of that size takes about 0.5 s, and 1 s through a pipe. An input's whole
 pool is set aside at the start, at about a byte a pixel for each frame, however short the night is.
+
+On one thread, 100 pictures of 1920x1080 with 3,000 stars take 0.7 s, and 25 of 1280x720 with grain of
+8 samples take 0.35 s.
 
 - While capture and calibration are joined, they share one strip of 40 rows, which stays in the
   cache. A frame then only carries its calibrated picture, at a byte a pixel (src/tiles.stet). A plan
@@ -137,7 +176,7 @@ The proofs cover how frames move between threads, how plans are chosen, and part
 processing. These are only tested:
 
 - **That meteors are found.** Finding streaks and joining them into meteors aren't proved, and
-  REVIEWS.md lists some that are missed.
+  "Limits" lists some that are missed.
 - **That the detections are identical under every arrangement.**
 - **That the proved parts are connected properly,** so that each stage runs its own code on every
   frame, with the right seed, night, size and dark picture.
@@ -192,13 +231,16 @@ words, and src/proofs has the longer arguments.
   one's size, reporting damage, and that each good picture reaches its own frame, with its own maximum.
 
 **Bright pixels, and what stands still.**
-- A pixel's sky is the median of its 8x8 tile, or the tile's last sky if that's within 16 of the
-  median. So anything that fills half of a tile, even a meteor, counts as sky there and isn't bright.
+- A tile's own level is the median of its 8x8 pixels, or its last sky if that's within 16 of the median.
+- A pixel's sky is its tile's own level, unless the tile is covered, and then it's the level around the
+  tile. Both are exactly as NOTES.md defines them, and the sky is never above the tile's own level.
+  That this rule uncovers every fireball is only tested.
 - Without `--ignore-still`, the background stage passes on just the bright pixels.
 - With it, that stage passes on no pixel in frame 0, and after that just those that are bright and
   weren't in the frame before.
 - It's only tested that "bright" starts at exactly 250 above the sky, that nothing is passed on from
-  beyond the picture's right edge, and that streaks use only what's passed on.
+  beyond the picture's right edge, and that streaks take their ends and light only from what's passed
+  on. So is the list of ignored pixels, which streak finding gets too.
 
 **The speed-ups, in parts.**
 - A calibrated picture reads back exactly from its compact form, whatever the frame held before.
@@ -221,8 +263,8 @@ words, and src/proofs has the longer arguments.
 
 - Detections are identical under all 16 ways to join the stages, and while the plan keeps changing.
   On simulated threads, generated nights are compared with the plain versions in src/plain.tests and
-  src/plain_streaks.tests, also with rubbish in every reused frame and buffer. On real threads, eight
-  nights have the checksums that the untuned program gave.
+  src/plain_streaks.tests, also with rubbish in every reused frame and buffer. On real threads, seven
+  nights have the checksums that the plain versions give, and a long one keeps its own.
 - An input's detections are the plain ones of its good pictures, however its bytes are split, delayed
   or damaged, while the plan keeps changing. On real threads, a file and a pipe agree under all 16 ways
   to join the stages.
@@ -239,7 +281,12 @@ words, and src/proofs has the longer arguments.
 - Floating point rounds a star's light as whole numbers do. That's checked at both ends of every
   range of brightness, for every pixel of every phase, on the darkest and brightest skies
   (src/patches.tests).
-- Streak finding gives exactly what its plain version does.
+- The search for streaks gives exactly what its plain version does. The two share the rules for a
+  streak's shape and its sides.
+- Drawn pictures are listed as they were drawn (src/detection.tests): thin lines, hard and soft streaks
+  of every width and angle, meteors behind wires, and meteors side by side. Drawn clouds, moonlight,
+  dawn and stars aren't listed.
+- Skies full of stars or grain keep up with a camera, and list nothing (test/specks.sh).
 - The image processing itself. A lone meteor is listed once, in test/lone-meteors.sh's 6,000 tries.
-  In a larger trial among stars, one in 77,000 was split. In a shower, meteors overlap, and some are
-  split or merged: about 1.3% at the default size, 5% at 256x192 and 8% at 128x128.
+  In a shower, meteors overlap, and some are missed, split or merged: about 0.3% at the default size,
+  1.6% at 256x192 and 2% at 128x128.

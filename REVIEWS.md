@@ -1,5 +1,7 @@
 # Reviews
 
+Bugs 1 to 5 below have since been fixed. README.md gives the other points that remain, as limits.
+
 ## 2027-01-08, at c6e2116
 
 Three bugs, all with `--input`. None is in the threads, the planner or `--ignore-still`.

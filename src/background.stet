@@ -1,5 +1,6 @@
 // The background stage. It remembers the sky's level in each tile, and subtracts it. A level is
-// only estimated again when it no longer fits, so moving clouds make this stage expensive.
+// only estimated again when it no longer fits, so moving clouds make this stage expensive. A tile
+// that something narrow covers gets the level around it instead.
 part proofs/background
 
 import masks { bitmask_x64 }

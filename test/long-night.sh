@@ -1,6 +1,6 @@
 #!/bin/sh
-# Runs a long night of changing weather. The checksum is the one that the plain code gave, before
-# any of it was tuned.
+# Runs a long night of changing weather. It's too long for the plain code, so the checksum is this
+# program's own, and only a change to the rules should change it.
 set -e
 
 "$PROGRAM" --width 1280 --height 720 \

@@ -1,6 +1,6 @@
 #!/bin/sh
 # Runs nights of other seeds and awkward sizes on real threads, with capture and calibration joined,
-# apart and changing. The checksums are those that the plain code gave, before any of it was tuned.
+# apart and changing. The checksums are those that the plain code gives.
 set -e
 
 export STET_CORES=4

@@ -5,7 +5,7 @@ set -e
 export STET_CORES=4
 
 # Prints 300 pictures with three meteors. If $1 is 1, they also have a mast and a ragged treeline.
-# Those fill less than half of any tile, so they leave the sky level alone.
+# Those are narrow, so they leave the sky level alone.
 night() {
   awk -v has_scenery="$1" 'BEGIN {
     for (y = 0; y < 96; y++) for (x = 0; x < 128; x++) {
