@@ -2,7 +2,7 @@
 // versions, they know nothing of how meteors are found.
 import math { pi, tau }
 import random
-import ./drawn { Bar, Canvas, search, sky }
+import ./drawn { Bar, Canvas, search }
 import ./frame { Point }
 
 // One pixel for each step along its longer side, anywhere in a picture of 64x64.
@@ -113,7 +113,7 @@ test "a lone streak with hard edges is listed once, whole, on the sky that it hi
     and (meteor.first_frame, meteor.last_frame, meteor.light) == (0, frames - 1, path.size * light)
     and first.has_ends(meteor, path)
     and (frames == 1 or first.points(night[0]).has(meteor.from))
-  expect found.sky_levels.all(level => level == sky)
+  expect found.sky_levels.all(level => level == night[0].sky)
 }
 
 test "a lone streak with soft edges is listed once, from end to end" (seed: Int) {
@@ -145,7 +145,7 @@ test "a streak that runs off the picture is listed up to its edge or corner" (se
   expect found.meteors is [meteor]
     and bar.has_ends(meteor, points, 2.0)
     and meteor.light == points.size * 2880
-  expect found.sky_levels == [sky]
+  expect found.sky_levels == [canvas.sky]
 }
 
 fn fireball_among_specks(seed: Int) -> Canvas {

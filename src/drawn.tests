@@ -1,25 +1,34 @@
-// Calibrated pictures that tests draw, so that they know what's really in them.
+// Pictures that tests draw by x and y, so that they know what's really in them.
 import ./background { Background }
 import ./frame { Frame, Point, Side }
 import ./recorder { Meteor, Recorder }
 import ./streaks
 
-pub const sky = 320
+// Whatever is drawn has its light given above the flat `sky`. The numbers are calibrated light, or
+// samples if the canvas is written as a PGM picture.
+pub data Canvas { width: Side, height: Side, sky: u16, pixels: List<u16> }
 
-pub data Canvas { width: Side, height: Side, pixels: List<u16> }
+pub fn Canvas.new(width: Side, height: Side, sky: u16 = 320) -> Canvas {
+  Canvas { width, height, sky, pixels: List.filled(width * height, sky) }
+}
 
-pub fn Canvas.new(width: Side, height: Side) -> Canvas {
-  Canvas { width, height, pixels: List.filled(width * height, u16(sky)) }
+// Returns a copy with one more shape on top. `is_lit` takes a pixel's x and y.
+pub fn Canvas.lit(self, light: Int, is_lit: fn(Int, Int) -> Bool) -> Canvas {
+  pixels = List.filled_by(@pixels.size, at => {
+    if is_lit(at % @width, at / @width) { u16(@sky + light) } else { @pixels[at] }
+  })
+
+  Canvas { ..self, pixels }
 }
 
 pub fn Canvas.fill(edit self, points: [Point], light: Int) {
-  for point in points { @pixels[point.y * @width + point.x] = u16(sky + light) }
+  for point in points { @pixels[point.y * @width + point.x] = u16(@sky + light) }
 }
 
 // It may reach beyond the picture.
 pub fn Canvas.fill_box(edit self, left: Int, top: Int, width: Int, height: Int, light: Int) {
   for y in max(top, 0)..min(top + height, @height) {
-    for x in max(left, 0)..min(left + width, @width) { @pixels[y * @width + x] = u16(sky + light) }
+    for x in max(left, 0)..min(left + width, @width) { @pixels[y * @width + x] = u16(@sky + light) }
   }
 }
 
@@ -34,7 +43,7 @@ pub fn Canvas.glow(edit self, light: fn(F64, F64) -> F64) {
 pub fn Canvas.bright_points(self) -> List<Point> {
   var points = List<Point>()
   for at, light in @pixels {
-    if light >= sky + 250 {
+    if light >= @sky + 250 {
       points.push(Point { x: u16(at % @width), y: u16(at / @width) })
     }
   }

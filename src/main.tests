@@ -1,7 +1,7 @@
 // These tests run the real main on a simulated machine.
 import server/scenarios { CommandResult, run_command, becomes_true, start_command, write_file }
-import ./frame { Side }
-import ./pictures { Picture }
+import ./drawn { Canvas }
+import ./pictures { as_pgm }
 
 const small = "--width 64 --height 48"
 
@@ -81,15 +81,16 @@ test "a reader that goes away ends the run" with scenarios {
   })
 }
 
-fn strip_of_sky(maximum: Int, sky: u16, runs: [(Int, Int, u16)]) -> Picture {
-  Picture.flat(96, 8, maximum, sky).with_runs(runs)
-}
-
 // Five pictures, with a meteor in the middle three.
-fn crossing(maximum: Int = 255, sky: u16 = 48, meteor: u16 = 122) -> List<List<u8>> {
-  [(0, 0), (292, 30), (322, 30), (352, 30), (0, 0)].map(
-    ((start, length)) => strip_of_sky(maximum, sky, [(start, length, meteor)]).bytes()
-  )
+fn crossing(sky: u16 = 48, light: Int = 74) -> List<Canvas> {
+  clear = Canvas.new(96, 8, sky)
+  [
+    clear,
+    clear.lit(light, (x, y) => x is 4..=33 and y == 3),
+    clear.lit(light, (x, y) => x is 34..=63 and y == 3),
+    clear.lit(light, (x, y) => x is 64..=93 and y == 3),
+    clear,
+  ]
 }
 
 const crossing_meteor = "frames 1-3: meteor from (4, 3) to (93, 3), light 106560\n"
@@ -101,22 +102,28 @@ const nothing_found = "recorded 0 frames and 0 meteors, checksum cbf29ce48422232
 
 test "a recording is searched, from a file or a pipe, at 8 or 16 bits" with scenarios {
   with_tool(() => {
-    write_file("night.pgm", concat(["P5\n# roof camera", crossing().flatten()[2..], "\n"]))
+    write_file("night.pgm", concat(["P5\n# roof camera", as_pgm(crossing())[2..], "\n"]))
     expect run_command("--input night.pgm") == CommandResult { stdout: crossing_found }
     expect run_command(
       "--input - --margin 100 --plan capture,calibrate:2,background+streaks+record",
-      input: crossing(65_535, 0x300a, 0x7a0a).flatten(),
+      input: as_pgm(crossing(0x300a, 0x4a00), maximum: 65_535),
     ) == CommandResult { stdout: crossing_found }
   })
 }
 
 test "a dark picture hides the camera's own streak, and the last meteor is listed" with scenarios {
-  night = [(0, 0), (156, 30), (126, 30)].flat_map(
-    ((start, length)) => strip_of_sky(255, 80, [(start, length, 122), (586, 40, 126)]).bytes()
-  )
+  flawed = Canvas.new(96, 8, sky: 80).lit(46, (x, y) => x is 10..=49 and y == 6)
+  night = [
+    flawed,
+    flawed.lit(42, (x, y) => x is 60..=89 and y == 1),
+    flawed.lit(42, (x, y) => x is 30..=59 and y == 1),
+  ]
+  dark = Canvas.new(96, 8, sky: 32)
+    .lit(88, (x, y) => x == 0 and y == 0)
+    .lit(68, (x, y) => x is 10..=49 and y == 6)
   with_tool(() => {
-    write_file("night.pgm", night)
-    write_file("dark.pgm", strip_of_sky(255, 32, [(0, 1, 120), (586, 40, 100)]).bytes())
+    write_file("night.pgm", as_pgm(night))
+    write_file("dark.pgm", as_pgm([dark]))
     expect run_command("--input night.pgm --dark dark.pgm --threads 1") == CommandResult {
       stdout: "frames 1-2: meteor from (89, 1) to (30, 1), light 40320\n"
         + "recorded 3 frames and 1 meteor, checksum 17a16e915b9264ec\n",
@@ -125,10 +132,11 @@ test "a dark picture hides the camera's own streak, and the last meteor is liste
 }
 
 test "a picture that's cut short ends the night just before it" with scenarios {
+  night = as_pgm(crossing()[..4])
   with_tool(() => {
     expect run_command(
       "--input - --threads 5 --margin 100 --plan capture,calibrate,background,streaks,record",
-      input: concat([crossing()[..3].flatten(), crossing()[3][..779]]),
+      input: night[..night.size - 1],
     )
       == CommandResult {
         exit_code: 4,
@@ -140,14 +148,15 @@ test "a picture that's cut short ends the night just before it" with scenarios {
 }
 
 test "nothing is recorded after a picture of another size" with scenarios {
+  clear = Canvas.new(96, 8, sky: 32)
   night = [
-    strip_of_sky(127, 32, [(202, 20, 40)]),
-    strip_of_sky(127, 32, [(222, 30, 39)]),
-    Picture.flat(8, 8, 127, 32),
-    strip_of_sky(127, 32, []),
+    clear.lit(8, (x, y) => x is 10..=29 and y == 2),
+    clear.lit(7, (x, y) => x is 30..=59 and y == 2),
+    Canvas.new(8, 8, sky: 32),
+    clear,
   ]
   with_tool(() => {
-    write_file("night.pgm", night.flat_map(picture => picture.bytes()))
+    write_file("night.pgm", as_pgm(night, maximum: 127))
     expect run_command("--input night.pgm --pool 1") == CommandResult {
       exit_code: 4,
       stdout: "frames 0-0: meteor from (10, 2) to (29, 2), light 5120\n"
@@ -168,7 +177,7 @@ test "an input with no good picture is a night of no frames, whatever the dark's
     ("P5 8 7 255\n", "skywatch: frame 0 has a side that isn't a multiple of 8, from 8 to 8192\n"),
   )
   with_tool(() => {
-    write_file("dark.pgm", crossing()[0])
+    write_file("dark.pgm", as_pgm(crossing()[..1]))
     expect run_command(arguments, input: input) == CommandResult {
       exit_code: if complaint == "" { 0 } else { 4 },
       stdout: nothing_found,
@@ -180,7 +189,7 @@ test "an input with no good picture is a night of no frames, whatever the dark's
 test "a meteor is printed while the camera is still running" with scenarios {
   with_tool(() => {
     process = start_command("--input -")
-    process.type_bytes(crossing().flatten())
+    process.type_bytes(as_pgm(crossing()))
     expect becomes_true(1s, () => process.stdout() == crossing_meteor)
     expect process.wait_for_exit(1h) is none
 
@@ -193,7 +202,7 @@ test "a reader that goes away ends the run, though the camera has paused" with s
   with_tool(() => {
     process = start_command("--input - --plan capture,calibrate+background+streaks+record")
     process.close_output()
-    process.type_bytes(crossing().flatten())
+    process.type_bytes(as_pgm(crossing()))
     expect process.wait_for_exit(1m) == 141
   })
 }
@@ -214,22 +223,22 @@ test "options and files that don't suit an input are refused by name" with scena
     ("--input night.pgm --dark small.pgm", "--dark is 8x8, but the frames are 96x8"),
   )
   with_tool(() => {
-    write_file("night.pgm", crossing().flatten())
-    write_file("small.pgm", Picture.flat(8, 8, 255, 0).bytes())
+    write_file("night.pgm", as_pgm(crossing()))
+    write_file("small.pgm", as_pgm([Canvas.new(8, 8, sky: 0)]))
     write_file("empty.pgm", "")
     result = run_command(arguments)
     expect result.exit_code == 2 and result.stdout == "" and result.stderr.contains(reason)
   })
 }
 
-// A picture for each list of runs, on a sky of 46.
-fn recording(width: Side, height: Side, frames: [List<(Int, Int, u16)>]) -> List<u8> {
-  frames.flat_map(runs => Picture.flat(width, height, 255, 46).with_runs(runs).bytes())
-}
-
 test "a time stamp is listed in every frame, unless what stands still is ignored" with scenarios {
-  stamp = (14 * 64 + 2, 60, u16(120))
-  night = recording(64, 16, [[stamp], [stamp, (131, 25, 110)], [stamp, (156, 25, 110)], [stamp]])
+  stamped = Canvas.new(64, 16, sky: 46).lit(74, (x, y) => x is 2..=61 and y == 14)
+  night = as_pgm([
+    stamped,
+    stamped.lit(64, (x, y) => x is 3..=27 and y == 2),
+    stamped.lit(64, (x, y) => x is 28..=52 and y == 2),
+    stamped,
+  ])
   meteor = "frames 1-2: meteor from (3, 2) to (52, 2), light 51200\n"
   with_tool(() => {
     write_file("night.pgm", night)
@@ -249,8 +258,14 @@ test "a time stamp is listed in every frame, unless what stands still is ignored
 }
 
 test "a mast adds no light to a meteor that crosses it, and nor does an overlap" with scenarios {
-  mast = List.filled_by(8, y => (64 * y + 15, 2, u16(120)))
-  night = recording(64, 8, [mast, [(195, 28, u16(110))] + mast, [(219, 32, u16(110))] + mast, mast])
+  clear = Canvas.new(64, 8, sky: 46)
+  behind_mast = [
+    clear,
+    clear.lit(64, (x, y) => x is 3..=30 and y == 3),
+    clear.lit(64, (x, y) => x is 27..=58 and y == 3),
+    clear,
+  ]
+  night = as_pgm(behind_mast.map(canvas => canvas.lit(74, (x, _) => x is 15 | 16)))
   with_tool(() => {
     expect run_command("--input - --ignore-still", input: night) == CommandResult {
       stdout: "frames 1-2: meteor from (3, 3) to (58, 3), light 55296\n"
@@ -260,9 +275,10 @@ test "a mast adds no light to a meteor that crosses it, and nor does an overlap"
 }
 
 test "a light that stands still is listed each time that it comes on" with scenarios {
-  lamp = (266, 30, u16(120))
+  off = Canvas.new(64, 8, sky: 46)
+  on = off.lit(74, (x, y) => x is 10..=39 and y == 4)
   with_tool(() => {
-    write_file("night.pgm", recording(64, 8, [[], [lamp], [lamp], [lamp], [], [lamp]]))
+    write_file("night.pgm", as_pgm([off, on, on, on, off, on]))
     expect run_command("--input night.pgm --ignore-still") == CommandResult {
       stdout: "frames 1-1: meteor from (10, 4) to (39, 4), light 35520\n"
         + "frames 5-5: meteor from (10, 4) to (39, 4), light 35520\n"
@@ -272,11 +288,10 @@ test "a light that stands still is listed each time that it comes on" with scena
 }
 
 test "a pixel stands still once it has been 250 above its sky, however it grows" with scenarios {
-  night = [u16(272), 521, 522, 2320].flat_map(
-    sample => Picture.flat(32, 8, 4095, 272).with_runs([(132, 24, sample)]).bytes()
-  )
+  clear = Canvas.new(32, 8, sky: 272)
+  night = [0, 249, 250, 2048].map(light => clear.lit(light, (x, y) => x is 4..=27 and y == 4))
   with_tool(() => {
-    write_file("night.pgm", night)
+    write_file("night.pgm", as_pgm(night, maximum: 4095))
     expect run_command("--input night.pgm --ignore-still") == CommandResult {
       stdout: "frames 2-2: meteor from (4, 4) to (27, 4), light 6000\n"
         + "recorded 4 frames and 1 meteor, checksum 398c9ad06f0925a2\n",
@@ -285,8 +300,15 @@ test "a pixel stands still once it has been 250 above its sky, however it grows"
 }
 
 test "frame 0 has no streak, and what's left of an overlap has to be 20 long" with scenarios {
-  first = (192, 30, u16(110))
-  night = recording(64, 8, [[first], [(212, 30, 110)], [], [first], [(212, 29, 110)]])
+  clear = Canvas.new(64, 8, sky: 46)
+  first = clear.lit(64, (x, y) => x is 0..=29 and y == 3)
+  night = as_pgm([
+    first,
+    clear.lit(64, (x, y) => x is 20..=49 and y == 3),
+    clear,
+    first,
+    clear.lit(64, (x, y) => x is 20..=48 and y == 3),
+  ])
   with_tool(() => {
     write_file("night.pgm", night)
     expect run_command("--input night.pgm --ignore-still") == CommandResult {
@@ -298,10 +320,12 @@ test "frame 0 has no streak, and what's left of an overlap has to be 20 long" wi
 }
 
 test "what stands still is judged after the dark picture, and up to any damage" with scenarios {
-  night = recording(64, 8, [[(133, 40, 80)], [(133, 40, 120)], [(133, 40, 120)], []])
+  clear = Canvas.new(64, 8, sky: 46)
+  night = as_pgm([34, 74, 74, 0].map(light => clear.lit(light, (x, y) => x is 5..=44 and y == 2)))
+  dark = Canvas.new(64, 8, sky: 10).lit(34, (x, y) => x is 5..=44 and y == 2)
   with_tool(() => {
     write_file("night.pgm", night[..night.size - 424])
-    write_file("dark.pgm", Picture.flat(64, 8, 255, 10).with_runs([(133, 40, 44)]).bytes())
+    write_file("dark.pgm", as_pgm([dark]))
     expect run_command("--input night.pgm --dark dark.pgm --ignore-still") == CommandResult {
       exit_code: 4,
       stdout: "frames 1-1: meteor from (5, 2) to (44, 2), light 25600\n"
@@ -323,27 +347,13 @@ test "what stands still can be ignored on a generated night" with scenarios {
   })
 }
 
-// Pictures with a sky of 46, whose lit pixels are 120. `is_lit` takes a frame's number, x and y.
-fn film(width: Side, height: Side, frames: Int, is_lit: fn(Int, Int, Int) -> Bool) -> List<u8> {
-  var bytes = List<u8>()
-  for number in 0..frames {
-    samples = List.filled_by(width * height, at => {
-      u16(if is_lit(number, at % width, at / width) { 120 } else { 46 })
-    })
-
-    bytes.extend(Picture { width, height, maximum: 255, samples }.bytes())
-  }
-
-  bytes
-}
-
 test "a thin line of 20 or more pixels is a meteor, and one of 19 isn't" with scenarios {
-  night = film(112, 96, 3, (number, x, y) => match number {
-    0 => 75 <= x <= 109 and y == 77 + ((x - 75) * 26 + 34) / 68
-    1 => 10 <= x <= 29 and y == 10 + ((x - 10) * 14 + 19) / 38
-    else => 60 <= x <= 78 and y == 50
-  })
-
+  clear = Canvas.new(112, 96, sky: 46)
+  night = as_pgm([
+    clear.lit(74, (x, y) => x is 75..=109 and y == 77 + ((x - 75) * 26 + 34) / 68),
+    clear.lit(74, (x, y) => x is 10..=29 and y == 10 + ((x - 10) * 14 + 19) / 38),
+    clear.lit(74, (x, y) => x is 60..=78 and y == 50),
+  ])
   with_tool(() => {
     expect run_command("--input -", input: night) == CommandResult {
       stdout: "frames 0-0: meteor from (75, 77) to (109, 90), light 41440\n"
@@ -355,24 +365,27 @@ test "a thin line of 20 or more pixels is a meteor, and one of 19 isn't" with sc
 
 test "a fireball is listed once, with all of its light, and leaves the sky level alone"
     with scenarios {
-  level = film(96, 48, 1, (_, x, y) => (y - 19).abs() <= min(2, min(x - 8, 87 - x)))
-  moving = film(144, 64, 3, (number, x, y) => {
-    (y - 29).abs() <= min(5, min(x - 96 + 44 * number, 139 - 44 * number - x))
+  level =
+    Canvas.new(96, 48, sky: 46).lit(74, (x, y) => (y - 19).abs() <= min(2, min(x - 8, 87 - x)))
+  moving = [96, 52, 8].map(left => {
+    Canvas.new(144, 64, sky: 46)
+      .lit(74, (x, y) => (y - 29).abs() <= min(5, min(x - left, left + 43 - x)))
   })
 
-  slanted = film(80, 80, 1, (_, x, y) => 14 <= min(x, y) and max(x, y) <= 65 and (x - y).abs() <= 5)
+  slanted = Canvas.new(80, 80, sky: 46)
+    .lit(74, (x, y) => x is 14..=65 and y is 14..=65 and (x - y).abs() <= 5)
   with_tool(() => {
-    expect run_command("--input -", input: level) == CommandResult {
+    expect run_command("--input -", input: as_pgm([level])) == CommandResult {
       stdout: "frames 0-0: meteor from (8, 19) to (87, 19), light 459392\n"
         + "recorded 1 frame and 1 meteor, checksum e14c5aa6395ff8a4\n",
     }
 
-    expect run_command("--input -", input: moving) == CommandResult {
+    expect run_command("--input -", input: as_pgm(moving)) == CommandResult {
       stdout: "frames 0-2: meteor from (139, 29) to (8, 29), light 1506048\n"
         + "recorded 3 frames and 1 meteor, checksum 320aa6be8b3f4efb\n",
     }
 
-    expect run_command("--input -", input: slanted) == CommandResult {
+    expect run_command("--input -", input: as_pgm([slanted])) == CommandResult {
       stdout: "frames 0-0: meteor from (14, 14) to (65, 65), light 641728\n"
         + "recorded 1 frame and 1 meteor, checksum a64d0ee7d4cdb403\n",
     }
@@ -381,7 +394,8 @@ test "a fireball is listed once, with all of its light, and leaves the sky level
 
 test "a streak that's 4 or 12 pixels wide is one meteor" with scenarios {
   (top, bottom) = each((16, 19), (22, 33))
-  night = film(256, 64, 1, (_, x, y) => 24 <= x <= 223 and top <= y <= bottom)
+  clear = Canvas.new(256, 64, sky: 46)
+  night = as_pgm([clear.lit(74, (x, y) => x is 24..=223 and top <= y <= bottom)])
   light = 200 * (bottom - top + 1) * 1184
   with_tool(() => {
     expect run_command("--input -", input: night).stdout.starts_with(
@@ -391,25 +405,18 @@ test "a streak that's 4 or 12 pixels wide is one meteor" with scenarios {
 }
 
 test "a wire or a mast doesn't hide a meteor, and isn't listed after it" with scenarios {
-  wire = film(
-    96,
-    40,
-    4,
-    (number, x, y) => y is 16 | 17 or (number == 1 and x is 8..=87 and y is 21 | 22),
-  )
-  mast = film(
-    96,
-    40,
-    3,
-    (number, x, y) => x is 43 | 44 or (number == 1 and x is 24..=63 and y is 18..=20),
-  )
+  clear = Canvas.new(96, 40, sky: 46)
+  wire = clear.lit(74, (_, y) => y is 16 | 17)
+  beside_wire = as_pgm([wire, wire.lit(74, (x, y) => x is 8..=87 and y is 21 | 22), wire, wire])
+  mast = clear.lit(74, (x, _) => x is 43 | 44)
+  behind_mast = as_pgm([mast, mast.lit(74, (x, y) => x is 24..=63 and y is 18..=20), mast])
   with_tool(() => {
-    expect run_command("--input - --ignore-still", input: wire) == CommandResult {
+    expect run_command("--input - --ignore-still", input: beside_wire) == CommandResult {
       stdout: "frames 1-1: meteor from (8, 21) to (87, 22), light 189440\n"
         + "recorded 4 frames and 1 meteor, checksum 7532ceab565c5c3b\n",
     }
 
-    expect run_command("--input - --ignore-still", input: mast) == CommandResult {
+    expect run_command("--input - --ignore-still", input: behind_mast) == CommandResult {
       stdout: "frames 1-1: meteor from (24, 18) to (63, 20), light 134976\n"
         + "recorded 3 frames and 1 meteor, checksum 30cfd35d2531b715\n",
     }
@@ -428,10 +435,10 @@ test "stars and a moonlit half of the sky aren't meteors, and hide none" with sc
     (7, 22),
     (48, 27),
   ] + [(99, 30), (50, 50), (12, 52), (117, 55), (33, 57)]
-  moonlight = List.filled_by(64, y => (128 * y + 64, 64, u16(90)))
-  still =
-    moonlight + stars.flat_map(((x, y)) => [0, 1, 2].map(k => (128 * (y + k) + x, 3, u16(120))))
-  night = recording(128, 64, [still, still + [(128 * 40 + 10, 40, u16(120))]])
+  still = Canvas.new(128, 64, sky: 46)
+    .lit(44, (x, _) => x >= 64)
+    .lit(74, (x, y) => stars.any(((left, top)) => x - left is 0..=2 and y - top is 0..=2))
+  night = as_pgm([still, still.lit(74, (x, y) => x is 10..=49 and y == 40)])
   with_tool(() => {
     expect run_command("--input -", input: night) == CommandResult {
       stdout: "frames 1-1: meteor from (10, 40) to (49, 40), light 47360\n"
@@ -441,12 +448,14 @@ test "stars and a moonlit half of the sky aren't meteors, and hide none" with sc
 }
 
 test "two meteors that fly side by side keep their own paths" with scenarios {
-  night = film(224, 40, 4, (number, x, y) => {
-    (y == 20 and x / 50 == number) or (y == 28 and number > 0 and x / 55 == number)
+  night = List.filled_by(4, number => {
+    Canvas.new(224, 40, sky: 46)
+      .lit(74, (x, y) => x / 50 == number and y == 20)
+      .lit(74, (x, y) => number > 0 and x / 55 == number and y == 28)
   })
 
   with_tool(() => {
-    expect run_command("--input -", input: night) == CommandResult {
+    expect run_command("--input -", input: as_pgm(night)) == CommandResult {
       stdout: "frames 1-3: meteor from (55, 28) to (219, 28), light 195360\n"
         + "frames 0-3: meteor from (0, 20) to (199, 20), light 236800\n"
         + "recorded 4 frames and 2 meteors, checksum e35617f0f2198075\n",

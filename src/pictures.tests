@@ -1,5 +1,6 @@
 // PGM pictures for tests, and the ways that one can be damaged.
 import random
+import ./drawn { Canvas }
 import ./frame { Side }
 import ./pgm { Damage, Maximum }
 
@@ -9,13 +10,6 @@ pub fn Picture.flat(width: Side, height: Side, maximum: Maximum, sample: u16) ->
   Picture { width, height, maximum, samples: List.filled(width * height, sample) }
 }
 
-// Each run is its first pixel's index, its length and its sample.
-pub fn Picture.with_runs(self, runs: [(Int, Int, u16)]) -> Picture {
-  var picture = copy self
-  for (start, length, sample) in runs { picture.samples[start..][..length].fill(sample) }
-  picture
-}
-
 pub fn Picture.bytes(self, gap: Str = "\n") -> List<u8> {
   var bytes = concat(["P5{gap}{@width}{gap}{@height}{gap}{@maximum}\n"])
   for sample in @samples {
@@ -23,6 +17,13 @@ pub fn Picture.bytes(self, gap: Str = "\n") -> List<u8> {
   }
 
   bytes
+}
+
+// Writes the canvases one after another, as a camera would.
+pub fn as_pgm(night: [Canvas], maximum: Maximum = 255) -> List<u8> {
+  night.flat_map(canvas => {
+    Picture { width: canvas.width, height: canvas.height, maximum, samples: canvas.pixels }.bytes()
+  })
 }
 
 // A noisy sky of any depth. It usually has a streak, which carries on from the last number's.
