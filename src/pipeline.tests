@@ -12,31 +12,43 @@ import ./plain_streaks
 import ./plan { Plan }
 import ./planner { Capacity, Nanos }
 
-fn plain_detections(weather: Night, seed: Int, shift: Shift) -> List<Text> {
+// What the first two stages make of a frame.
+data Calibrated { pixels: List<u16>, stars: Size = 0 }
+
+// The last three stages, which are the same for both kinds of night.
+fn plain_search(night: [Calibrated], shift: Shift) -> List<Text> {
   Shift { width, height, ignores_still, .. } = shift
-  lens = plain.optics_for(width, height)
   var levels = List.filled(width * height / 64, 0), logbook = Recorder.new(), lines = List<Text>()
   var before: List<u16>? = none
-  for number in 0..weather.frames {
+  for number, calibrated in night {
     var picture = Frame.new(width, height)
-    var pixels = plain.capture(seed, weather, number, lens, width)
-    picture.number = number
-    plain.flatten(edit pixels, lens)
-    for star in lens.catalog {
-      picture.stars += Int(plain.remove_star(edit pixels, width, star.corner))
-    }
-
-    picture.calibrated.store(0, pixels)
-    pixels = plain.subtract(edit levels, pixels, width)
+    (picture.number, picture.stars) = (number, calibrated.stars)
+    picture.calibrated.store(0, calibrated.pixels)
+    var pixels = plain.subtract(edit levels, calibrated.pixels, width)
     picture.ignored = plain.still(before, pixels, width)
     if ignores_still { pixels = plain.moving(edit before, pixels) }
     picture.glints = plain.glints(pixels, width)
     picture.sky_level = u16(levels.sum() / levels.size)
     picture.streaks = plain_streaks.find(picture)
-    for meteor in logbook.record(picture, number == weather.frames - 1) { lines.push("{meteor}") }
+    for meteor in logbook.record(picture, number == night.size - 1) { lines.push("{meteor}") }
   }
 
   lines + [logbook.summary()]
+}
+
+fn plain_detections(weather: Night, seed: Int, shift: Shift) -> List<Text> {
+  lens = plain.optics_for(shift.width, shift.height)
+  night = List.filled_by(weather.frames, number => {
+    var pixels = plain.capture(seed, weather, number, lens, shift.width), stars = 0
+    plain.flatten(edit pixels, lens)
+    for star in lens.catalog {
+      stars += Int(plain.remove_star(edit pixels, shift.width, star.corner))
+    }
+
+    Calibrated { pixels, stars }
+  })
+
+  plain_search(night, shift)
 }
 
 with Stdout, Console = FakeStdout.new()
@@ -145,28 +157,14 @@ test "nothing that a frame or a buffer held before shows in the detections" (cho
   }
 }
 
-fn plain_input_detections(good: [Picture], covered: Picture?, ignores_still: Bool) -> List<Text> {
-  (width, height) = (good[0].width, good[0].height)
-  var levels = List.filled(width * height / 64, 0), logbook = Recorder.new(), lines = List<Text>()
-  var before: List<u16>? = none
-  for number, given in good {
-    var picture = Frame.new(width, height)
-    var pixels = List.filled_by(width * height, at => {
+fn plain_input_detections(good: [Picture], covered: Picture?, shift: Shift) -> List<Text> {
+  night = good.map(given => Calibrated {
+    pixels: List.filled_by(given.samples.size, at => {
       u16(max(given.plain_light(at) - (covered?.plain_light(at) else 0), 0))
-    })
+    }),
+  })
 
-    picture.number = number
-    picture.calibrated.store(0, pixels)
-    pixels = plain.subtract(edit levels, pixels, width)
-    picture.ignored = plain.still(before, pixels, width)
-    if ignores_still { pixels = plain.moving(edit before, pixels) }
-    picture.glints = plain.glints(pixels, width)
-    picture.sky_level = u16(levels.sum() / levels.size)
-    picture.streaks = plain_streaks.find(picture)
-    for meteor in logbook.record(picture, number == good.size - 1) { lines.push("{meteor}") }
-  }
-
-  lines + [logbook.summary()]
+  plain_search(night, shift)
 }
 
 fn Picture.plain_light(self, at: Int) -> Int { Int(@samples[at]) * 4096 / (@maximum + 1) }
@@ -232,6 +230,6 @@ test "an input's detections are the plain ones of its good pictures, however the
       expect left.damage() == if is_damaged { some(damage) } else { none }
     })
 
-    expect printed_detections() == plain_input_detections(good, covered, ignores_still)
+    expect printed_detections() == plain_input_detections(good, covered, shift)
   }
 }
