@@ -462,3 +462,118 @@ test "two meteors that fly side by side keep their own paths" with scenarios {
     }
   })
 }
+
+fn expect_output(night: [Canvas], stdout: Text) {
+  with_tool(() => {
+    expect run_command("--input -", input: as_pgm(night)) == CommandResult { stdout }
+  })
+}
+
+test "a gap of two pixels is part of a streak, and one of three cuts it" with scenarios {
+  clear = Canvas.new(80, 16, sky: 46)
+  night = [
+    clear.lit(74, (x, y) => x is 4..=33 | 36..=65 and y == 4),
+    clear,
+    clear.lit(74, (x, y) => x is 4..=27 | 31..=70 and y == 12),
+  ]
+  expect_output(
+    night,
+    "frames 0-0: meteor from (4, 4) to (65, 4), light 71040\n"
+      + "frames 2-2: meteor from (31, 12) to (70, 12), light 47360\n"
+      + "frames 2-2: meteor from (4, 12) to (27, 12), light 28416\n"
+      + "recorded 3 frames and 3 meteors, checksum b04e9dbd66b7e0c1\n",
+  )
+}
+
+test "a meteor may jump 35 pixels between its streaks, but not 36" with scenarios {
+  clear = Canvas.new(96, 8, sky: 46)
+  first = clear.lit(74, (x, y) => x is 0..=29 and y == 3)
+  night = [
+    first,
+    clear.lit(74, (x, y) => x is 64..=93 and y == 3),
+    clear,
+    first,
+    clear.lit(74, (x, y) => x is 65..=94 and y == 3),
+  ]
+  expect_output(
+    night,
+    "frames 0-1: meteor from (0, 3) to (93, 3), light 71040\n"
+      + "frames 3-3: meteor from (0, 3) to (29, 3), light 35520\n"
+      + "frames 4-4: meteor from (65, 3) to (94, 3), light 35520\n"
+      + "recorded 5 frames and 3 meteors, checksum 472c47fe2133b1cf\n",
+  )
+}
+
+test "two streaks that cross are both listed, with the light where they meet" with scenarios {
+  cross = Canvas.new(64, 48, sky: 46)
+    .lit(74, (x, y) => x is 2..=61 and y == 24)
+    .lit(74, (x, y) => x == 32 and y is 4..=43)
+  expect_output(
+    [cross],
+    "frames 0-0: meteor from (2, 24) to (61, 24), light 78144\n"
+      + "frames 0-0: meteor from (32, 4) to (32, 43), light 54464\n"
+      + "recorded 1 frame and 2 meteors, checksum 8dfe22ceecfbeea7\n",
+  )
+}
+
+test "a band that's 16 pixels wide isn't a meteor, and nor is a square" with scenarios {
+  clear = Canvas.new(96, 48, sky: 46)
+  band = clear.lit(74, (x, y) => x is 8..=87 and y is 16..=31)
+  square = clear.lit(74, (x, y) => x is 36..=55 and y is 14..=33)
+  expect_output(
+    [band, clear, square],
+    "recorded 3 frames and 0 meteors, checksum b64bc8a4b9a1d290\n",
+  )
+}
+
+test "a streak along the picture's edge is listed if it's 3 wide, but not 6" with scenarios {
+  clear = Canvas.new(80, 40, sky: 46)
+  thin = clear.lit(74, (x, y) => x is 8..=71 and y is 0..=2)
+  wide = clear.lit(74, (x, y) => x is 8..=71 and y is 0..=5)
+  expect_output(
+    [thin, clear, wide],
+    "frames 0-0: meteor from (8, 0) to (71, 2), light 227328\n"
+      + "recorded 3 frames and 1 meteor, checksum 45f48b43d13b6c12\n",
+  )
+}
+
+test "a dark thing that moves isn't a meteor" with scenarios {
+  dusk = Canvas.new(112, 40, sky: 100)
+  night = [
+    dusk.lit(-80, (x, y) => x is 8..=55 and y is 16..=20),
+    dusk.lit(-80, (x, y) => x is 56..=103 and y is 16..=20),
+  ]
+  expect_output(night, "recorded 2 frames and 0 meteors, checksum 2d7abca07f7a325a\n")
+}
+
+test "each picture has its own maximum, and its header may have any whitespace" with scenarios {
+  night = concat([
+    as_pgm([Canvas.new(8, 8, sky: 46)]),
+    "\nP5\u{b}8\u{c}8 # warm\r255\t",
+    List.filled(8 * 8, u8(47)),
+    as_pgm([Canvas.new(8, 8, sky: 24)], maximum: 127),
+    as_pgm([Canvas.new(8, 8, sky: 19)], maximum: 100),
+  ])
+  with_tool(() => {
+    expect run_command("--input -", input: night)
+      == CommandResult { stdout: "recorded 4 frames and 0 meteors, checksum f2729c65888218d1\n" }
+  })
+}
+
+test "a last sample that's above the maximum ends the night before its picture" with scenarios {
+  clear = Canvas.new(64, 8, sky: 20)
+  night = [
+    clear.lit(70, (x, y) => x is 0..=23 and y == 3),
+    clear.lit(70, (x, y) => x is 24..=47 and y == 3),
+    clear.lit(70, (x, y) => x is 48..=63 and y == 3).lit(81, (x, y) => x == 63 and y == 7),
+  ]
+  with_tool(() => {
+    write_file("night.pgm", as_pgm(night, maximum: 100))
+    expect run_command("--input night.pgm") == CommandResult {
+      exit_code: 4,
+      stdout: "frames 0-1: meteor from (0, 3) to (47, 3), light 136224\n"
+        + "recorded 2 frames and 1 meteor, checksum 93c310d18cf878d0\n",
+      stderr: "skywatch: frame 2 has a sample above its maximum\n",
+    }
+  })
+}
