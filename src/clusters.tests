@@ -16,3 +16,12 @@ test "it agrees with the plain version, on empty, sparse and full frames" (seed:
   expect split(glints, least_size)
     == plain_streaks.clusters(glints).filter(cluster => cluster.size >= least_size)
 }
+
+test "a bridge links two glints, but isn't listed or counted" {
+  (dx, dy) = each((1, 0), (0, 1))
+  glints = [0, 4].map(k => Glint { point: Point { x: u16(k * dx), y: u16(k * dy) }, light: 250 })
+  bridges = [Point { x: u16(dx), y: u16(dy) }]
+  expect split(glints, 2).is_empty()
+  expect split(glints, 2, bridges) is [cluster] and cluster == glints
+  expect split(glints, 3, bridges).is_empty()
+}

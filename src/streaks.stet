@@ -83,30 +83,10 @@ fn Search.new(points: [Point]) -> Search {
 
 // Returns the frame's streaks, longest first.
 pub fn find(picture: Frame) -> List<Streak> {
-  var found = clusters_in(picture).flat_map(cluster => find_in(cluster, picture))
+  var found =
+    clusters.in_frame(picture, least_glints).flat_map(cluster => find_in(cluster, picture))
   found.sort_by_int(streak => -streak.ends.0.squared_distance(streak.ends.1))
   found
-}
-
-// Something still that's three pixels thick, such as another meteor's last streak, may cross a
-// streak so slantwise that it leaves no gap along it. So a large piece reaches one ignored pixel
-// further.
-fn clusters_in(picture: Frame) -> List<List<Glint>> {
-  if picture.ignored.is_empty() { return clusters.split(picture.glints, least_glints) }
-  var reached = List<Glint>()
-  for glint in clusters.split(picture.glints, least_glints / 2).flatten() {
-    reached.push(glint)
-    Point { x, y } = glint.point
-    for point in [Point { x: x + 1, y }, Point { x, y: y + 1 }] {
-      if picture.has_ignored(point) { reached.push(Glint { point, light: 0 }) }
-    }
-  }
-
-  reached.sort_by_int(glint => glint.point.rank())
-  reached.dedup()
-  clusters.split(reached, 1)
-    .map(cluster => cluster.filter(glint => glint.light > 0))
-    .filter(cluster => cluster.size >= least_glints)
 }
 
 fn find_in(cluster: [Glint], picture: Frame) -> List<Streak> {
