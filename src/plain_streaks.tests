@@ -32,12 +32,12 @@ inline fn Direction.along(self, point: Point) -> Int {
   (Int(point.x) * @cos + Int(point.y) * @sin) >> unit_bits
 }
 
-inline fn Direction.across(self, point: Point) -> Int {
+inline fn Direction.beside(self, point: Point) -> Int {
   (Int(point.y) * @cos - Int(point.x) * @sin) >> unit_bits
 }
 
 fn Line.is_near(self, point: Point, half_width: Int) -> Bool {
-  (@direction.across(point) - @offset).abs() <= half_width
+  (@direction.beside(point) - @offset).abs() <= half_width
 }
 
 fn is_stronger(a: Line, b: Line) -> Bool { a.votes > b.votes }
@@ -121,10 +121,10 @@ fn best_line(direction: Direction, points: [Point], edit tally: [u16]) -> Line {
   tally.fill(0)
   var offset = 0, most: u16 = 0
   for point in points {
-    across = direction.across(point)
-    votes = tally[middle + across] + 1
-    tally[middle + across] = votes
-    if votes > most { (offset, most) = (across, votes) }
+    beside = direction.beside(point)
+    votes = tally[middle + beside] + 1
+    tally[middle + beside] = votes
+    if votes > most { (offset, most) = (beside, votes) }
   }
 
   Line { direction, offset, votes: most }

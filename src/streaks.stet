@@ -1,12 +1,12 @@
 // The streak-finding stage, a Hough transform of each cluster of bright pixels. Each of them votes
 // for a line in every direction, so meteors make this stage expensive.
-import masks
 import math { pi }
 import ./axis { Axis }
 import ./clusters { longest_gap }
 import ./frame { Bounds, Frame, Glint, Point, Streak }
+import ./lines { Direction, Line }
 import ./outline { Outline, least_length, least_reach }
-import ./votes { Ballot, Fan, most_votes, unit_bits }
+import ./votes { Ballot, Fan, most_votes }
 
 // A mast may hide some pixels of the shortest streak.
 const least_glints = least_length - longest_gap
@@ -23,11 +23,6 @@ const greatest_half_width = 9
 const short_run = 3 * least_length
 
 const most_widenings = 6
-
-// A unit vector, in fixed point.
-data Direction { cos: Unit, sin: Unit }
-
-type Unit = i16 where -(1 << unit_bits) <= it <= 1 << unit_bits
 
 const direction_count = 360
 
@@ -47,30 +42,6 @@ fn fan_of(some_directions: [Direction]) -> Fan {
 
 // A direction, and the votes of its best line when they were last counted.
 data Candidate { direction: Direction, votes: u32 }
-
-// The points that are `offset` pixels to the side of the origin, for someone who faces `direction`.
-data Line { direction: Direction, offset: i32, votes: Size }
-
-fn Direction.at(angle: F64) -> Direction {
-  Direction { cos: fixed_point(angle.cos()), sin: fixed_point(angle.sin()) }
-}
-
-fn fixed_point(x: F64) -> i16 {
-  i16((x * F64(1 << unit_bits)).round().to_int() else panic("a sine is finite"))
-}
-
-inline fn Direction.along(self, point: Point) -> i32 { project(point, @cos, @sin) }
-
-inline fn Direction.across(self, point: Point) -> i32 { project(point, -@sin, @cos) }
-
-inline fn project(point: Point, x: Unit, y: Unit) -> i32 {
-  (i32(point.x) * i32(x) + i32(point.y) * i32(y)) >> unit_bits
-}
-
-inline fn Line.is_near(self, point: Point, half_width: i32) -> Bool {
-  across = @direction.across(point)
-  (across >= @offset - half_width) & (across <= @offset + half_width)
-}
 
 fn is_stronger(a: Candidate, b: Candidate) -> Bool { a.votes > b.votes }
 
@@ -103,24 +74,24 @@ fn untangle(cluster: [Glint], axis: Axis, picture: Frame) -> List<Streak> {
   var search = Search.new(points), found = List<Streak>()
 
   // Most tangles are one streak and a few stars, and need no votes to find it.
-  likely = Line.on(axis, points.size)
-  near = indexes_near(likely, thin_half_width, points).size
+  likely = Line.on(axis)
+  near = likely.indexes_near(points, thin_half_width).size
   if near >= short_run and 3 * near >= 2 * points.size {
     if search.take_streak(likely, cluster, picture) is some(streak) { found.push(streak) }
     if search.unused.size < least_votes { return found }
   }
 
   var tally = Tally.new(Bounds.of(search.unused))
-  var lines = Heap.of(candidates(search.unused, edit tally), is_stronger)
+  var ranking = Heap.of(candidates(search.unused, edit tally), is_stronger)
 
   // Votes only fall as points are used, so a direction is counted again only when it reaches the
   // top. That needs one row of the usual table of votes, which stays in the fastest cache.
   while search.unused.size >= least_votes {
-    stale = lines.pop(is_stronger) else break
+    stale = ranking.pop(is_stronger) else break
     if stale.votes < least_votes { break }
-    line = best_line(stale.direction, search.unused, edit tally)
-    lines.push(Candidate { direction: line.direction, votes: u32(line.votes) }, is_stronger)
-    if line.votes < stale.votes { continue }
+    (line, votes) = best_line(stale.direction, search.unused, edit tally)
+    ranking.push(Candidate { ..stale, votes }, is_stronger)
+    if votes < stale.votes { continue }
     if search.take_streak(line, cluster, picture) is some(streak) { found.push(streak) }
   }
 
@@ -139,28 +110,24 @@ fn candidates(points: [Point], edit tally: Tally) -> List<Candidate> {
   counts = fans.map(fan => ballot.count(fan))
   List.filled_by(direction_count, i => {
     (direction, count) = (directions[i], counts[i / 16][i % 16])
-    exact = if count < most_votes {
-      Int(count)
-    } else {
-      best_line(direction, points, edit tally).votes
-    }
-
-    Candidate { direction, votes: u32(exact) }
+    if count < most_votes { return Candidate { direction, votes: count } }
+    (_, votes) = best_line(direction, points, edit tally)
+    Candidate { direction, votes }
   })
 }
 
-// Of the lines with the most votes, it returns the one that got them first.
-simd fn best_line(direction: Direction, points: [Point], edit tally: Tally) -> Line {
-  origin = tally.votes.size / 2 - direction.across(tally.corner)
+// Of the lines with the most votes, it returns the one that got them first, and its votes.
+simd fn best_line(direction: Direction, points: [Point], edit tally: Tally) -> (Line, u16) {
+  origin = tally.votes.size / 2 - direction.beside(tally.corner)
   tally.votes.fill(0)
   var offset: i32 = 0, most: u16 = 0
-  for across in points.map(point => direction.across(point)) {
-    votes = tally.votes[origin + across] + 1
-    tally.votes[origin + across] = votes
-    if votes > most { (offset, most) = (across, votes) }
+  for beside in points.map(point => direction.beside(point)) {
+    votes = tally.votes[origin + beside] + 1
+    tally.votes[origin + beside] = votes
+    if votes > most { (offset, most) = (beside, votes) }
   }
 
-  Line { direction, offset, votes: most }
+  (Line { direction, offset }, most)
 }
 
 // Uses up the line's best run, and returns it if it's a streak.
@@ -216,18 +183,7 @@ fn Search.judge(self, run: Run, glints: [Glint], picture: Frame) -> Streak? {
   Outline.new(run.members.map(i => glints[i]), picture).streak(picture)
 }
 
-fn fit_line(points: [Point]) -> Line { Line.on(Axis.through(points), points.size) }
-
-fn Line.on(axis: Axis, votes: Size) -> Line {
-  Axis { middle, direction } = axis
-  offset =
-    (middle.y * direction.x - middle.x * direction.y).floor().to_int() else panic("no points")
-  Line {
-    direction: Direction { cos: fixed_point(direction.x), sin: fixed_point(direction.y) },
-    offset: i32(offset),
-    votes,
-  }
-}
+fn fit_line(points: [Point]) -> Line { Line.on(Axis.through(points)) }
 
 // Points near a line with no gap between them. `members` has their indexes. The width is in half
 // pixels. It's that at an average unused point, so a tail of specks hardly lessens it.
@@ -236,7 +192,7 @@ data Run { members: List<Size>, double_width: Size }
 // Returns the run that has the most unused points, if any has one. Used points still fill gaps, so
 // that a streak isn't cut where another crosses it.
 fn Search.best_run(self, line: Line, half_width: i32) -> Run? {
-  near = indexes_near(line, half_width, @points)
+  near = line.indexes_near(@points, half_width)
   places = near.map(i => line.direction.along(@points[i]))
   (start, end) = (try places.min(), try places.max())
   var stations = List.filled(end - start + 1, Station {})
@@ -274,25 +230,4 @@ fn fullest_stretch(stations: [Station]) -> (Int, Int)? {
   }
 
   if unused > most { (first, last) } else { best }
-}
-
-// Most points are far from any one line, so it tests sixteen at a time.
-simd fn indexes_near(line: Line, half_width: i32, points: [Point]) -> List<Size> {
-  var near = List<Size>(), at: Size = 0
-  near.reserve(points.size)
-  while at + 16 <= points.size {
-    var hits = u64(masks.bitmask_x16(k => line.is_near(points[at + k], half_width)))
-    while hits != 0 {
-      near.push(at + masks.first_set_bit(hits))
-      hits = masks.clear_first_set_bit(hits)
-    }
-
-    at += 16
-  }
-
-  for i in at..points.size {
-    if line.is_near(points[i], half_width) { near.push(i) }
-  }
-
-  near
 }

@@ -56,7 +56,7 @@ test "a streak is taken whole, even if the votes gave a tilted line" {
   picture = picture_of(black.with_meteors([meteor]))
   points = picture.glints.map(glint => glint.point)
   direction = Direction.at(0.2)
-  tilted = Line { direction, offset: direction.across(Point { x: 40, y: 36 }), votes: 20 }
+  tilted = Line { direction, offset: direction.beside(Point { x: 40, y: 36 }) }
   var search = Search.new(points)
   expect search.take_streak(tilted, picture.glints, picture) is some(streak)
     and shows(streak, meteor)

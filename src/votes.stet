@@ -3,9 +3,8 @@
 // The points of a small cell vote for at most eight neighboring lines in any direction. So a cell's
 // votes are added up in the nibbles of a lane, and reach the tally in one addition.
 import ./frame { Bounds, Point }
+import ./lines { unit_bits }
 import ./vectors { Integers, Weights, add_products, bytes, integers, split }
-
-pub const unit_bits = 14
 
 // A count stops here.
 pub const most_votes: u8 = 255
@@ -69,9 +68,9 @@ fn occupied_cells(points: [Point], bounds: Bounds) -> List<(i32, u64)> {
 // Returns the votes of each direction's best line.
 pub simd fn Ballot.count(edit self, fan: Fan) -> [u8; 16] {
   row_size = @tally.size / 16
-  cell_least = least_across(fan, cell_width - 1, cell_height - 1)
+  cell_least = least_beside(fan, cell_width - 1, cell_height - 1)
   least = add_products(
-    least_across(fan, @bounds.width + cell_width, @bounds.height + cell_height),
+    least_beside(fan, @bounds.width + cell_width, @bounds.height + cell_height),
     fan,
     split([place(@bounds.corner.x, @bounds.corner.y); 16]),
   )
@@ -85,9 +84,9 @@ pub simd fn Ballot.count(edit self, fan: Fan) -> [u8; 16] {
     start = integers(k => corner[k] -% (first_line[k] <<% unit_bits))
     var nibbles = [u32(0); 16]
     for point in @places[first..cell.end] {
-      across = add_products(start, fan, split([point; 16]))
+      beside = add_products(start, fan, split([point; 16]))
       for k in 0..16 {
-        nibbles[k] = nibbles[k] +% (u32(1) << Int((across[k] >> (unit_bits - 2)) & 28))
+        nibbles[k] = nibbles[k] +% (u32(1) << Int((beside[k] >> (unit_bits - 2)) & 28))
       }
     }
 
@@ -117,8 +116,8 @@ inline fn add_counts(edit tally: [u8], offsets: Integers, counts: [u8; 128]) {
   }
 }
 
-// The least offset across each direction, in fixed point, of any point from (0, 0) to (x, y).
-inline fn least_across(fan: Fan, x: Int, y: Int) -> Integers {
+// The least offset beside each direction, in fixed point, of any point from (0, 0) to (x, y).
+inline fn least_beside(fan: Fan, x: Int, y: Int) -> Integers {
   var falling = fan
   for k in 0..32 { falling[k] = min(fan[k], 0) }
   add_products([0; 16], falling, split([place(x, y); 16]))
