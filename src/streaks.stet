@@ -1,18 +1,14 @@
 // The streak-finding stage, a Hough transform of each cluster of bright pixels. Each of them votes
 // for a line in every direction, so meteors make this stage expensive.
-import math { pi }
 import ./axis { Axis }
 import ./clusters { longest_gap }
 import ./frame { Bounds, Frame, Glint, Point, Streak }
-import ./lines { Direction, Line }
+import ./hough { Hough, least_votes }
+import ./lines { Line }
 import ./outline { Outline, least_length, least_reach }
-import ./votes { Ballot, Fan, most_votes }
 
 // A mast may hide some pixels of the shortest streak.
 const least_glints = least_length - longest_gap
-
-// A thin streak's pixels may share their votes between two neighboring lines.
-const least_votes = least_length / 2
 
 // A line takes the points that are up to this many pixels to either side.
 const usual_half_width: i32 = 3
@@ -23,27 +19,6 @@ const greatest_half_width = 9
 const short_run = 3 * least_length
 
 const most_widenings = 6
-
-const direction_count = 360
-
-const directions =
-  List.filled_by(direction_count, i => Direction.at(pi * F64(i) / F64(direction_count)))
-
-const fans = directions.chunks(16).map(fan_of)
-
-fn fan_of(some_directions: [Direction]) -> Fan {
-  var fan = [i16(0); 32]
-  for k, direction in some_directions {
-    (fan[2 * k], fan[2 * k + 1]) = (-direction.sin, direction.cos)
-  }
-
-  fan
-}
-
-// A direction, and the votes of its best line when they were last counted.
-data Candidate { direction: Direction, votes: u32 }
-
-fn is_stronger(a: Candidate, b: Candidate) -> Bool { a.votes > b.votes }
 
 // A cluster's points, row by row, and those that no streak has used yet.
 type Search { points: List<Point>, is_used: List<Bool>, unused: List<Point> }
@@ -81,53 +56,12 @@ fn untangle(cluster: [Glint], axis: Axis, picture: Frame) -> List<Streak> {
     if search.unused.size < least_votes { return found }
   }
 
-  var tally = Tally.new(Bounds.of(search.unused))
-  var ranking = Heap.of(candidates(search.unused, edit tally), is_stronger)
-
-  // Votes only fall as points are used, so a direction is counted again only when it reaches the
-  // top. That needs one row of the usual table of votes, which stays in the fastest cache.
-  while search.unused.size >= least_votes {
-    stale = ranking.pop(is_stronger) else break
-    if stale.votes < least_votes { break }
-    (line, votes) = best_line(stale.direction, search.unused, edit tally)
-    ranking.push(Candidate { ..stale, votes }, is_stronger)
-    if votes < stale.votes { continue }
+  var votes = Hough.new(search.unused)
+  while votes.strongest_line(search.unused) is some(line) {
     if search.take_streak(line, cluster, picture) is some(streak) { found.push(streak) }
   }
 
   found
-}
-
-// Scratch space for one direction's votes. The line through `corner` has those in the middle.
-type Tally { corner: Point, votes: List<u16> }
-
-fn Tally.new(bounds: Bounds) -> Tally {
-  Tally { corner: bounds.corner, votes: List.filled(2 * (bounds.width + bounds.height), u16(0)) }
-}
-
-fn candidates(points: [Point], edit tally: Tally) -> List<Candidate> {
-  var ballot = Ballot.new(points, Bounds.of(points))
-  counts = fans.map(fan => ballot.count(fan))
-  List.filled_by(direction_count, i => {
-    (direction, count) = (directions[i], counts[i / 16][i % 16])
-    if count < most_votes { return Candidate { direction, votes: count } }
-    (_, votes) = best_line(direction, points, edit tally)
-    Candidate { direction, votes }
-  })
-}
-
-// Of the lines with the most votes, it returns the one that got them first, and its votes.
-simd fn best_line(direction: Direction, points: [Point], edit tally: Tally) -> (Line, u16) {
-  origin = tally.votes.size / 2 - direction.beside(tally.corner)
-  tally.votes.fill(0)
-  var offset: i32 = 0, most: u16 = 0
-  for beside in points.map(point => direction.beside(point)) {
-    votes = tally.votes[origin + beside] + 1
-    tally.votes[origin + beside] = votes
-    if votes > most { (offset, most) = (beside, votes) }
-  }
-
-  (Line { direction, offset }, most)
 }
 
 // Uses up the line's best run, and returns it if it's a streak.

@@ -2,6 +2,7 @@ import random
 import ./camera { Meteor }
 import ./drawn { Canvas }
 import ./frame { bright }
+import ./lines { Direction }
 import ./plain
 import ./plain_streaks
 
