@@ -1,7 +1,7 @@
 import random
 import ./camera { Meteor }
 import ./drawn { Canvas }
-import ./frame { bright }
+import ./frame { Point, bright }
 import ./lines { Direction }
 import ./plain
 import ./plain_streaks
@@ -55,13 +55,11 @@ test "two streaks that cross are both found whole" (heading: Degrees) {
 test "a streak is taken whole, even if the votes gave a tilted line" {
   meteor = through_middle(0, 70.0)
   picture = picture_of(black.with_meteors([meteor]))
-  points = picture.glints.map(glint => glint.point)
   direction = Direction.at(0.2)
   tilted = Line { direction, offset: direction.beside(Point { x: 40, y: 36 }) }
-  var search = Search.new(points)
-  expect search.take_streak(tilted, picture.glints, picture) is some(streak)
-    and shows(streak, meteor)
-  expect search.unused.is_empty()
+  var tangled = Tangle.new(picture.glints, picture)
+  expect tangled.take_streak(tilted) is some(streak) and shows(streak, meteor)
+  expect tangled.unused.is_empty()
 }
 
 test "a gap of three pixels separates two streaks on one line" {
