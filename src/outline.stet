@@ -44,6 +44,7 @@ pub type Outline {
   end: F64,
   first: Int,  // The column or row of the first section.
   sections: List<Section>,
+  filled_in: Size = 0,  // How many ignored pixels the sections have, besides the glints.
 }
 
 pub fn Outline.new(glints: [Glint], picture: Frame) -> Outline {
@@ -99,6 +100,7 @@ fn Outline.fill_in(edit self, picture: Frame) {
 fn Outline.add_if_ignored(edit self, index: Size, height: Int, picture: Frame) -> Bool {
   if height < 0 or not picture.has_ignored(@point_at(index, height)) { return false }
   @add(@point_at(index, height))
+  @filled_in += 1
   true
 }
 
@@ -138,10 +140,15 @@ pub fn Outline.is_one_piece(self) -> Bool {
   not @has_gap()
 }
 
-// Whether two neighbors are further apart along the axis than a gap of two pixels leaves them. On a
-// slant, that's further in a line that's only one pixel thick.
+// Whether it's only one pixel thick, on average.
+fn Outline.is_thin(self) -> Bool { @glints.size <= @sections.size }
+
+// Whether two neighbors are further apart along the axis than the longest gap leaves them, with
+// some slack for rounding to pixels. A thin line goes a section at a time, which is further on a
+// slant.
 fn Outline.has_gap(self) -> Bool {
-  too_far = quarters(if @glints.size <= @sections.size { 3.5 * @axis.step() } else { 3.75 })
+  apart = F64(longest_gap + 1)
+  too_far = quarters(if @is_thin() { (apart + 0.5) * @axis.step() } else { apart + 0.75 })
   var is_lit = List.filled(quarters(@end - @start) + 1, false), dark = 0
   for glint in @glints { is_lit[quarters(@along(glint) - @start)] = true }
   for lit in is_lit {
@@ -155,20 +162,17 @@ fn Outline.has_gap(self) -> Bool {
 fn quarters(pixels: F64) -> Int { (4.0 * pixels).to_int() else panic("a length is finite") }
 
 pub fn Outline.streak(self, picture: Frame) -> Streak? {
-  size = @sections.sum(section => section.size)
-  if size < least_length or @end - @start < least_reach or not @has_core() { return none }
-  width = @width()
-  if width > greatest_width or @end - @start + 1.0 < least_slenderness * width { return none }
-  if size == @glints.size and @is_pair_of_stars() { return none }
-  if not flanks.are_sky(
-    @sections.filter_map(section => section.core),
-    @axis,
-    width,
-    picture.calibrated,
-  ) {
-    return none
-  }
+  if @is_streak(picture) { @measured() } else { none }
+}
 
+// This is the whole rule for what a streak is. Most clusters are refused before they need a width.
+fn Outline.is_streak(self, picture: Frame) -> Bool {
+  if not (@is_long_enough() and @has_core()) { return false }
+  width = @width()
+  @is_slender(width) and not @is_pair_of_stars() and @has_sky_on_both_sides(width, picture)
+}
+
+fn Outline.measured(self) -> Streak {
   head = @glints.first_where(glint => @along(glint) <= @start + end_depth) else never
   tail = @glints.last_where(glint => @along(glint) >= @end - end_depth) else never
   Streak {
@@ -179,6 +183,10 @@ pub fn Outline.streak(self, picture: Frame) -> Streak? {
 }
 
 fn Outline.along(self, glint: Glint) -> F64 { @axis.along(Vector.to(glint.point)) }
+
+fn Outline.is_long_enough(self) -> Bool {
+  @glints.size + @filled_in >= least_length and @end - @start >= least_reach
+}
 
 // Stars and grain can line up by chance, but seldom straight and without gaps. A core that has
 // fewer pixels than the least length can only reach it on a slant, and then has to be nearly
@@ -195,10 +203,14 @@ fn Outline.has_core(self) -> Bool {
     or (@sections.size - size <= longest_gap and F64(size) * @axis.step() >= F64(least_length - 1))
 }
 
+fn Outline.is_slender(self, width: F64) -> Bool {
+  width <= greatest_width and @end - @start + 1.0 >= least_slenderness * width
+}
+
 // Two large stars that are corner to corner look slender a section at a time. But both edges step
 // aside where they meet, which a streak's only do behind something that's ignored.
 fn Outline.is_pair_of_stars(self) -> Bool {
-  if @end - @start >= longest_pair { return false }
+  if @filled_in > 0 or @end - @start >= longest_pair { return false }
   var before: (F64, F64)? = none, has_step = false
   for index, section in @sections {
     if section.size == 0 { continue }
@@ -213,4 +225,9 @@ fn Outline.is_pair_of_stars(self) -> Bool {
   }
 
   has_step
+}
+
+fn Outline.has_sky_on_both_sides(self, width: F64, picture: Frame) -> Bool {
+  core = @sections.filter_map(section => section.core)
+  flanks.are_sky(core, @axis, width, picture.calibrated)
 }
