@@ -84,58 +84,58 @@ fn Background.subtract(edit self, edit picture: Frame) {
   }
 
   picture.glints.clear()
-  sky = picture.calibrated
-  follow_medians(sky, edit @levels, edit picture.glints)
+  calibrated = picture.calibrated
+  follow_medians(calibrated, edit @levels, edit picture.glints)
   spec own = @levels
-  uncover(sky, edit @levels, edit picture.glints)
+  uncover(calibrated, edit @levels, edit picture.glints)
   picture.glints.sort_by_int(glint => glint.point.rank())
   picture.sky_level = u16(total(@levels) / (picture.width * picture.height / tile_size))
   @frames_seen += 1
 }
 
 // Gives each tile its own level, and lists the pixels that are bright above that.
-fn follow_medians(sky: Tiles, edit levels: [u16], edit glints: List<Glint>) {
-  require sky.is_complete(), sky.floors.size == levels.size, glints.is_empty()
-  claim are_next_levels(sky, old levels, levels)
-  claim are_listed(glints, sky, levels)
+fn follow_medians(calibrated: Tiles, edit levels: [u16], edit glints: List<Glint>) {
+  require calibrated.is_complete(), calibrated.floors.size == levels.size, glints.is_empty()
+  claim are_next_levels(calibrated, old levels, levels)
+  claim are_listed(glints, calibrated, levels)
 
-  unsettled = settle_groups(sky, edit levels)
+  unsettled = settle_groups(calibrated, edit levels)
   for i, index in unsettled {
     invariant is_subtracted(
-      sky,
+      calibrated,
       old levels,
       levels,
       glints,
-      each => is_done(sky, unsettled, i, 0, each),
+      each => is_done(calibrated, unsettled, i, 0, each),
     )
 
-    if sky.floors[index] == no_floor or sky.is_padding(index) { continue }
-    subtract_at(sky, index, sky.unpack(index), edit levels, edit glints)
+    if calibrated.floors[index] == no_floor or calibrated.is_padding(index) { continue }
+    subtract_at(calibrated, index, calibrated.unpack(index), edit levels, edit glints)
   }
 
-  for i, tile in sky.whole {
+  for i, tile in calibrated.whole {
     invariant is_subtracted(
-      sky,
+      calibrated,
       old levels,
       levels,
       glints,
-      each => is_done(sky, unsettled, unsettled.size, i, each),
+      each => is_done(calibrated, unsettled, unsettled.size, i, each),
     )
 
-    subtract_at(sky, tile.index, tile.pixels, edit levels, edit glints)
+    subtract_at(calibrated, tile.index, tile.pixels, edit levels, edit glints)
   }
 }
 
 // Gives each covered tile the sky that's under it, and lists its bright pixels again.
-fn uncover(sky: Tiles, edit levels: [u16], edit glints: List<Glint>) {
-  proved require are_listed(glints, sky, levels)
-  claim Relief.new(sky, old levels).are_skies(levels)
-  claim are_listed(glints, sky, levels)
+fn uncover(calibrated: Tiles, edit levels: [u16], edit glints: List<Glint>) {
+  proved require are_listed(glints, calibrated, levels)
+  claim Relief.new(calibrated, old levels).are_skies(levels)
+  claim are_listed(glints, calibrated, levels)
 
-  skies = Relief.new(sky, levels).skies() else return
+  skies = Relief.new(calibrated, levels).skies() else return
   if skies == levels { return }
   glints.retain(glint => {
-    index = glint.point.y / tile_side * sky.columns + glint.point.x / tile_side
+    index = glint.point.y / tile_side * calibrated.columns + glint.point.x / tile_side
     skies[index] == levels[index]
   })
 
@@ -145,37 +145,37 @@ fn uncover(sky: Tiles, edit levels: [u16], edit glints: List<Glint>) {
     }
 
     invariant every glint: Glint {
-      at = index_of(glint.point, sky)
+      at = index_of(glint.point, calibrated)
       if index <= at < levels.size and skies[at] != (old levels)[at] {
         not glints.has(glint)
       } else {
-        is_listed(glint, glints, sky, skies)
+        is_listed(glint, glints, calibrated, skies)
       }
     }
 
     if level == levels[index] { continue }
     levels[index] = level
-    list_glints(sky.tile(index), corner_of(index, sky), level, edit glints)
+    list_glints(calibrated.tile(index), corner_of(index, calibrated), level, edit glints)
   }
 }
 
 inline fn subtract_at(
-  sky: Tiles,
+  calibrated: Tiles,
   index: Size,
   tile: Tile,
   edit levels: [u16],
   edit glints: List<Glint>,
 ) {
-  proved require every at in 0..64 { sky.pixel(index, at / 8, at % 8) == tile[at] }
-  claim is_next_level(pixels_at(sky, index), (old levels)[index], levels[index])
+  proved require every at in 0..64 { calibrated.pixel(index, at / 8, at % 8) == tile[at] }
+  claim is_next_level(pixels_at(calibrated, index), (old levels)[index], levels[index])
   claim every other in 0..levels.size { other == index or levels[other] == (old levels)[other] }
   claim every glint: Glint {
     glints.count_of(glint)
       == (old glints).count_of(glint)
-        + Int(index_of(glint.point, sky) == index and is_glint(glint, sky, levels))
+        + Int(index_of(glint.point, calibrated) == index and is_glint(glint, calibrated, levels))
   }
 
-  subtract_tile(tile, corner_of(index, sky), edit levels[index], edit glints)
+  subtract_tile(tile, corner_of(index, calibrated), edit levels[index], edit glints)
 }
 
 simd fn total(levels: [u16]) -> Int {
@@ -191,28 +191,32 @@ simd fn total(levels: [u16]) -> Int {
   sum
 }
 
-fn corner_of(index: Size, sky: Tiles) -> Point {
+fn corner_of(index: Size, calibrated: Tiles) -> Point {
   claim result.x % 8 == 0 and result.y % 8 == 0
   claim every point: Point {
-    (index_of(point, sky) == index) == (point.x / 8 == result.x / 8 and point.y / 8 == result.y / 8)
+    (index_of(point, calibrated) == index)
+      == (point.x / 8 == result.x / 8 and point.y / 8 == result.y / 8)
   }
 
-  Point { x: u16(index % sky.columns * tile_side), y: u16(index / sky.columns * tile_side) }
+  Point {
+    x: u16(index % calibrated.columns * tile_side),
+    y: u16(index / calibrated.columns * tile_side),
+  }
 }
 
 // Updates the levels of nearly all the tiles that have floors, and returns the rest's numbers.
-simd fn settle_groups(sky: Tiles, edit levels: [u16]) -> List<Size> {
-  claim are_settled_but(result, sky, old levels, levels, sky.floors.size)
+simd fn settle_groups(calibrated: Tiles, edit levels: [u16]) -> List<Size> {
+  claim are_settled_but(result, calibrated, old levels, levels, calibrated.floors.size)
 
   var unsettled = List<Size>()
-  for i in 0..sky.groups.size {
-    invariant are_settled_but(unsettled, sky, old levels, levels, i * group_size)
+  for i in 0..calibrated.groups.size {
+    invariant are_settled_but(unsettled, calibrated, old levels, levels, i * group_size)
 
-    sky.groups.prefetch(i + 8)
+    calibrated.groups.prefetch(i + 8)
     first = i * group_size
     lanes = settle_group(
-      sky.groups[i],
-      sky.floors[first..][..group_size],
+      calibrated.groups[i],
+      calibrated.floors[first..][..group_size],
       edit levels[first..][..group_size],
     )
 

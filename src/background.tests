@@ -12,7 +12,7 @@ test "the median is the middle of the sorted tile" (tile: Tile, level: u16) {
 }
 
 test "it agrees with the plain version as the sky changes" (seed: Int, glows: List<u8>) {
-  var rng = random.new(seed), sky = Background.new(24, 16), levels = [0; 6]
+  var rng = random.new(seed), background = Background.new(24, 16), levels = [0; 6]
   var picture = Frame.new(24, 16)
   for number, glow in glows {
     picture.number = number
@@ -20,19 +20,19 @@ test "it agrees with the plain version as the sky changes" (seed: Int, glows: Li
     for _ in 0..20 { pixels[rng.below(24 * 16)] += 250 }
     expected = plain.subtract(edit levels, pixels, 24)
     picture.calibrated.store(0, pixels)
-    sky.subtract(edit picture)
+    background.subtract(edit picture)
     expect picture.glints == plain.glints(expected, 24)
     expect picture.sky_level == levels.sum() / 6
   }
 }
 
 test "it keeps an earlier frame's level until the sky has changed enough" {
-  var sky = Background.new(8, 8), picture = Frame.new(8, 8)
+  var background = Background.new(8, 8), picture = Frame.new(8, 8)
   for number, (glow, level) in [(1000, 1000), (1016, 1000), (1017, 1017), (1001, 1017)] {
     picture.number = number
     pixels = [u16(glow); 64]
     picture.calibrated.store(0, pixels)
-    sky.subtract(edit picture)
+    background.subtract(edit picture)
     expect picture.sky_level == level
   }
 }
@@ -40,7 +40,7 @@ test "it keeps an earlier frame's level until the sky has changed enough" {
 test "full groups agree with the plain version, under steady, lopsided and dazzling skies" (
   seed: Int,
 ) {
-  var rng = random.new(seed), sky = Background.new(72, 8), levels = [0; 9]
+  var rng = random.new(seed), background = Background.new(72, 8), levels = [0; 9]
   var picture = Frame.new(72, 8), glow = [0, 90, 1000, 8100, 65_100][rng.below(5)]
   (noise, step, odds) =
     ([3, 64, 120][rng.below(3)], [0, 60, 130, 255][rng.below(4)], 2 + rng.below(20))
@@ -52,16 +52,16 @@ test "full groups agree with the plain version, under steady, lopsided and dazzl
     )
     picture.number = number
     picture.calibrated.store(0, pixels)
-    sky.subtract(edit picture)
+    background.subtract(edit picture)
     expect picture.glints == plain.glints(plain.subtract(edit levels, pixels, 72), 72)
-    expect sky.levels[..9].map(level => Int(level)) == levels
+    expect background.levels[..9].map(level => Int(level)) == levels
   }
 }
 
 test "it agrees with the plain version where things of any size cover a sloping sky" (seed: Int) {
   var rng = random.new(seed)
   (width, height) = ([8, 16, 24, 32, 88][rng.below(5)], [8, 16, 24, 40][rng.below(4)])
-  var sky = Background.new(width, height), levels = List.filled(width * height / 64, 0)
+  var background = Background.new(width, height), levels = List.filled(width * height / 64, 0)
   (slope, noise) = (F64(rng.below(2) * rng.below(20)), [1, 30, 300][rng.below(3)])
   for number in 0..2 {
     var canvas = Canvas.new(width, height)
@@ -73,7 +73,7 @@ test "it agrees with the plain version where things of any size cover a sloping 
 
     canvas.glow((x, y) => slope * (x + y) + F64(rng.below(noise)))
     var picture = canvas.frame(number)
-    sky.subtract(edit picture)
+    background.subtract(edit picture)
     expect picture.glints == plain.glints(plain.subtract(edit levels, canvas.pixels, width), width)
     expect picture.sky_level == levels.sum() / levels.size
   }
@@ -89,10 +89,10 @@ test "a cloud, a slope and a glow along the horizon keep their tiles' own levels
     else => canvas.fill_box(8, 16, 80, 8, 249)
   }
 
-  var sky = Background.new(96, 48), picture = canvas.frame(0)
-  sky.subtract(edit picture)
+  var background = Background.new(96, 48), picture = canvas.frame(0)
+  background.subtract(edit picture)
   for index in 0..72 {
     at = index / 12 * picture.calibrated.columns + index % 12
-    expect sky.levels[at] == picture.calibrated.tile(at).sorted()[32]
+    expect background.levels[at] == picture.calibrated.tile(at).sorted()[32]
   }
 }

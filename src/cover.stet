@@ -24,20 +24,20 @@ const along_top = Block { across: 8, down: 3, margin: 2 }
 const along_side = Block { across: 3, down: 8, margin: 2 }
 
 // A picture, and the level that each tile has from its own median.
-pub type Relief { picture: read Tiles, levels: [u16], columns: Size, rows: Size }
-  claim @columns == @picture.width / tile_side and 1 <= @columns <= @picture.columns
-  claim @rows >= 1 and @levels.size == @rows * @picture.columns
-  claim @picture.filled == @levels.size and @picture.floors.size == @levels.size
+pub type Relief { calibrated: read Tiles, levels: [u16], columns: Size, rows: Size }
+  claim @columns == @calibrated.width / tile_side and 1 <= @columns <= @calibrated.columns
+  claim @rows >= 1 and @levels.size == @rows * @calibrated.columns
+  claim @calibrated.filled == @levels.size and @calibrated.floors.size == @levels.size
 
-pub fn Relief.new(picture: Tiles, levels: [u16]) -> Relief {
-  require picture.is_complete(), levels.size == picture.floors.size
-  require levels.size > 0, levels.size % picture.columns == 0
+pub fn Relief.new(calibrated: Tiles, levels: [u16]) -> Relief {
+  require calibrated.is_complete(), levels.size == calibrated.floors.size
+  require levels.size > 0, levels.size % calibrated.columns == 0
 
   Relief {
-    picture,
+    calibrated,
     levels,
-    columns: picture.width / tile_side,
-    rows: levels.size / picture.columns,
+    columns: calibrated.width / tile_side,
+    rows: levels.size / calibrated.columns,
   }
 }
 
@@ -165,7 +165,10 @@ fn Relief.lowest(self, left: Int, top: Int, across: Int, down: Int, enough: u16)
 inline fn Relief.level_or_rim(self, column: Int, row: Int) -> u16 {
   claim every level: Int { @reaches(column, row, level) == (level <= result) }
 
-  if 0 <= column < @columns and 0 <= row < @rows { return @levels[row * @picture.columns + column] }
+  if 0 <= column < @columns and 0 <= row < @rows {
+    return @levels[row * @calibrated.columns + column]
+  }
+
   if not @has_dark_pixel(column, row) { @level(column, row) } else { @rim(column, row) }
 }
 
@@ -229,7 +232,7 @@ fn Relief.is_at_edge(self, column: Int, row: Int) -> Bool {
 inline fn Relief.has_dark_pixel(self, column: Int, row: Int) -> Bool {
   claim result == any at in 0..64 { @pixel(column, row, at) <= @own(column, row) - 168 }
 
-  (level, floor) = (@level(column, row), @picture.floors[@index(column, row)])
+  (level, floor) = (@level(column, row), @calibrated.floors[@index(column, row)])
   may_be_dark(floor, level) and @tile(column, row).any(light => Int(level) - light >= darkness)
 }
 
@@ -244,10 +247,10 @@ simd fn Relief.is_even(self, row: Int) -> Bool {
 
   size = @columns
   if size < 4 { return false }
-  start = row * @picture.columns
-  (levels, floors) = (@levels[start..][..size], @picture.floors[start..][..size])
-  above = @levels[max(row - 2, 0) * @picture.columns..][..size]
-  below = @levels[min(row + 2, @rows - 1) * @picture.columns..][..size]
+  start = row * @calibrated.columns
+  (levels, floors) = (@levels[start..][..size], @calibrated.floors[start..][..size])
+  above = @levels[max(row - 2, 0) * @calibrated.columns..][..size]
+  below = @levels[min(row + 2, @rows - 1) * @calibrated.columns..][..size]
   not has_any(size, i => is_bump(above[i], levels[i], below[i]))
     and not has_any(size - 4, i => is_bump(levels[i], levels[i + 2], levels[i + 4]))
     and not is_bump(levels[0], levels[0], levels[2])
@@ -276,7 +279,7 @@ simd fn Relief.is_flat(self) -> Bool {
     every column in 0..@columns { not result or not @is_prominent(column, row) }
   }
 
-  (first, floors) = (@levels[0], @picture.floors[..@levels.size])
+  (first, floors) = (@levels[0], @calibrated.floors[..@levels.size])
   not has_any(@levels.size, i => {
     level = @levels[i]
     (max(level, first) - min(level, first) >= least_rise / 2) | may_be_dark(floors[i], level)
@@ -287,9 +290,9 @@ simd fn Relief.is_flat(self) -> Bool {
 inline fn Relief.index(self, column: Int, row: Int) -> Size {
   claim result == @nearest(column, row) and result < @levels.size
 
-  row.clamp(0, @rows - 1) * @picture.columns + column.clamp(0, @columns - 1)
+  row.clamp(0, @rows - 1) * @calibrated.columns + column.clamp(0, @columns - 1)
 }
 
 inline fn Relief.level(self, column: Int, row: Int) -> u16 { @levels[@index(column, row)] }
 
-fn Relief.tile(self, column: Int, row: Int) -> Tile { @picture.tile(@index(column, row)) }
+fn Relief.tile(self, column: Int, row: Int) -> Tile { @calibrated.tile(@index(column, row)) }

@@ -21,14 +21,14 @@ const sample_count = 9
 type Flank = sky | lit | outside
 
 // Some points along a streak, and the way to one side of it.
-type View { samples: [Point], outward: Vector, picture: read Tiles }
+type View { samples: [Point], outward: Vector, calibrated: read Tiles }
 
 // `core` has a point for each place along the streak.
-pub fn are_sky(core: [Point], axis: Axis, width: F64, picture: Tiles) -> Bool {
+pub fn are_sky(core: [Point], axis: Axis, width: F64, calibrated: Tiles) -> Bool {
   samples = List.filled_by(sample_count, i => core[(2 * i + 1) * core.size / (2 * sample_count)])
   Vector { x, y } = axis.direction
-  left = View { samples, outward: Vector { x: y, y: -x }, picture }
-  right = View { samples, outward: Vector { x: -y, y: x }, picture }
+  left = View { samples, outward: Vector { x: y, y: -x }, calibrated }
+  right = View { samples, outward: Vector { x: -y, y: x }, calibrated }
   if left.is_sharp() and right.is_sharp() { return true }
   is_thin = width < 4.0
   match (left.flank(), right.flank()) {
@@ -80,7 +80,8 @@ fn View.fall(self, steps: Int) -> Int? {
   dx = nearest(F64(steps) * @outward.x / @steps_a_pixel())
   dy = (steps - dx.abs()) * if @outward.y < 0.0 { -1 } else { 1 }
   var falls = @samples.filter_map(point => {
-    (try @picture.light_at(point.x, point.y)) - (try @picture.light_at(point.x + dx, point.y + dy))
+    (try @calibrated.light_at(point.x, point.y))
+      - (try @calibrated.light_at(point.x + dx, point.y + dy))
   })
 
   if falls.size < sample_count / 3 { return none }

@@ -31,9 +31,9 @@ test "only a tile that a meteor crosses is kept whole" {
 }
 
 test "any pixel can be read by itself, and there are none outside the picture" (seed: Int) {
-  var rng = random.new(seed), picture = Tiles.new(72, 16)
+  var rng = random.new(seed), stored = Tiles.new(72, 16)
   pixels = List.filled_by(72 * 16, _ => u16(rng.below(100) + 900 * Int(rng.below(90) == 0)))
-  picture.store(0, pixels)
-  for at, light in pixels { expect picture.light_at(at % 72, at / 72) == Int(light) }
-  for (x, y) in [(-1, 0), (72, 0), (0, -1), (0, 16)] { expect picture.light_at(x, y) is none }
+  stored.store(0, pixels)
+  for at, light in pixels { expect stored.light_at(at % 72, at / 72) == Int(light) }
+  for (x, y) in [(-1, 0), (72, 0), (0, -1), (0, 16)] { expect stored.light_at(x, y) is none }
 }

@@ -86,19 +86,19 @@ proof fn lanes_add_up(group: Group, tile: Int, limit: Int, rows: Int) {
   }
 }
 
-spec fn pixels_at(sky: Tiles, index: Int) -> [Int] {
-  range_list(0, 64).map(at => sky.pixel(index, at / 8, at % 8))
+spec fn pixels_at(calibrated: Tiles, index: Int) -> [Int] {
+  range_list(0, 64).map(at => calibrated.pixel(index, at / 8, at % 8))
 }
 
 // Whether the tile has its next level, and no pixel is bright above that.
-spec fn is_settled(sky: Tiles, index: Int, before: Int, after: Int) -> Bool {
-  is_next_level(pixels_at(sky, index), before, after)
-    and every at in 0..64 { pixels_at(sky, index)[at] - after < bright }
+spec fn is_settled(calibrated: Tiles, index: Int, before: Int, after: Int) -> Bool {
+  is_next_level(pixels_at(calibrated, index), before, after)
+    and every at in 0..64 { pixels_at(calibrated, index)[at] - after < bright }
 }
 
 // The number of the tile that has this point, or -1.
-spec fn index_of(point: Point, sky: Tiles) -> Int {
-  if point.x / 8 < sky.columns { point.y / 8 * sky.columns + point.x / 8 } else { -1 }
+spec fn index_of(point: Point, calibrated: Tiles) -> Int {
+  if point.x / 8 < calibrated.columns { point.y / 8 * calibrated.columns + point.x / 8 } else { -1 }
 }
 
 // Whether it's a pixel of the tile at `corner` that's bright above the level, with just that light.
@@ -111,21 +111,21 @@ spec fn is_glint_in(glint: Glint, pixels: [Int], corner: Point, level: Int) -> B
     and pixel - level == glint.light
 }
 
-spec fn is_glint(glint: Glint, sky: Tiles, levels: [u16]) -> Bool {
-  index = index_of(glint.point, sky)
+spec fn is_glint(glint: Glint, calibrated: Tiles, levels: [u16]) -> Bool {
+  index = index_of(glint.point, calibrated)
   level = levels.get(index) else return false
   glint.light >= bright
-    and glint.light == sky.pixel(index, glint.point.y % 8, glint.point.x % 8) - level
+    and glint.light == calibrated.pixel(index, glint.point.y % 8, glint.point.x % 8) - level
 }
 
-spec fn is_bright(point: Point, sky: Tiles, levels: [u16]) -> Bool {
-  index = index_of(point, sky)
+spec fn is_bright(point: Point, calibrated: Tiles, levels: [u16]) -> Bool {
+  index = index_of(point, calibrated)
   level = levels.get(index) else return false
-  sky.pixel(index, point.y % 8, point.x % 8) - level >= 250
+  calibrated.pixel(index, point.y % 8, point.x % 8) - level >= 250
 }
 
-spec fn is_in_padding(point: Point, sky: Tiles) -> Bool {
-  index_of(point, sky) >= 0 and sky.is_padding(index_of(point, sky))
+spec fn is_in_padding(point: Point, calibrated: Tiles) -> Bool {
+  index_of(point, calibrated) >= 0 and calibrated.is_padding(index_of(point, calibrated))
 }
 
 // Whether the point would be ignored in the next frame.
@@ -136,7 +136,7 @@ spec fn Background.hides(self, point: Point) -> Bool {
 // Whether the tiles that are done have their next levels and their glints, and the rest have
 // neither.
 spec fn is_subtracted(
-  sky: Tiles,
+  calibrated: Tiles,
   before: [u16],
   levels: [u16],
   glints: [Glint],
@@ -145,43 +145,56 @@ spec fn is_subtracted(
   levels.size == before.size
     and (every index in 0..levels.size {
       if has_done(index) {
-        is_next_level(pixels_at(sky, index), before[index], levels[index])
+        is_next_level(pixels_at(calibrated, index), before[index], levels[index])
       } else {
         levels[index] == before[index]
       }
     })
     and every glint: Glint {
       glints.count_of(glint)
-        == Int(has_done(index_of(glint.point, sky)) and is_glint(glint, sky, levels))
+        == Int(has_done(index_of(glint.point, calibrated)) and is_glint(glint, calibrated, levels))
     }
 }
 
-// Whether `subtract` has done a tile, after this many of the unsettled ones and of the whole ones.
-spec fn is_done(sky: Tiles, unsettled: [Size], passed: Int, wholes: Int, index: Int) -> Bool {
-  require 0 <= passed <= unsettled.size, 0 <= wholes <= sky.whole.size
+// Whether `follow_medians` has done a tile, after this many of the unsettled ones and of the whole
+// ones.
+spec fn is_done(
+  calibrated: Tiles,
+  unsettled: [Size],
+  passed: Int,
+  wholes: Int,
+  index: Int,
+) -> Bool {
+  require 0 <= passed <= unsettled.size, 0 <= wholes <= calibrated.whole.size
 
-  floor = sky.floors.get(index) else return false
+  floor = calibrated.floors.get(index) else return false
   if floor == no_floor {
-    return any i in 0..wholes { sky.whole[i].index == index }
+    return any i in 0..wholes { calibrated.whole[i].index == index }
   }
 
   every i in 0..unsettled.size {
-    unsettled[i] != index or (i < passed and not sky.is_padding(unsettled[i]))
+    unsettled[i] != index or (i < passed and not calibrated.is_padding(unsettled[i]))
   }
 }
 
 // Whether the tiles before `end` are settled, apart from those that are left or have no floor.
-spec fn are_settled_but(left: [Size], sky: Tiles, before: [u16], levels: [u16], end: Int) -> Bool {
+spec fn are_settled_but(
+  left: [Size],
+  calibrated: Tiles,
+  before: [u16],
+  levels: [u16],
+  end: Int,
+) -> Bool {
   levels.size == before.size
     and (every index in left { index < end })
     and (every j in 0..left.size {
       every i in 0..j { left[i] < left[j] }
     })
     and every index in 0..levels.size {
-      if index >= end or left.has(index) or sky.floors.get(index) == no_floor {
+      if index >= end or left.has(index) or calibrated.floors.get(index) == no_floor {
         levels[index] == before[index]
       } else {
-        is_settled(sky, index, before[index], levels[index])
+        is_settled(calibrated, index, before[index], levels[index])
       }
     }
 }
@@ -193,19 +206,19 @@ pub proof fn ranks_go_by_rows(a: Point, b: Point) {
 
 // A level is kept if it's near its tile's median, and otherwise becomes that median. The black
 // tiles that pad a row may be skipped.
-spec fn are_next_levels(sky: Tiles, before: [u16], after: [u16]) -> Bool {
+spec fn are_next_levels(calibrated: Tiles, before: [u16], after: [u16]) -> Bool {
   after.size == before.size and every index in 0..after.size {
-    is_next_level(pixels_at(sky, index), before[index], after[index])
-      or (sky.is_padding(index) and after[index] == before[index])
+    is_next_level(pixels_at(calibrated, index), before[index], after[index])
+      or (calibrated.is_padding(index) and after[index] == before[index])
   }
 }
 
 // Whether each bright pixel is listed once, and nothing else is. The padding's may be left out.
-spec fn are_listed(glints: [Glint], sky: Tiles, levels: [u16]) -> Bool {
-  every glint: Glint { is_listed(glint, glints, sky, levels) }
+spec fn are_listed(glints: [Glint], calibrated: Tiles, levels: [u16]) -> Bool {
+  every glint: Glint { is_listed(glint, glints, calibrated, levels) }
 }
 
-spec fn is_listed(glint: Glint, glints: [Glint], sky: Tiles, levels: [u16]) -> Bool {
-  glints.count_of(glint) == Int(is_glint(glint, sky, levels))
-    or (not glints.has(glint) and is_in_padding(glint.point, sky))
+spec fn is_listed(glint: Glint, glints: [Glint], calibrated: Tiles, levels: [u16]) -> Bool {
+  glints.count_of(glint) == Int(is_glint(glint, calibrated, levels))
+    or (not glints.has(glint) and is_in_padding(glint.point, calibrated))
 }

@@ -2,7 +2,7 @@
 part of cover
 
 spec fn Relief.nearest(self, column: Int, row: Int) -> Int {
-  max(min(row, @rows - 1), 0) * @picture.columns + max(min(column, @columns - 1), 0)
+  max(min(row, @rows - 1), 0) * @calibrated.columns + max(min(column, @columns - 1), 0)
 }
 
 spec fn Relief.own(self, column: Int, row: Int) -> Int { @levels.get(@nearest(column, row)) else 0 }
@@ -10,7 +10,7 @@ spec fn Relief.own(self, column: Int, row: Int) -> Int { @levels.get(@nearest(co
 spec fn Relief.pixel(self, column: Int, row: Int, at: Int) -> Int {
   require 0 <= at < 64
 
-  @picture.pixel(@nearest(column, row), at / 8, at % 8)
+  @calibrated.pixel(@nearest(column, row), at / 8, at % 8)
 }
 
 spec fn rises(before: Int, level: Int, after: Int) -> Bool {
@@ -86,7 +86,7 @@ spec fn Relief.is_sky(self, column: Int, row: Int, sky: Int) -> Bool {
 // levels.
 spec fn Relief.are_skies_before(self, skies: [u16], column: Int, row: Int) -> Bool {
   skies.size == @levels.size and every index in 0..skies.size {
-    (x, y) = (index % @picture.columns, index / @picture.columns)
+    (x, y) = (index % @calibrated.columns, index / @calibrated.columns)
     if x < @columns and (y < row or (y == row and x < column)) {
       @is_sky(x, y, skies[index])
     } else {
