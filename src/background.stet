@@ -1,6 +1,8 @@
-// The background stage. It remembers the sky's level in each tile, and subtracts it. A level is
-// only estimated again when it no longer fits, so moving clouds make this stage expensive. A tile
-// that something narrow covers gets the level around it instead.
+// The background stage. It finds each tile's sky, which is a level of light, and subtracts it.
+//
+// That takes two steps. First a tile gets its own level: its last sky if that's still near its
+// median, and otherwise the median, so moving clouds make this stage expensive. That's its new sky,
+// unless something narrow covers the tile, and then it gets the level around it instead.
 part proofs/background
 
 import masks { bitmask_x64 }
@@ -20,15 +22,15 @@ const lowest_median: u8 = floor_depth - 6
 const median_steps: [u8; 4] = [8, 4, 2, 1]
 const highest_median: u8 = lowest_median + 15
 
-// It only remembers the scenery if that's to be ignored.
-pub type Background { levels: List<u16>, scenery: Scenery?, frames_seen: Size = 0 }
+// It remembers each tile's latest sky. It only remembers the scenery if that's to be ignored.
+pub type Background { skies: List<u16>, scenery: Scenery?, frames_seen: Size = 0 }
 
 pub fn Background.new(width: Side, height: Side, ignores_still: Bool = false) -> Background {
   claim (result.scenery is not none) == ignores_still
   claim every point: Point { result.hides(point) == ignores_still }
 
   Background {
-    levels: List.filled(tiles.count(width, height), u16(0)),
+    skies: List.filled(tiles.count(width, height), u16(0)),
     scenery: if ignores_still { some(Scenery.new()) } else { none },
   }
 }
@@ -41,7 +43,7 @@ pub fn Background.pick_glints(edit self, edit picture: Frame) {
   claim every glint: Glint {
     is_in_padding(glint.point, picture.calibrated)
       or picture.glints.count_of(glint)
-        == Int(is_glint(glint, picture.calibrated, @levels) and not (old self).hides(glint.point))
+        == Int(is_glint(glint, picture.calibrated, @skies) and not (old self).hides(glint.point))
   }
 
   // A pixel that's to be ignored never reaches streak finding, however bright it is.
@@ -49,13 +51,13 @@ pub fn Background.pick_glints(edit self, edit picture: Frame) {
 
   // The next frame will ignore just the pixels that are bright in this one.
   claim every glint: Glint {
-    if @scenery is not none and is_glint(glint, picture.calibrated, @levels) {
+    if @scenery is not none and is_glint(glint, picture.calibrated, @skies) {
       @hides(glint.point) or is_in_padding(glint.point, picture.calibrated)
     }
   }
 
   claim every point: Point {
-    if @hides(point) { is_bright(point, picture.calibrated, @levels) }
+    if @hides(point) { is_bright(point, picture.calibrated, @skies) }
   }
 
   @subtract(edit picture)
@@ -67,43 +69,46 @@ pub fn Background.pick_glints(edit self, edit picture: Frame) {
 // any others, so the picture is only read.
 fn Background.subtract(edit self, edit picture: Frame) {
   require picture.number == @frames_seen
-  require picture.calibrated.is_complete(), picture.calibrated.floors.size == @levels.size
+  require picture.calibrated.is_complete(), picture.calibrated.floors.size == @skies.size
   claim @frames_seen == old @frames_seen + 1 and picture.calibrated == old picture.calibrated
-  claim picture.sky_level == @levels.sum() / (picture.width * picture.height / tile_size)
+  claim picture.sky_level == @skies.sum() / (picture.width * picture.height / tile_size)
 
   // Each tile has its own level, unless something narrow covers it.
-  claim any own: List<u16> {
-    are_next_levels(picture.calibrated, old @levels, own)
-      and Relief.new(picture.calibrated, own).are_skies(@levels)
+  claim any own_levels: List<u16> {
+    are_next_levels(picture.calibrated, old @skies, own_levels)
+      and Relief.new(picture.calibrated, own_levels).are_skies(@skies)
   }
 
   // Each bright pixel is listed once, row by row, and nothing else is.
-  claim are_listed(picture.glints, picture.calibrated, @levels)
+  claim are_listed(picture.glints, picture.calibrated, @skies)
   claim every i in 1..picture.glints.size {
     picture.glints[i - 1].point.rank() <= picture.glints[i].point.rank()
   }
 
   picture.glints.clear()
-  calibrated = picture.calibrated
-  follow_medians(calibrated, edit @levels, edit picture.glints)
-  spec own = @levels
-  uncover(calibrated, edit @levels, edit picture.glints)
+  own_levels = follow_medians(picture.calibrated, replace(edit @skies, []), edit picture.glints)
+  @skies = uncover(picture.calibrated, own_levels, edit picture.glints)
   picture.glints.sort_by_int(glint => glint.point.rank())
-  picture.sky_level = u16(total(@levels) / (picture.width * picture.height / tile_size))
+  picture.sky_level = u16(total(@skies) / (picture.width * picture.height / tile_size))
   @frames_seen += 1
 }
 
-// Gives each tile its own level, and lists the pixels that are bright above that.
-fn follow_medians(calibrated: Tiles, edit levels: [u16], edit glints: List<Glint>) {
-  require calibrated.is_complete(), calibrated.floors.size == levels.size, glints.is_empty()
-  claim are_next_levels(calibrated, old levels, levels)
-  claim are_listed(glints, calibrated, levels)
+// Returns each tile's own level, and lists the pixels that are bright above that.
+fn follow_medians(
+  calibrated: Tiles,
+  take last_skies: List<u16>,
+  edit glints: List<Glint>,
+) -> List<u16> {
+  require calibrated.is_complete(), calibrated.floors.size == last_skies.size, glints.is_empty()
+  claim are_next_levels(calibrated, old last_skies, result)
+  claim are_listed(glints, calibrated, result)
 
+  var levels = last_skies
   unsettled = settle_groups(calibrated, edit levels)
   for i, index in unsettled {
     invariant is_subtracted(
       calibrated,
-      old levels,
+      old last_skies,
       levels,
       glints,
       each => is_done(calibrated, unsettled, i, 0, each),
@@ -116,7 +121,7 @@ fn follow_medians(calibrated: Tiles, edit levels: [u16], edit glints: List<Glint
   for i, tile in calibrated.whole {
     invariant is_subtracted(
       calibrated,
-      old levels,
+      old last_skies,
       levels,
       glints,
       each => is_done(calibrated, unsettled, unsettled.size, i, each),
@@ -124,39 +129,38 @@ fn follow_medians(calibrated: Tiles, edit levels: [u16], edit glints: List<Glint
 
     subtract_at(calibrated, tile.index, tile.pixels, edit levels, edit glints)
   }
+
+  levels
 }
 
-// Gives each covered tile the sky that's under it, and lists its bright pixels again.
-fn uncover(calibrated: Tiles, edit levels: [u16], edit glints: List<Glint>) {
-  proved require are_listed(glints, calibrated, levels)
-  claim Relief.new(calibrated, old levels).are_skies(levels)
-  claim are_listed(glints, calibrated, levels)
+// Returns each tile's sky, and lists the bright pixels again in the tiles that are covered.
+fn uncover(calibrated: Tiles, take own_levels: List<u16>, edit glints: List<Glint>) -> List<u16> {
+  proved require are_listed(glints, calibrated, own_levels)
+  claim Relief.new(calibrated, old own_levels).are_skies(result)
+  claim are_listed(glints, calibrated, result)
 
-  skies = Relief.new(calibrated, levels).skies() else return
-  if skies == levels { return }
+  skies = Relief.new(calibrated, own_levels).skies() else return own_levels
+  if skies == own_levels { return skies }
   glints.retain(glint => {
     index = glint.point.y / tile_side * calibrated.columns + glint.point.x / tile_side
-    skies[index] == levels[index]
+    skies[index] == own_levels[index]
   })
 
-  for index, level in skies {
-    invariant every other in 0..levels.size {
-      levels[other] == if other < index { skies[other] } else { (old levels)[other] }
-    }
-
+  for index, sky in skies {
     invariant every glint: Glint {
       at = index_of(glint.point, calibrated)
-      if index <= at < levels.size and skies[at] != (old levels)[at] {
+      if index <= at < skies.size and skies[at] != own_levels[at] {
         not glints.has(glint)
       } else {
         is_listed(glint, glints, calibrated, skies)
       }
     }
 
-    if level == levels[index] { continue }
-    levels[index] = level
-    list_glints(calibrated.tile(index), corner_of(index, calibrated), level, edit glints)
+    if sky == own_levels[index] { continue }
+    list_glints(calibrated.tile(index), corner_of(index, calibrated), sky, edit glints)
   }
+
+  skies
 }
 
 inline fn subtract_at(

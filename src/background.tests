@@ -54,7 +54,7 @@ test "full groups agree with the plain version, under steady, lopsided and dazzl
     picture.calibrated.store(0, pixels)
     background.subtract(edit picture)
     expect picture.glints == plain.glints(plain.subtract(edit levels, pixels, 72), 72)
-    expect background.levels[..9].map(level => Int(level)) == levels
+    expect background.skies[..9].map(level => Int(level)) == levels
   }
 }
 
@@ -93,6 +93,6 @@ test "a cloud, a slope and a glow along the horizon keep their tiles' own levels
   background.subtract(edit picture)
   for index in 0..72 {
     at = index / 12 * picture.calibrated.columns + index % 12
-    expect background.levels[at] == picture.calibrated.tile(at).sorted()[32]
+    expect background.skies[at] == picture.calibrated.tile(at).sorted()[32]
   }
 }

@@ -23,38 +23,38 @@ const vast = Block { across: 5, down: 5, margin: 1 }
 const along_top = Block { across: 8, down: 3, margin: 2 }
 const along_side = Block { across: 3, down: 8, margin: 2 }
 
-// A picture, and the level that each tile has from its own median.
-pub type Relief { calibrated: read Tiles, levels: [u16], columns: Size, rows: Size }
+// A picture's pixels, and the level that each tile has from its own median.
+pub type Relief { calibrated: read Tiles, own_levels: [u16], columns: Size, rows: Size }
   claim @columns == @calibrated.width / tile_side and 1 <= @columns <= @calibrated.columns
-  claim @rows >= 1 and @levels.size == @rows * @calibrated.columns
-  claim @calibrated.filled == @levels.size and @calibrated.floors.size == @levels.size
+  claim @rows >= 1 and @own_levels.size == @rows * @calibrated.columns
+  claim @calibrated.filled == @own_levels.size and @calibrated.floors.size == @own_levels.size
 
-pub fn Relief.new(calibrated: Tiles, levels: [u16]) -> Relief {
-  require calibrated.is_complete(), levels.size == calibrated.floors.size
-  require levels.size > 0, levels.size % calibrated.columns == 0
+pub fn Relief.new(calibrated: Tiles, own_levels: [u16]) -> Relief {
+  require calibrated.is_complete(), own_levels.size == calibrated.floors.size
+  require own_levels.size > 0, own_levels.size % calibrated.columns == 0
 
   Relief {
     calibrated,
-    levels,
+    own_levels,
     columns: calibrated.width / tile_side,
-    rows: levels.size / calibrated.columns,
+    rows: own_levels.size / calibrated.columns,
   }
 }
 
 // Returns the sky of every tile, or none if it's plain that each has its own level.
 pub fn Relief.skies(self) -> List<u16>? {
-  claim if result is some(skies) { @are_skies(skies) } else { @are_skies(@levels) }
+  claim if result is some(skies) { @are_skies(skies) } else { @are_skies(@own_levels) }
 
   if @is_flat() { return none }
   var first: Size = 0
   while first < @rows and @is_even(first) {
-    invariant @are_skies_before(@levels, 0, first)
+    invariant @are_skies_before(@own_levels, 0, first)
 
     first += 1
   }
 
   if first == @rows { return none }
-  var skies = copy @levels
+  var skies = copy @own_levels
   for row in first..@rows {
     invariant @are_skies_before(skies, 0, row)
 
@@ -166,7 +166,7 @@ inline fn Relief.level_or_rim(self, column: Int, row: Int) -> u16 {
   claim every level: Int { @reaches(column, row, level) == (level <= result) }
 
   if 0 <= column < @columns and 0 <= row < @rows {
-    return @levels[row * @calibrated.columns + column]
+    return @own_levels[row * @calibrated.columns + column]
   }
 
   if not @has_dark_pixel(column, row) { @level(column, row) } else { @rim(column, row) }
@@ -248,9 +248,9 @@ simd fn Relief.is_even(self, row: Int) -> Bool {
   size = @columns
   if size < 4 { return false }
   start = row * @calibrated.columns
-  (levels, floors) = (@levels[start..][..size], @calibrated.floors[start..][..size])
-  above = @levels[max(row - 2, 0) * @calibrated.columns..][..size]
-  below = @levels[min(row + 2, @rows - 1) * @calibrated.columns..][..size]
+  (levels, floors) = (@own_levels[start..][..size], @calibrated.floors[start..][..size])
+  above = @own_levels[max(row - 2, 0) * @calibrated.columns..][..size]
+  below = @own_levels[min(row + 2, @rows - 1) * @calibrated.columns..][..size]
   not has_any(size, i => is_bump(above[i], levels[i], below[i]))
     and not has_any(size - 4, i => is_bump(levels[i], levels[i + 2], levels[i + 4]))
     and not is_bump(levels[0], levels[0], levels[2])
@@ -279,20 +279,20 @@ simd fn Relief.is_flat(self) -> Bool {
     every column in 0..@columns { not result or not @is_prominent(column, row) }
   }
 
-  (first, floors) = (@levels[0], @calibrated.floors[..@levels.size])
-  not has_any(@levels.size, i => {
-    level = @levels[i]
+  (first, floors) = (@own_levels[0], @calibrated.floors[..@own_levels.size])
+  not has_any(@own_levels.size, i => {
+    level = @own_levels[i]
     (max(level, first) - min(level, first) >= least_rise / 2) | may_be_dark(floors[i], level)
   })
 }
 
 // These three take the nearest tile that's in the picture.
 inline fn Relief.index(self, column: Int, row: Int) -> Size {
-  claim result == @nearest(column, row) and result < @levels.size
+  claim result == @nearest(column, row) and result < @own_levels.size
 
   row.clamp(0, @rows - 1) * @calibrated.columns + column.clamp(0, @columns - 1)
 }
 
-inline fn Relief.level(self, column: Int, row: Int) -> u16 { @levels[@index(column, row)] }
+inline fn Relief.level(self, column: Int, row: Int) -> u16 { @own_levels[@index(column, row)] }
 
 fn Relief.tile(self, column: Int, row: Int) -> Tile { @calibrated.tile(@index(column, row)) }

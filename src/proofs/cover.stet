@@ -5,7 +5,9 @@ spec fn Relief.nearest(self, column: Int, row: Int) -> Int {
   max(min(row, @rows - 1), 0) * @calibrated.columns + max(min(column, @columns - 1), 0)
 }
 
-spec fn Relief.own(self, column: Int, row: Int) -> Int { @levels.get(@nearest(column, row)) else 0 }
+spec fn Relief.own(self, column: Int, row: Int) -> Int {
+  @own_levels.get(@nearest(column, row)) else 0
+}
 
 spec fn Relief.pixel(self, column: Int, row: Int, at: Int) -> Int {
   require 0 <= at < 64
@@ -85,12 +87,12 @@ spec fn Relief.is_sky(self, column: Int, row: Int, sky: Int) -> Bool {
 // Whether the tiles before this one have their skies, and the rest and the padding their own
 // levels.
 spec fn Relief.are_skies_before(self, skies: [u16], column: Int, row: Int) -> Bool {
-  skies.size == @levels.size and every index in 0..skies.size {
+  skies.size == @own_levels.size and every index in 0..skies.size {
     (x, y) = (index % @calibrated.columns, index / @calibrated.columns)
     if x < @columns and (y < row or (y == row and x < column)) {
       @is_sky(x, y, skies[index])
     } else {
-      skies[index] == @levels[index]
+      skies[index] == @own_levels[index]
     }
   }
 }
