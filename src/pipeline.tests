@@ -5,12 +5,14 @@ import system { FakeDisk, FakeStdin, FakeStdout }
 import ./axis { Vector }
 import ./controller { Policy }
 import ./crew { Stopwatch }
+import ./drawn { Canvas }
 import ./frame { Glint, Point, Streak }
 import ./pictures { Picture }
 import ./plain
 import ./plain_streaks
 import ./plan { Plan }
 import ./planner { Capacity, Nanos }
+import ./stages { Source }
 
 // What the first two stages make of a frame.
 data Calibrated { pixels: List<u16>, stars: Size = 0 }
@@ -232,4 +234,26 @@ test "an input's detections are the plain ones of its good pictures, however the
 
     expect printed_detections() == plain_input_detections(good, covered, shift)
   }
+}
+
+test "the last meteor is listed before the last frame's new plan, unless it's an input's" {
+  source = each(Source.generated, Source.input)
+  frames = if source is :input { Size.largest() } else { 1 }
+  shift = Shift { frames, width: 640, height: 480, threads: 4, pool: 2, source }
+  capacity = Capacity { threads: 4, at_once: 2, source }
+  supervisor = Controller.new(Policy { margin: 0, window: 1, capacity }, Plan.fused())
+  with Stopwatch = ErraticStopwatch { rng: random.new(0) } {
+    match source {
+      :generated => observe(Night.parse(["meteors:1"]), 3, shift, supervisor)
+      :input => {
+        streak = Canvas.new(640, 480, sky: 46).lit(74, (x, y) => x < 30 and y == 9)
+        Stdin.after(0ms, pictures.as_pgm([streak]))
+        _ = observe_input(Feed.new(io.stdin()), none, shift, supervisor)
+      }
+    }
+  }
+
+  meteor = printed_lines().find_where(line => line.starts_with("frames 0-0: meteor")) else never
+  change = printed_lines().find_where(line => line.starts_with("frame 0: new plan")) else never
+  expect (meteor < change) == (source is :generated)
 }
