@@ -119,9 +119,10 @@ pub fn search(night: [Canvas], ignores_still: Bool = false) -> Findings {
     var picture = canvas.frame(number)
     background.pick_glints(edit picture)
     picture.streaks = streaks.find(picture)
-    found.meteors.append(logbook.record(picture, number == night.size - 1))
+    found.meteors.append(logbook.record(picture))
     found.sky_levels.push(picture.sky_level)
   }
 
+  found.meteors.append(logbook.finish())
   found
 }

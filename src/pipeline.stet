@@ -12,7 +12,7 @@ import ./frame { Frame }
 import ./light { Dark }
 import ./night { Night }
 import ./optics { Optics }
-import ./recorder { Recorder }
+import ./recorder { Meteor, Recorder }
 import ./stages { Stage }
 import ./streaks
 
@@ -95,7 +95,8 @@ fn run_night(rig: Rig, shift: Shift, take supervisor: Controller) {
       (number, change) => print(explain.rearrangement(number, change)),
     )
 
-    for meteor in Logbook.finish() { print("{meteor}") }
+    // Nothing shows that an input's frame is its last until after it has been recorded.
+    list(Logbook.finish())
     print(Logbook.summary())
   }
 }
@@ -110,7 +111,10 @@ fn receive() -> Arrival {
 fn Rig.run_stage(self, stage: Stage, edit picture: Frame) {
   // A stage that may run on several threads has no memory, and prints nothing.
   claim if not stage.remembers {
-    Sky.pick_glints never called and Logbook.record never called and print never called
+    Sky.pick_glints never called
+      and Logbook.record never called
+      and Logbook.finish never called
+      and print never called
   }
 
   claim if stage is not :capture or @equipment is :generated(_, _) { Input.capture never called }
@@ -126,10 +130,18 @@ fn Rig.run_stage(self, stage: Stage, edit picture: Frame) {
     }
     :background => Sky.pick_glints(edit picture)
     :streaks => picture.streaks = streaks.find(picture)
-    :record => for meteor in Logbook.record(picture, picture.number == @frames - 1) {
-      print("{meteor}")
+    :record => {
+      list(Logbook.record(picture))
+
+      // A rearrangement may be printed after any frame, even the last. A generated night's last
+      // meteors come before that, so they can't wait for `run_night` to finish them.
+      if picture.number == @frames - 1 { list(Logbook.finish()) }
     }
   }
+}
+
+fn list(meteors: [Meteor]) {
+  for meteor in meteors { print("{meteor}") }
 }
 
 // It doesn't buffer, so lines stay in order when recording moves to another thread.

@@ -20,7 +20,7 @@ data Calibrated { pixels: List<u16>, stars: Size = 0 }
 // The last three stages, which are the same for both kinds of night.
 fn plain_search(night: [Calibrated], shift: Shift) -> List<Text> {
   Shift { width, height, ignores_still, .. } = shift
-  var levels = List.filled(width * height / 64, 0), logbook = Recorder.new(), lines = List<Text>()
+  var levels = List.filled(width * height / 64, 0), logbook = Recorder.new(), found = List<Meteor>()
   var before: List<u16>? = none
   for number, calibrated in night {
     var picture = Frame.new(width, height)
@@ -32,10 +32,11 @@ fn plain_search(night: [Calibrated], shift: Shift) -> List<Text> {
     picture.glints = plain.glints(pixels, width)
     picture.sky_level = u16(levels.sum() / levels.size)
     picture.streaks = plain_streaks.find(picture)
-    for meteor in logbook.record(picture, number == night.size - 1) { lines.push("{meteor}") }
+    found.append(logbook.record(picture))
   }
 
-  lines + [logbook.summary()]
+  found.append(logbook.finish())
+  found.map(meteor => "{meteor}") + [logbook.summary()]
 }
 
 fn plain_detections(weather: Night, seed: Int, shift: Shift) -> List<Text> {

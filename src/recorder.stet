@@ -24,13 +24,12 @@ pub type Recorder {
 
 pub fn Recorder.new() -> Recorder { Recorder {} }
 
-// Returns the meteors that have ended. At the night's last frame, that's all of them.
-pub fn Recorder.record(edit self, picture: Frame, is_last: Bool) -> List<Meteor> {
+// Returns the meteors that this frame doesn't continue.
+pub fn Recorder.record(edit self, picture: Frame) -> List<Meteor> {
   require picture.number == @frames
 
-  var ended = follow(edit @tracks, picture.streaks, picture.number)
+  ended = follow(edit @tracks, picture.streaks, picture.number)
   @meteors += ended.size
-  if is_last { ended.append(@finish()) }
 
   @add_to_checksum([picture.number, picture.stars, picture.sky_level])
   for streak in picture.streaks {
@@ -42,7 +41,7 @@ pub fn Recorder.record(edit self, picture: Frame, is_last: Bool) -> List<Meteor>
   ended
 }
 
-// Returns the meteors that are still under way, for a night whose last frame wasn't known to be.
+// Ends the meteors that are still under way, and returns them. A second call finds none.
 pub fn Recorder.finish(edit self) -> List<Meteor> {
   @meteors += @tracks.size
   replace(edit @tracks, []).map(track => track.meteor)

@@ -14,9 +14,10 @@ fn record_night(frames: [List<Streak>]) -> (List<Meteor>, Recorder) {
   for number, streaks in frames {
     picture.number = number
     picture.streaks = streaks
-    found.append(recorder.record(picture, number == frames.size - 1))
+    found.append(recorder.record(picture))
   }
 
+  found.append(recorder.finish())
   (found, recorder)
 }
 
