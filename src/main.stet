@@ -168,31 +168,34 @@ spec fn Options.asks_for(self, supervisor: Controller, cores: Int) -> Bool {
     and supervisor.current == first
 }
 
+fn Options.supervisor(self) -> Controller {
+  Options { threads, pool, margin, window, .. } = self
+  capacity = Capacity { threads, at_once: min(pool, core_count()), source: @source() }
+  Controller.new(Policy { margin, window, capacity }, @first_plan())
+}
+
+fn Options.shift(self, frames: Size, width: Side, height: Side) -> Shift {
+  Options { threads, pool, ignore_still: ignores_still, .. } = self
+  Shift { frames, width, height, threads, pool, source: @source(), ignores_still }
+}
+
 // Returns the exit code.
 fn Options.search(self) -> u8 {
   @check_source()
+  if @input is some(file) { @search_input(file.path()) } else { @search_generated() }
+}
+
+fn Options.search_generated(self) -> u8 {
   weather = @weather()
-  Options { threads, pool, margin, window, .. } = self
-  capacity = Capacity { threads, at_once: min(pool, core_count()), source: @source() }
-  supervisor = Controller.new(Policy { margin, window, capacity }, @first_plan())
-  if @input is some(file) { return @search_input(file.path(), supervisor) }
-
-  (width, height) = (@width else 640, @height else 480)
-  shift = Shift {
-    frames: weather.frames,
-    width,
-    height,
-    threads,
-    pool,
-    ignores_still: @ignore_still,
-  }
-
-  pipeline.observe(weather, @seed else 1, shift, supervisor)
+  shift = @shift(weather.frames, @width else 640, @height else 480)
+  pipeline.observe(weather, @seed else 1, shift, @supervisor())
   0
 }
 
 // Reads standard input if there's no path.
-fn Options.search_input(self, path: Path?, take supervisor: Controller) -> u8 {
+fn Options.search_input(self, path: Path?) -> u8 {
+  // A bad plan is refused before any wait for the camera.
+  supervisor = @supervisor()
   var pictures = Feed.new(io.reader_or_stdin(path) catch e { fail refusal("--input: {e}") })
   dark = @read_dark()
 
@@ -208,16 +211,7 @@ fn Options.search_input(self, path: Path?, take supervisor: Controller) -> u8 {
     )
   }
 
-  shift = Shift {
-    frames: Size.largest(),
-    width,
-    height,
-    threads: @threads,
-    pool: @pool,
-    source: :input,
-    ignores_still: @ignore_still,
-  }
-
+  shift = @shift(Size.largest(), width, height)
   left = pipeline.observe_input(pictures, dark, shift, supervisor)
   damage = left.damage() else return 0
   io.report(4, "skywatch: frame {left.number} {damage}")

@@ -58,6 +58,7 @@ test "a night may be empty" with scenarios {
 test "a bad command line is refused, with the reason" with scenarios {
   (arguments, reason) = each(
     ("fog:3", "a sky is dark"),
+    ("fog:3 --plan fog", "a sky is dark"),
     ("stars", "number of frames"),
     ("--width 100", "multiple of 8"),
     ("--height 0", "multiple of 8"),
@@ -217,6 +218,7 @@ test "options and files that don't suit an input are refused by name" with scena
     ("--input night.pgm --plan capture:2,calibrate+background+streaks+record", "--plan"),
     ("--dark small.pgm", "--dark"),
     ("--input missing.pgm", "--input"),
+    ("--input missing.pgm --plan fog", "--plan"),
     ("--input night.pgm --dark missing.pgm", "--dark"),
     ("--input night.pgm --dark night.pgm", "--dark"),
     ("--input - --dark empty.pgm", "--dark"),
