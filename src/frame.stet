@@ -42,6 +42,10 @@ pub fn Bounds.of(points: [Point]) -> Bounds {
 // may be at its corners, so `path` has where its axis begins and ends, in the same order.
 pub data Streak { ends: (Point, Point), path: (Vector, Vector), light: Int }
 
+pub fn Streak.reversed(self) -> Streak {
+  Streak { ..self, ends: (@ends.1, @ends.0), path: (@path.1, @path.0) }
+}
+
 // Capture and calibration work on this many rows at a time. It's a whole number of tiles, and of
 // rows of stars.
 const strip_height = 40

@@ -85,30 +85,34 @@ fn Track.new(streak: Streak, number: Size) -> Track {
   Track { meteor, path: streak.path }
 }
 
-// Returns the longer track, and how badly the streak fits.
-fn Track.extended_by(self, streak: Streak) -> (Track, F64)? {
-  ways = [(@meteor.from, @path), (@meteor.to, (@path.1, @path.0))]
-  for (from, (start, head)) in ways[
-    ..if @meteor.first_frame == @meteor.last_frame { 2 } else { 1 }
-  ] {
-    for (to, (tail, end)) in [
-      (streak.ends.1, streak.path),
-      (streak.ends.0, (streak.path.1, streak.path.0)),
-    ] {
-      misfit = misfit_of(start, head, tail, end) else continue
-      meteor = Meteor {
-        ..@meteor,
-        last_frame: @meteor.last_frame + 1,
-        from,
-        to,
-        light: @meteor.light + streak.light,
-      }
+fn Track.reversed(self) -> Track {
+  Track {
+    meteor: Meteor { ..@meteor, from: @meteor.to, to: @meteor.from },
+    path: (@path.1, @path.0),
+  }
+}
 
-      return (Track { meteor, path: (start, end) }, misfit)
-    }
+// Returns the longer track, and how badly the streak fits. One frame doesn't show which way a
+// meteor goes, so the streak is tried each way round, and so is a track that has only been in one
+// frame.
+fn Track.extended_by(self, streak: Streak) -> (Track, F64)? {
+  ahead = @followed_by(streak) else @followed_by(streak.reversed())
+  if ahead is not none or @meteor.first_frame < @meteor.last_frame { return ahead }
+  turned = @reversed()
+  turned.followed_by(streak) else turned.followed_by(streak.reversed())
+}
+
+// The same, with both of them taken just the way round that they are.
+fn Track.followed_by(self, streak: Streak) -> (Track, F64)? {
+  misfit = try misfit_of(@path.0, @path.1, streak.path.0, streak.path.1)
+  meteor = Meteor {
+    ..@meteor,
+    last_frame: @meteor.last_frame + 1,
+    to: streak.ends.1,
+    light: @meteor.light + streak.light,
   }
 
-  none
+  (Track { meteor, path: (@path.0, streak.path.1) }, misfit)
 }
 
 // How far the path from c to d is from going straight on where the one from a to b ends. It's none
