@@ -1,6 +1,7 @@
 #!/bin/sh
 # Runs one night on real threads in many arrangements, and compares the detections.
 set -e
+. "$(dirname "$0")/helpers.sh"
 
 # The controller then plans for four cores on any machine.
 export STET_CORES=4
@@ -9,28 +10,26 @@ night="stars:150 clouds:150 meteors:150 dark:50 stars+clouds+meteors:50"
 "$PROGRAM" $night --threads 1 --pool 1 > expected
 grep -q ': meteor from ' expected
 
-same_detections() {
+check_night() {
   "$PROGRAM" $night "$@" > out
-  grep -E '^(frames|recorded) ' out | diff expected -
+  same_detections expected out
 }
 
-for front in capture+calibrate+ capture:2,calibrate+ capture+calibrate:3, capture,calibrate:3,; do
-  for back in +streaks+record +streaks,record ,streaks+record ,streaks:3,record; do
-    same_detections --threads 9 --margin 100 --plan "${front}background$back"
-    cmp expected out
-  done
+for plan in $(every_plan); do
+  check_night --threads 9 --margin 100 --plan "$plan"
+  cmp expected out
 done
 
-same_detections --threads 256 --pool 256 --plan capture:80,calibrate:80,background,streaks:94,record
+check_night --threads 256 --pool 256 --plan capture:80,calibrate:80,background,streaks:94,record
 
 # Change the plan as often as possible.
 for threads in 2 3 4 8; do
-  same_detections --threads "$threads" --pool 5 --margin 0 --window 1
+  check_night --threads "$threads" --pool 5 --margin 0 --window 1
   test "$(grep -c ': new plan ' out)" -ge 2
 done
 
 # Each change has a reason whose gain, which is rounded, reaches the margin.
-same_detections --margin 20
+check_night --margin 20
 justified=$(sed -n 's/.* a gain of \([0-9.]*\)% (margin 20%)$/\1/p' out | awk '$1 >= 20' | wc -l)
 test "$justified" -eq "$(grep -c ': new plan ' out)"
 

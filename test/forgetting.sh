@@ -1,6 +1,7 @@
 #!/bin/sh
 # Runs nights of the smallest frames on real threads, for long enough to forget a handoff's cost.
 set -e
+. "$(dirname "$0")/helpers.sh"
 
 export STET_CORES=4
 tiny="--width 8 --height 8"
@@ -23,7 +24,7 @@ frames=50000
 "$PROGRAM" $tiny stars:$frames --threads 1 > expected
 for window in 1 16 1000; do
   "$PROGRAM" $tiny stars:$frames --margin 0 --window $window > out
-  grep -E '^(frames|recorded) ' out | diff expected -
+  same_detections expected out
 
   # The stages never stay joined past the limit, and their cost is only forgotten at the limit.
   awk -v limit=$(((4096 + window - 1) / window * window)) -v last=$((frames - 1)) '

@@ -1,6 +1,7 @@
 #!/bin/sh
 # Reads pictures on real threads, from files and pipes, in many arrangements.
 set -e
+. "$(dirname "$0")/helpers.sh"
 
 export STET_CORES=4
 
@@ -17,14 +18,10 @@ awk 'BEGIN {
 "$PROGRAM" --input night.pgm --threads 1 --pool 1 > expected
 tail -n 1 expected | grep -q '^recorded 200 frames and 40 meteors,'
 
-detections() { grep -E '^(frames|recorded) ' out; }
-
-for front in capture+calibrate+ capture,calibrate+ capture+calibrate, capture,calibrate:3,; do
-  for back in +streaks+record +streaks,record ,streaks+record ,streaks:3,record; do
-    crew="--threads 9 --margin 100 --plan ${front}background$back"
-    "$PROGRAM" --input night.pgm $crew | cmp expected -
-    dd if=night.pgm bs=997 2> /dev/null | "$PROGRAM" --input - $crew | cmp expected -
-  done
+for plan in $(every_input_plan); do
+  crew="--threads 9 --margin 100 --plan $plan"
+  "$PROGRAM" --input night.pgm $crew | cmp expected -
+  dd if=night.pgm bs=997 2> /dev/null | "$PROGRAM" --input - $crew | cmp expected -
 done
 
 # A camera sends nothing more until its last meteor is printed, while the plan keeps changing.
@@ -39,7 +36,7 @@ for sent in $(seq 40); do
   done
 done > camera
 wait $!
-detections | diff expected -
+same_detections expected out
 grep -q ': new plan ' out
 test "$(grep -c -E 'new plan capture(\+calibrate)?:' out)" = 0
 
@@ -49,7 +46,7 @@ code=0
 head -c $((61510 * 30 + 12302 * 3 - 1)) night.pgm |
   "$PROGRAM" --input - --margin 0 --window 1 > out 2> err || code=$?
 test "$code" = 4
-detections | diff expected -
+same_detections expected out
 grep -q '^frames 150-151: ' out
 grep -q 'frame 152 is cut short' err
 

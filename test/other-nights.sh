@@ -2,6 +2,7 @@
 # Runs nights of other seeds and awkward sizes on real threads, with capture and calibration joined,
 # apart and changing. The checksums are those that the plain code gives.
 set -e
+. "$(dirname "$0")/helpers.sh"
 
 export STET_CORES=4
 night="stars:30 stars+clouds:30 clouds+meteors:30 dark:10 stars+meteors:30 stars+clouds+meteors:30"
@@ -14,7 +15,7 @@ while read -r seed width height checksum; do
 
   for crew in "--margin 100 --pool 7" "--margin 0 --window 1 --pool 3"; do
     "$PROGRAM" $scene --threads 8 --plan "$apart" $crew > out
-    grep -E '^(frames|recorded) ' out | diff expected -
+    same_detections expected out
   done
 done <<END
 2 200 104 3b16f6f299a60eb7

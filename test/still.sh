@@ -1,6 +1,7 @@
 #!/bin/sh
 # Ignores what stands still on real threads, in many arrangements and at the largest size.
 set -e
+. "$(dirname "$0")/helpers.sh"
 
 export STET_CORES=4
 
@@ -35,22 +36,18 @@ generated="--width 128 --height 128 stars+meteors:150 clouds+meteors:150 --ignor
 "$PROGRAM" $generated --threads 1 --pool 1 > expected-generated
 grep -q ': meteor from ' expected-generated
 
-detections() { grep -E '^(frames|recorded) ' out; }
-
-same_detections() {
+check_nights() {
   "$PROGRAM" --input night.pgm --ignore-still "$@" > out
-  detections | diff expected -
+  same_detections expected out
   "$PROGRAM" $generated "$@" > out
-  detections | diff expected-generated -
+  same_detections expected-generated out
 }
 
-for front in capture+calibrate+ capture,calibrate+ capture+calibrate, capture,calibrate:3,; do
-  for back in +streaks+record +streaks,record ,streaks+record ,streaks:3,record; do
-    same_detections --threads 9 --margin 100 --plan "${front}background$back"
-  done
+for plan in $(every_input_plan); do
+  check_nights --threads 9 --margin 100 --plan "$plan"
 done
 
-same_detections --margin 0 --window 1
+check_nights --margin 0 --window 1
 grep -q ': new plan ' out
 
 # Three of every eight columns are bright, which is 25 million pixels.

@@ -1,9 +1,6 @@
 #!/bin/sh
-# Tests the output and exit codes of the built program, $PROGRAM.
+# Checks that nearly all of a shower's meteors are listed and counted, under every sky.
 set -e
-
-"$PROGRAM" --help | grep -q usage
-"$PROGRAM" --help | grep -q -e '--ignore-still .*stands still'
 
 # A shower starts one meteor in each frame. Where two overlap, a few are split or merged.
 for sky in meteors stars+meteors clouds+meteors stars+clouds+meteors; do
@@ -14,8 +11,3 @@ for sky in meteors stars+meteors clouds+meteors stars+clouds+meteors; do
   test "$found" -le 1010
   tail -n 1 out | tr -d , | grep -q "^recorded 1006 frames and $found meteors "
 done
-
-code=0
-"$PROGRAM" meteors:100 > /dev/full 2> err || code=$?
-test "$code" = 3
-grep -q 'output was lost' err
