@@ -29,6 +29,8 @@
 - Handoffs are averaged over as many windows as it takes to have 32 of them. They count as free until
   then, both at the start of the night and after their cost is forgotten. Those that are saved up are
   dropped when all five stages are joined.
+- A handoff is counted whenever a frame of the pool moves to another thread, unless that thread gives
+  the job up while it waits for the camera.
 - Reading a picture counts toward capture's cost, unless the thread was asleep for most of that time.
   The first picture is read before anything is measured.
 - Ignoring pixels counts toward background estimation's cost.

@@ -579,3 +579,23 @@ test "a last sample that's above the maximum ends the night before its picture" 
     }
   })
 }
+
+test "README.md's examples print just what it shows" with scenarios {
+  night = List.filled_by(3, number => {
+    Canvas.new(96, 16, sky: 20).lit(180, (x, y) => x / 30 == number and y == 8)
+  })
+
+  with_tool(() => {
+    expect run_command("stars+meteors:4") == CommandResult {
+      stdout: "frames 2-3: meteor from (299, 465) to (363, 328), light 324429\n"
+        + "frames 2-3: meteor from (148, 4) to (73, 118), light 314227\n"
+        + "frames 3-3: meteor from (292, 214) to (334, 163), light 141611\n"
+        + "recorded 4 frames and 3 meteors, checksum e44825c35e66b851\n",
+    }
+
+    expect run_command("--input -", input: as_pgm(night)) == CommandResult {
+      stdout: "frames 0-2: meteor from (0, 8) to (89, 8), light 259200\n"
+        + "recorded 3 frames and 1 meteor, checksum 4c7ec7a5e8589851\n",
+    }
+  })
+}
