@@ -199,10 +199,10 @@ proposes the quickest plan, and src/controller.stet decides whether it's worth a
 queues to drain when the plan changes, because src/schedule.stet knows how far each frame has come, and
 the frame goes on from there on whichever thread now runs its next stage. NOTES.md has the finer rules.
 
-On four cores with AVX-512, the 12,000 frames at 1280x720 of test/long-night.sh take 2.5 to 3 s and 14
-MB. They take about 8 s on one thread, and 4.6 s with only AVX2. A file of 1,000 8-bit pictures of that
-size takes about 0.5 s, or 1 s through a pipe. On one thread, 100 pictures of 1920x1080 with 3,000 stars
-take 0.7 s, and 25 of 1280x720 with grain of 8 samples take 0.35 s.
+On four cores with AVX-512, the 12,000 frames at 1280x720 of test/long-night.sh take 2.5 to 3 s and
+14 MB. They take about 8 s on one thread, and 4.6 s with only AVX2. A file of 1,000 8-bit pictures of
+that size takes about 0.5 s, or 1 s through a pipe. On one thread, 100 pictures of 1920x1080 with 3,000
+stars take 0.7 s, and 25 of 1280x720 with grain of 8 samples take 0.35 s.
 
 ## What's proved
 
@@ -220,8 +220,8 @@ the smaller claims too.
   be quickest, and the change is printed before it's carried out.
 - A handoff's old cost keeps all the stages joined for at most 4,096 frames, rounded up to a whole
   window.
-- A picture is only captured if it's all there and has no sample above its maximum. Calibration turns
-  each of its samples into just the light that's given above.
+- A picture is only captured if it's all there and has no sample above its maximum. Given a sample
+  and its maximum, calibration works out just the light that's described above.
 - The background stage gives each tile the sky that NOTES.md defines. With `--ignore-still`, it passes
   on no pixel in frame 0, and none that was bright in the frame before.
 
@@ -240,5 +240,6 @@ These are the main things that are tested and not proved.
   shape and sides, and the recording stage, with the real code.
 - Tests check that threads wake when they have work, that each stage is charged its own time, and that a
   rearrangement names every cost behind it.
-- Tests check the reading of options, headers and the dark picture, and the reports of damage.
+- Tests check the reading of options, headers and the dark picture, and the reports of damage. They also
+  check that each good picture reaches its own frame, with its own maximum.
 - Tests check that skies full of stars or mild grain are searched faster than a camera takes them.
